@@ -1,0 +1,74 @@
+// A plain version of the heap, which lays out a set of blocks from nothing. It can't depend on a
+// history, since it's never given one, and it calls none of the package's code.
+import xxh
+
+pub type Held = Map<List<u8>, List<u8>>
+
+pub data Placed { name: List<u8>, contents: List<u8>, bucket: Int, at: Int = 0 }
+
+pub fn Placed.size(self) -> Int { 8 + @name.size + @contents.size }
+
+pub fn buckets(size: Int) -> Int { max(1, (size - 16) / 136) }
+pub fn capacity(size: Int) -> Int { size - 16 - 8 * buckets(size) }
+
+pub fn used(held: Held) -> Int {
+  held.map((name, contents) => 8 + name.size + contents.size).sum()
+}
+
+fn home(size: Int, bucket: Int) -> Int { 16 + 8 * buckets(size) + 128 * bucket }
+
+pub fn bucket_of(size: Int, name: [u8]) -> Int {
+  Int(i128(xxh.xxh64(name)) * buckets(size) / (i128(1) << 64))
+}
+
+// In order of priority, each block goes at its home, or after the block before if that's further
+// on. But it has to leave room for all the blocks that come after it.
+pub fn place(size: Int, held: Held) -> List<Placed> {
+  var blocks =
+    held.map((name, contents) => Placed { name, contents, bucket: bucket_of(size, name) })
+  blocks.sort_by(block => (block.bucket, block.name[..]))
+  var end = 0, to_come = used(held)
+  for edit block in blocks {
+    block.at = min(max(home(size, block.bucket), end), size - to_come)
+    end = block.at + block.size()
+    to_come -= block.size()
+  }
+
+  blocks
+}
+
+pub fn image(size: Int, held: Held) -> List<u8> {
+  blocks = place(size, held)
+  var out = copy "HNP1".bytes
+  for number in [size, used(held), held.size] { out.put_le32(u32(number)) }
+
+  // A bucket is placed by the same rule as a block, even if it's empty.
+  var totals = List.filled(buckets(size), 0), end = 0, to_come = used(held)
+  for block in blocks { totals[block.bucket] += block.size() }
+  for bucket, total in totals {
+    start = min(max(home(size, bucket), end), size - to_come)
+    out.put_le32(u32(start))
+    out.put_le32(u32(total))
+    end = start + total
+    to_come -= total
+  }
+
+  for block in blocks {
+    out.grow_to(block.at, 0)
+    out.put_le32(u32(block.name.size))
+    out.put_le32(u32(block.contents.size))
+    out.extend(block.name)
+    out.extend(block.contents)
+  }
+
+  out.grow_to(size, 0)
+  out
+}
+
+// The total size of the blocks that are in a different place after a request for this name.
+pub fn moved(size: Int, before: Held, after: Held, name: [u8]) -> Int {
+  was_at = Map.of(place(size, before), block => (block.name, block.at))
+  place(size, after)
+    .filter(block => block.name != name and was_at.get(block.name) != block.at)
+    .sum(block => block.size())
+}
