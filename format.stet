@@ -5,11 +5,17 @@
 //   directory  for each bucket, the offset at which its blocks start, and their total size
 //   region     the blocks, with zeros wherever there's no block
 //
-// Bucket n has its home 128 * n bytes into the region.
+// A block is the size of its name, the size of its contents, its name, and its contents. The XXH64
+// hash of its name picks its bucket, and the blocks of a bucket lie end to end, sorted by name. So
+// a block's priority is its bucket and then its name, lowest first. Bucket n has its home 128 * n
+// bytes into the region, and layout.stet says where it really starts.
+
+import xxh
 
 pub const magic = "HNP1"
 pub const header_size = 16
 pub const entry_size = 8
+pub const block_header_size = 8
 
 // The distance between homes. A shorter one moves fewer bytes, but needs a larger directory.
 pub const home_spacing = 128
@@ -50,4 +56,72 @@ fn entry(bucket: Int) -> Int { header_size + bucket * entry_size }
 // Where a bucket's blocks would start if nothing were in their way.
 pub fn Image.home(self, bucket: Int) -> Int { @region_start() + bucket * home_spacing }
 
+pub fn Image.start(self, bucket: Int) -> Size { @load(entry(bucket)) }
+pub fn Image.size(self, bucket: Int) -> Size { @load(entry(bucket) + 4) }
+pub fn Image.end(self, bucket: Int) -> Int { @start(bucket) + @size(bucket) }
 pub fn Image.set_start(edit self, bucket: Int, start: Int) { @store(entry(bucket), start) }
+pub fn Image.set_size(edit self, bucket: Int, size: Int) { @store(entry(bucket) + 4, size) }
+
+pub fn Image.set_totals(edit self, used: Int, count: Int) {
+  @store(used_field, used)
+  @store(count_field, count)
+}
+
+pub fn Image.bucket_of(self, name: [u8]) -> Int { Int(xxh.xxh64(name).mul_high(u64(@buckets))) }
+
+// The offsets of a block's parts.
+pub data Extent { start: Int, contents: Int, end: Int }
+
+pub fn Extent.size(self) -> Int { @end - @start }
+
+pub fn Image.block_at(self, start: Int) -> Extent {
+  contents = start + block_header_size + @load(start)
+  Extent { start, contents, end: contents + @load(start + 4) }
+}
+
+pub fn Image.name(self, block: Extent) -> [u8] {
+  @bytes[block.start + block_header_size..block.contents]
+}
+
+pub fn Image.contents(self, block: Extent) -> edit [u8] { @bytes[block.contents..block.end] }
+
+// Returns the block with this name, or else an empty extent at the place where it would go.
+pub fn Image.search(self, bucket: Int, name: [u8]) -> Extent {
+  end = @end(bucket)
+  var at: Int = @start(bucket)
+  while at < end {
+    block = @block_at(at)
+    if not @name(block).less(name) {
+      if @name(block) == name { return block }
+      break
+    }
+
+    at = block.end
+  }
+
+  Extent { start: at, contents: at, end: at }
+}
+
+pub fn Image.write_block(edit self, start: Int, name: [u8], contents: [u8]) {
+  @store(start, name.size)
+  @store(start + 4, contents.size)
+  block = @block_at(start)
+  @bytes[start + block_header_size..block.contents].copy_from(name)
+  @bytes[block.contents..block.end].copy_from(contents)
+}
+
+pub fn Image.wipe(edit self, start: Int, end: Int) { @bytes[start..end].fill(0) }
+
+// Moves a range of bytes, back if the shift is negative, and wipes what that uncovers. Returns how
+// many bytes moved.
+pub fn Image.slide(edit self, start: Int, end: Int, shift: Int) -> Int {
+  if shift == 0 or start == end { return 0 }
+  @bytes.copy_items(start, start + shift, end - start)
+  if shift > 0 {
+    @wipe(start, min(start + shift, end))
+  } else {
+    @wipe(max(end + shift, start), end)
+  }
+
+  end - start
+}

@@ -3,12 +3,27 @@
 
 pub module
 
-import ./format { Image }
+import ./format { Extent, Image }
+import ./layout
 
 // From 24 bytes to 4 GiB less one, which are the limits of the format.
 pub type ImageSize = format.ImageSize
 
 pub type Heap { memory: Image }
+
+// A block needed more bytes than the rest of the blocks leave.
+pub data NoRoom { needed: Int, available: Int }
+
+NoRoom is Shown {
+  fn text(self) -> Text {
+    "the block needs {@needed} bytes, and there's room for {@available}"
+  }
+}
+
+// The part of a heap's capacity that a block takes up.
+pub fn footprint(name: [u8], contents: [u8]) -> Int {
+  format.block_header_size + name.size + contents.size
+}
 
 // Makes an empty heap whose image has exactly this many bytes. It never grows.
 pub fn Heap.new(size: ImageSize) -> Heap { Heap { memory: Image.new(size) } }
@@ -24,3 +39,29 @@ pub fn Heap.capacity(self) -> Size { @memory.capacity() }
 
 // The part of the capacity that's free. All of it can go to a single block.
 pub fn Heap.room(self) -> Size { @capacity() - @memory.used() }
+
+// Returns a block's contents without copying them.
+pub fn Heap.get(self, name: [u8]) -> edit [u8]? {
+  block = @find(name)
+  if block.size() > 0 { @memory.contents(block) } else { none }
+}
+
+pub fn Heap.has(self, name: [u8]) -> Bool { @find(name).size() > 0 }
+
+fn Heap.find(self, name: [u8]) -> Extent { @memory.search(@memory.bucket_of(name), name) }
+
+// Stores a block under a new name. Returns how many bytes of other blocks had to move.
+pub fn Heap.put(edit self, name: [u8], contents: [u8]) -> Size fails NoRoom {
+  require not @has(name)
+
+  bucket = @memory.bucket_of(name)
+  place = @memory.search(bucket, name)
+  needed = footprint(name, contents)
+  available = @room()
+  if needed > available { fail NoRoom { needed, available } }
+
+  (start, moved) = layout.grow(edit @memory, bucket, place, needed)
+  @memory.write_block(start, name, contents)
+  @memory.set_totals(@memory.used() + needed, @count() + 1)
+  moved
+}

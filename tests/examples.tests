@@ -1,5 +1,5 @@
 // Cases that were worked out by hand.
-import pastless { Heap }
+import pastless { Heap, NoRoom }
 
 test "an empty heap is a header, a directory and zeros" {
   heap = Heap.new(300)
@@ -10,3 +10,55 @@ test "an empty heap is a header, a directory and zeros" {
 }
 
 test "the smallest heap has no room" { expect Heap.new(24).room() == 0 }
+
+test "a block displaces one of lower priority in its bucket" {
+  var heap = Heap.new(50)
+  expect heap.put("b", "2") == 0
+  expect heap.put("a", "11") == 10
+  expect heap.image() == concat([
+    "HNP1",
+    [50, 0, 0, 0],
+    [21, 0, 0, 0],
+    [2, 0, 0, 0],
+    [24, 0, 0, 0],
+    [21, 0, 0, 0],
+    [1, 0, 0, 0],
+    [2, 0, 0, 0],
+    "a11",
+    [1, 0, 0, 0],
+    [1, 0, 0, 0],
+    "b2",
+    [0, 0, 0, 0, 0],
+  ])
+}
+
+test "one block can take the whole capacity, wherever its home is, but not a byte more" {
+  name = "name {each(0..10)}"
+  var heap = Heap.new(1000)
+  expect heap.capacity() == 928
+  expect heap.put(name, List.filled(915, u8(7))) fails NoRoom { needed: 929, available: 928 }
+  expect heap.image() == Heap.new(1000).image()
+  expect heap.put(name, List.filled(914, u8(7))) == 0
+  expect heap.room() == 0 and heap.get(name) == List.filled(914, u8(7))[..]
+}
+
+test "names and contents may be empty or all zeros" {
+  var heap = Heap.new(100)
+  expect not heap.has("")
+  _ = heap.put("", "")
+  _ = heap.put([0], [0, 0])
+  expect heap.get("") == "".bytes and heap.get([0]) == [0, 0] and heap.get([0, 0]) is none
+}
+
+test "editing a block in place is the same as storing the new contents" {
+  var edited = Heap.new(300), direct = Heap.new(300)
+  _ = edited.put("pin", "1234")
+  if edit edited.get("pin") is some(pin) { pin.copy_from("0000") }
+  _ = direct.put("pin", "0000")
+  expect edited.image() == direct.image()
+}
+
+test "a refusal says how much room there is" {
+  expect "{NoRoom { needed: 12, available: 5 }}"
+    == "the block needs 12 bytes, and there's room for 5"
+}

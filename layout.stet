@@ -1,0 +1,78 @@
+// Keeps each bucket at the one place where the layout rule puts it:
+//
+//   start = min(max(its home, the end of the bucket before),
+//               the image's size - the sizes of it and all later buckets)
+//
+// The first line lets earlier buckets displace it. The second backs it up if it, or those after it,
+// would fall off the end, so no space is ever lost to fragmentation. The rule mentions only the
+// sizes that buckets have now, which is why the image has no history.
+//
+// A change visits only the buckets around it, and moves each byte at most once.
+
+import ./format { Extent, Image }
+
+// Widens a block's place by `growth` bytes, which have to be free somewhere in the region. Returns
+// where the place now starts, and how many bytes of other blocks moved.
+pub fn grow(edit image: Image, bucket: Int, place: Extent, growth: Int) -> (Int, Int) {
+  (forward, moved_after) = push_later(edit image, bucket, growth)
+  back = growth - forward
+  moved_before = push_earlier(edit image, bucket, back)
+  moved_within = split(edit image, bucket, place, -back, forward)
+  (place.start - back, moved_before + moved_within + moved_after)
+}
+
+// Shifts the parts of a bucket that come before and after a place, each by its own amount.
+fn split(edit image: Image, bucket: Int, place: Extent, front_shift: Int, rear_shift: Int) -> Int {
+  start = image.start(bucket)
+  end = image.end(bucket)
+  image.set_start(bucket, start + front_shift)
+  image.set_size(bucket, (end + rear_shift) - (start + front_shift))
+  image.slide(start, place.start, front_shift) + image.slide(place.end, end, rear_shift)
+}
+
+// Frees up to `wanted` bytes just after a bucket. Returns how many it could, and how many moved.
+fn push_later(edit image: Image, bucket: Int, wanted: Int) -> (Int, Int) {
+  var last = bucket, free = gap_after(image, bucket)
+  while free < wanted and last + 1 < image.buckets {
+    last += 1
+    free += gap_after(image, last)
+  }
+
+  // The furthest bucket goes first, so that each moves into free space.
+  freed = min(free, wanted)
+  var moved = 0, end = image.end(last) + gap_after(image, last) - (free - freed)
+  for later in reverse bucket + 1..last + 1 {
+    end -= image.size(later)
+    moved += relocate(edit image, later, end)
+  }
+
+  (freed, moved)
+}
+
+// Frees `wanted` bytes just before a bucket, and returns how many moved.
+fn push_earlier(edit image: Image, bucket: Int, wanted: Int) -> Int {
+  var first = bucket, start = image.start(bucket) - wanted
+  while first > 0 and image.end(first - 1) > start {
+    first -= 1
+    start -= image.size(first)
+  }
+
+  var moved = 0
+  for earlier in first..bucket {
+    moved += relocate(edit image, earlier, start)
+    start += image.size(earlier)
+  }
+
+  moved
+}
+
+fn gap_after(image: Image, bucket: Int) -> Int {
+  next = if bucket + 1 < image.buckets { image.start(bucket + 1) } else { image.bytes.size }
+  next - image.end(bucket)
+}
+
+fn relocate(edit image: Image, bucket: Int, to: Int) -> Int {
+  start = image.start(bucket)
+  image.set_start(bucket, to)
+  image.slide(start, start + image.size(bucket), to - start)
+}
