@@ -21,6 +21,17 @@ pub fn grow(edit image: Image, bucket: Int, place: Extent, growth: Int) -> (Int,
   (place.start - back, moved_before + moved_within + moved_after)
 }
 
+// Wipes a block's place and narrows it by `loss` bytes. Returns the same as `grow`.
+pub fn shrink(edit image: Image, bucket: Int, place: Extent, loss: Int) -> (Int, Int) {
+  image.wipe(place.start, place.end)
+  old_start = image.start(bucket)
+  forward = plan_advance(edit image, bucket, loss)
+  moved_within = split(edit image, bucket, place, forward, forward - loss)
+  moved_before = advance_earlier(edit image, bucket, old_start)
+  moved_after = pull_later(edit image, bucket)
+  (place.start + forward, moved_before + moved_within + moved_after)
+}
+
 // Shifts the parts of a bucket that come before and after a place, each by its own amount.
 fn split(edit image: Image, bucket: Int, place: Extent, front_shift: Int, rear_shift: Int) -> Int {
   start = image.start(bucket)
@@ -61,6 +72,49 @@ fn push_earlier(edit image: Image, bucket: Int, wanted: Int) -> Int {
   for earlier in first..bucket {
     moved += relocate(edit image, earlier, start)
     start += image.size(earlier)
+  }
+
+  moved
+}
+
+// Brings the buckets after this one back toward their homes, and returns how many bytes moved.
+fn pull_later(edit image: Image, bucket: Int) -> Int {
+  var moved = 0
+  for later in bucket + 1..image.buckets {
+    to = max(image.home(later), image.end(later - 1))
+    if to >= image.start(later) { break }
+    moved += relocate(edit image, later, to)
+  }
+
+  moved
+}
+
+// If the run of touching buckets that leads up to this one was backed up, it can now go forward by
+// up to `freed` bytes. Returns how far this bucket goes. How far each goes depends on those before
+// it, but their bytes have to move in the opposite order. So this only writes the earlier buckets'
+// new starts in the directory, and `advance_earlier` has to follow it.
+fn plan_advance(edit image: Image, bucket: Int, freed: Int) -> Int {
+  var first = bucket
+  while first > 0 and gap_after(image, first - 1) == 0 { first -= 1 }
+
+  var shift = 0
+  for each in first..bucket + 1 {
+    shift = max(shift, min(freed, image.home(each) - image.start(each)))
+    if each < bucket { image.set_start(each, image.start(each) + shift) }
+  }
+
+  shift
+}
+
+// Moves the earlier buckets' bytes to where `plan_advance` put them, and returns how many moved.
+// Those that move were touching, so each used to end where the next used to start.
+fn advance_earlier(edit image: Image, bucket: Int, old_start: Int) -> Int {
+  var moved = 0, old_end = old_start
+  for earlier in reverse 0..bucket {
+    shift = image.end(earlier) - old_end
+    if shift <= 0 { break }
+    moved += image.slide(old_end - image.size(earlier), old_end, shift)
+    old_end -= image.size(earlier)
   }
 
   moved

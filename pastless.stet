@@ -65,3 +65,15 @@ pub fn Heap.put(edit self, name: [u8], contents: [u8]) -> Size fails NoRoom {
   @memory.set_totals(@memory.used() + needed, @count() + 1)
   moved
 }
+
+// Removes a block and wipes it. Returns how many bytes of other blocks moved back, or none if
+// there's no such block.
+pub fn Heap.remove(edit self, name: [u8]) -> Size? {
+  bucket = @memory.bucket_of(name)
+  place = @memory.search(bucket, name)
+  if place.size() == 0 { return none }
+
+  (_, moved) = layout.shrink(edit @memory, bucket, place, place.size())
+  @memory.set_totals(@memory.used() - place.size(), @count() - 1)
+  moved
+}

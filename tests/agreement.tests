@@ -31,6 +31,13 @@ fn Pair.put(edit self, name: [u8], contents: [u8]) {
   @check(name)
 }
 
+fn Pair.remove(edit self, name: [u8]) {
+  before = copy @held
+  moved = @held.swap_remove(name).map(_ => model.moved(@size, before, @held, name))
+  expect @heap.remove(name) == moved
+  @check(name)
+}
+
 fn Pair.check(self, requested: [u8]) {
   expect @heap.image() == model.image(@size, @held)
   expect @heap.count() == @held.size
@@ -47,7 +54,7 @@ fn filler(size: Int, salt: Int) -> List<u8> { List.filled_by(size, i => u8(1 + (
 type Key = Int where 0 <= it < 16
 type Length = Int where 0 <= it <= 400
 type SmallSize = Int where 24 <= it <= 1500
-type Step = put(Key, Length) | put_any(List<u8>, List<u8>)
+type Step = put(Key, Length) | put_any(List<u8>, List<u8>) | remove(Key)
 
 test "any requests leave the model's image" (size: SmallSize, steps: List<Step>) {
   var pair = Pair.new(size)
@@ -55,6 +62,7 @@ test "any requests leave the model's image" (size: SmallSize, steps: List<Step>)
     match step {
       :put(key, length) => pair.put("key {key}", filler(length, i))
       :put_any(name, contents) => pair.put(name, contents)
+      :remove(key) => pair.remove("key {key}")
     }
   }
 }
@@ -65,6 +73,12 @@ test "a long life agrees with the model" {
   var pair = Pair.new(each(700, 3000)), rng = random.new(1)
   for i in 0..400 {
     name = "n{rng.below(200)}"
-    pair.put(name, filler(rng.below(longest), i))
+    if rng.below(4) == 0 {
+      pair.remove(name)
+    } else {
+      pair.put(name, filler(rng.below(longest), i))
+    }
   }
+
+  for name in pair.held.keys() { pair.remove(name) }
 }

@@ -62,3 +62,12 @@ test "a refusal says how much room there is" {
   expect "{NoRoom { needed: 12, available: 5 }}"
     == "the block needs 12 bytes, and there's room for 5"
 }
+
+test "a removal pulls back the block that it had displaced" {
+  var heap = Heap.new(50), never_had_it = Heap.new(50)
+  _ = heap.put("a", "secret")
+  _ = heap.put("b", "2")
+  _ = never_had_it.put("b", "2")
+  expect heap.remove("a") == 10 and heap.remove("a") is none
+  expect heap.image() == never_had_it.image()
+}
