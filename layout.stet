@@ -11,9 +11,18 @@
 
 import ./format { Extent, Image }
 
-// Widens a block's place by `growth` bytes, which have to be free somewhere in the region. Returns
-// where the place now starts, and how many bytes of other blocks moved.
-pub fn grow(edit image: Image, bucket: Int, place: Extent, growth: Int) -> (Int, Int) {
+// Gives a block's place a new size, which the region has to have room for. The caller then has to
+// overwrite all of it. Returns where it now starts, and how many bytes of other blocks moved.
+pub fn resize(edit image: Image, bucket: Int, place: Extent, size: Int) -> (Int, Int) {
+  if size > place.size() { return grow(edit image, bucket, place, size - place.size()) }
+  if size < place.size() {
+    return shrink(edit image, bucket, place, place.size() - size)
+  }
+
+  (place.start, 0)
+}
+
+fn grow(edit image: Image, bucket: Int, place: Extent, growth: Int) -> (Int, Int) {
   (forward, moved_after) = push_later(edit image, bucket, growth)
   back = growth - forward
   moved_before = push_earlier(edit image, bucket, back)
@@ -21,8 +30,7 @@ pub fn grow(edit image: Image, bucket: Int, place: Extent, growth: Int) -> (Int,
   (place.start - back, moved_before + moved_within + moved_after)
 }
 
-// Wipes a block's place and narrows it by `loss` bytes. Returns the same as `grow`.
-pub fn shrink(edit image: Image, bucket: Int, place: Extent, loss: Int) -> (Int, Int) {
+fn shrink(edit image: Image, bucket: Int, place: Extent, loss: Int) -> (Int, Int) {
   image.wipe(place.start, place.end)
   old_start = image.start(bucket)
   forward = plan_advance(edit image, bucket, loss)

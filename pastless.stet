@@ -50,19 +50,18 @@ pub fn Heap.has(self, name: [u8]) -> Bool { @find(name).size() > 0 }
 
 fn Heap.find(self, name: [u8]) -> Extent { @memory.search(@memory.bucket_of(name), name) }
 
-// Stores a block under a new name. Returns how many bytes of other blocks had to move.
+// Stores a block, in place of any with the same name. Returns how many bytes of other blocks had
+// to move.
 pub fn Heap.put(edit self, name: [u8], contents: [u8]) -> Size fails NoRoom {
-  require not @has(name)
-
   bucket = @memory.bucket_of(name)
   place = @memory.search(bucket, name)
   needed = footprint(name, contents)
-  available = @room()
+  available = @room() + place.size()
   if needed > available { fail NoRoom { needed, available } }
 
-  (start, moved) = layout.grow(edit @memory, bucket, place, needed)
+  (start, moved) = layout.resize(edit @memory, bucket, place, needed)
   @memory.write_block(start, name, contents)
-  @memory.set_totals(@memory.used() + needed, @count() + 1)
+  @memory.set_totals(@memory.used() - place.size() + needed, @count() + Int(place.size() == 0))
   moved
 }
 
@@ -73,7 +72,7 @@ pub fn Heap.remove(edit self, name: [u8]) -> Size? {
   place = @memory.search(bucket, name)
   if place.size() == 0 { return none }
 
-  (_, moved) = layout.shrink(edit @memory, bucket, place, place.size())
+  (_, moved) = layout.resize(edit @memory, bucket, place, 0)
   @memory.set_totals(@memory.used() - place.size(), @count() - 1)
   moved
 }

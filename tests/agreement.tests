@@ -16,7 +16,6 @@ type Pair { heap: Heap, size: Int, held: Held = Map() }
 fn Pair.new(size: Int) -> Pair { Pair { heap: Heap.new(size), size } }
 
 fn Pair.put(edit self, name: [u8], contents: [u8]) {
-  if @held.has(name) { return }
   var wanted = copy @held
   wanted[name] = contents
   excess = model.used(wanted) - model.capacity(@size)

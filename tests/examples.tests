@@ -71,3 +71,18 @@ test "a removal pulls back the block that it had displaced" {
   expect heap.remove("a") == 10 and heap.remove("a") is none
   expect heap.image() == never_had_it.image()
 }
+
+test "a full heap lets a block be replaced by one that's no larger" {
+  var heap = Heap.new(46)
+  _ = heap.put("a", "111")
+  _ = heap.put("b", "2")
+  expect heap.room() == 0 and heap.put("a", "333") == 0
+
+  before = copy heap.image()
+  expect heap.put("a", "4444") fails NoRoom { needed: 13, available: 12 }
+  expect heap.image() == before
+
+  expect heap.put("a", "5") == 10
+  expect heap.get("a") == "5".bytes and heap.count() == 2 and heap.room() == 2
+  expect not heap.image().has('3')
+}
