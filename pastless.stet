@@ -76,3 +76,26 @@ pub fn Heap.remove(edit self, name: [u8]) -> Size? {
   @memory.set_totals(@memory.used() - place.size(), @count() - 1)
   moved
 }
+
+// A block's name and contents, borrowed from its heap.
+pub data Block { name: [u8], contents: [u8] }
+
+pub type Blocks { memory: read Image, bucket: Int, at: Int }
+
+// Goes through the blocks in order of priority, which depends only on their names and the heap's
+// size.
+pub fn Heap.blocks(self) -> Blocks { Blocks { memory: @memory, bucket: 0, at: @memory.start(0) } }
+
+pub Blocks is Iterator {
+  fn next(edit self) -> Block? {
+    while @at == @memory.end(@bucket) {
+      if @bucket + 1 == @memory.buckets { return none }
+      @bucket += 1
+      @at = @memory.start(@bucket)
+    }
+
+    block = @memory.block_at(@at)
+    @at = block.end
+    Block { name: @memory.name(block), contents: @memory.contents(block) }
+  }
+}
