@@ -43,6 +43,14 @@ pub fn Image.new(size: ImageSize) -> Image {
   image
 }
 
+// Returns none unless the bytes begin with a header that's right for their size. Nothing past that
+// can be trusted until verify.stet has checked it.
+pub fn Image.unverified(take bytes: List<u8>) -> Image? {
+  size = try ImageSize.of(bytes.size)
+  if not bytes.starts_with(magic) or bytes.load_le32(size_field) != size { return none }
+  Image { bytes, buckets: bucket_count(size) }
+}
+
 fn Image.load(self, at: Int) -> Size { @bytes.load_le32(at) }
 fn Image.store(edit self, at: Int, number: Int) { @bytes.store_le32(at, u32(number)) }
 
@@ -51,7 +59,7 @@ pub fn Image.count(self) -> Size { @load(count_field) }
 pub fn Image.region_start(self) -> Int { entry(@buckets) }
 pub fn Image.capacity(self) -> Int { @bytes.size - @region_start() }
 
-fn entry(bucket: Int) -> Int { header_size + bucket * entry_size }
+pub fn entry(bucket: Int) -> Int { header_size + bucket * entry_size }
 
 // Where a bucket's blocks would start if nothing were in their way.
 pub fn Image.home(self, bucket: Int) -> Int { @region_start() + bucket * home_spacing }

@@ -5,9 +5,12 @@ pub module
 
 import ./format { Extent, Image }
 import ./layout
+import ./verify
 
 // From 24 bytes to 4 GiB less one, which are the limits of the format.
 pub type ImageSize = format.ImageSize
+
+pub type BadImage = verify.BadImage
 
 pub type Heap { memory: Image }
 
@@ -27,6 +30,15 @@ pub fn footprint(name: [u8], contents: [u8]) -> Int {
 
 // Makes an empty heap whose image has exactly this many bytes. It never grows.
 pub fn Heap.new(size: ImageSize) -> Heap { Heap { memory: Image.new(size) } }
+
+// Takes over an image that was saved or exported. It has to be exactly what a heap with those
+// blocks would be, or it could carry hidden data. There's no checksum, so changed contents aren't
+// noticed.
+pub fn Heap.open(take image: List<u8>) -> Heap fails BadImage {
+  memory = Image.unverified(image) else fail :bad_header
+  verify.check(memory)
+  Heap { memory }
+}
 
 // The heap's whole state, to save or export.
 pub fn Heap.image(self) -> [u8] { @memory.bytes }

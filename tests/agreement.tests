@@ -39,6 +39,7 @@ fn Pair.remove(edit self, name: [u8]) {
 
 fn Pair.check(self, requested: [u8]) {
   expect @heap.image() == model.image(@size, @held)
+  expect Heap.open(@heap.image()).image() == @heap.image()
   expect @heap.count() == @held.size
   expect @heap.room() == model.capacity(@size) - model.used(@held)
   expect @heap.has(requested) == @held.has(requested)

@@ -1,0 +1,93 @@
+// Images that were damaged, or made to hide something.
+import pastless { Heap }
+import ./model
+
+// It has gaps, buckets that were displaced, an empty one, and a last one that's backed up.
+fn sample() -> Heap {
+  var heap = Heap.new(700)
+  for i in 0..12 { _ = heap.put("n{i}", List.filled(i * 5, u8(i))) }
+  _ = heap.remove("n3")
+  _ = heap.put("n0", List.filled(90, u8(0xff)))
+  heap
+}
+
+// An image with one bucket, which holds these one-letter names in this order.
+fn with_names(names: Str) -> List<u8> {
+  var out = copy "HNP1".bytes
+  for number in [60, 9 * names.size, names.size, 24, 9 * names.size] { out.put_le32(u32(number)) }
+  for name in names.bytes { out.extend([1, 0, 0, 0, 0, 0, 0, 0, name]) }
+  out.grow_to(60, 0)
+  out
+}
+
+test "an opened heap carries on as the original would" {
+  var original = sample(), opened = Heap.open(original.image())
+  expect opened.remove("n7") == original.remove("n7")
+  expect opened.put("new", "block") == original.put("new", "block")
+  expect opened.image() == original.image()
+}
+
+test "an image that's cut short or extended is refused" {
+  image = copy sample().image()
+  for size in 0..image.size { expect Heap.open(image[..size]) fails :bad_header }
+  expect Heap.open(image + [0]) fails :bad_header
+}
+
+test "blocks have to be in order, with no name twice" {
+  expect Heap.open(with_names("ab")).count() == 2
+  expect Heap.open(with_names("ba")) fails :bad_block(33)
+  expect Heap.open(with_names("aa")) fails :bad_block(33)
+}
+
+test "data can't hide in the slack" {
+  var image = with_names("ab")
+  image[59] = 1
+  expect Heap.open(image) fails :not_wiped(59)
+}
+
+test "data can't hide in a block's position" {
+  var image = with_names("ab")
+  image[24..].rotate_right(1)
+  image[16] = 25
+  expect Heap.open(image) fails :bad_entry(16)
+}
+
+// An image that's accepted has to be the one that the model makes from its blocks.
+fn is_accepted(image: [u8]) -> Bool {
+  heap = Heap.open(image) catch _ { return false }
+  held = Map.of(heap.blocks().list(), block => (copy block.name, copy block.contents))
+  expect image == model.image(image.size, held)
+  true
+}
+
+test "no flipped bit gives a second image of the same blocks" {
+  var image = copy sample().image(), accepted = 0
+  for bit in 0..8 * image.size {
+    image[bit / 8] ^= u8(1) << (bit % 8)
+    accepted += Int(is_accepted(image))
+    image[bit / 8] ^= u8(1) << (bit % 8)
+  }
+
+  // A flip in the contents just makes another heap, and so do some in the names.
+  expect accepted >= 8 * sample().blocks().map(block => block.contents.size).sum()
+}
+
+type Offset = Int where 0 <= it <= 696
+
+test "nor does overwriting any numbers" (changes: List<(Offset, u32)>) {
+  var image = copy sample().image()
+  for (at, number) in changes {
+    image.store_le32(at, number)
+    _ = is_accepted(image)
+  }
+}
+
+test "each fault has a message" {
+  faults: List<pastless.BadImage> = [:bad_header, :bad_entry(16), :bad_block(33), :not_wiped(59)]
+  expect faults.map(fault => "{fault}") == [
+    "the header doesn't match the image",
+    "the directory's entry at byte 16 is wrong",
+    "the block at byte 33 is damaged or out of place",
+    "byte 59 is in no block, but isn't zero",
+  ]
+}

@@ -1,0 +1,62 @@
+// Checks that an image from outside is the only one that its blocks allow, in one pass and in
+// place.
+
+import ./format { Image }
+
+// Each number is an offset in the image.
+pub type BadImage =
+  | bad_header      // It isn't a heap, it was cut short or extended, or its totals are wrong.
+  | bad_entry(Int)  // A bucket isn't where the layout rule puts it.
+  | bad_block(Int)  // A block overruns its bucket, is in the wrong one, or is out of order.
+  | not_wiped(Int)  // A byte that's in no block isn't zero.
+
+BadImage is Shown {
+  fn text(self) -> Text {
+    match self {
+      :bad_header => "the header doesn't match the image"
+      :bad_entry(at) => "the directory's entry at byte {at} is wrong"
+      :bad_block(at) => "the block at byte {at} is damaged or out of place"
+      :not_wiped(at) => "byte {at} is in no block, but isn't zero"
+    }
+  }
+}
+
+pub fn check(image: Image) fails BadImage {
+  if image.used() > image.capacity() { fail :bad_header }
+
+  var end = image.region_start(), to_come: Int = image.used(), count = 0
+  for bucket in 0..image.buckets {
+    start = min(max(image.home(bucket), end), image.bytes.size - to_come)
+    size = image.size(bucket)
+    if image.start(bucket) != start or size > to_come { fail :bad_entry(format.entry(bucket)) }
+    check_wiped(image, end, start)
+    end = start + size
+    to_come -= size
+    count += check_blocks(image, bucket, start, end)
+  }
+
+  if to_come != 0 or count != image.count() { fail :bad_header }
+  check_wiped(image, end, image.bytes.size)
+}
+
+// Returns how many blocks the bucket has.
+fn check_blocks(image: Image, bucket: Int, start: Int, end: Int) -> Int fails BadImage {
+  var at = start, count = 0, previous = image.bytes[..0]
+  while at < end {
+    if end - at < format.block_header_size { fail :bad_block(at) }
+    block = image.block_at(at)
+    if block.end > end { fail :bad_block(at) }
+    name = image.name(block)
+    is_in_order = count == 0 or previous.less(name)
+    if not is_in_order or image.bucket_of(name) != bucket { fail :bad_block(at) }
+    previous = name
+    at = block.end
+    count += 1
+  }
+
+  count
+}
+
+fn check_wiped(image: Image, start: Int, end: Int) fails BadImage {
+  if image.bytes[start..end].find_where(byte => byte != 0) is some(i) { fail :not_wiped(start + i) }
+}
