@@ -35,6 +35,10 @@ pub fn Heap.new(size: ImageSize) -> Heap { Heap { memory: Image.new(size) } }
 // blocks would be, or it could carry hidden data. There's no checksum, so changed contents aren't
 // noticed.
 pub fn Heap.open(take image: List<u8>) -> Heap fails BadImage {
+  claim never panics
+  claim terminates
+  claim if succeeds { result.image() == old image }
+
   memory = Image.unverified(image) else fail :bad_header
   verify.check(memory)
   Heap { memory }
@@ -62,30 +66,58 @@ pub fn Heap.has(self, name: [u8]) -> Bool { @find(name).size() > 0 }
 
 fn Heap.find(self, name: [u8]) -> Extent { @memory.search(@memory.bucket_of(name), name) }
 
+// The capacity that the block with this name takes up, or 0 if there's none.
+spec fn Heap.taken_by(self, name: [u8]) -> Int { @find(name).size() }
+
 // Stores a block, in place of any with the same name. Returns how many bytes of other blocks had
 // to move.
 pub fn Heap.put(edit self, name: [u8], contents: [u8]) -> Size fails NoRoom {
+  // Only sizes decide whether it fits, and the block that it replaces counts as free space.
+  spec growth = 8 + name.size + contents.size - (old self).taken_by(name)
+
+  claim fails == (growth > (old self).room())
+  claim if succeeds { @room() == (old self).room() - growth }
+  claim if fails { identical(self, old self) }
+  claim @image().size == (old self).image().size
+
+  // So no copy of a block is left anywhere else in memory.
+  claim never allocates
+  claim terminates
+  tested claim if succeeds { @get(name) == contents }
+
   bucket = @memory.bucket_of(name)
   place = @memory.search(bucket, name)
   needed = footprint(name, contents)
   available = @room() + place.size()
   if needed > available { fail NoRoom { needed, available } }
 
+  used = @memory.used() - place.size() + needed
+  count = @count() + Int(place.size() == 0)
   (start, moved) = layout.resize(edit @memory, bucket, place, needed)
   @memory.write_block(start, name, contents)
-  @memory.set_totals(@memory.used() - place.size() + needed, @count() + Int(place.size() == 0))
+  @memory.set_totals(used, count)
   moved
 }
 
 // Removes a block and wipes it. Returns how many bytes of other blocks moved back, or none if
 // there's no such block.
 pub fn Heap.remove(edit self, name: [u8]) -> Size? {
+  claim (result is none) == ((old self).taken_by(name) == 0)
+  claim @room() == (old self).room() + (old self).taken_by(name)
+  claim if result is none { identical(self, old self) }
+  claim @image().size == (old self).image().size
+  claim never allocates
+  claim terminates
+  tested claim @get(name) is none
+
   bucket = @memory.bucket_of(name)
   place = @memory.search(bucket, name)
   if place.size() == 0 { return none }
 
+  used = @memory.used() - place.size()
+  count = @count() - 1
   (_, moved) = layout.resize(edit @memory, bucket, place, 0)
-  @memory.set_totals(@memory.used() - place.size(), @count() - 1)
+  @memory.set_totals(used, count)
   moved
 }
 

@@ -26,6 +26,8 @@ pub fn check(image: Image) fails BadImage {
 
   var end = image.region_start(), to_come: Int = image.used(), count = 0
   for bucket in 0..image.buckets {
+    invariant 0 <= count <= end and to_come >= 0 and end + to_come <= image.bytes.size
+
     start = min(max(image.home(bucket), end), image.bytes.size - to_come)
     size = image.size(bucket)
     if image.start(bucket) != start or size > to_come { fail :bad_entry(format.entry(bucket)) }
@@ -41,8 +43,13 @@ pub fn check(image: Image) fails BadImage {
 
 // Returns how many blocks the bucket has.
 fn check_blocks(image: Image, bucket: Int, start: Int, end: Int) -> Int fails BadImage {
+  require 0 <= start <= end <= image.bytes.size
+  claim if succeeds { 0 <= result <= end - start }
+
   var at = start, count = 0, previous = image.bytes[..0]
   while at < end {
+    invariant 0 <= count <= at - start and at <= end
+
     if end - at < format.block_header_size { fail :bad_block(at) }
     block = image.block_at(at)
     if block.end > end { fail :bad_block(at) }
