@@ -51,6 +51,8 @@ pub fn Image.unverified(take bytes: List<u8>) -> Image? {
   Image { bytes, buckets: bucket_count(size) }
 }
 
+pub fn Image.into_bytes(take self) -> List<u8> { take @bytes }
+
 fn Image.load(self, at: Int) -> Size { @bytes.load_le32(at) }
 fn Image.store(edit self, at: Int, number: Int) { @bytes.store_le32(at, u32(number)) }
 

@@ -47,6 +47,9 @@ pub fn Heap.open(take image: List<u8>) -> Heap fails BadImage {
 // The heap's whole state, to save or export.
 pub fn Heap.image(self) -> [u8] { @memory.bytes }
 
+// Hands over the image itself, so that no copy of it is left behind.
+pub fn Heap.into_image(take self) -> List<u8> { @memory.into_bytes() }
+
 // The number of blocks.
 pub fn Heap.count(self) -> Size { @memory.count() }
 

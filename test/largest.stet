@@ -1,0 +1,49 @@
+// Takes the largest image that the format allows through every request, up to its last byte. It
+// needs about 4.5 GB of memory.
+import pastless { Heap }
+
+const size = 0xffff_ffff
+const large = 500_000_000
+const small_blocks = 100_000
+
+fn check(holds: Bool, what: Str) {
+  if not holds { panic("{what}") }
+}
+
+fn main() {
+  var heap = Heap.new(size), contents = List.filled(large, u8(0))
+  for i in 0..small_blocks { _ = heap.put("small {i}", "{i}") }
+
+  // The last of these takes all the room that's left.
+  var count = 0
+  while heap.room() > 0 {
+    name = "large {count}"
+    count += 1
+    contents.fill(u8(count))
+    _ = heap.put(name, contents[..min(large, heap.room() - pastless.footprint(name, ""))])
+  }
+
+  was_refused = {
+    _ = heap.put("", "")
+    false
+  } catch _ {
+    true
+  }
+
+  check(was_refused, "a full heap took another block")
+  check(heap.image()[size - 1] != 0, "the last byte wasn't used")
+
+  heap = Heap.open(heap.into_image())
+  check(heap.blocks().count() == small_blocks + count, "a block wasn't listed")
+  for i in 0..count {
+    check(heap.get("large {i}")?.all(byte => byte == i + 1) == true, "a large block changed")
+    check(heap.remove("large {i}") is not none, "a large block was lost")
+  }
+
+  for i in 0..small_blocks {
+    check(heap.get("small {i}") == "{i}".bytes, "a small block changed")
+  }
+
+  // This checks that every block is back in its place, and that all the rest is zero.
+  check(Heap.open(heap.into_image()).count() == small_blocks, "a removed block is still counted")
+}
