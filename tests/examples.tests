@@ -86,3 +86,25 @@ test "a full heap lets a block be replaced by one that's no larger" {
   expect heap.get("a") == "5".bytes and heap.count() == 2 and heap.room() == 2
   expect not heap.image().has('3')
 }
+
+// XXH64's published values for "abc" and "a" begin 0x44bc and 0xd24e, so of ten buckets they get
+// numbers 2 and 8. Those have their homes at 352 and 1,120.
+test "blocks leave their homes under pressure, and return when it's gone" {
+  var heap = Heap.new(1376)
+  _ = heap.put("abc", "")
+  _ = heap.put("a", "!")
+  at_home = copy heap.image()
+  expect at_home.find_bytes("abc") == 352 + 8 and at_home.find_bytes("a!") == 1120 + 8
+
+  // A higher priority displaces a lower one.
+  expect heap.put("abc", List.filled(789, u8(1))) == 10
+  expect heap.image().find_bytes("abc") == 352 + 8 and heap.image().find_bytes("a!") == 1152 + 8
+
+  // A lower one only moves a higher one when it would otherwise fall off the end.
+  expect heap.put("a", List.filled(215, u8(2))) == 0
+  expect heap.put("a", List.filled(216, u8(2))) == 800
+  expect heap.image().find_bytes("abc") == 351 + 8
+
+  expect heap.put("a", "!") == 800 and heap.put("abc", "") == 10
+  expect heap.image() == at_home
+}
