@@ -11,3 +11,10 @@
 5. A refused request leaves every byte unchanged.
 6. The count of bytes moved is true, and stays small at moderate fullness, however large the heap is.
 7. An image is only loaded if it's exactly what a heap with those blocks would be, so nothing can hide in one.
+
+## Other rules
+- The heap's size is part of its image and decides each block's home, so heaps of different sizes lay out and list the same blocks differently.
+- Replacing a block with one of the same size moves nothing.
+- The bytes moved don't include updates to the header and the directory, or the wiping.
+- A size outside the format's range is the caller's mistake, and panics. `ImageSize.of(n)` tests one that comes from outside.
+- Saved images depend on the hash (XXH64 with seed 0) and the spacing of the homes. A change to either needs a new tag in place of "HNP1".
