@@ -47,8 +47,13 @@ pub fn Image.new(size: ImageSize) -> Image {
 // can be trusted until verify.stet has checked it.
 pub fn Image.unverified(take bytes: List<u8>) -> Image? {
   size = try ImageSize.of(bytes.size)
-  if not bytes.starts_with(magic) or bytes.load_le32(size_field) != size { return none }
-  Image { bytes, buckets: bucket_count(size) }
+  image = Image { bytes, buckets: bucket_count(size) }
+  if image.has_right_header() { image } else { none }
+}
+
+pub fn Image.has_right_header(self) -> Bool {
+  size = ImageSize.of(@bytes.size) else return false
+  @bytes.starts_with(magic) and @load(size_field) == size and @buckets == bucket_count(size)
 }
 
 pub fn Image.into_bytes(take self) -> List<u8> { take @bytes }

@@ -69,6 +69,13 @@ pub fn Heap.has(self, name: [u8]) -> Bool { @find(name).size() > 0 }
 
 fn Heap.find(self, name: [u8]) -> Extent { @memory.search(@memory.bucket_of(name), name) }
 
+// Whether the image is the only one that its blocks allow. A caller can only get such a heap.
+fn Heap.is_sound(self) -> Bool {
+  if not @memory.has_right_header() { return false }
+  verify.check(@memory) catch _ { return false }
+  true
+}
+
 // The capacity that the block with this name takes up, or 0 if there's none.
 spec fn Heap.taken_by(self, name: [u8]) -> Int { @find(name).size() }
 
@@ -86,7 +93,7 @@ pub fn Heap.put(edit self, name: [u8], contents: [u8]) -> Size fails NoRoom {
   // So no copy of a block is left anywhere else in memory.
   claim never allocates
   claim terminates
-  tested claim if succeeds { @get(name) == contents }
+  tested claim if succeeds and (old self).is_sound() { @is_sound() and @get(name) == contents }
 
   bucket = @memory.bucket_of(name)
   place = @memory.search(bucket, name)
@@ -111,7 +118,7 @@ pub fn Heap.remove(edit self, name: [u8]) -> Size? {
   claim @image().size == (old self).image().size
   claim never allocates
   claim terminates
-  tested claim @get(name) is none
+  tested claim if (old self).is_sound() { @is_sound() and @get(name) is none }
 
   bucket = @memory.bucket_of(name)
   place = @memory.search(bucket, name)
