@@ -52,6 +52,12 @@ test "data can't hide in a block's position" {
   expect Heap.open(image) fails :bad_entry(16)
 }
 
+test "data can't hide in the header's totals" {
+  var image = with_names("ab")
+  image[each(8, 12)] += 1
+  expect Heap.open(image) fails :bad_header
+}
+
 // An image that's accepted has to be the one that the model makes from its blocks.
 fn is_accepted(image: [u8]) -> Bool {
   heap = Heap.open(image) catch _ { return false }
