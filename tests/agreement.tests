@@ -84,3 +84,67 @@ test "a long life agrees with the model" {
 
   for name in pair.held.keys() { pair.remove(name) }
 }
+
+// Stores small settings until the heap is this full, and only checks it at the end.
+fn Pair.fill(edit self, percent: Int) {
+  while @heap.room() * 100 > @heap.capacity() * (100 - percent) {
+    name = "setting {@held.size}"
+    contents = filler(@held.size % 97, @held.size)
+    _ = @heap.put(name, contents)
+    @held[name] = contents
+  }
+
+  @check("")
+}
+
+// At 90% they don't all fit, and those that do back up hundreds of buckets from the end.
+test "certificates come and go among the settings of a 64 KiB heap" {
+  var pair = Pair.new(64 << 10), rng = random.new(1)
+  pair.fill(each(10, 50, 75, 90))
+  for i in 0..40 {
+    is_large = rng.below(3) > 0
+    name = if is_large { "certificate {rng.below(6)}" } else { "setting {rng.below(100)}" }
+    if rng.below(3) == 0 {
+      pair.remove(name)
+    } else {
+      pair.put(name, filler(if is_large { 3000 + rng.below(2001) } else { rng.below(97) }, i))
+    }
+  }
+}
+
+fn name_in_bucket(size: Int, bucket: Int) -> Text {
+  var i = 0
+  while model.bucket_of(size, "large {i}") != bucket { i += 1 }
+  "large {i}"
+}
+
+// The largest of these pushes every other block as far from its home as it can go.
+test "a block grows to take all the room, and shrinks away again" {
+  size = 256 << 10
+  last = model.buckets(size) - 1
+  name = name_in_bucket(size, each(0, last / 2, last))
+  var pair = Pair.new(size)
+  pair.fill(10)
+  most = pair.heap.room() - 8 - name.size
+  for length in [most / 2, most, most + 1, most - 1, most / 3, 0, most] {
+    pair.put(name, filler(length, length))
+  }
+
+  pair.remove(name)
+}
+
+test "long names that differ only at their ends are told apart" {
+  var pair = Pair.new(400 << 10)
+  stem = filler(each(300, 70_000), 0)
+  names = [stem + [2], stem + [1], copy stem, stem + [1, 0]]
+  for i, name in names { pair.put(name, filler(i, i)) }
+  for name in names { pair.remove(name) }
+}
+
+test "hundreds of names may share a bucket" {
+  var pair = Pair.new(4000)
+  names = List.filled_by(8000, i => "{i}").filter(name => model.bucket_of(4000, name) == 20)
+  expect names.size > 200
+  for name in names { pair.put(name, "!") }
+  for name in names { pair.remove(name) }
+}

@@ -20,6 +20,10 @@ fn with_names(names: Str) -> List<u8> {
   out
 }
 
+fn held_by(heap: Heap) -> model.Held {
+  Map.of(heap.blocks().list(), block => (copy block.name, copy block.contents))
+}
+
 test "an opened heap carries on as the original would" {
   var original = sample(), opened = Heap.open(original.image())
   expect opened.remove("n7") == original.remove("n7")
@@ -45,6 +49,21 @@ test "data can't hide in the slack" {
   expect Heap.open(image) fails :not_wiped(59)
 }
 
+// An empty bucket still has its place, so no gap is longer than 128 bytes, apart from the last. In
+// a heap of this size, that one has the most that it can, which is 263.
+test "nor in any byte of the longest gaps" {
+  size = 16 + 20 * 136 + 135
+  var heap = Heap.new(size)
+  for i in 0..each(0, 10) { _ = heap.put("n{i}", List.filled(i * 20, u8(1))) }
+  blocks = model.place(size, held_by(heap))
+  for at in size - heap.capacity()..size {
+    if blocks.any(block => block.at <= at < block.at + block.size()) { continue }
+    var image = copy heap.image()
+    image[at] = 1
+    expect Heap.open(image) fails :not_wiped(found) and found == at
+  }
+}
+
 test "data can't hide in a block's position" {
   var image = with_names("ab")
   image[24..].rotate_right(1)
@@ -61,8 +80,7 @@ test "data can't hide in the header's totals" {
 // An image that's accepted has to be the one that the model makes from its blocks.
 fn is_accepted(image: [u8]) -> Bool {
   heap = Heap.open(image) catch _ { return false }
-  held = Map.of(heap.blocks().list(), block => (copy block.name, copy block.contents))
-  expect image == model.image(image.size, held)
+  expect image == model.image(image.size, held_by(heap))
   true
 }
 
