@@ -11,6 +11,9 @@
 // bytes into the region, and layout.stet says where it really starts.
 
 import xxh
+import ./definition { Directory, buckets_for, directory, word }
+import ./proofs/images
+import ./proofs/words
 
 pub const magic = "HNP1"
 pub const header_size = 16
@@ -29,8 +32,13 @@ pub type ImageSize = Int where header_size + entry_size <= it <= 0xffff_ffff
 
 // Everything that a heap knows is in its bytes. `buckets` only saves a division.
 pub type Image { pub readonly bytes: List<u8>, pub readonly buckets: Size }
+  claim 24 <= @bytes.size <= 0xffff_ffff and @buckets == buckets_for(@bytes.size)
+
+pub spec fn Image.directory(self) -> Directory { directory(@bytes) }
 
 pub fn bucket_count(size: ImageSize) -> Size {
+  claim result == buckets_for(size)
+
   max(1, (size - header_size) / (entry_size + home_spacing))
 }
 
@@ -46,6 +54,9 @@ pub fn Image.new(size: ImageSize) -> Image {
 // Returns none unless the bytes begin with a header that's right for their size. Nothing past that
 // can be trusted until verify.stet has checked it.
 pub fn Image.unverified(take bytes: List<u8>) -> Image? {
+  claim (result is not none) == definition.has_header(bytes)
+  claim if result is some(image) { image.bytes == bytes }
+
   size = try ImageSize.of(bytes.size)
   image = Image { bytes, buckets: bucket_count(size) }
   if image.has_right_header() { image } else { none }
@@ -58,7 +69,13 @@ pub fn Image.has_right_header(self) -> Bool {
 
 pub fn Image.into_bytes(take self) -> List<u8> { take @bytes }
 
-fn Image.load(self, at: Int) -> Size { @bytes.load_le32(at) }
+fn Image.load(self, at: Int) -> Size {
+  claim result == word(@bytes, at)
+
+  proof if 0 <= at <= @bytes.size - 4 { words.loads_word(@bytes, at) }
+  @bytes.load_le32(at)
+}
+
 fn Image.store(edit self, at: Int, number: Int) { @bytes.store_le32(at, u32(number)) }
 
 pub fn Image.used(self) -> Size { @load(used_field) }
@@ -71,8 +88,22 @@ pub fn entry(bucket: Int) -> Int { header_size + bucket * entry_size }
 // Where a bucket's blocks would start if nothing were in their way.
 pub fn Image.home(self, bucket: Int) -> Int { @region_start() + bucket * home_spacing }
 
-pub fn Image.start(self, bucket: Int) -> Size { @load(entry(bucket)) }
-pub fn Image.size(self, bucket: Int) -> Size { @load(entry(bucket) + 4) }
+pub fn Image.start(self, bucket: Int) -> Size {
+  claim if 0 <= bucket < @buckets { result == @directory().starts[bucket] } by {
+    images.entry_of(@bytes, bucket)
+  }
+
+  @load(entry(bucket))
+}
+
+pub fn Image.size(self, bucket: Int) -> Size {
+  claim if 0 <= bucket < @buckets { result == @directory().sizes[bucket] } by {
+    images.entry_of(@bytes, bucket)
+  }
+
+  @load(entry(bucket) + 4)
+}
+
 pub fn Image.end(self, bucket: Int) -> Int { @start(bucket) + @size(bucket) }
 pub fn Image.set_start(edit self, bucket: Int, start: Int) { @store(entry(bucket), start) }
 pub fn Image.set_size(edit self, bucket: Int, size: Int) { @store(entry(bucket) + 4, size) }
@@ -82,7 +113,11 @@ pub fn Image.set_totals(edit self, used: Int, count: Int) {
   @store(count_field, count)
 }
 
-pub fn Image.bucket_of(self, name: [u8]) -> Int { Int(xxh.xxh64(name).mul_high(u64(@buckets))) }
+pub fn Image.bucket_of(self, name: [u8]) -> Int {
+  claim result == definition.bucket_of(name, @buckets)
+
+  Int(xxh.xxh64(name).mul_high(u64(@buckets)))
+}
 
 // The offsets of a block's parts.
 pub data Extent { start: Int, contents: Int, end: Int }

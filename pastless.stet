@@ -3,6 +3,7 @@
 
 pub module
 
+import ./definition { is_canonical }
 import ./format { Extent, Image }
 import ./layout
 import ./verify
@@ -37,6 +38,7 @@ pub fn Heap.new(size: ImageSize) -> Heap { Heap { memory: Image.new(size) } }
 pub fn Heap.open(take image: List<u8>) -> Heap fails BadImage {
   claim never panics
   claim terminates
+  claim succeeds == is_canonical(image)
   claim if succeeds { result.image() == old image }
 
   memory = Image.unverified(image) else fail :bad_header

@@ -1,7 +1,14 @@
 // Checks that an image from outside is the only one that its blocks allow, in one pass and in
 // place.
 
+import ./definition {
+  are_buckets, block_count, blocks_in, has_header, is_bucket, is_canonical, is_wiped, is_zero,
+  total_from,
+}
 import ./format { Image }
+import ./proofs/images
+import ./proofs/placement
+import ./proofs/runs
 
 // Each number is an offset in the image.
 pub type BadImage =
@@ -22,12 +29,24 @@ BadImage is Shown {
 }
 
 pub fn check(image: Image) fails BadImage {
+  claim if has_header(image.bytes) { succeeds == is_canonical(image.bytes) }
+
+  spec layout = image.directory()
+  spec all = definition.runs(image.bytes, layout)
+  spec excess = image.used() - total_from(layout.sizes, 0)
+  proof unfold is_canonical(image.bytes)
   if image.used() > image.capacity() { fail :bad_header }
 
   var end = image.region_start(), to_come: Int = image.used(), count = 0
   for bucket in 0..image.buckets {
     invariant 0 <= count <= end and to_come >= 0 and end + to_come <= image.bytes.size
+    invariant end == layout.end(bucket - 1) and to_come == total_from(layout.sizes, bucket) + excess
+    invariant count == block_count(all[..bucket])
+    invariant every k in 0..bucket { excess != 0 or layout.is_placed(k) }
+    invariant every k in 0..bucket { is_zero(image.bytes, layout.end(k - 1), layout.start(k)) }
+    invariant every k in 0..bucket { is_bucket(all[k], k, all.size) }
 
+    proof images.one_bucket(image.bytes, bucket)
     start = min(max(image.home(bucket), end), image.bytes.size - to_come)
     size = image.size(bucket)
     if image.start(bucket) != start or size > to_come { fail :bad_entry(format.entry(bucket)) }
@@ -37,6 +56,8 @@ pub fn check(image: Image) fails BadImage {
     count += check_blocks(image, bucket, start, end)
   }
 
+  proof placement.total_step(layout.sizes, image.buckets)
+  prove all[..image.buckets] == all
   if to_come != 0 or count != image.count() { fail :bad_header }
   check_wiped(image, end, image.bytes.size)
 }
@@ -44,12 +65,20 @@ pub fn check(image: Image) fails BadImage {
 // Returns how many blocks the bucket has.
 fn check_blocks(image: Image, bucket: Int, start: Int, end: Int) -> Int fails BadImage {
   require 0 <= start <= end <= image.bytes.size
-  claim if succeeds { 0 <= result <= end - start }
+  claim succeeds == is_bucket(image.bytes[start..end], bucket, image.buckets)
+  claim if succeeds {
+    result == blocks_in(image.bytes[start..end]).size and result <= end - start
+  }
 
+  proof runs.no_blocks(image.bytes[start..start])
   var at = start, count = 0, previous = image.bytes[..0]
   while at < end {
     invariant 0 <= count <= at - start and at <= end
+    invariant is_bucket(image.bytes[start..at], bucket, image.buckets)
+    invariant count == blocks_in(image.bytes[start..at]).size
+    invariant count == 0 or previous == blocks_in(image.bytes[start..at])[count - 1].name
 
+    proof runs.next_in_bucket(image.bytes, start, at, end, bucket, image.buckets)
     if end - at < format.block_header_size { fail :bad_block(at) }
     block = image.block_at(at)
     if block.end > end { fail :bad_block(at) }
@@ -65,5 +94,7 @@ fn check_blocks(image: Image, bucket: Int, start: Int, end: Int) -> Int fails Ba
 }
 
 fn check_wiped(image: Image, start: Int, end: Int) fails BadImage {
+  claim succeeds == is_zero(image.bytes, start, end)
+
   if image.bytes[start..end].find_where(byte => byte != 0) is some(i) { fail :not_wiped(start + i) }
 }
