@@ -33,6 +33,7 @@ pub spec fn blocks_in(run: [u8]) -> List<Stored> {
   opaque
 
   decreases run.size
+  claim every block in result { block.footprint() <= run.size }
 
   if first_size(run) > run.size { return [] }
   [first_block(run)] + blocks_in(run[first_size(run)..])
@@ -67,6 +68,13 @@ pub spec fn belong_in(blocks: [Stored], bucket: Int, buckets: Int) -> Bool {
 
 pub spec fn is_bucket(run: [u8], bucket: Int, buckets: Int) -> Bool {
   is_whole(run) and belong_in(blocks_in(run), bucket, buckets)
+}
+
+// The contents of the first block with this name.
+pub spec fn named(blocks: [Stored], name: [u8]) -> List<u8>? {
+  opaque
+
+  blocks.first_where(block => block.name == name)?.contents
 }
 
 // Where the buckets lie.
@@ -195,4 +203,12 @@ pub spec fn is_canonical(image: [u8]) -> Bool {
     and layout.follows_rule()
     and is_wiped(image, layout)
     and are_buckets(runs(image, layout))
+}
+
+// What an image holds under a name.
+pub spec fn lookup(image: [u8], name: [u8]) -> List<u8>? {
+  opaque
+
+  bucket = bucket_of(name, buckets_for(image.size))
+  named(blocks_in(runs(image, directory(image))[bucket]), name)
 }

@@ -15,3 +15,57 @@ pub proof fn total_is_positive(sizes: [Int], bucket: Int) {
   total_step(sizes, bucket)
   if 0 <= bucket < sizes.size { total_is_positive(sizes, bucket + 1) }
 }
+
+// The buckets are in the region, in order, and don't overlap.
+pub spec fn is_ordered(layout: Directory) -> Bool {
+  opaque
+
+  layout.starts.size == layout.buckets()
+    and (every size in layout.sizes { size >= 0 })
+    and every bucket in 0..layout.buckets() + 1 { layout.end(bucket - 1) <= layout.start(bucket) }
+}
+
+// The free bytes that come after a bucket's start.
+pub spec fn spare(layout: Directory, bucket: Int) -> Int {
+  layout.high - total_from(layout.sizes, bucket) - layout.start(bucket)
+}
+
+pub proof fn rule_keeps_order(layout: Directory) {
+  require layout.starts.size == layout.buckets(), every size in layout.sizes { size >= 0 }
+  require layout.follows_rule()
+  claim is_ordered(layout)
+
+  unfold layout.follows_rule()
+  prove every bucket in 0..layout.buckets() + 1 {
+    layout.end(bucket - 1) <= layout.start(bucket)
+  } by {
+    total_step(layout.sizes, bucket - 1)
+    total_step(layout.sizes, bucket)
+    prove bucket == 0 or layout.is_placed(bucket - 1)
+    prove bucket == layout.buckets() or layout.is_placed(bucket)
+    unfold layout.is_placed(bucket - 1)
+    unfold layout.is_placed(bucket)
+  }
+}
+
+pub proof fn in_order(layout: Directory, earlier: Int, later: Int) {
+  require is_ordered(layout), -1 <= earlier < later <= layout.buckets()
+  decreases later
+  claim layout.end(earlier) <= layout.start(later) <= layout.end(later)
+  claim if earlier >= 0 { spare(layout, earlier) >= spare(layout, later) }
+
+  unfold is_ordered(layout)
+  total_step(layout.sizes, later - 1)
+  if earlier < later - 1 { in_order(layout, earlier, later - 1) }
+}
+
+pub proof fn in_region(layout: Directory, bucket: Int) {
+  require is_ordered(layout), 0 <= bucket < layout.buckets()
+  claim layout.low <= layout.end(bucket - 1) <= layout.start(bucket) <= layout.end(bucket)
+  claim layout.end(bucket) <= layout.start(bucket + 1) <= layout.high
+
+  in_order(layout, bucket - 1, bucket)
+  in_order(layout, bucket, bucket + 1)
+  if bucket > 0 { in_order(layout, -1, bucket - 1) }
+  if bucket + 1 < layout.buckets() { in_order(layout, bucket + 1, layout.buckets()) }
+}

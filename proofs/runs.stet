@@ -1,7 +1,8 @@
 // Lemmas about the blocks in a run of bytes.
 
 import ../definition {
-  Stored, belong_in, blocks_in, bucket_of, first_block, first_size, is_bucket, is_whole, part, word,
+  Stored, belong_in, blocks_in, bucket_of, first_block, first_size, is_bucket, is_whole, named,
+  part, word,
 }
 import ./words
 
@@ -145,4 +146,14 @@ pub proof fn next_in_bucket(bytes: [u8], start: Int, at: Int, end: Int, bucket: 
   if is_bucket(bytes[start..end], bucket, buckets) {
     parts_belong(blocks_in(bytes[start..after]), blocks_in(bytes[after..end]), bucket, buckets)
   }
+}
+
+// No name is there twice, so each block is the one that its name finds.
+pub proof fn finds_each(blocks: [Stored], bucket: Int, buckets: Int, block: Stored) {
+  require belong_in(blocks, bucket, buckets)
+  claim blocks.has(block) == (named(blocks, block.name) == block.contents)
+  claim if blocks.has(block) { bucket_of(block.name, buckets) == bucket }
+
+  unfold belong_in(blocks, bucket, buckets)
+  unfold named(blocks, block.name)
 }

@@ -13,3 +13,10 @@ pub proof fn same_word(a: [u8], i: Int, b: [u8], j: Int) {
   claim (word(a, i) == word(b, j))
     == (a[i] == b[j] and a[i + 1] == b[j + 1] and a[i + 2] == b[j + 2] and a[i + 3] == b[j + 3])
 }
+
+pub proof fn same_items(a: [u8], b: [u8], start: Int, end: Int) {
+  require 0 <= start <= end, end <= a.size, end <= b.size, a[start..end] == b[start..end]
+  claim every at in start..end { a[at] == b[at] } by {
+    prove a[start..end][at - start] == b[start..end][at - start]
+  }
+}
