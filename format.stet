@@ -13,7 +13,9 @@
 import xxh
 import ./definition { Directory, buckets_for, directory, word }
 import ./proofs/images
-import ./proofs/words
+import ./proofs/moves { is_slid, same_header }
+import ./proofs/placement { with_size, with_start }
+import ./proofs/words { same_outside }
 
 pub const magic = "HNP1"
 pub const header_size = 16
@@ -76,7 +78,12 @@ fn Image.load(self, at: Int) -> Size {
   @bytes.load_le32(at)
 }
 
-fn Image.store(edit self, at: Int, number: Int) { @bytes.store_le32(at, u32(number)) }
+fn Image.store(edit self, at: Int, number: Int) {
+  claim word(@bytes, at) == number and same_outside(old @bytes, @bytes, at, at + 4)
+
+  @bytes.store_le32(at, u32(number))
+  proof words.loads_word(@bytes, at)
+}
 
 pub fn Image.used(self) -> Size { @load(used_field) }
 pub fn Image.count(self) -> Size { @load(count_field) }
@@ -105,8 +112,24 @@ pub fn Image.size(self, bucket: Int) -> Size {
 }
 
 pub fn Image.end(self, bucket: Int) -> Int { @start(bucket) + @size(bucket) }
-pub fn Image.set_start(edit self, bucket: Int, start: Int) { @store(entry(bucket), start) }
-pub fn Image.set_size(edit self, bucket: Int, size: Int) { @store(entry(bucket) + 4, size) }
+
+pub fn Image.set_start(edit self, bucket: Int, start: Int) {
+  proved require 0 <= bucket < @buckets
+  claim @directory() == with_start((old self).directory(), bucket, start)
+  claim same_outside(old @bytes, @bytes, 16, @directory().low) and same_header(old @bytes, @bytes)
+
+  @store(entry(bucket), start)
+  proof moves.start_is_written(old @bytes, @bytes, bucket)
+}
+
+pub fn Image.set_size(edit self, bucket: Int, size: Int) {
+  proved require 0 <= bucket < @buckets
+  claim @directory() == with_size((old self).directory(), bucket, size)
+  claim same_outside(old @bytes, @bytes, 16, @directory().low) and same_header(old @bytes, @bytes)
+
+  @store(entry(bucket) + 4, size)
+  proof moves.size_is_written(old @bytes, @bytes, bucket)
+}
 
 pub fn Image.set_totals(edit self, used: Int, count: Int) {
   @store(used_field, used)
@@ -165,6 +188,13 @@ pub fn Image.wipe(edit self, start: Int, end: Int) { @bytes[start..end].fill(0) 
 // Moves a range of bytes, back if the shift is negative, and wipes what that uncovers. Returns how
 // many bytes moved.
 pub fn Image.slide(edit self, start: Int, end: Int, shift: Int) -> Int {
+  proved require @directory().low <= start <= end <= @bytes.size
+  proved require @directory().low <= start + shift and end + shift <= @bytes.size
+  claim never panics
+  claim is_slid(old @bytes, @bytes, start, end, shift)
+  claim @directory() == (old self).directory() and same_header(old @bytes, @bytes)
+  claim result == if shift == 0 { 0 } else { end - start }
+
   if shift == 0 or start == end { return 0 }
   @bytes.copy_items(start, start + shift, end - start)
   if shift > 0 {
@@ -173,5 +203,6 @@ pub fn Image.slide(edit self, start: Int, end: Int, shift: Int) -> Int {
     @wipe(max(end + shift, start), end)
   }
 
+  proof moves.directory_is_kept(old @bytes, @bytes, @directory().low, @bytes.size)
   end - start
 }

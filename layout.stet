@@ -10,6 +10,8 @@
 // A change visits only the buckets around it, and moves each byte at most once.
 
 import ./format { Extent, Image }
+import ./proofs/moves { carries, is_rearranged, is_tidy, runs_of, same_header }
+import ./proofs/placement { spare, with_start }
 
 // Gives a block's place a new size, which the region has to have room for. The caller then has to
 // overwrite all of it. Returns where it now starts, and how many bytes of other blocks moved.
@@ -134,7 +136,23 @@ fn gap_after(image: Image, bucket: Int) -> Int {
 }
 
 fn relocate(edit image: Image, bucket: Int, to: Int) -> Int {
+  spec before = (old image).directory()
+  proved require is_tidy(image.bytes) and 0 <= bucket < image.buckets
+  proved require before.end(bucket - 1) <= to
+    and to + before.size(bucket) <= before.start(bucket + 1)
+  claim never panics
+  claim is_rearranged(old image.bytes, image.bytes)
+  claim image.directory() == with_start(before, bucket, to)
+  claim 0 <= result <= before.size(bucket)
+
+  spec layout = image.directory()
+  spec all = runs_of(image.bytes)
+  proof placement.in_region(layout, bucket)
   start = image.start(bucket)
   image.set_start(bucket, to)
-  image.slide(start, start + image.size(bucket), to - start)
+  spec unmoved = image.bytes
+  proof moves.region_is_kept(old image.bytes, unmoved, layout, all)
+  moved = image.slide(start, start + image.size(bucket), to - start)
+  proof moves.bucket_is_moved(unmoved, image.bytes, layout, all, bucket, to)
+  moved
 }

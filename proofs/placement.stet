@@ -69,3 +69,50 @@ pub proof fn in_region(layout: Directory, bucket: Int) {
   if bucket > 0 { in_order(layout, -1, bucket - 1) }
   if bucket + 1 < layout.buckets() { in_order(layout, bucket + 1, layout.buckets()) }
 }
+
+pub spec fn with_start(layout: Directory, bucket: Int, start: Int) -> Directory {
+  require 0 <= bucket < layout.starts.size
+
+  Directory { ..layout, starts: layout.starts.with_item_at(bucket, start) }
+}
+
+pub spec fn with_size(layout: Directory, bucket: Int, size: Int) -> Directory {
+  require 0 <= bucket < layout.sizes.size
+
+  Directory { ..layout, sizes: layout.sizes.with_item_at(bucket, size) }
+}
+
+// The directory after one bucket has been given the range from `start` up to `end`.
+pub spec fn with_range(layout: Directory, bucket: Int, start: Int, end: Int) -> Directory {
+  require 0 <= bucket < layout.starts.size, bucket < layout.sizes.size
+
+  with_size(with_start(layout, bucket, start), bucket, end - start)
+}
+
+pub proof fn stays_ordered(layout: Directory, bucket: Int, start: Int, end: Int) {
+  require is_ordered(layout), layout.starts.size == layout.buckets(), 0 <= bucket < layout.buckets()
+  require layout.end(bucket - 1) <= start <= end <= layout.start(bucket + 1)
+  claim is_ordered(with_range(layout, bucket, start, end))
+
+  unfold is_ordered(layout)
+  unfold is_ordered(with_range(layout, bucket, start, end))
+}
+
+// Every other bucket lies beyond a bucket's neighbor, or is that neighbor.
+pub proof fn neighbors_shield(layout: Directory, bucket: Int, other: Int) {
+  require is_ordered(layout), 0 <= bucket < layout.buckets(), 0 <= other < layout.buckets()
+  claim if other < bucket {
+    layout.start(other) <= layout.end(other) <= layout.end(bucket - 1)
+  }
+
+  claim if other > bucket {
+    layout.start(bucket + 1) <= layout.start(other) <= layout.end(other)
+  }
+
+  in_region(layout, other)
+  if other < bucket - 1 { in_order(layout, other, bucket - 1) }
+  if other > bucket + 1 {
+    in_region(layout, bucket + 1)
+    in_order(layout, bucket + 1, other)
+  }
+}

@@ -20,3 +20,15 @@ pub proof fn same_items(a: [u8], b: [u8], start: Int, end: Int) {
     prove a[start..end][at - start] == b[start..end][at - start]
   }
 }
+
+// Only the bytes in this range may differ.
+pub spec fn same_outside(a: [u8], b: [u8], start: Int, end: Int) -> Bool {
+  a.size == b.size and every at in 0..a.size { start <= at < end or a[at] == b[at] }
+}
+
+pub proof fn word_is_kept(a: [u8], b: [u8], start: Int, end: Int, at: Int) {
+  require same_outside(a, b, start, end), at + 4 <= start or end <= at
+  claim word(a, at) == word(b, at)
+
+  if 0 <= at <= a.size - 4 { same_word(a, at, b, at) }
+}

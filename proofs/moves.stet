@@ -1,0 +1,229 @@
+// Lemmas about what a write does to the buckets. While a change is under way, the image doesn't
+// follow the layout rule, but it always `carries` its buckets.
+
+import ../definition { Directory, directory, is_wiped, is_zero, runs, word }
+import ./images
+import ./placement { is_ordered, with_range, with_size, with_start }
+import ./words { same_outside }
+
+// The layout is for an image of this size.
+pub spec fn suits(layout: Directory, image: [u8]) -> Bool {
+  24 <= image.size <= 0xffff_ffff
+    and layout.high == image.size
+    and layout.low == directory(image).low
+    and layout.buckets() == directory(image).buckets()
+    and layout.starts.size == layout.buckets()
+}
+
+// These runs lie where the layout says, which needn't be what the image's directory says, and the
+// rest of the region is zero.
+pub spec fn carries(image: [u8], layout: Directory, all: [List<u8>]) -> Bool {
+  opaque
+
+  claim if result {
+    suits(layout, image) and is_ordered(layout) and runs(image, layout) == all
+  }
+
+  suits(layout, image)
+    and is_ordered(layout)
+    and is_wiped(image, layout)
+    and runs(image, layout) == all
+}
+
+pub spec fn runs_of(image: [u8]) -> List<List<u8>> { runs(image, directory(image)) }
+
+// The directory tells the truth.
+pub spec fn is_tidy(image: [u8]) -> Bool { carries(image, directory(image), runs_of(image)) }
+
+// Both have the same size and header.
+pub spec fn same_header(a: [u8], b: [u8]) -> Bool {
+  a.size == b.size and a.size >= 16 and a[..16] == b[..16]
+}
+
+// Only the positions of the buckets have changed.
+pub spec fn is_rearranged(before: [u8], after: [u8]) -> Bool {
+  same_header(before, after)
+    and directory(after).sizes == directory(before).sizes
+    and carries(after, directory(after), runs_of(before))
+}
+
+// A range of bytes has been shifted, and what that uncovered is zero.
+pub spec fn is_slid(before: [u8], after: [u8], start: Int, end: Int, shift: Int) -> Bool {
+  0 <= start and end <= before.size and after.size == before.size and every at in 0..after.size {
+    after[at]
+      == if start <= at - shift < end {
+        before[at - shift]
+      } else if start <= at < end {
+        0
+      } else {
+        before[at]
+      }
+  }
+}
+
+pub proof fn directory_is_kept(a: [u8], b: [u8], start: Int, end: Int) {
+  require same_outside(a, b, start, end), end <= 16 or directory(a).low <= start
+  claim directory(a) == directory(b)
+
+  prove every bucket in 0..directory(a).buckets() {
+    directory(a).starts[bucket] == directory(b).starts[bucket]
+      and directory(a).sizes[bucket] == directory(b).sizes[bucket]
+  } by {
+    entry_is_kept(a, b, start, end, bucket)
+  }
+}
+
+proof fn entry_is_kept(a: [u8], b: [u8], start: Int, end: Int, bucket: Int) {
+  require same_outside(a, b, start, end), 0 <= bucket < directory(a).buckets()
+
+  spec at = 16 + 8 * bucket
+  claim directory(b).starts[bucket]
+    == if at + 4 <= start or end <= at { directory(a).starts[bucket] } else { word(b, at) }
+  claim directory(b).sizes[bucket]
+    == if at + 8 <= start or end <= at + 4 { directory(a).sizes[bucket] } else { word(b, at + 4) }
+
+  images.entry_of(a, bucket)
+  images.entry_of(b, bucket)
+  if 20 + 8 * bucket <= start or end <= 16 + 8 * bucket {
+    words.word_is_kept(a, b, start, end, 16 + 8 * bucket)
+  }
+
+  if 24 + 8 * bucket <= start or end <= 20 + 8 * bucket {
+    words.word_is_kept(a, b, start, end, 20 + 8 * bucket)
+  }
+}
+
+pub proof fn start_is_written(a: [u8], b: [u8], bucket: Int) {
+  require 0 <= bucket < directory(a).buckets(), same_outside(a, b, 16 + 8 * bucket, 20 + 8 * bucket)
+  claim directory(b) == with_start(directory(a), bucket, word(b, 16 + 8 * bucket))
+
+  wanted = with_start(directory(a), bucket, word(b, 16 + 8 * bucket))
+  prove every k in 0..wanted.buckets() {
+    directory(b).starts[k] == wanted.starts[k] and directory(b).sizes[k] == wanted.sizes[k]
+  } by {
+    entry_is_kept(a, b, 16 + 8 * bucket, 20 + 8 * bucket, k)
+  }
+}
+
+pub proof fn size_is_written(a: [u8], b: [u8], bucket: Int) {
+  require 0 <= bucket < directory(a).buckets(), same_outside(a, b, 20 + 8 * bucket, 24 + 8 * bucket)
+  claim directory(b) == with_size(directory(a), bucket, word(b, 20 + 8 * bucket))
+
+  wanted = with_size(directory(a), bucket, word(b, 20 + 8 * bucket))
+  prove every k in 0..wanted.buckets() {
+    directory(b).starts[k] == wanted.starts[k] and directory(b).sizes[k] == wanted.sizes[k]
+  } by {
+    entry_is_kept(a, b, 20 + 8 * bucket, 24 + 8 * bucket, k)
+  }
+}
+
+// A bucket, and the gaps on each side of it.
+pub proof fn window(image: [u8], layout: Directory, all: [List<u8>], bucket: Int) {
+  require carries(image, layout, all), 0 <= bucket < layout.buckets()
+  claim layout.low <= layout.end(bucket - 1) <= layout.start(bucket) <= layout.end(bucket)
+  claim layout.end(bucket) <= layout.start(bucket + 1) <= image.size
+  claim all[bucket] == image[layout.start(bucket)..layout.end(bucket)]
+  claim every at in layout.end(bucket - 1)..layout.start(bucket) { image[at] == 0 }
+  claim every at in layout.end(bucket)..layout.start(bucket + 1) { image[at] == 0 }
+
+  unfold carries(image, layout, all)
+  placement.in_region(layout, bucket)
+  images.run_of(image, layout, bucket)
+  prove is_zero(image, layout.end(bucket - 1), layout.start(bucket))
+  prove is_zero(image, layout.end(bucket), layout.start(bucket + 1))
+}
+
+proof fn zeros_are_kept(a: [u8], b: [u8], from: Int, to: Int, start: Int, end: Int) {
+  require same_outside(a, b, from, to), is_zero(a, start, end), end <= from or to <= start
+  claim is_zero(b, start, end)
+}
+
+proof fn run_is_kept(a: [u8], b: [u8], from: Int, to: Int, start: Int, end: Int) {
+  require same_outside(a, b, from, to), end <= from or to <= start
+  claim definition.part(a, start, end) == definition.part(b, start, end)
+}
+
+pub proof fn region_is_kept(a: [u8], b: [u8], layout: Directory, all: [List<u8>]) {
+  require carries(a, layout, all), same_outside(a, b, 0, layout.low)
+  claim carries(b, layout, all)
+
+  unfold carries(a, layout, all)
+  unfold is_wiped(a, layout)
+  prove every k in 0..layout.buckets() + 1 { is_zero(b, layout.end(k - 1), layout.start(k)) } by {
+    if k > 0 { placement.in_region(layout, k - 1) }
+    zeros_are_kept(a, b, 0, layout.low, layout.end(k - 1), layout.start(k))
+  }
+
+  prove every k in 0..layout.buckets() { runs(b, layout)[k] == all[k] } by {
+    placement.in_region(layout, k)
+    images.run_of(a, layout, k)
+    images.run_of(b, layout, k)
+    run_is_kept(a, b, 0, layout.low, layout.start(k), layout.end(k))
+  }
+
+  prove is_wiped(b, layout) and runs(b, layout) == all
+}
+
+// Whatever is written between a bucket's neighbors leaves the other buckets as they were.
+pub proof fn bucket_is_rewritten(
+  a: [u8],
+  b: [u8],
+  layout: Directory,
+  all: [List<u8>],
+  bucket: Int,
+  start: Int,
+  end: Int,
+) {
+  require carries(a, layout, all), 0 <= bucket < layout.buckets()
+  require 0 <= layout.end(bucket - 1) <= start <= end <= layout.start(bucket + 1) <= a.size
+  require same_outside(a, b, layout.end(bucket - 1), layout.start(bucket + 1))
+  require is_zero(b, layout.end(bucket - 1), start), is_zero(b, end, layout.start(bucket + 1))
+  claim carries(b, with_range(layout, bucket, start, end), all.with_item_at(bucket, b[start..end]))
+
+  after = with_range(layout, bucket, start, end)
+  from = layout.end(bucket - 1)
+  to = layout.start(bucket + 1)
+  unfold carries(a, layout, all)
+  unfold is_wiped(a, layout)
+  placement.stays_ordered(layout, bucket, start, end)
+  prove every k in 0..layout.buckets() + 1 { is_zero(b, after.end(k - 1), after.start(k)) } by {
+    if k < bucket or k > bucket + 1 {
+      placement.neighbors_shield(layout, bucket, if k < bucket { k } else { k - 1 })
+      zeros_are_kept(a, b, from, to, layout.end(k - 1), layout.start(k))
+    }
+  }
+
+  prove every k in 0..layout.buckets() {
+    runs(b, after)[k] == all.with_item_at(bucket, b[start..end])[k]
+  } by {
+    images.run_of(a, layout, k)
+    images.run_of(b, after, k)
+    if k != bucket {
+      placement.neighbors_shield(layout, bucket, k)
+      run_is_kept(a, b, from, to, layout.start(k), layout.end(k))
+    }
+  }
+
+  prove is_wiped(b, after) and runs(b, after) == all.with_item_at(bucket, b[start..end])
+}
+
+pub proof fn bucket_is_moved(
+  a: [u8],
+  b: [u8],
+  layout: Directory,
+  all: [List<u8>],
+  bucket: Int,
+  to: Int,
+) {
+  require carries(a, layout, all), 0 <= bucket < layout.buckets()
+  require layout.end(bucket - 1) <= to, to + layout.size(bucket) <= layout.start(bucket + 1)
+  require is_slid(a, b, layout.start(bucket), layout.end(bucket), to - layout.start(bucket))
+  claim carries(b, with_start(layout, bucket, to), all)
+
+  end = to + layout.size(bucket)
+  window(a, layout, all, bucket)
+  bucket_is_rewritten(a, b, layout, all, bucket, to, end)
+  prove b[to..end] == all[bucket]
+  prove all.with_item_at(bucket, b[to..end]) == all
+  prove with_range(layout, bucket, to, end) == with_start(layout, bucket, to)
+}
