@@ -96,22 +96,26 @@ pub fn entry(bucket: Int) -> Int { header_size + bucket * entry_size }
 pub fn Image.home(self, bucket: Int) -> Int { @region_start() + bucket * home_spacing }
 
 pub fn Image.start(self, bucket: Int) -> Size {
-  claim if 0 <= bucket < @buckets { result == @directory().starts[bucket] } by {
-    images.entry_of(@bytes, bucket)
-  }
+  proved require 0 <= bucket < @buckets
+  claim never panics
+  claim result == @directory().start(bucket) by { images.entry_of(@bytes, bucket) }
 
   @load(entry(bucket))
 }
 
 pub fn Image.size(self, bucket: Int) -> Size {
-  claim if 0 <= bucket < @buckets { result == @directory().sizes[bucket] } by {
-    images.entry_of(@bytes, bucket)
-  }
+  proved require 0 <= bucket < @buckets
+  claim never panics
+  claim result == @directory().size(bucket) by { images.entry_of(@bytes, bucket) }
 
   @load(entry(bucket) + 4)
 }
 
-pub fn Image.end(self, bucket: Int) -> Int { @start(bucket) + @size(bucket) }
+pub fn Image.end(self, bucket: Int) -> Int {
+  proved require 0 <= bucket < @buckets
+
+  @start(bucket) + @size(bucket)
+}
 
 pub fn Image.set_start(edit self, bucket: Int, start: Int) {
   proved require 0 <= bucket < @buckets

@@ -9,9 +9,14 @@
 //
 // A change visits only the buckets around it, and moves each byte at most once.
 
+import ./definition { total_from }
 import ./format { Extent, Image }
-import ./proofs/moves { carries, is_rearranged, is_tidy, runs_of, same_header }
-import ./proofs/placement { spare, with_start }
+import ./proofs/moves {
+  carries, is_place, is_rearranged, is_resize, is_split, is_tidy, runs_of, same_header,
+}
+import ./proofs/placement {
+  is_pushed_earlier, is_pushed_later, room, spare, with_range, with_start,
+}
 
 // Gives a block's place a new size, which the region has to have room for. The caller then has to
 // overwrite all of it. Returns where it now starts, and how many bytes of other blocks moved.
@@ -25,10 +30,53 @@ pub fn resize(edit image: Image, bucket: Int, place: Extent, size: Int) -> (Int,
 }
 
 fn grow(edit image: Image, bucket: Int, place: Extent, growth: Int) -> (Int, Int) {
+  proved require is_place(image.bytes, bucket, place.start, place.end)
+  proved require 0 < growth <= room(image.directory())
+  claim never panics
+  claim is_resize(
+    old image.bytes,
+    image.bytes,
+    bucket,
+    place.start,
+    place.end,
+    result.0,
+    place.end - place.start + growth,
+  )
+  claim result.1 >= 0 and result.1 <= 3 * image.bytes.size
+
+  spec before = image.directory()
+  proof placement.spare_falls(before, bucket)
+  proof placement.total_is_positive(before.sizes, 0)
   (forward, moved_after) = push_later(edit image, bucket, growth)
+  spec middle = image.directory()
   back = growth - forward
   moved_before = push_earlier(edit image, bucket, back)
+  spec pushed = image.bytes
+  spec layout = image.directory()
+  prove layout.start(bucket) == before.start(bucket)
+  prove layout.end(bucket - 1) <= before.start(bucket) - back by {
+    if bucket > 0 { placement.total_step(before.sizes, bucket - 1) }
+  }
+
+  prove before.end(bucket) + forward <= layout.start(bucket + 1)
+  proof placement.in_region(layout, bucket)
   moved_within = split(edit image, bucket, place, -back, forward)
+  proof {
+    moves.bucket_is_split(
+      pushed,
+      image.bytes,
+      layout,
+      runs_of(pushed),
+      bucket,
+      place.start,
+      place.end,
+      -back,
+      forward,
+    )
+    placement.growing_keeps_rule(before, middle, layout, bucket, forward, back)
+    placement.total_is_resized(before.sizes, bucket, before.size(bucket) + growth, 0)
+  }
+
   (place.start - back, moved_before + moved_within + moved_after)
 }
 
@@ -44,6 +92,37 @@ fn shrink(edit image: Image, bucket: Int, place: Extent, loss: Int) -> (Int, Int
 
 // Shifts the parts of a bucket that come before and after a place, each by its own amount.
 fn split(edit image: Image, bucket: Int, place: Extent, front_shift: Int, rear_shift: Int) -> Int {
+  spec before = (old image).directory()
+  proved require 0 <= bucket < image.buckets
+  proved require before.low
+    <= before.start(bucket)
+    <= place.start
+    <= place.end
+    <= before.end(bucket)
+    <= before.high
+  proved require before.low <= before.start(bucket) + front_shift
+    and before.end(bucket) + rear_shift <= before.high
+  proved require place.start + front_shift <= place.end + min(rear_shift, 0)
+  claim never panics
+  claim same_header(old image.bytes, image.bytes)
+  claim image.directory() == with_range(
+    before,
+    bucket,
+    before.start(bucket) + front_shift,
+    before.end(bucket) + rear_shift,
+  )
+  claim is_split(
+    old image.bytes,
+    image.bytes,
+    before.start(bucket),
+    place.start,
+    place.end,
+    before.end(bucket),
+    front_shift,
+    rear_shift,
+  )
+  claim 0 <= result <= image.bytes.size
+
   start = image.start(bucket)
   end = image.end(bucket)
   image.set_start(bucket, start + front_shift)
@@ -53,16 +132,49 @@ fn split(edit image: Image, bucket: Int, place: Extent, front_shift: Int, rear_s
 
 // Frees up to `wanted` bytes just after a bucket. Returns how many it could, and how many moved.
 fn push_later(edit image: Image, bucket: Int, wanted: Int) -> (Int, Int) {
+  proved require is_tidy(image.bytes)
+    and 0 <= bucket < image.buckets
+    and 0 <= wanted <= image.bytes.size
+  claim never panics
+  claim is_rearranged(old image.bytes, image.bytes)
+  claim result.0 == min(wanted, spare((old image).directory(), bucket))
+  claim is_pushed_later((old image).directory(), image.directory(), bucket, result.0)
+  claim 0 <= result.1 <= image.bytes.size
+
+  spec before = image.directory()
+  proof placement.spare_falls(before, bucket)
   var last = bucket, free = gap_after(image, bucket)
   while free < wanted and last + 1 < image.buckets {
+    invariant bucket <= last < image.buckets
+      and free == spare(before, bucket) - spare(before, last + 1)
+    invariant spare(before, bucket) - spare(before, last) <= wanted
+      and 0 <= free <= before.start(last + 1)
+
     last += 1
+    proof placement.spare_falls(before, last)
     free += gap_after(image, last)
+  }
+
+  proof {
+    placement.spare_falls(before, last)
+    placement.spare_is_sorted(before, last)
+    placement.spare_is_sorted(before, last + 1)
   }
 
   // The furthest bucket goes first, so that each moves into free space.
   freed = min(free, wanted)
   var moved = 0, end = image.end(last) + gap_after(image, last) - (free - freed)
   for later in reverse bucket + 1..last + 1 {
+    invariant is_rearranged(old image.bytes, image.bytes)
+    invariant end == before.high - total_from(before.sizes, later) - (spare(before, bucket) - freed)
+    invariant end <= image.directory().start(later) and 0 <= moved <= before.high - end and end >= 0
+    invariant every k in 0..image.buckets {
+      spare(image.directory(), k)
+        == if later <= k <= last { spare(before, bucket) - freed } else { spare(before, k) }
+    }
+
+    proof placement.spare_falls(before, later)
+    prove image.directory().end(later - 1) == before.end(later - 1)
     end -= image.size(later)
     moved += relocate(edit image, later, end)
   }
@@ -72,14 +184,49 @@ fn push_later(edit image: Image, bucket: Int, wanted: Int) -> (Int, Int) {
 
 // Frees `wanted` bytes just before a bucket, and returns how many moved.
 fn push_earlier(edit image: Image, bucket: Int, wanted: Int) -> Int {
+  proved require is_tidy(image.bytes) and 0 <= bucket < image.buckets
+  proved require 0 <= wanted <= room(image.directory()) - spare(image.directory(), bucket)
+  claim never panics
+  claim is_rearranged(old image.bytes, image.bytes)
+  claim is_pushed_earlier((old image).directory(), image.directory(), bucket, wanted)
+  claim 0 <= result <= image.bytes.size
+
+  spec before = image.directory()
+  spec target = spare(before, bucket) + wanted
+  proof placement.spare_falls(before, bucket)
+  proof placement.total_is_positive(before.sizes, 0)
   var first = bucket, start = image.start(bucket) - wanted
   while first > 0 and image.end(first - 1) > start {
+    invariant 0 <= first <= bucket
+      and start == before.high - total_from(before.sizes, first) - target
+    invariant spare(before, bucket) <= spare(before, first) <= target
+      and before.start(first) >= before.low
+
     first -= 1
+    proof placement.spare_falls(before, first)
     start -= image.size(first)
+  }
+
+  proof {
+    placement.spare_is_sorted(before, first)
+    placement.spare_falls(before, first)
+    if first > 0 {
+      placement.spare_falls(before, first - 1)
+      placement.spare_is_sorted(before, first - 1)
+    }
   }
 
   var moved = 0
   for earlier in first..bucket {
+    invariant is_rearranged(old image.bytes, image.bytes)
+    invariant start == before.high - total_from(before.sizes, earlier) - target
+    invariant image.directory().end(earlier - 1) <= start <= before.high and 0 <= moved <= start
+    invariant every k in 0..image.buckets {
+      spare(image.directory(), k) == if first <= k < earlier { target } else { spare(before, k) }
+    }
+
+    proof placement.spare_falls(before, earlier)
+    prove image.directory().start(earlier + 1) == before.start(earlier + 1)
     moved += relocate(edit image, earlier, start)
     start += image.size(earlier)
   }
@@ -131,6 +278,10 @@ fn advance_earlier(edit image: Image, bucket: Int, old_start: Int) -> Int {
 }
 
 fn gap_after(image: Image, bucket: Int) -> Int {
+  proved require 0 <= bucket < image.buckets
+  claim never panics
+  claim result == image.directory().start(bucket + 1) - image.directory().end(bucket)
+
   next = if bucket + 1 < image.buckets { image.start(bucket + 1) } else { image.bytes.size }
   next - image.end(bucket)
 }

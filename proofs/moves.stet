@@ -227,3 +227,142 @@ pub proof fn bucket_is_moved(
   prove all.with_item_at(bucket, b[to..end]) == all
   prove with_range(layout, bucket, to, end) == with_start(layout, bucket, to)
 }
+
+// The parts of a bucket before and after a place have each been shifted.
+pub spec fn is_split(
+  before: [u8],
+  after: [u8],
+  start: Int,
+  place_start: Int,
+  place_end: Int,
+  end: Int,
+  front_shift: Int,
+  rear_shift: Int,
+) -> Bool {
+  opaque
+
+  0 <= start <= place_start <= place_end <= end <= before.size
+    and after.size == before.size
+    and every at in directory(before).low..after.size {
+      after[at]
+        == if start <= at - front_shift < place_start {
+          before[at - front_shift]
+        } else if place_end <= at - rear_shift < end {
+          before[at - rear_shift]
+        } else if start <= at < place_start or place_end <= at < end {
+          0
+        } else {
+          before[at]
+        }
+    }
+}
+
+// In one bucket, the place that's `offset` bytes in has a new size, and may now hold anything.
+pub spec fn is_resized(
+  before: [List<u8>],
+  after: [List<u8>],
+  bucket: Int,
+  offset: Int,
+  old_size: Int,
+  size: Int,
+) -> Bool {
+  opaque
+
+  0 <= bucket < before.size
+    and after.size == before.size
+    and after == before.with_item_at(bucket, after[bucket])
+    and 0 <= offset
+    and 0 <= size
+    and 0 <= old_size
+    and offset + old_size <= before[bucket].size
+    and after[bucket].size == before[bucket].size - old_size + size
+    and after[bucket][..offset] == before[bucket][..offset]
+    and after[bucket][offset + size..] == before[bucket][offset + old_size..]
+}
+
+// A place that shrinks has to have been wiped, since some of it may become slack.
+pub proof fn bucket_is_split(
+  a: [u8],
+  b: [u8],
+  layout: Directory,
+  all: [List<u8>],
+  bucket: Int,
+  place_start: Int,
+  place_end: Int,
+  front_shift: Int,
+  rear_shift: Int,
+) {
+  spec start = layout.start(bucket) + front_shift
+  spec end = layout.end(bucket) + rear_shift
+  spec after = with_range(layout, bucket, start, end)
+
+  require carries(a, layout, all), 0 <= bucket < layout.buckets()
+  require is_split(
+    a,
+    b,
+    layout.start(bucket),
+    place_start,
+    place_end,
+    layout.end(bucket),
+    front_shift,
+    rear_shift,
+  )
+  require layout.end(bucket - 1) <= start,
+    end <= layout.start(bucket + 1),
+    place_start + front_shift <= place_end + rear_shift
+  require is_zero(a, place_start, place_end) or (front_shift <= 0 and rear_shift >= 0)
+
+  claim carries(b, after, runs(b, after))
+  claim is_resized(
+    all,
+    runs(b, after),
+    bucket,
+    place_start - layout.start(bucket),
+    place_end - place_start,
+    place_end + rear_shift - place_start - front_shift,
+  )
+
+  was = layout.start(bucket)
+  from = was + front_shift
+  to = layout.end(bucket) + rear_shift
+  unfold is_split(a, b, was, place_start, place_end, layout.end(bucket), front_shift, rear_shift)
+  window(a, layout, all, bucket)
+
+  // This is `a` with the header and the directory of `b`.
+  base = b[..layout.low] + a[layout.low..]
+  region_is_kept(a, base, layout, all)
+  prove is_zero(b, layout.end(bucket - 1), from)
+  prove is_zero(b, to, layout.start(bucket + 1))
+  bucket_is_rewritten(base, b, layout, all, bucket, from, to)
+  prove b[from..to][..place_start - was] == all[bucket][..place_start - was]
+  prove b[from..to][place_end + rear_shift - from..] == all[bucket][place_end - was..]
+}
+
+// The whole of a change to the layout, which leaves a place with a new size at `start`.
+pub spec fn is_resize(
+  before: [u8],
+  after: [u8],
+  bucket: Int,
+  place_start: Int,
+  place_end: Int,
+  start: Int,
+  size: Int,
+) -> Bool {
+  offset = place_start - directory(before).start(bucket)
+  0 <= bucket < directory(before).buckets()
+    and same_header(before, after)
+    and is_tidy(after)
+    and directory(after).follows_rule()
+    and placement.room(directory(after))
+      == placement.room(directory(before)) + (place_end - place_start) - size
+    and start == directory(after).start(bucket) + offset
+    and is_resized(runs_of(before), runs_of(after), bucket, offset, place_end - place_start, size)
+}
+
+// Every bucket is where the rule puts it, and this is a range in one of them.
+pub spec fn is_place(image: [u8], bucket: Int, start: Int, end: Int) -> Bool {
+  is_tidy(image)
+    and directory(image).follows_rule()
+    and 0 <= bucket < directory(image).buckets()
+    and directory(image).start(bucket) <= start <= end <= directory(image).end(bucket)
+}
