@@ -187,7 +187,11 @@ pub fn Image.write_block(edit self, start: Int, name: [u8], contents: [u8]) {
   @bytes[block.contents..block.end].copy_from(contents)
 }
 
-pub fn Image.wipe(edit self, start: Int, end: Int) { @bytes[start..end].fill(0) }
+pub fn Image.wipe(edit self, start: Int, end: Int) {
+  claim same_outside(old @bytes, @bytes, start, end) and every at in start..end { @bytes[at] == 0 }
+
+  @bytes[start..end].fill(0)
+}
 
 // Moves a range of bytes, back if the shift is negative, and wipes what that uncovers. Returns how
 // many bytes moved.

@@ -9,23 +9,34 @@
 //
 // A change visits only the buckets around it, and moves each byte at most once.
 
-import ./definition { total_from }
+import ./definition { Directory, is_zero, total_from }
 import ./format { Extent, Image }
 import ./proofs/moves {
   carries, is_place, is_rearranged, is_resize, is_split, is_tidy, runs_of, same_header,
 }
 import ./proofs/placement {
-  is_pushed_earlier, is_pushed_later, room, spare, with_range, with_start,
+  is_pushed_earlier, is_pushed_later, room, same_sizes, spare, with_range, with_start,
 }
+import ./proofs/shrinking { advance, is_advanced, is_placed_but, is_planned }
+import ./proofs/words { same_outside }
 
 // Gives a block's place a new size, which the region has to have room for. The caller then has to
 // overwrite all of it. Returns where it now starts, and how many bytes of other blocks moved.
 pub fn resize(edit image: Image, bucket: Int, place: Extent, size: Int) -> (Int, Int) {
+  proved require is_place(image.bytes, bucket, place.start, place.end)
+  proved require 0 <= size <= room(image.directory()) + (place.end - place.start)
+  claim never panics
+  claim is_resize(old image.bytes, image.bytes, bucket, place.start, place.end, result.0, size)
+  claim 0 <= result.1 <= 3 * image.bytes.size
+
+  proof placement.spare_falls(image.directory(), bucket)
+  proof placement.total_is_positive(image.directory().sizes, 0)
   if size > place.size() { return grow(edit image, bucket, place, size - place.size()) }
   if size < place.size() {
     return shrink(edit image, bucket, place, place.size() - size)
   }
 
+  proof moves.place_is_written(image.bytes, image.bytes, bucket, place.start, place.end)
   (place.start, 0)
 }
 
@@ -81,12 +92,63 @@ fn grow(edit image: Image, bucket: Int, place: Extent, growth: Int) -> (Int, Int
 }
 
 fn shrink(edit image: Image, bucket: Int, place: Extent, loss: Int) -> (Int, Int) {
+  proved require is_place(image.bytes, bucket, place.start, place.end)
+  proved require 0 < loss <= place.end - place.start
+  claim never panics
+  claim is_resize(
+    old image.bytes,
+    image.bytes,
+    bucket,
+    place.start,
+    place.end,
+    result.0,
+    place.end - place.start - loss,
+  )
+  claim 0 <= result.1 <= 3 * image.bytes.size
+
+  spec before = image.directory()
+  proof placement.in_region(before, bucket)
   image.wipe(place.start, place.end)
+  spec wiped = image.bytes
+  proof moves.place_is_written(old image.bytes, wiped, bucket, place.start, place.end)
+
   old_start = image.start(bucket)
   forward = plan_advance(edit image, bucket, loss)
+  spec planned = image.bytes
+  proof moves.region_is_kept(wiped, planned, before, runs_of(wiped))
+  proof shrinking.shrinking_keeps_rule(before, image.directory(), bucket, loss)
+  prove is_zero(planned, place.start, place.end)
+
   moved_within = split(edit image, bucket, place, forward, forward - loss)
-  moved_before = advance_earlier(edit image, bucket, old_start)
+  proof moves.bucket_is_split(
+    planned,
+    image.bytes,
+    before,
+    runs_of(wiped),
+    bucket,
+    place.start,
+    place.end,
+    forward,
+    forward - loss,
+  )
+
+  moved_before = advance_earlier(edit image, bucket, old_start, proof_only(before))
   moved_after = pull_later(edit image, bucket)
+  proof {
+    size = place.end - place.start
+    moves.resized_twice(
+      runs_of(old image.bytes),
+      runs_of(wiped),
+      runs_of(image.bytes),
+      bucket,
+      place.start - old_start,
+      size,
+      size,
+      size - loss,
+    )
+    placement.total_is_resized(before.sizes, bucket, before.size(bucket) - loss, 0)
+  }
+
   (place.start + forward, moved_before + moved_within + moved_after)
 }
 
@@ -236,13 +298,29 @@ fn push_earlier(edit image: Image, bucket: Int, wanted: Int) -> Int {
 
 // Brings the buckets after this one back toward their homes, and returns how many bytes moved.
 fn pull_later(edit image: Image, bucket: Int) -> Int {
+  proved require is_tidy(image.bytes) and 0 <= bucket < image.buckets
+  proved require is_placed_but(image.directory(), bucket + 1)
+  claim never panics
+  claim is_rearranged(old image.bytes, image.bytes) and image.directory().follows_rule()
+  claim image.directory().start(bucket) == (old image).directory().start(bucket)
+  claim 0 <= result <= image.bytes.size
+
+  proof placement.in_region(image.directory(), bucket)
   var moved = 0
   for later in bucket + 1..image.buckets {
+    invariant is_rearranged(old image.bytes, image.bytes)
+      and is_placed_but(image.directory(), later)
+    invariant image.directory().start(bucket) == (old image).directory().start(bucket)
+    invariant 0 <= moved <= image.directory().end(later - 1) <= image.bytes.size
+
+    proof placement.in_region(image.directory(), later)
+    proof shrinking.pull(image.directory(), later)
     to = max(image.home(later), image.end(later - 1))
     if to >= image.start(later) { break }
     moved += relocate(edit image, later, to)
   }
 
+  proof shrinking.all_are_placed(image.directory())
   moved
 }
 
@@ -251,11 +329,41 @@ fn pull_later(edit image: Image, bucket: Int) -> Int {
 // it, but their bytes have to move in the opposite order. So this only writes the earlier buckets'
 // new starts in the directory, and `advance_earlier` has to follow it.
 fn plan_advance(edit image: Image, bucket: Int, freed: Int) -> Int {
+  spec before = (old image).directory()
+  proved require is_tidy(image.bytes) and before.follows_rule()
+  proved require 0 <= bucket < image.buckets and 0 <= freed <= before.size(bucket)
+  claim never panics
+  claim result == advance(before, freed, bucket)
+    and is_planned(before, image.directory(), freed, bucket)
+  claim same_outside(old image.bytes, image.bytes, 16, before.low)
+    and same_header(old image.bytes, image.bytes)
+
+  spec layout = image.directory()
   var first = bucket
   while first > 0 and gap_after(image, first - 1) == 0 { first -= 1 }
 
+  prove every k in -1..first { advance(layout, freed, k) == 0 } by {
+    if k >= 0 {
+      placement.spare_falls(layout, first - 1)
+      placement.spare_is_sorted(layout, first - 1)
+      shrinking.stays_if_spare(layout, freed, k)
+    }
+  }
+
   var shift = 0
   for each in first..bucket + 1 {
+    invariant shift == advance(layout, freed, each - 1)
+    invariant is_planned(layout, image.directory(), freed, min(each, bucket))
+    invariant same_outside(old image.bytes, image.bytes, 16, layout.low)
+      and same_header(old image.bytes, image.bytes)
+
+    proof {
+      unfold advance(layout, freed, each)
+      placement.in_region(layout, bucket)
+      if each < bucket { placement.in_order(layout, each, bucket) }
+      placement.in_region(layout, each)
+    }
+
     shift = max(shift, min(freed, image.home(each) - image.start(each)))
     if each < bucket { image.set_start(each, image.start(each) + shift) }
   }
@@ -265,15 +373,56 @@ fn plan_advance(edit image: Image, bucket: Int, freed: Int) -> Int {
 
 // Moves the earlier buckets' bytes to where `plan_advance` put them, and returns how many moved.
 // Those that move were touching, so each used to end where the next used to start.
-fn advance_earlier(edit image: Image, bucket: Int, old_start: Int) -> Int {
+fn advance_earlier(
+  edit image: Image,
+  bucket: Int,
+  old_start: Int,
+  before: ProofOnly<Directory>,
+) -> Int {
+  spec plan = (old image).directory()
+  spec unmoved = with_range(before, bucket, plan.start(bucket), plan.end(bucket))
+  proved require 0 <= bucket < image.buckets
+    and moves.suits(before, image.bytes)
+    and old_start == before.start(bucket)
+  proved require carries(image.bytes, unmoved, definition.runs(image.bytes, unmoved))
+    and same_sizes(unmoved, plan)
+  proved require is_advanced(before, plan, bucket) and 0 <= old_start <= plan.start(bucket)
+  proved require every k in bucket + 1..image.buckets { plan.start(k) == before.start(k) }
+  claim never panics
+  claim same_header(old image.bytes, image.bytes) and image.directory() == plan
+  claim carries(image.bytes, plan, definition.runs(old image.bytes, unmoved))
+  claim 0 <= result <= image.bytes.size
+
+  // This is where the bytes really are.
+  spec layout = image.directory()
+  spec var lying = with_range(before, bucket, layout.start(bucket), layout.end(bucket))
+  spec all = definition.runs(image.bytes, lying)
+  proof placement.in_region(lying, bucket)
   var moved = 0, old_end = old_start
   for earlier in reverse 0..bucket {
+    invariant same_header(old image.bytes, image.bytes) and image.directory() == layout
+    invariant carries(image.bytes, lying, all) and same_sizes(lying, layout)
+    invariant every k in 0..image.buckets {
+      lying.start(k) == if k < earlier { before.start(k) } else { layout.start(k) }
+    }
+
+    invariant old_end == before.start(earlier)
+      and 0 <= old_end
+      and 0 <= moved <= image.bytes.size - old_end
+
+    proof shrinking.earlier_stay(before, layout, bucket, earlier)
+    proof placement.in_region(lying, earlier)
     shift = image.end(earlier) - old_end
     if shift <= 0 { break }
+    spec was = image.bytes
     moved += image.slide(old_end - image.size(earlier), old_end, shift)
+    proof moves.bucket_is_moved(was, image.bytes, lying, all, earlier, layout.start(earlier))
+    spec lying = with_start(lying, earlier, layout.start(earlier))
     old_end -= image.size(earlier)
   }
 
+  prove every k in 0..image.buckets { lying.starts[k] == layout.starts[k] }
+  prove lying == layout
   moved
 }
 

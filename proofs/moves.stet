@@ -366,3 +366,34 @@ pub spec fn is_place(image: [u8], bucket: Int, start: Int, end: Int) -> Bool {
     and 0 <= bucket < directory(image).buckets()
     and directory(image).start(bucket) <= start <= end <= directory(image).end(bucket)
 }
+
+// Writing inside a bucket changes just that place.
+pub proof fn place_is_written(a: [u8], b: [u8], bucket: Int, start: Int, end: Int) {
+  require is_place(a, bucket, start, end), same_outside(a, b, start, end)
+  claim is_resize(a, b, bucket, start, end, start, end - start) and directory(b) == directory(a)
+
+  layout = directory(a)
+  from = layout.start(bucket)
+  to = layout.end(bucket)
+  window(a, layout, runs_of(a), bucket)
+  directory_is_kept(a, b, start, end)
+  bucket_is_rewritten(a, b, layout, runs_of(a), bucket, from, to)
+  prove with_range(layout, bucket, from, to) == layout
+  prove b[from..to][..start - from] == a[from..to][..start - from]
+  prove b[from..to][end - from..] == a[from..to][end - from..]
+}
+
+pub proof fn resized_twice(
+  a: [List<u8>],
+  b: [List<u8>],
+  c: [List<u8>],
+  bucket: Int,
+  offset: Int,
+  first: Int,
+  second: Int,
+  third: Int,
+) {
+  require is_resized(a, b, bucket, offset, first, second),
+    is_resized(b, c, bucket, offset, second, third)
+  claim is_resized(a, c, bucket, offset, first, third)
+}

@@ -1,0 +1,148 @@
+// Lemmas about where the buckets go when one of them gets smaller.
+
+import ../definition { Directory, total_from }
+import ./placement { is_ordered, same_sizes, spare, with_range, with_start }
+
+// How far forward a bucket goes when it or a later one gives up `freed` bytes.
+pub spec fn advance(layout: Directory, freed: Int, bucket: Int) -> Int {
+  opaque
+
+  decreases bucket + 1
+  claim 0 <= result <= max(freed, 0)
+
+  if bucket < 0 { return 0 }
+  max(advance(layout, freed, bucket - 1), min(freed, layout.home(bucket) - layout.start(bucket)))
+}
+
+// The directory has the new starts of the buckets before this one.
+pub spec fn is_planned(before: Directory, plan: Directory, freed: Int, bucket: Int) -> Bool {
+  same_sizes(before, plan) and every k in 0..before.buckets() {
+    plan.start(k) == before.start(k) + if k < bucket { advance(before, freed, k) } else { 0 }
+  }
+}
+
+// Only a bucket that's backed up from the region's end goes forward.
+pub proof fn stays_if_spare(layout: Directory, freed: Int, bucket: Int) {
+  require is_ordered(layout),
+    layout.follows_rule(),
+    0 <= bucket < layout.buckets(),
+    spare(layout, bucket) > 0
+  decreases bucket
+  claim advance(layout, freed, bucket) == 0
+
+  prove layout.is_placed(bucket)
+
+  if bucket > 0 {
+    placement.spare_falls(layout, bucket - 1)
+    stays_if_spare(layout, freed, bucket - 1)
+  }
+}
+
+// Each bucket before this one goes forward, no further than the next, and only if it touches that.
+pub spec fn is_advanced(before: Directory, after: Directory, bucket: Int) -> Bool {
+  opaque
+
+  every k in 0..bucket { advances(before, after, k) }
+}
+
+pub spec fn advances(before: Directory, after: Directory, bucket: Int) -> Bool {
+  shift = after.start(bucket) - before.start(bucket)
+  0 <= shift <= after.start(bucket + 1) - before.start(bucket + 1)
+    and before.end(bucket) <= before.start(bucket + 1)
+    and (shift == 0 or before.end(bucket) == before.start(bucket + 1))
+}
+
+pub proof fn earlier_stay(before: Directory, after: Directory, bucket: Int, still: Int) {
+  require is_advanced(before, after, bucket), 0 <= still < bucket
+  decreases still
+  claim advances(before, after, still)
+  claim if after.start(still) == before.start(still) {
+    every k in 0..still { after.start(k) == before.start(k) }
+  }
+
+  unfold is_advanced(before, after, bucket)
+  if still > 0 { earlier_stay(before, after, bucket, still - 1) }
+}
+
+// Every bucket is where the rule puts it, except that this one may be too far on.
+pub spec fn is_placed_but(layout: Directory, bucket: Int) -> Bool {
+  opaque
+
+  (every k in 0..layout.buckets() { k == bucket or layout.is_placed(k) })
+    and (bucket == layout.buckets() or layout.start(bucket) >= layout.place(bucket))
+}
+
+pub proof fn shrinking_keeps_rule(before: Directory, plan: Directory, bucket: Int, freed: Int) {
+  spec forward = advance(before, freed, bucket)
+  spec after =
+    with_range(plan, bucket, before.start(bucket) + forward, before.end(bucket) + forward - freed)
+
+  require is_planned(before, plan, freed, bucket),
+    0 <= bucket < before.buckets(),
+    0 <= freed <= before.size(bucket)
+  require is_ordered(before), before.follows_rule()
+
+  claim is_advanced(before, after, bucket)
+  claim is_placed_but(after, bucket + 1)
+
+  shift = advance(before, freed, bucket)
+  size = before.size(bucket) - freed
+  shrunk =
+    with_range(plan, bucket, before.start(bucket) + shift, before.end(bucket) + shift - freed)
+  prove shrunk.sizes == before.sizes.with_item_at(bucket, size)
+  prove every k in 0..bucket { advances(before, shrunk, k) } by {
+    placement.spare_falls(before, k)
+    unfold advance(before, freed, k + 1)
+    if spare(before, k) > 0 { stays_if_spare(before, freed, k) }
+  }
+
+  prove every k in 0..shrunk.buckets() {
+    if k == bucket + 1 { shrunk.start(k) >= shrunk.place(k) } else { shrunk.is_placed(k) }
+  } by {
+    prove before.is_placed(k)
+    unfold before.is_placed(k)
+    unfold shrunk.is_placed(k)
+    unfold advance(before, freed, k)
+    placement.total_is_resized(before.sizes, bucket, size, k)
+    placement.spare_falls(before, k)
+    if k > 0 { placement.spare_falls(before, k - 1) }
+    if k > 0 and spare(before, k - 1) > 0 { stays_if_spare(before, freed, k - 1) }
+    cases k < bucket, k == bucket, k == bucket + 1, k == 0
+  }
+}
+
+// Pulling one bucket back can only leave the next one out of place.
+pub proof fn pull(layout: Directory, bucket: Int) {
+  spec to = max(layout.home(bucket), layout.end(bucket - 1))
+
+  require is_ordered(layout),
+    layout.starts.size == layout.buckets(),
+    0 < bucket < layout.buckets(),
+    is_placed_but(layout, bucket)
+
+  claim if to >= layout.start(bucket) { is_placed_but(layout, layout.buckets()) }
+  claim if to < layout.start(bucket) { is_placed_but(with_start(layout, bucket, to), bucket + 1) }
+
+  wanted = max(layout.home(bucket), layout.end(bucket - 1))
+  after = with_start(layout, bucket, wanted)
+  unfold is_placed_but(layout, bucket)
+  placement.spare_falls(layout, bucket)
+  if wanted >= layout.start(bucket) {
+    prove layout.is_placed(bucket)
+  } else {
+    prove every k in 0..after.buckets() {
+      if k == bucket + 1 { after.start(k) >= after.place(k) } else { after.is_placed(k) }
+    } by {
+      prove k == bucket or layout.is_placed(k)
+      unfold layout.is_placed(k)
+      unfold after.is_placed(k)
+    }
+  }
+}
+
+pub proof fn all_are_placed(layout: Directory) {
+  require is_ordered(layout), layout.buckets() > 0
+  claim if is_placed_but(layout, layout.buckets()) { layout.follows_rule() }
+
+  placement.spare_falls(layout, 0)
+}
