@@ -11,10 +11,12 @@
 // bytes into the region, and layout.stet says where it really starts.
 
 import xxh
-import ./definition { Directory, buckets_for, directory, word }
+import ./definition { Directory, buckets_for, directory, is_canonical, lookup, word }
 import ./proofs/images
 import ./proofs/moves { is_slid, same_header }
 import ./proofs/placement { with_size, with_start }
+import ./proofs/runs
+import ./proofs/search { has_passed, is_spot }
 import ./proofs/words { same_outside }
 
 pub const magic = "HNP1"
@@ -164,10 +166,27 @@ pub fn Image.contents(self, block: Extent) -> edit [u8] { @bytes[block.contents.
 
 // Returns the block with this name, or else an empty extent at the place where it would go.
 pub fn Image.search(self, bucket: Int, name: [u8]) -> Extent {
+  proved require is_canonical(@bytes) and bucket == definition.bucket_of(name, @buckets)
+  claim never panics
+  claim terminates
+  claim is_spot(@bytes, name, result.start, result.end)
+  claim if result.start == result.end {
+    lookup(@bytes, name) is none
+  } else {
+    result.contents == result.start + 8 + name.size
+      and result.contents <= result.end
+      and lookup(@bytes, name) == @bytes[result.contents..result.end]
+  }
+
+  proof search.begins(@bytes, name)
   end = @end(bucket)
   var at: Int = @start(bucket)
   while at < end {
+    invariant has_passed(@bytes, name, at)
+
+    proof search.meets(@bytes, name, at)
     block = @block_at(at)
+    prove block.end == runs.block_end(@bytes, at) and @name(block) == runs.block_at(@bytes, at).name
     if not @name(block).less(name) {
       if @name(block) == name { return block }
       break
@@ -176,6 +195,7 @@ pub fn Image.search(self, bucket: Int, name: [u8]) -> Extent {
     at = block.end
   }
 
+  proof if at == end { search.ends(@bytes, name, at) }
   Extent { start: at, contents: at, end: at }
 }
 
