@@ -212,3 +212,8 @@ pub spec fn lookup(image: [u8], name: [u8]) -> List<u8>? {
   bucket = bucket_of(name, buckets_for(image.size))
   named(blocks_in(runs(image, directory(image))[bucket]), name)
 }
+
+// All of an image's blocks, in order of priority.
+pub spec fn blocks_of(image: [u8]) -> List<Stored> {
+  runs(image, directory(image)).flat_map(run => blocks_in(run))
+}

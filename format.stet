@@ -16,7 +16,7 @@ import ./proofs/images
 import ./proofs/moves { is_slid, same_header }
 import ./proofs/placement { with_size, with_start }
 import ./proofs/runs
-import ./proofs/search { has_passed, is_spot }
+import ./proofs/search { has_passed, is_spot, spells }
 import ./proofs/words { same_outside }
 
 pub const magic = "HNP1"
@@ -138,8 +138,14 @@ pub fn Image.set_size(edit self, bucket: Int, size: Int) {
 }
 
 pub fn Image.set_totals(edit self, used: Int, count: Int) {
+  claim same_outside(old @bytes, @bytes, 8, 16)
+    and word(@bytes, 8) == used
+    and word(@bytes, 12) == count
+
   @store(used_field, used)
+  spec halfway = @bytes
   @store(count_field, count)
+  proof words.word_is_kept(halfway, @bytes, 12, 16, 8)
 }
 
 pub fn Image.bucket_of(self, name: [u8]) -> Int {
@@ -200,11 +206,25 @@ pub fn Image.search(self, bucket: Int, name: [u8]) -> Extent {
 }
 
 pub fn Image.write_block(edit self, start: Int, name: [u8], contents: [u8]) {
+  spec end = start + 8 + name.size + contents.size
+  proved require 0 <= start and end <= @bytes.size
+  claim never panics
+  claim same_outside(old @bytes, @bytes, start, end) and spells(@bytes[start..end], name, contents)
+
   @store(start, name.size)
+  spec halfway = @bytes
   @store(start + 4, contents.size)
+  spec sized = @bytes
+  proof words.word_is_kept(halfway, sized, start + 4, start + 8, start)
   block = @block_at(start)
   @bytes[start + block_header_size..block.contents].copy_from(name)
   @bytes[block.contents..block.end].copy_from(contents)
+  proof {
+    words.word_is_kept(sized, @bytes, start + 8, block.end, start)
+    words.word_is_kept(sized, @bytes, start + 8, block.end, start + 4)
+    runs.first_of_part(@bytes, start, block.end)
+    prove @bytes[start + 8..block.contents] == name
+  }
 }
 
 pub fn Image.wipe(edit self, start: Int, end: Int) {

@@ -238,3 +238,13 @@ pub proof fn growing_keeps_rule(
     cases k < bucket, k == bucket, k == bucket + 1, back == 0
   }
 }
+
+pub proof fn total_covers(sizes: [Int], from: Int, bucket: Int) {
+  require every size in sizes { size >= 0 }, 0 <= from <= bucket < sizes.size
+  decreases bucket - from
+  claim sizes[bucket] <= total_from(sizes, from)
+
+  total_step(sizes, from)
+  total_is_positive(sizes, from + 1)
+  if from < bucket { total_covers(sizes, from + 1, bucket) }
+}

@@ -1,0 +1,224 @@
+// Lemmas about a whole request, which replaces what's in the spot for one name.
+
+import ../definition {
+  Stored, are_buckets, block_count, blocks_in, bucket_of, directory, is_bucket, is_canonical,
+  lookup, word,
+}
+import ./images
+import ./moves { is_place, is_resize, is_resized, runs_of }
+import ./placement
+import ./runs
+import ./search { is_spot, spells }
+import ./words { same_outside }
+
+pub spec fn bucket_in(image: [u8], name: [u8]) -> Int {
+  bucket_of(name, directory(image).buckets())
+}
+
+pub proof fn spot_is_place(image: [u8], name: [u8], start: Int, end: Int) {
+  require is_canonical(image), is_spot(image, name, start, end)
+  claim is_place(image, bucket_in(image, name), start, end)
+  claim end - start <= word(image, 8) and (start == end or word(image, 12) > 0)
+
+  bucket = bucket_in(image, name)
+  layout = directory(image)
+  unfold is_canonical(image)
+  images.canonical_bucket(image, bucket)
+  placement.total_covers(layout.sizes, 0, bucket)
+  front = image[layout.start(bucket)..start]
+  rear = image[end..layout.end(bucket)]
+  search.spliced(front, image[start..end], rear, name, lookup(image, name), layout.buckets())
+  prove front + image[start..end] + rear == images.run(image, bucket)
+  prove blocks_in(runs_of(image)[bucket]).size <= block_count(runs_of(image))
+}
+
+// This name has these contents, or none, and every other has what it had.
+pub spec fn is_update(before: [u8], after: [u8], name: [u8], contents: List<u8>?) -> Bool {
+  is_canonical(after)
+    and after.size == before.size
+    and lookup(after, name) == contents
+    and every other: List<u8> {
+      other == name or lookup(after, other) == lookup(before, other)
+    }
+}
+
+// The runs of `after` are those of `before`, with new bytes in the spot for a name.
+spec fn is_spliced(
+  before: [u8],
+  after: [u8],
+  name: [u8],
+  start: Int,
+  end: Int,
+  middle: [u8],
+) -> Bool {
+  bucket = bucket_in(before, name)
+  layout = directory(before)
+  is_spot(before, name, start, end)
+    and after.size == before.size
+    and runs_of(after) == runs_of(before).with_item_at(
+      bucket,
+      before[layout.start(bucket)..start] + middle + before[end..layout.end(bucket)],
+    )
+}
+
+proof fn others_are_kept(
+  a: [u8],
+  b: [u8],
+  name: [u8],
+  start: Int,
+  end: Int,
+  middle: [u8],
+  contents: List<u8>?,
+  other: [u8],
+) {
+  require is_canonical(a),
+    is_spliced(a, b, name, start, end, middle),
+    spells(middle, name, contents),
+    other != name
+  claim lookup(b, other) == lookup(a, other)
+
+  bucket = bucket_in(a, name)
+  buckets = directory(a).buckets()
+  front = a[directory(a).start(bucket)..start]
+  rear = a[end..directory(a).end(bucket)]
+  unfold lookup(a, other)
+  unfold lookup(b, other)
+  if bucket_in(a, other) == bucket {
+    images.canonical_bucket(a, bucket)
+    prove front + a[start..end] + rear == images.run(a, bucket)
+    search.spliced(front, a[start..end], rear, name, lookup(a, name), buckets)
+    search.spliced(front, middle, rear, name, contents, buckets)
+    search.passed_over(
+      blocks_in(front),
+      a[start..end],
+      blocks_in(rear),
+      name,
+      lookup(a, name),
+      other,
+    )
+    search.passed_over(blocks_in(front), middle, blocks_in(rear), name, contents, other)
+  }
+}
+
+proof fn buckets_are_kept(
+  a: [u8],
+  b: [u8],
+  name: [u8],
+  start: Int,
+  end: Int,
+  middle: [u8],
+  contents: List<u8>?,
+) {
+  require is_canonical(a),
+    is_spliced(a, b, name, start, end, middle),
+    spells(middle, name, contents)
+  claim are_buckets(runs_of(b)) and lookup(b, name) == contents
+  claim block_count(runs_of(b)) == word(a, 12) + min(middle.size, 1) - min(end - start, 1)
+
+  bucket = bucket_in(a, name)
+  buckets = directory(a).buckets()
+  front = a[directory(a).start(bucket)..start]
+  rear = a[end..directory(a).end(bucket)]
+  unfold is_canonical(a)
+  unfold are_buckets(runs_of(a))
+  unfold lookup(b, name)
+  images.canonical_bucket(a, bucket)
+  prove front + a[start..end] + rear == images.run(a, bucket)
+  search.spliced(front, a[start..end], rear, name, lookup(a, name), buckets)
+  search.spliced(front, middle, rear, name, contents, buckets)
+}
+
+proof fn resize_splices(a: [u8], b: [u8], name: [u8], start: Int, end: Int, to: Int, size: Int) {
+  require is_canonical(a),
+    is_spot(a, name, start, end),
+    is_resize(a, b, bucket_in(a, name), start, end, to, size)
+  claim 0 <= to <= to + size <= b.size and is_spliced(a, b, name, start, end, b[to..to + size])
+
+  bucket = bucket_in(a, name)
+  offset = start - directory(a).start(bucket)
+  run = images.run(b, bucket)
+  images.canonical_bucket(a, bucket)
+  moves.window(b, directory(b), runs_of(b), bucket)
+  unfold is_resized(runs_of(a), runs_of(b), bucket, offset, end - start, size)
+  prove run[..offset] == a[directory(a).start(bucket)..start]
+  prove run[offset + size..] == a[end..directory(a).end(bucket)]
+  prove run[offset..offset + size] == b[to..to + size]
+  prove run == run[..offset] + run[offset..offset + size] + run[offset + size..]
+}
+
+// In `b`, the spot has been resized and filled. `c` has the new totals too.
+pub proof fn updated(
+  a: [u8],
+  b: [u8],
+  c: [u8],
+  name: [u8],
+  start: Int,
+  end: Int,
+  to: Int,
+  size: Int,
+  contents: List<u8>?,
+) {
+  require is_canonical(a),
+    is_spot(a, name, start, end),
+    is_resize(a, b, bucket_in(a, name), start, end, to, size)
+  require spells(definition.part(b, to, to + size), name, contents)
+  require same_outside(b, c, 8, 16), word(c, 8) == word(a, 8) + size - (end - start)
+  require word(c, 12) == word(a, 12) + min(size, 1) - min(end - start, 1)
+  claim is_update(a, c, name, contents)
+
+  unfold is_canonical(a)
+  unfold is_canonical(c)
+  resize_splices(a, b, name, start, end, to, size)
+  moves.directory_is_kept(b, c, 8, 16)
+  moves.region_is_kept(b, c, directory(b), runs_of(b))
+  unfold moves.carries(c, directory(b), runs_of(b))
+  words.same_items(a, b, 0, 16)
+  words.same_word(a, 4, c, 4)
+  prove c[..4] == a[..4]
+  buckets_are_kept(a, c, name, start, end, b[to..to + size], contents)
+  prove every other: List<u8> { other == name or lookup(c, other) == lookup(a, other) } by {
+    others_are_kept(a, c, name, start, end, b[to..to + size], contents, other)
+  }
+}
+
+// Filling the place that a resize left doesn't undo anything that it did.
+pub proof fn filled(
+  a: [u8],
+  b: [u8],
+  c: [u8],
+  bucket: Int,
+  start: Int,
+  end: Int,
+  to: Int,
+  size: Int,
+) {
+  require is_resize(a, b, bucket, start, end, to, size), same_outside(b, c, to, to + size)
+  claim is_resize(a, c, bucket, start, end, to, size)
+  claim directory(b).low <= to <= to + size <= b.size
+
+  offset = start - directory(a).start(bucket)
+  moves.window(b, directory(b), runs_of(b), bucket)
+  unfold is_resized(runs_of(a), runs_of(b), bucket, offset, end - start, size)
+  moves.place_is_written(b, c, bucket, to, to + size)
+  moves.resized_twice(runs_of(a), runs_of(b), runs_of(c), bucket, offset, end - start, size, size)
+}
+
+// Editing a block's contents where they lie is the same as storing the new ones.
+pub proof fn edited(a: [u8], b: [u8], name: [u8], start: Int, end: Int) {
+  require is_canonical(a), is_spot(a, name, start, end), start < end
+  require same_outside(a, b, start + 8 + name.size, end)
+  claim is_update(a, b, name, definition.part(b, start + 8 + name.size, end))
+
+  middle = start + 8 + name.size
+  spot_is_place(a, name, start, end)
+  moves.place_is_written(a, b, bucket_in(a, name), start, end)
+  runs.first_of_part(a, start, end)
+  runs.first_of_part(b, start, end)
+  words.word_is_kept(a, b, middle, end, 8)
+  words.word_is_kept(a, b, middle, end, 12)
+  words.word_is_kept(a, b, middle, end, start)
+  words.word_is_kept(a, b, middle, end, start + 4)
+  prove word(a, start) == name.size
+  prove b[start + 8..middle] == a[start + 8..middle]
+  updated(a, b, b, name, start, end, start, end - start, b[middle..end])
+}
