@@ -15,6 +15,7 @@ import ./definition { Directory, buckets_for, directory, is_canonical, lookup, w
 import ./proofs/images
 import ./proofs/moves { is_slid, same_header }
 import ./proofs/placement { with_size, with_start }
+import ./proofs/requests
 import ./proofs/runs
 import ./proofs/search { has_passed, is_spot, spells }
 import ./proofs/words { same_outside }
@@ -48,10 +49,23 @@ pub fn bucket_count(size: ImageSize) -> Size {
 
 // Makes an image with no blocks.
 pub fn Image.new(size: ImageSize) -> Image {
+  claim never panics
+  claim result.bytes.size == size and is_canonical(result.bytes)
+  claim every name: List<u8> { lookup(result.bytes, name) is none }
+
   var image = Image { bytes: List.filled(size, u8(0)), buckets: bucket_count(size) }
   image.bytes[..magic.size].copy_from(magic)
   image.store(size_field, size)
-  for bucket in 0..image.buckets { image.set_start(bucket, image.home(bucket)) }
+  proof requests.starts_blank(image.bytes)
+  for bucket in 0..image.buckets {
+    invariant requests.is_blank(image.bytes, bucket)
+
+    spec before = image.bytes
+    image.set_start(bucket, image.home(bucket))
+    proof requests.stays_blank(before, image.bytes, bucket)
+  }
+
+  proof requests.blank_is_canonical(image.bytes)
   image
 }
 
@@ -66,9 +80,9 @@ pub fn Image.unverified(take bytes: List<u8>) -> Image? {
   if image.has_right_header() { image } else { none }
 }
 
-pub fn Image.has_right_header(self) -> Bool {
+fn Image.has_right_header(self) -> Bool {
   size = ImageSize.of(@bytes.size) else return false
-  @bytes.starts_with(magic) and @load(size_field) == size and @buckets == bucket_count(size)
+  @bytes.starts_with(magic) and @load(size_field) == size
 }
 
 pub fn Image.into_bytes(take self) -> List<u8> { take @bytes }

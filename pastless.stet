@@ -3,9 +3,12 @@
 
 pub module
 
-import ./definition { is_canonical }
+import ./definition { is_canonical, lookup }
 import ./format { Extent, Image }
 import ./layout
+import ./proofs/requests { is_update }
+import ./proofs/totals
+import ./proofs/words { same_outside }
 import ./verify
 
 // From 24 bytes to 4 GiB less one, which are the limits of the format.
@@ -14,6 +17,8 @@ pub type ImageSize = format.ImageSize
 pub type BadImage = verify.BadImage
 
 pub type Heap { memory: Image }
+  // Every heap's image is the only one that its blocks allow, even after an edit through `get`.
+  claim is_canonical(@memory.bytes)
 
 // A block needed more bytes than the rest of the blocks leave.
 pub data NoRoom { needed: Int, available: Int }
@@ -30,7 +35,12 @@ pub fn footprint(name: [u8], contents: [u8]) -> Int {
 }
 
 // Makes an empty heap whose image has exactly this many bytes. It never grows.
-pub fn Heap.new(size: ImageSize) -> Heap { Heap { memory: Image.new(size) } }
+pub fn Heap.new(size: ImageSize) -> Heap {
+  claim never panics
+  claim result.image().size == size and every name: List<u8> { result.get(name) is none }
+
+  Heap { memory: Image.new(size) }
+}
 
 // Takes over an image that was saved or exported. It has to be exactly what a heap with those
 // blocks would be, or it could carry hidden data. There's no checksum, so changed contents aren't
@@ -59,7 +69,12 @@ pub fn Heap.count(self) -> Size { @memory.count() }
 pub fn Heap.capacity(self) -> Size { @memory.capacity() }
 
 // The part of the capacity that's free. All of it can go to a single block.
-pub fn Heap.room(self) -> Size { @capacity() - @memory.used() }
+pub fn Heap.room(self) -> Size {
+  claim never panics
+
+  proof totals.header_adds_up(@memory.bytes)
+  @capacity() - @memory.used()
+}
 
 // Returns a block's contents without copying them.
 pub fn Heap.get(self, name: [u8]) -> edit [u8]? {
@@ -69,17 +84,36 @@ pub fn Heap.get(self, name: [u8]) -> edit [u8]? {
 
 pub fn Heap.has(self, name: [u8]) -> Bool { @find(name).size() > 0 }
 
-fn Heap.find(self, name: [u8]) -> Extent { @memory.search(@memory.bucket_of(name), name) }
+fn Heap.find(self, name: [u8]) -> Extent {
+  spec image = @memory.bytes
+  claim never panics
+  claim terminates
+  claim 0 <= result.start <= result.end <= image.size
+  claim if result.start == result.end {
+    lookup(image, name) is none
+  } else {
+    result.start < result.contents <= result.end
+      and lookup(image, name) == image[result.contents..result.end]
+  }
 
-// Whether the image is the only one that its blocks allow. A caller can only get such a heap.
-fn Heap.is_sound(self) -> Bool {
-  if not @memory.has_right_header() { return false }
-  verify.check(@memory) catch _ { return false }
-  true
+  // This is why `get` can lend the contents for editing.
+  claim every edited: List<u8> {
+    if result.start < result.end and same_outside(image, edited, result.contents, result.end) {
+      is_update(image, edited, name, edited[result.contents..result.end])
+    }
+  } by {
+    if result.start < result.end and same_outside(image, edited, result.contents, result.end) {
+      requests.edited(image, edited, name, result.start, result.end)
+    }
+  }
+
+  @memory.search(@memory.bucket_of(name), name)
 }
 
 // The capacity that the block with this name takes up, or 0 if there's none.
-spec fn Heap.taken_by(self, name: [u8]) -> Int { @find(name).size() }
+spec fn Heap.taken_by(self, name: [u8]) -> Int {
+  if lookup(@memory.bytes, name) is some(contents) { 8 + name.size + contents.size } else { 0 }
+}
 
 // Stores a block, in place of any with the same name. Returns how many bytes of other blocks had
 // to move.
@@ -92,13 +126,20 @@ pub fn Heap.put(edit self, name: [u8], contents: [u8]) -> Size fails NoRoom {
   claim if fails { identical(self, old self) }
   claim @image().size == (old self).image().size
 
+  // The block reads back, and no other is changed, lost or added.
+  claim if succeeds { @get(name) == contents }
+  claim every other: List<u8> { other == name or @get(other) == (old self).get(other) }
+
   // So no copy of a block is left anywhere else in memory.
   claim never allocates
+  claim never panics
   claim terminates
-  tested claim if succeeds and (old self).is_sound() { @is_sound() and @get(name) == contents }
 
   bucket = @memory.bucket_of(name)
   place = @memory.search(bucket, name)
+  spec before = @memory.bytes
+  proof totals.header_adds_up(before)
+  proof requests.spot_is_place(before, name, place.start, place.end)
   needed = footprint(name, contents)
   available = @room() + place.size()
   if needed > available { fail NoRoom { needed, available } }
@@ -106,8 +147,15 @@ pub fn Heap.put(edit self, name: [u8], contents: [u8]) -> Size fails NoRoom {
   used = @memory.used() - place.size() + needed
   count = @count() + Int(place.size() == 0)
   (start, moved) = layout.resize(edit @memory, bucket, place, needed)
+  spec resized = @memory.bytes
+  proof requests.filled(before, resized, resized, bucket, place.start, place.end, start, needed)
   @memory.write_block(start, name, contents)
+  spec written = @memory.bytes
+  proof requests.filled(before, resized, written, bucket, place.start, place.end, start, needed)
   @memory.set_totals(used, count)
+  proof requests.updated(
+    before, written, @memory.bytes, name, place.start, place.end, start, needed, contents,
+  )
   moved
 }
 
@@ -118,18 +166,38 @@ pub fn Heap.remove(edit self, name: [u8]) -> Size? {
   claim @room() == (old self).room() + (old self).taken_by(name)
   claim if result is none { identical(self, old self) }
   claim @image().size == (old self).image().size
+
+  // The block is gone, and no other is changed, lost or added.
+  claim @get(name) is none
+  claim every other: List<u8> { other == name or @get(other) == (old self).get(other) }
+
   claim never allocates
+  claim never panics
   claim terminates
-  tested claim if (old self).is_sound() { @is_sound() and @get(name) is none }
 
   bucket = @memory.bucket_of(name)
   place = @memory.search(bucket, name)
   if place.size() == 0 { return none }
 
+  spec before = @memory.bytes
+  proof totals.header_adds_up(before)
+  proof requests.spot_is_place(before, name, place.start, place.end)
   used = @memory.used() - place.size()
   count = @count() - 1
-  (_, moved) = layout.resize(edit @memory, bucket, place, 0)
+  (_start, moved) = layout.resize(edit @memory, bucket, place, 0)
+  spec resized = @memory.bytes
   @memory.set_totals(used, count)
+  proof requests.updated(
+    before,
+    resized,
+    @memory.bytes,
+    name,
+    place.start,
+    place.end,
+    _start,
+    0,
+    none,
+  )
   moved
 }
 
@@ -137,6 +205,7 @@ pub fn Heap.remove(edit self, name: [u8]) -> Size? {
 pub data Block { name: [u8], contents: [u8] }
 
 pub type Blocks { memory: read Image, bucket: Int, at: Int }
+  claim 0 <= @bucket < @memory.buckets
 
 // Goes through the blocks in order of priority, which depends only on their names and the heap's
 // size.

@@ -222,3 +222,66 @@ pub proof fn edited(a: [u8], b: [u8], name: [u8], start: Int, end: Int) {
   prove b[start + 8..middle] == a[start + 8..middle]
   updated(a, b, b, name, start, end, start, end - start, b[middle..end])
 }
+
+// There are no blocks, and the buckets before this one are at their homes.
+pub spec fn is_blank(image: [u8], bucket: Int) -> Bool {
+  layout = directory(image)
+  definition.has_header(image)
+    and word(image, 8) == 0
+    and word(image, 12) == 0
+    and (every size in layout.sizes { size == 0 })
+    and (every k in 0..bucket { layout.start(k) == layout.home(k) })
+    and every at in layout.low..image.size { image[at] == 0 }
+}
+
+pub proof fn starts_blank(image: [u8]) {
+  require definition.has_header(image), every at in 8..image.size { image[at] == 0 }
+  claim is_blank(image, 0)
+
+  prove every k in 0..directory(image).buckets() { directory(image).sizes[k] == 0 } by {
+    images.entry_of(image, k)
+  }
+}
+
+pub proof fn stays_blank(a: [u8], b: [u8], bucket: Int) {
+  require 0 <= bucket < directory(a).buckets(),
+    is_blank(a, bucket),
+    same_outside(a, b, 16, directory(a).low)
+  require directory(b) == placement.with_start(directory(a), bucket, directory(a).home(bucket))
+  claim is_blank(b, bucket + 1)
+
+  words.word_is_kept(a, b, 16, directory(a).low, 4)
+  words.word_is_kept(a, b, 16, directory(a).low, 8)
+  words.word_is_kept(a, b, 16, directory(a).low, 12)
+  prove b[..4] == a[..4]
+}
+
+proof fn total_is_zero(sizes: [Int], bucket: Int) {
+  require every size in sizes { size == 0 }
+  decreases sizes.size - bucket
+  claim definition.total_from(sizes, bucket) == 0
+
+  if 0 <= bucket < sizes.size { total_is_zero(sizes, bucket + 1) }
+}
+
+pub proof fn blank_is_canonical(image: [u8]) {
+  require is_blank(image, directory(image).buckets())
+  claim is_canonical(image) and every name: List<u8> { lookup(image, name) is none }
+
+  layout = directory(image)
+  total_is_zero(layout.sizes, 0)
+  prove every k in 0..layout.buckets() { layout.is_placed(k) } by { total_is_zero(layout.sizes, k) }
+  prove every k in 0..layout.buckets() {
+    is_bucket(runs_of(image)[k], k, layout.buckets()) and blocks_in(runs_of(image)[k]).size == 0
+  } by {
+    images.run_of(image, layout, k)
+    runs.no_blocks(runs_of(image)[k])
+  }
+
+  prove every k in 0..layout.buckets() + 1 {
+    definition.is_zero(image, layout.end(k - 1), layout.start(k))
+  }
+
+  prove layout.follows_rule() and definition.is_wiped(image, layout)
+  prove are_buckets(runs_of(image)) and block_count(runs_of(image)) == 0
+}
