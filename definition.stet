@@ -217,3 +217,6 @@ pub spec fn lookup(image: [u8], name: [u8]) -> List<u8>? {
 pub spec fn blocks_of(image: [u8]) -> List<Stored> {
   runs(image, directory(image)).flat_map(run => blocks_in(run))
 }
+
+// The capacity that some blocks take up.
+pub spec fn total_footprint(blocks: [Stored]) -> Int { blocks.sum(block => block.footprint()) }

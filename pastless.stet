@@ -3,7 +3,7 @@
 
 pub module
 
-import ./definition { is_canonical, lookup }
+import ./definition { Stored, blocks_of, is_canonical, lookup, total_footprint }
 import ./format { Extent, Image }
 import ./layout
 import ./proofs/requests { is_update }
@@ -62,15 +62,29 @@ pub fn Heap.image(self) -> [u8] { @memory.bytes }
 // Hands over the image itself, so that no copy of it is left behind.
 pub fn Heap.into_image(take self) -> List<u8> { @memory.into_bytes() }
 
+// The blocks that the heap holds, for claims. proved.stet shows that `get` finds just these.
+spec fn Heap.held(self) -> List<Stored> { blocks_of(@memory.bytes) }
+
 // The number of blocks.
-pub fn Heap.count(self) -> Size { @memory.count() }
+pub fn Heap.count(self) -> Size {
+  claim never panics
+  claim result == @held().size by { totals.header_adds_up(@memory.bytes) }
+
+  @memory.count()
+}
 
 // The bytes that blocks can take up, which is about 94% of the image.
-pub fn Heap.capacity(self) -> Size { @memory.capacity() }
+pub fn Heap.capacity(self) -> Size {
+  claim never panics
+  claim result == @memory.bytes.size - 16 - 8 * definition.buckets_for(@memory.bytes.size)
+
+  @memory.capacity()
+}
 
 // The part of the capacity that's free. All of it can go to a single block.
 pub fn Heap.room(self) -> Size {
   claim never panics
+  claim result == @capacity() - total_footprint(@held())
 
   proof totals.header_adds_up(@memory.bytes)
   @capacity() - @memory.used()
@@ -82,7 +96,12 @@ pub fn Heap.get(self, name: [u8]) -> edit [u8]? {
   if block.size() > 0 { @memory.contents(block) } else { none }
 }
 
-pub fn Heap.has(self, name: [u8]) -> Bool { @find(name).size() > 0 }
+pub fn Heap.has(self, name: [u8]) -> Bool {
+  claim never panics
+  claim result == (@get(name) is not none)
+
+  @find(name).size() > 0
+}
 
 fn Heap.find(self, name: [u8]) -> Extent {
   spec image = @memory.bytes
@@ -121,6 +140,9 @@ pub fn Heap.put(edit self, name: [u8], contents: [u8]) -> Size fails NoRoom {
   // Only sizes decide whether it fits, and the block that it replaces counts as free space.
   spec growth = 8 + name.size + contents.size - (old self).taken_by(name)
 
+  spec others = (old self).held().filter(block => block.name != name)
+
+  claim fails == (total_footprint(others) + 8 + name.size + contents.size > @capacity())
   claim fails == (growth > (old self).room())
   claim if succeeds { @room() == (old self).room() - growth }
   claim if fails { identical(self, old self) }
@@ -139,6 +161,7 @@ pub fn Heap.put(edit self, name: [u8], contents: [u8]) -> Size fails NoRoom {
   place = @memory.search(bucket, name)
   spec before = @memory.bytes
   proof totals.header_adds_up(before)
+  proof totals.others_add_up(before, name)
   proof requests.spot_is_place(before, name, place.start, place.end)
   needed = footprint(name, contents)
   available = @room() + place.size()
@@ -163,6 +186,7 @@ pub fn Heap.put(edit self, name: [u8], contents: [u8]) -> Size fails NoRoom {
 // there's no such block.
 pub fn Heap.remove(edit self, name: [u8]) -> Size? {
   claim (result is none) == ((old self).taken_by(name) == 0)
+  claim (result is none) == ((old self).get(name) is none)
   claim @room() == (old self).room() + (old self).taken_by(name)
   claim if result is none { identical(self, old self) }
   claim @image().size == (old self).image().size

@@ -48,7 +48,7 @@ pub spec fn is_spot(image: [u8], name: [u8], start: Int, end: Int) -> Bool {
     and spells(image[start..end], name, lookup(image, name))
 }
 
-proof fn named_in_join(front: [Stored], rear: [Stored], name: [u8]) {
+pub proof fn named_in_join(front: [Stored], rear: [Stored], name: [u8]) {
   claim named(front + rear, name) == (named(front, name) else named(rear, name))
 }
 
@@ -166,7 +166,7 @@ proof fn found(image: [u8], name: [u8], start: Int, end: Int, contents: List<u8>
   unfold lookup(image, name)
 }
 
-proof fn first_is_least(block: Stored, rest: [Stored], bucket: Int, buckets: Int) {
+pub proof fn first_is_least(block: Stored, rest: [Stored], bucket: Int, buckets: Int) {
   require belong_in([block] + rest, bucket, buckets)
   claim all_after(rest, block.name)
 

@@ -1,14 +1,14 @@
 // Lemmas that tie the totals in the header to the blocks.
 
 import ../definition {
-  Stored, block_count, blocks_in, blocks_of, directory, first_size, is_canonical, is_whole,
-  total_from, word,
+  Stored, belong_in, block_count, blocks_in, blocks_of, bucket_of, directory, first_size,
+  is_canonical, is_whole, lookup, named, total_footprint, total_from, word,
 }
 import ./images
 import ./moves { runs_of }
 import ./placement
-
-pub spec fn total_footprint(blocks: [Stored]) -> Int { blocks.sum(block => block.footprint()) }
+import ./runs
+import ./search
 
 proof fn run_adds_up(run: [u8]) {
   require is_whole(run)
@@ -60,4 +60,76 @@ pub proof fn header_adds_up(image: [u8]) {
   unfold directory(image).follows_rule()
   rest_adds_up(image, 0)
   prove runs_of(image)[0..] == runs_of(image)
+}
+
+pub spec fn with_name(blocks: [Stored], name: [u8]) -> List<Stored> {
+  blocks.filter(block => block.name == name)
+}
+
+// A list of just this block, or an empty one if there are no contents.
+pub spec fn just(name: [u8], contents: List<u8>?) -> List<Stored> {
+  if contents is some(value) { [Stored { name, contents: value }] } else { [] }
+}
+
+proof fn once_in_bucket(blocks: [Stored], bucket: Int, buckets: Int, name: [u8]) {
+  require belong_in(blocks, bucket, buckets)
+  decreases blocks.size
+  claim with_name(blocks, name) == just(name, named(blocks, name))
+  claim if bucket_of(name, buckets) != bucket { named(blocks, name) is none }
+
+  unfold belong_in(blocks, bucket, buckets)
+  unfold named(blocks, name)
+  if blocks.size > 0 {
+    prove blocks == [blocks[0]] + blocks[1..]
+    runs.parts_belong([blocks[0]], blocks[1..], bucket, buckets)
+    search.first_is_least(blocks[0], blocks[1..], bucket, buckets)
+    search.named_in_join([blocks[0]], blocks[1..], name)
+    once_in_bucket(blocks[1..], bucket, buckets, name)
+    if blocks[0].name == name { prove named(blocks[1..], name) is none }
+  }
+}
+
+proof fn once_in_rest(image: [u8], bucket: Int, name: [u8]) {
+  require is_canonical(image), 0 <= bucket <= directory(image).buckets()
+  decreases directory(image).buckets() - bucket
+  claim with_name(blocks_from(image, bucket), name)
+    == if bucket <= bucket_of(name, directory(image).buckets()) {
+      just(name, lookup(image, name))
+    } else {
+      []
+    }
+
+  if bucket < directory(image).buckets() {
+    images.canonical_bucket(image, bucket)
+    unfold lookup(image, name)
+    once_in_bucket(blocks_in(images.run(image, bucket)), bucket, directory(image).buckets(), name)
+    next_bucket(image, bucket)
+    once_in_rest(image, bucket + 1, name)
+  }
+}
+
+// The list of an image's blocks has each that a lookup finds, once, and no other.
+pub proof fn listed_once(image: [u8], name: [u8]) {
+  require is_canonical(image)
+  claim with_name(blocks_of(image), name) == just(name, lookup(image, name))
+
+  once_in_rest(image, 0, name)
+  prove runs_of(image)[0..] == runs_of(image)
+}
+
+proof fn splits_by_name(blocks: [Stored], name: [u8]) {
+  claim total_footprint(blocks)
+    == total_footprint(with_name(blocks, name))
+      + total_footprint(blocks.filter(block => block.name != name))
+}
+
+pub proof fn others_add_up(image: [u8], name: [u8]) {
+  require is_canonical(image)
+  claim total_footprint(blocks_of(image).filter(block => block.name != name))
+    == word(image, 8)
+      - if lookup(image, name) is some(contents) { 8 + name.size + contents.size } else { 0 }
+
+  header_adds_up(image)
+  listed_once(image, name)
+  splits_by_name(blocks_of(image), name)
 }
