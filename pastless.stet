@@ -6,7 +6,9 @@ pub module
 import ./definition { Stored, blocks_of, is_canonical, lookup, total_footprint }
 import ./format { Extent, Image }
 import ./layout
+import ./proofs/listing { blocks_after, is_boundary }
 import ./proofs/requests { is_update }
+import ./proofs/runs
 import ./proofs/totals
 import ./proofs/words { same_outside }
 import ./verify
@@ -229,20 +231,42 @@ pub fn Heap.remove(edit self, name: [u8]) -> Size? {
 pub data Block { name: [u8], contents: [u8] }
 
 pub type Blocks { memory: read Image, bucket: Int, at: Int }
-  claim 0 <= @bucket < @memory.buckets
+  claim is_canonical(@memory.bytes) and is_boundary(@memory.bytes, @bucket, @at)
+
+// The blocks that are still to come.
+spec fn Blocks.to_come(self) -> List<Stored> { blocks_after(@memory.bytes, @bucket, @at) }
 
 // Goes through the blocks in order of priority, which depends only on their names and the heap's
 // size.
-pub fn Heap.blocks(self) -> Blocks { Blocks { memory: @memory, bucket: 0, at: @memory.start(0) } }
+pub fn Heap.blocks(self) -> Blocks {
+  claim never panics
+  claim result.to_come() == @held()
+
+  proof listing.at_start(@memory.bytes, 0)
+  Blocks { memory: @memory, bucket: 0, at: @memory.start(0) }
+}
 
 pub Blocks is Iterator {
   fn next(edit self) -> Block? {
+    claim never panics
+    claim terminates
+    claim if result is some(block) {
+      (old self).to_come() == [Stored { name: block.name, contents: block.contents }] + @to_come()
+    } else {
+      (old self).to_come() == [] and @to_come() == []
+    }
+
     while @at == @memory.end(@bucket) {
+      invariant is_boundary(@memory.bytes, @bucket, @at)
+      invariant blocks_after(@memory.bytes, @bucket, @at) == (old self).to_come()
+
+      proof listing.at_end(@memory.bytes, @bucket, @at)
       if @bucket + 1 == @memory.buckets { return none }
       @bucket += 1
       @at = @memory.start(@bucket)
     }
 
+    proof listing.at_block(@memory.bytes, @bucket, @at)
     block = @memory.block_at(@at)
     @at = block.end
     Block { name: @memory.name(block), contents: @memory.contents(block) }
