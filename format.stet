@@ -174,6 +174,9 @@ pub data Extent { start: Int, contents: Int, end: Int }
 pub fn Extent.size(self) -> Int { @end - @start }
 
 pub fn Image.block_at(self, start: Int) -> Extent {
+  proved require 0 <= start <= @bytes.size - 8
+  claim never panics
+
   contents = start + block_header_size + @load(start)
   Extent { start, contents, end: contents + @load(start + 4) }
 }
