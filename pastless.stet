@@ -62,7 +62,11 @@ pub fn Heap.open(take image: List<u8>) -> Heap fails BadImage {
 pub fn Heap.image(self) -> [u8] { @memory.bytes }
 
 // Hands over the image itself, so that no copy of it is left behind.
-pub fn Heap.into_image(take self) -> List<u8> { @memory.into_bytes() }
+pub fn Heap.into_image(take self) -> List<u8> {
+  claim result == @image()
+
+  @memory.into_bytes()
+}
 
 // The blocks that the heap holds, for claims. proved.stet shows that `get` finds just these.
 spec fn Heap.held(self) -> List<Stored> { blocks_of(@memory.bytes) }

@@ -1,0 +1,116 @@
+// The rules that compare two heaps, or that take several calls to state. They use only what a
+// caller can, and nothing calls them: they're here to be proved.
+
+import ./definition { Stored, blocks_of, lookup }
+import ./pastless { Heap }
+import ./proofs/totals
+import ./proofs/uniqueness
+
+// Two heaps of one size with the same names and contents are identical byte for byte.
+pub proof fn same_blocks_same_image(a: Heap, b: Heap) {
+  require a.image().size == b.image().size
+  require every name: List<u8> { a.get(name) == b.get(name) }
+  claim a.image() == b.image()
+
+  prove every name: List<u8> { lookup(a.image(), name) == lookup(b.image(), name) } by {
+    prove a.get(name) == b.get(name)
+  }
+
+  uniqueness.same_image(a.image(), b.image())
+}
+
+// The blocks that `blocks`, `count` and `room` go by are just those that `get` finds, once each.
+pub proof fn get_finds_what_is_held(heap: Heap, name: [u8]) {
+  claim blocks_of(heap.image()).filter(block => block.name == name)
+    == if heap.get(name) is some(contents) { [Stored { name, contents }] } else { [] }
+
+  totals.listed_once(heap.image(), name)
+}
+
+// Every heap's image can be opened again, with all of its blocks.
+pub proof fn reopens(heap: Heap, name: [u8]) {
+  claim Heap.open(heap.image()).get(name) == heap.get(name)
+}
+
+// An image that opens has no room for a hidden message: any heap with its blocks has its bytes.
+pub proof fn nothing_hides(image: List<u8>, honest: Heap) {
+  require Heap.open(image) succeeds, image.size == honest.image().size
+  require every name: List<u8> { Heap.open(image).get(name) == honest.get(name) }
+  claim image == honest.image()
+
+  same_blocks_same_image(Heap.open(image), honest)
+}
+
+// Once a block is removed, the image is the same whatever it held, and whether it was ever stored.
+pub fn removal_leaves_no_trace(heap: Heap, name: [u8], secret: [u8]) -> Bool {
+  claim never panics
+  claim result
+
+  var knew = copy heap, never_knew = copy heap
+  _ = knew.put(name, secret) catch _ { 0 }
+  _ = knew.remove(name)
+  _ = never_knew.remove(name)
+  proof same_blocks_same_image(knew, never_knew)
+  knew.image() == never_knew.image()
+}
+
+// Nor does a block that was overwritten show, in the image or in whether its replacement fits.
+pub fn overwriting_leaves_no_trace(heap: Heap, name: [u8], secret: [u8], contents: [u8]) -> Bool {
+  claim never panics
+  claim result
+
+  var knew = copy heap, never_knew = copy heap
+  _ = knew.put(name, secret) catch _ { 0 }
+  fits = stores(edit knew, name, contents)
+  if stores(edit never_knew, name, contents) != fits { return false }
+  if not fits { return true }
+  proof same_blocks_same_image(knew, never_knew)
+  knew.image() == never_knew.image()
+}
+
+// Two new blocks that fit in one order fit in the other, and leave the same image.
+pub fn order_leaves_no_trace(
+  heap: Heap,
+  a: [u8],
+  a_contents: [u8],
+  b: [u8],
+  b_contents: [u8],
+) -> Bool {
+  claim never panics
+  claim result
+
+  if a == b or heap.has(a) or heap.has(b) { return true }
+  var a_first = copy heap, b_first = copy heap
+  if not (stores(edit a_first, a, a_contents) and stores(edit a_first, b, b_contents)) {
+    return true
+  }
+
+  if not (stores(edit b_first, b, b_contents) and stores(edit b_first, a, a_contents)) {
+    return false
+  }
+
+  proof same_blocks_same_image(a_first, b_first)
+  a_first.image() == b_first.image()
+}
+
+// Editing a block where it lies leaves the same image as storing the new contents.
+pub fn editing_leaves_no_trace(heap: Heap, name: [u8], contents: [u8]) -> Bool {
+  claim never panics
+  claim result
+
+  var edited = copy heap, direct = copy heap
+  if edit edited.get(name) is some(place) and place.size == contents.size {
+    place.copy_from(contents)
+  } else {
+    return true
+  }
+
+  if not stores(edit direct, name, contents) { return false }
+  proof same_blocks_same_image(edited, direct)
+  edited.image() == direct.image()
+}
+
+inline fn stores(edit heap: Heap, name: [u8], contents: [u8]) -> Bool {
+  _ = heap.put(name, contents) catch _ { return false }
+  true
+}
