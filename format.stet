@@ -12,7 +12,6 @@
 
 import xxh
 import ./definition { Directory, buckets_for, directory, is_canonical, lookup, word }
-import ./proofs/images
 import ./proofs/moves { is_slid, same_header }
 import ./proofs/placement { with_size, with_start }
 import ./proofs/requests
@@ -58,8 +57,6 @@ pub fn Image.new(size: ImageSize) -> Image {
   image.store(size_field, size)
   proof requests.starts_blank(image.bytes)
   for bucket in 0..image.buckets {
-    invariant requests.is_blank(image.bytes, bucket)
-
     spec before = image.bytes
     image.set_start(bucket, image.home(bucket))
     proof requests.stays_blank(before, image.bytes, bucket)
@@ -90,7 +87,6 @@ pub fn Image.into_bytes(take self) -> List<u8> { take @bytes }
 fn Image.load(self, at: Int) -> Size {
   claim result == word(@bytes, at)
 
-  proof if 0 <= at <= @bytes.size - 4 { words.loads_word(@bytes, at) }
   @bytes.load_le32(at)
 }
 
@@ -114,7 +110,7 @@ pub fn Image.home(self, bucket: Int) -> Int { @region_start() + bucket * home_sp
 pub fn Image.start(self, bucket: Int) -> Size {
   proved require 0 <= bucket < @buckets
   claim never panics
-  claim result == @directory().start(bucket) by { images.entry_of(@bytes, bucket) }
+  claim result == @directory().start(bucket)
 
   @load(entry(bucket))
 }
@@ -122,7 +118,7 @@ pub fn Image.start(self, bucket: Int) -> Size {
 pub fn Image.size(self, bucket: Int) -> Size {
   proved require 0 <= bucket < @buckets
   claim never panics
-  claim result == @directory().size(bucket) by { images.entry_of(@bytes, bucket) }
+  claim result == @directory().size(bucket)
 
   @load(entry(bucket) + 4)
 }
@@ -148,7 +144,6 @@ pub fn Image.set_size(edit self, bucket: Int, size: Int) {
   claim same_outside(old @bytes, @bytes, 16, @directory().low) and same_header(old @bytes, @bytes)
 
   @store(entry(bucket) + 4, size)
-  proof moves.size_is_written(old @bytes, @bytes, bucket)
 }
 
 pub fn Image.set_totals(edit self, used: Int, count: Int) {
@@ -157,9 +152,7 @@ pub fn Image.set_totals(edit self, used: Int, count: Int) {
     and word(@bytes, 12) == count
 
   @store(used_field, used)
-  spec halfway = @bytes
   @store(count_field, count)
-  proof words.word_is_kept(halfway, @bytes, 12, 16, 8)
 }
 
 pub fn Image.bucket_of(self, name: [u8]) -> Int {
@@ -205,6 +198,7 @@ pub fn Image.search(self, bucket: Int, name: [u8]) -> Extent {
   end = @end(bucket)
   var at: Int = @start(bucket)
   while at < end {
+    // Every block that it has passed has an earlier name.
     invariant has_passed(@bytes, name, at)
 
     proof search.meets(@bytes, name, at)
@@ -229,19 +223,10 @@ pub fn Image.write_block(edit self, start: Int, name: [u8], contents: [u8]) {
   claim same_outside(old @bytes, @bytes, start, end) and spells(@bytes[start..end], name, contents)
 
   @store(start, name.size)
-  spec halfway = @bytes
   @store(start + 4, contents.size)
-  spec sized = @bytes
-  proof words.word_is_kept(halfway, sized, start + 4, start + 8, start)
   block = @block_at(start)
   @bytes[start + block_header_size..block.contents].copy_from(name)
   @bytes[block.contents..block.end].copy_from(contents)
-  proof {
-    words.word_is_kept(sized, @bytes, start + 8, block.end, start)
-    words.word_is_kept(sized, @bytes, start + 8, block.end, start + 4)
-    runs.first_of_part(@bytes, start, block.end)
-    prove @bytes[start + 8..block.contents] == name
-  }
 }
 
 pub fn Image.wipe(edit self, start: Int, end: Int) {
@@ -268,6 +253,5 @@ pub fn Image.slide(edit self, start: Int, end: Int, shift: Int) -> Int {
     @wipe(max(end + shift, start), end)
   }
 
-  proof moves.directory_is_kept(old @bytes, @bytes, @directory().low, @bytes.size)
   end - start
 }

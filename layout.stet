@@ -8,8 +8,10 @@
 // sizes that buckets have now, which is why the image has no history.
 //
 // A change visits only the buckets around it, and moves each byte at most once.
+//
+// To read the code without its proofs, run `stet doc layout.stet --code`.
 
-import ./definition { Directory, is_zero, total_from }
+import ./definition { Directory, total_from }
 import ./format { Extent, Image }
 import ./proofs/moves {
   carries, is_place, is_rearranged, is_resize, is_split, is_tidy, runs_of, same_header,
@@ -30,13 +32,11 @@ pub fn resize(edit image: Image, bucket: Int, place: Extent, size: Int) -> (Int,
   claim 0 <= result.1 <= 3 * image.bytes.size
 
   proof placement.spare_falls(image.directory(), bucket)
-  proof placement.total_is_positive(image.directory().sizes, 0)
   if size > place.size() { return grow(edit image, bucket, place, size - place.size()) }
   if size < place.size() {
     return shrink(edit image, bucket, place, place.size() - size)
   }
 
-  proof moves.place_is_written(image.bytes, image.bytes, bucket, place.start, place.end)
   (place.start, 0)
 }
 
@@ -53,7 +53,7 @@ fn grow(edit image: Image, bucket: Int, place: Extent, growth: Int) -> (Int, Int
     result.0,
     place.end - place.start + growth,
   )
-  claim result.1 >= 0 and result.1 <= 3 * image.bytes.size
+  claim 0 <= result.1 <= 3 * image.bytes.size
 
   spec before = image.directory()
   proof placement.spare_falls(before, bucket)
@@ -65,11 +65,8 @@ fn grow(edit image: Image, bucket: Int, place: Extent, growth: Int) -> (Int, Int
   spec pushed = image.bytes
   spec layout = image.directory()
   prove layout.start(bucket) == before.start(bucket)
-  prove layout.end(bucket - 1) <= before.start(bucket) - back by {
-    if bucket > 0 { placement.total_step(before.sizes, bucket - 1) }
-  }
+  prove layout.end(bucket - 1) <= before.start(bucket) - back
 
-  prove before.end(bucket) + forward <= layout.start(bucket + 1)
   proof placement.in_region(layout, bucket)
   moved_within = split(edit image, bucket, place, -back, forward)
   proof {
@@ -117,7 +114,6 @@ fn shrink(edit image: Image, bucket: Int, place: Extent, loss: Int) -> (Int, Int
   spec planned = image.bytes
   proof moves.region_is_kept(wiped, planned, before, runs_of(wiped))
   proof shrinking.shrinking_keeps_rule(before, image.directory(), bucket, loss)
-  prove is_zero(planned, place.start, place.end)
 
   moved_within = split(edit image, bucket, place, forward, forward - loss)
   proof moves.bucket_is_split(
@@ -213,7 +209,6 @@ fn push_later(edit image: Image, bucket: Int, wanted: Int) -> (Int, Int) {
       and 0 <= free <= before.start(last + 1)
 
     last += 1
-    proof placement.spare_falls(before, last)
     free += gap_after(image, last)
   }
 
@@ -265,13 +260,11 @@ fn push_earlier(edit image: Image, bucket: Int, wanted: Int) -> Int {
       and before.start(first) >= before.low
 
     first -= 1
-    proof placement.spare_falls(before, first)
     start -= image.size(first)
   }
 
   proof {
     placement.spare_is_sorted(before, first)
-    placement.spare_falls(before, first)
     if first > 0 {
       placement.spare_falls(before, first - 1)
       placement.spare_is_sorted(before, first - 1)
@@ -310,7 +303,6 @@ fn pull_later(edit image: Image, bucket: Int) -> Int {
   for later in bucket + 1..image.buckets {
     invariant is_rearranged(old image.bytes, image.bytes)
       and is_placed_but(image.directory(), later)
-    invariant image.directory().start(bucket) == (old image).directory().start(bucket)
     invariant 0 <= moved <= image.directory().end(later - 1) <= image.bytes.size
 
     proof placement.in_region(image.directory(), later)
@@ -372,7 +364,8 @@ fn plan_advance(edit image: Image, bucket: Int, freed: Int) -> Int {
 }
 
 // Moves the earlier buckets' bytes to where `plan_advance` put them, and returns how many moved.
-// Those that move were touching, so each used to end where the next used to start.
+// Those that move were touching, so each used to end where the next used to start. `before` is the
+// directory that `plan_advance` found, which only the proof needs.
 fn advance_earlier(
   edit image: Image,
   bucket: Int,
@@ -393,17 +386,18 @@ fn advance_earlier(
   claim carries(image.bytes, plan, definition.runs(old image.bytes, unmoved))
   claim 0 <= result <= image.bytes.size
 
-  // This is where the bytes really are.
   spec layout = image.directory()
-  spec var lying = with_range(before, bucket, layout.start(bucket), layout.end(bucket))
-  spec all = definition.runs(image.bytes, lying)
-  proof placement.in_region(lying, bucket)
+
+  // This is where the bytes really are.
+  spec var actual = with_range(before, bucket, layout.start(bucket), layout.end(bucket))
+  spec all = definition.runs(image.bytes, actual)
+  proof placement.in_region(actual, bucket)
   var moved = 0, old_end = old_start
   for earlier in reverse 0..bucket {
     invariant same_header(old image.bytes, image.bytes) and image.directory() == layout
-    invariant carries(image.bytes, lying, all) and same_sizes(lying, layout)
+    invariant carries(image.bytes, actual, all) and same_sizes(actual, layout)
     invariant every k in 0..image.buckets {
-      lying.start(k) == if k < earlier { before.start(k) } else { layout.start(k) }
+      actual.start(k) == if k < earlier { before.start(k) } else { layout.start(k) }
     }
 
     invariant old_end == before.start(earlier)
@@ -411,18 +405,17 @@ fn advance_earlier(
       and 0 <= moved <= image.bytes.size - old_end
 
     proof shrinking.earlier_stay(before, layout, bucket, earlier)
-    proof placement.in_region(lying, earlier)
+    proof placement.in_region(actual, earlier)
     shift = image.end(earlier) - old_end
     if shift <= 0 { break }
     spec was = image.bytes
     moved += image.slide(old_end - image.size(earlier), old_end, shift)
-    proof moves.bucket_is_moved(was, image.bytes, lying, all, earlier, layout.start(earlier))
-    spec lying = with_start(lying, earlier, layout.start(earlier))
+    proof moves.bucket_is_moved(was, image.bytes, actual, all, earlier, layout.start(earlier))
+    spec actual = with_start(actual, earlier, layout.start(earlier))
     old_end -= image.size(earlier)
   }
 
-  prove every k in 0..image.buckets { lying.starts[k] == layout.starts[k] }
-  prove lying == layout
+  prove every k in 0..image.buckets { actual.starts[k] == layout.starts[k] }
   moved
 }
 

@@ -8,7 +8,6 @@ import ./format { Extent, Image }
 import ./layout
 import ./proofs/listing { blocks_after, is_boundary }
 import ./proofs/requests { is_update }
-import ./proofs/runs
 import ./proofs/totals
 import ./proofs/words { same_outside }
 import ./verify
@@ -145,7 +144,6 @@ spec fn Heap.taken_by(self, name: [u8]) -> Int {
 pub fn Heap.put(edit self, name: [u8], contents: [u8]) -> Size fails NoRoom {
   // Only sizes decide whether it fits, and the block that it replaces counts as free space.
   spec growth = 8 + name.size + contents.size - (old self).taken_by(name)
-
   spec others = (old self).held().filter(block => block.name != name)
 
   claim fails == (total_footprint(others) + 8 + name.size + contents.size > @capacity())
@@ -168,7 +166,6 @@ pub fn Heap.put(edit self, name: [u8], contents: [u8]) -> Size fails NoRoom {
   spec before = @memory.bytes
   proof totals.header_adds_up(before)
   proof totals.others_add_up(before, name)
-  proof requests.spot_is_place(before, name, place.start, place.end)
   needed = footprint(name, contents)
   available = @room() + place.size()
   if needed > available { fail NoRoom { needed, available } }

@@ -1,7 +1,7 @@
 // The rules that compare two heaps, or that take several calls to state. They use only what a
 // caller can, and nothing calls them: they're here to be proved.
 
-import ./definition { Stored, blocks_of, lookup }
+import ./definition { Stored, blocks_of }
 import ./pastless { Heap }
 import ./proofs/totals
 import ./proofs/uniqueness
@@ -11,10 +11,6 @@ pub proof fn same_blocks_same_image(a: Heap, b: Heap) {
   require a.image().size == b.image().size
   require every name: List<u8> { a.get(name) == b.get(name) }
   claim a.image() == b.image()
-
-  prove every name: List<u8> { lookup(a.image(), name) == lookup(b.image(), name) } by {
-    prove a.get(name) == b.get(name)
-  }
 
   uniqueness.same_image(a.image(), b.image())
 }

@@ -2,12 +2,10 @@
 // place.
 
 import ./definition {
-  are_buckets, block_count, blocks_in, has_header, is_bucket, is_canonical, is_wiped, is_zero,
-  total_from,
+  block_count, blocks_in, has_header, is_bucket, is_canonical, is_zero, total_from,
 }
 import ./format { Image }
 import ./proofs/images
-import ./proofs/placement
 import ./proofs/runs
 
 // Each number is an offset in the image.
@@ -34,11 +32,11 @@ pub fn check(image: Image) fails BadImage {
   spec layout = image.directory()
   spec all = definition.runs(image.bytes, layout)
   spec excess = image.used() - total_from(layout.sizes, 0)
-  proof unfold is_canonical(image.bytes)
   if image.used() > image.capacity() { fail :bad_header }
 
   var end = image.region_start(), to_come: Int = image.used(), count = 0
   for bucket in 0..image.buckets {
+    // This keeps every offset in range, whatever the image holds.
     invariant 0 <= count <= end and to_come >= 0 and end + to_come <= image.bytes.size
     invariant end == layout.end(bucket - 1) and to_come == total_from(layout.sizes, bucket) + excess
     invariant count == block_count(all[..bucket])
@@ -56,8 +54,6 @@ pub fn check(image: Image) fails BadImage {
     count += check_blocks(image, bucket, start, end)
   }
 
-  proof placement.total_step(layout.sizes, image.buckets)
-  prove all[..image.buckets] == all
   if to_come != 0 or count != image.count() { fail :bad_header }
   check_wiped(image, end, image.bytes.size)
 }
@@ -70,10 +66,11 @@ fn check_blocks(image: Image, bucket: Int, start: Int, end: Int) -> Int fails Ba
     result == blocks_in(image.bytes[start..end]).size and result <= end - start
   }
 
-  proof runs.no_blocks(image.bytes[start..start])
   var at = start, count = 0, previous = image.bytes[..0]
   while at < end {
     invariant 0 <= count <= at - start and at <= end
+
+    // The blocks so far make a bucket by themselves.
     invariant is_bucket(image.bytes[start..at], bucket, image.buckets)
     invariant count == blocks_in(image.bytes[start..at]).size
     invariant count == 0 or previous == blocks_in(image.bytes[start..at])[count - 1].name

@@ -40,10 +40,6 @@ pub proof fn one_bucket(image: [u8], bucket: Int) {
       and is_bucket(run(image, bucket), bucket, layout.buckets())
       and is_zero(image, layout.end(bucket - 1), layout.start(bucket))
   }
-
-  placement.total_step(directory(image).sizes, bucket)
-  placement.total_is_positive(directory(image).sizes, bucket + 1)
-  run_of(image, directory(image), bucket)
 }
 
 pub proof fn canonical_bucket(image: [u8], bucket: Int) {
@@ -55,10 +51,8 @@ pub proof fn canonical_bucket(image: [u8], bucket: Int) {
   claim run(image, bucket) == image[layout.start(bucket)..layout.end(bucket)]
   claim is_bucket(run(image, bucket), bucket, layout.buckets())
 
-  unfold is_canonical(image)
   one_bucket(image, bucket)
   placement.rule_keeps_order(directory(image))
-  placement.in_region(directory(image), bucket)
 }
 
 pub proof fn lookup_finds(image: [u8], bucket: Int, block: Stored) {
@@ -67,7 +61,5 @@ pub proof fn lookup_finds(image: [u8], bucket: Int, block: Stored) {
     == (bucket_of(block.name, directory(image).buckets()) == bucket
       and lookup(image, block.name) == block.contents)
 
-  canonical_bucket(image, bucket)
-  unfold lookup(image, block.name)
   run_lemmas.finds_each(blocks_in(run(image, bucket)), bucket, directory(image).buckets(), block)
 }

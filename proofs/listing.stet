@@ -29,7 +29,6 @@ pub proof fn at_start(image: [u8], bucket: Int) {
 
   images.canonical_bucket(image, bucket)
   totals.next_bucket(image, bucket)
-  prove definition.runs(image, directory(image))[0..] == definition.runs(image, directory(image))
 }
 
 pub proof fn at_end(image: [u8], bucket: Int, at: Int) {
@@ -43,8 +42,6 @@ pub proof fn at_end(image: [u8], bucket: Int, at: Int) {
       and blocks_after(image, bucket, at) == blocks_after(image, bucket + 1, next)
   }
 
-  runs.no_blocks(image[at..at])
-  unfold blocks_after(image, bucket, at)
   if bucket + 1 < directory(image).buckets() { at_start(image, bucket + 1) }
 }
 
@@ -53,12 +50,4 @@ pub proof fn at_block(image: [u8], bucket: Int, at: Int) {
   claim is_boundary(image, bucket, block_end(image, at))
   claim blocks_after(image, bucket, at)
     == [block_at(image, at)] + blocks_after(image, bucket, block_end(image, at))
-
-  end = directory(image).end(bucket)
-  next = block_end(image, at)
-  runs.no_blocks(image[at..at])
-  runs.next_block(image, at, at, end)
-  runs.cut(image, at, next, end)
-  unfold blocks_after(image, bucket, at)
-  unfold blocks_after(image, bucket, next)
 }

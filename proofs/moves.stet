@@ -2,8 +2,7 @@
 // follow the layout rule, but it always `carries` its buckets.
 
 import ../definition { Directory, directory, is_wiped, is_zero, runs, word }
-import ./images
-import ./placement { is_ordered, with_range, with_size, with_start }
+import ./placement { is_ordered, with_range, with_start }
 import ./words { same_outside }
 
 // The layout is for an image of this size.
@@ -68,53 +67,12 @@ pub proof fn directory_is_kept(a: [u8], b: [u8], start: Int, end: Int) {
   prove every bucket in 0..directory(a).buckets() {
     directory(a).starts[bucket] == directory(b).starts[bucket]
       and directory(a).sizes[bucket] == directory(b).sizes[bucket]
-  } by {
-    entry_is_kept(a, b, start, end, bucket)
-  }
-}
-
-proof fn entry_is_kept(a: [u8], b: [u8], start: Int, end: Int, bucket: Int) {
-  require same_outside(a, b, start, end), 0 <= bucket < directory(a).buckets()
-
-  spec at = 16 + 8 * bucket
-  claim directory(b).starts[bucket]
-    == if at + 4 <= start or end <= at { directory(a).starts[bucket] } else { word(b, at) }
-  claim directory(b).sizes[bucket]
-    == if at + 8 <= start or end <= at + 4 { directory(a).sizes[bucket] } else { word(b, at + 4) }
-
-  images.entry_of(a, bucket)
-  images.entry_of(b, bucket)
-  if 20 + 8 * bucket <= start or end <= 16 + 8 * bucket {
-    words.word_is_kept(a, b, start, end, 16 + 8 * bucket)
-  }
-
-  if 24 + 8 * bucket <= start or end <= 20 + 8 * bucket {
-    words.word_is_kept(a, b, start, end, 20 + 8 * bucket)
   }
 }
 
 pub proof fn start_is_written(a: [u8], b: [u8], bucket: Int) {
   require 0 <= bucket < directory(a).buckets(), same_outside(a, b, 16 + 8 * bucket, 20 + 8 * bucket)
   claim directory(b) == with_start(directory(a), bucket, word(b, 16 + 8 * bucket))
-
-  wanted = with_start(directory(a), bucket, word(b, 16 + 8 * bucket))
-  prove every k in 0..wanted.buckets() {
-    directory(b).starts[k] == wanted.starts[k] and directory(b).sizes[k] == wanted.sizes[k]
-  } by {
-    entry_is_kept(a, b, 16 + 8 * bucket, 20 + 8 * bucket, k)
-  }
-}
-
-pub proof fn size_is_written(a: [u8], b: [u8], bucket: Int) {
-  require 0 <= bucket < directory(a).buckets(), same_outside(a, b, 20 + 8 * bucket, 24 + 8 * bucket)
-  claim directory(b) == with_size(directory(a), bucket, word(b, 20 + 8 * bucket))
-
-  wanted = with_size(directory(a), bucket, word(b, 20 + 8 * bucket))
-  prove every k in 0..wanted.buckets() {
-    directory(b).starts[k] == wanted.starts[k] and directory(b).sizes[k] == wanted.sizes[k]
-  } by {
-    entry_is_kept(a, b, 20 + 8 * bucket, 24 + 8 * bucket, k)
-  }
 }
 
 // A bucket, and the gaps on each side of it.
@@ -126,21 +84,7 @@ pub proof fn window(image: [u8], layout: Directory, all: [List<u8>], bucket: Int
   claim every at in layout.end(bucket - 1)..layout.start(bucket) { image[at] == 0 }
   claim every at in layout.end(bucket)..layout.start(bucket + 1) { image[at] == 0 }
 
-  unfold carries(image, layout, all)
   placement.in_region(layout, bucket)
-  images.run_of(image, layout, bucket)
-  prove is_zero(image, layout.end(bucket - 1), layout.start(bucket))
-  prove is_zero(image, layout.end(bucket), layout.start(bucket + 1))
-}
-
-proof fn zeros_are_kept(a: [u8], b: [u8], from: Int, to: Int, start: Int, end: Int) {
-  require same_outside(a, b, from, to), is_zero(a, start, end), end <= from or to <= start
-  claim is_zero(b, start, end)
-}
-
-proof fn run_is_kept(a: [u8], b: [u8], from: Int, to: Int, start: Int, end: Int) {
-  require same_outside(a, b, from, to), end <= from or to <= start
-  claim definition.part(a, start, end) == definition.part(b, start, end)
 }
 
 pub proof fn region_is_kept(a: [u8], b: [u8], layout: Directory, all: [List<u8>]) {
@@ -148,20 +92,11 @@ pub proof fn region_is_kept(a: [u8], b: [u8], layout: Directory, all: [List<u8>]
   claim carries(b, layout, all)
 
   unfold carries(a, layout, all)
-  unfold is_wiped(a, layout)
-  prove every k in 0..layout.buckets() + 1 { is_zero(b, layout.end(k - 1), layout.start(k)) } by {
-    if k > 0 { placement.in_region(layout, k - 1) }
-    zeros_are_kept(a, b, 0, layout.low, layout.end(k - 1), layout.start(k))
-  }
+  prove every k in 0..layout.buckets() + 1 { is_zero(b, layout.end(k - 1), layout.start(k)) }
 
   prove every k in 0..layout.buckets() { runs(b, layout)[k] == all[k] } by {
     placement.in_region(layout, k)
-    images.run_of(a, layout, k)
-    images.run_of(b, layout, k)
-    run_is_kept(a, b, 0, layout.low, layout.start(k), layout.end(k))
   }
-
-  prove is_wiped(b, layout) and runs(b, layout) == all
 }
 
 // Whatever is written between a bucket's neighbors leaves the other buckets as they were.
@@ -181,30 +116,18 @@ pub proof fn bucket_is_rewritten(
   claim carries(b, with_range(layout, bucket, start, end), all.with_item_at(bucket, b[start..end]))
 
   after = with_range(layout, bucket, start, end)
-  from = layout.end(bucket - 1)
-  to = layout.start(bucket + 1)
-  unfold carries(a, layout, all)
-  unfold is_wiped(a, layout)
   placement.stays_ordered(layout, bucket, start, end)
   prove every k in 0..layout.buckets() + 1 { is_zero(b, after.end(k - 1), after.start(k)) } by {
     if k < bucket or k > bucket + 1 {
       placement.neighbors_shield(layout, bucket, if k < bucket { k } else { k - 1 })
-      zeros_are_kept(a, b, from, to, layout.end(k - 1), layout.start(k))
     }
   }
 
   prove every k in 0..layout.buckets() {
     runs(b, after)[k] == all.with_item_at(bucket, b[start..end])[k]
   } by {
-    images.run_of(a, layout, k)
-    images.run_of(b, after, k)
-    if k != bucket {
-      placement.neighbors_shield(layout, bucket, k)
-      run_is_kept(a, b, from, to, layout.start(k), layout.end(k))
-    }
+    if k != bucket { placement.neighbors_shield(layout, bucket, k) }
   }
-
-  prove is_wiped(b, after) and runs(b, after) == all.with_item_at(bucket, b[start..end])
 }
 
 pub proof fn bucket_is_moved(
@@ -223,9 +146,6 @@ pub proof fn bucket_is_moved(
   end = to + layout.size(bucket)
   window(a, layout, all, bucket)
   bucket_is_rewritten(a, b, layout, all, bucket, to, end)
-  prove b[to..end] == all[bucket]
-  prove all.with_item_at(bucket, b[to..end]) == all
-  prove with_range(layout, bucket, to, end) == with_start(layout, bucket, to)
 }
 
 // The parts of a bucket before and after a place have each been shifted.
@@ -325,17 +245,12 @@ pub proof fn bucket_is_split(
   was = layout.start(bucket)
   from = was + front_shift
   to = layout.end(bucket) + rear_shift
-  unfold is_split(a, b, was, place_start, place_end, layout.end(bucket), front_shift, rear_shift)
   window(a, layout, all, bucket)
 
   // This is `a` with the header and the directory of `b`.
   base = b[..layout.low] + a[layout.low..]
   region_is_kept(a, base, layout, all)
-  prove is_zero(b, layout.end(bucket - 1), from)
-  prove is_zero(b, to, layout.start(bucket + 1))
   bucket_is_rewritten(base, b, layout, all, bucket, from, to)
-  prove b[from..to][..place_start - was] == all[bucket][..place_start - was]
-  prove b[from..to][place_end + rear_shift - from..] == all[bucket][place_end - was..]
 }
 
 // The whole of a change to the layout, which leaves a place with a new size at `start`.
@@ -378,9 +293,6 @@ pub proof fn place_is_written(a: [u8], b: [u8], bucket: Int, start: Int, end: In
   window(a, layout, runs_of(a), bucket)
   directory_is_kept(a, b, start, end)
   bucket_is_rewritten(a, b, layout, runs_of(a), bucket, from, to)
-  prove with_range(layout, bucket, from, to) == layout
-  prove b[from..to][..start - from] == a[from..to][..start - from]
-  prove b[from..to][end - from..] == a[from..to][end - from..]
 }
 
 pub proof fn resized_twice(

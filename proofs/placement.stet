@@ -2,17 +2,11 @@
 
 import ../definition { Directory, total_from }
 
-pub proof fn total_step(sizes: [Int], bucket: Int) {
-  claim total_from(sizes, bucket)
-    == if 0 <= bucket < sizes.size { sizes[bucket] + total_from(sizes, bucket + 1) } else { 0 }
-}
-
 pub proof fn total_is_positive(sizes: [Int], bucket: Int) {
   require every size in sizes { size >= 0 }
   decreases sizes.size - bucket
   claim total_from(sizes, bucket) >= 0
 
-  total_step(sizes, bucket)
   if 0 <= bucket < sizes.size { total_is_positive(sizes, bucket + 1) }
 }
 
@@ -34,18 +28,6 @@ pub proof fn rule_keeps_order(layout: Directory) {
   require layout.starts.size == layout.buckets(), every size in layout.sizes { size >= 0 }
   require layout.follows_rule()
   claim is_ordered(layout)
-
-  unfold layout.follows_rule()
-  prove every bucket in 0..layout.buckets() + 1 {
-    layout.end(bucket - 1) <= layout.start(bucket)
-  } by {
-    total_step(layout.sizes, bucket - 1)
-    total_step(layout.sizes, bucket)
-    prove bucket == 0 or layout.is_placed(bucket - 1)
-    prove bucket == layout.buckets() or layout.is_placed(bucket)
-    unfold layout.is_placed(bucket - 1)
-    unfold layout.is_placed(bucket)
-  }
 }
 
 pub proof fn in_order(layout: Directory, earlier: Int, later: Int) {
@@ -54,8 +36,6 @@ pub proof fn in_order(layout: Directory, earlier: Int, later: Int) {
   claim layout.end(earlier) <= layout.start(later) <= layout.end(later)
   claim if earlier >= 0 { spare(layout, earlier) >= spare(layout, later) }
 
-  unfold is_ordered(layout)
-  total_step(layout.sizes, later - 1)
   if earlier < later - 1 { in_order(layout, earlier, later - 1) }
 }
 
@@ -63,11 +43,6 @@ pub proof fn in_region(layout: Directory, bucket: Int) {
   require is_ordered(layout), 0 <= bucket < layout.buckets()
   claim layout.low <= layout.end(bucket - 1) <= layout.start(bucket) <= layout.end(bucket)
   claim layout.end(bucket) <= layout.start(bucket + 1) <= layout.high
-
-  in_order(layout, bucket - 1, bucket)
-  in_order(layout, bucket, bucket + 1)
-  if bucket > 0 { in_order(layout, -1, bucket - 1) }
-  if bucket + 1 < layout.buckets() { in_order(layout, bucket + 1, layout.buckets()) }
 }
 
 pub spec fn with_start(layout: Directory, bucket: Int, start: Int) -> Directory {
@@ -93,9 +68,6 @@ pub proof fn stays_ordered(layout: Directory, bucket: Int, start: Int, end: Int)
   require is_ordered(layout), layout.starts.size == layout.buckets(), 0 <= bucket < layout.buckets()
   require layout.end(bucket - 1) <= start <= end <= layout.start(bucket + 1)
   claim is_ordered(with_range(layout, bucket, start, end))
-
-  unfold is_ordered(layout)
-  unfold is_ordered(with_range(layout, bucket, start, end))
 }
 
 // Every other bucket lies beyond a bucket's neighbor, or is that neighbor.
@@ -108,13 +80,6 @@ pub proof fn neighbors_shield(layout: Directory, bucket: Int, other: Int) {
   claim if other > bucket {
     layout.start(bucket + 1) <= layout.start(other) <= layout.end(other)
   }
-
-  in_region(layout, other)
-  if other < bucket - 1 { in_order(layout, other, bucket - 1) }
-  if other > bucket + 1 {
-    in_region(layout, bucket + 1)
-    in_order(layout, bucket + 1, other)
-  }
 }
 
 pub proof fn total_is_resized(sizes: [Int], bucket: Int, size: Int, from: Int) {
@@ -123,8 +88,6 @@ pub proof fn total_is_resized(sizes: [Int], bucket: Int, size: Int, from: Int) {
   claim total_from(sizes.with_item_at(bucket, size), from)
     == total_from(sizes, from) + if from <= bucket { size - sizes[bucket] } else { 0 }
 
-  total_step(sizes, from)
-  total_step(sizes.with_item_at(bucket, size), from)
   if from < sizes.size { total_is_resized(sizes, bucket, size, from + 1) }
 }
 
@@ -143,10 +106,6 @@ pub proof fn spare_falls(layout: Directory, bucket: Int) {
   claim 0 <= spare(layout, bucket + 1) and spare(layout, bucket) <= room(layout)
   claim if bucket + 1 == layout.buckets() { spare(layout, bucket + 1) == 0 }
 
-  in_region(layout, bucket)
-  in_region(layout, 0)
-  total_step(layout.sizes, bucket)
-  total_step(layout.sizes, layout.buckets())
   if bucket + 1 < layout.buckets() { in_order(layout, bucket + 1, layout.buckets()) }
   if bucket > 0 { in_order(layout, 0, bucket) }
 }
@@ -157,11 +116,7 @@ pub proof fn spare_is_sorted(layout: Directory, bucket: Int) {
     in_order(layout, k, bucket)
   }
 
-  claim every k in bucket + 1..layout.buckets() + 1 {
-    spare(layout, k) <= spare(layout, bucket)
-  } by {
-    in_order(layout, bucket, k)
-  }
+  claim every k in bucket + 1..layout.buckets() + 1 { spare(layout, k) <= spare(layout, bucket) }
 }
 
 // The later buckets have gone just far enough forward to free some bytes after this one.
@@ -244,7 +199,5 @@ pub proof fn total_covers(sizes: [Int], from: Int, bucket: Int) {
   decreases bucket - from
   claim sizes[bucket] <= total_from(sizes, from)
 
-  total_step(sizes, from)
-  total_is_positive(sizes, from + 1)
   if from < bucket { total_covers(sizes, from + 1, bucket) }
 }

@@ -1,11 +1,10 @@
 // Lemmas about a whole request, which replaces what's in the spot for one name.
 
 import ../definition {
-  Stored, are_buckets, block_count, blocks_in, bucket_of, directory, is_bucket, is_canonical,
-  lookup, word,
+  are_buckets, block_count, blocks_in, bucket_of, directory, is_bucket, is_canonical, lookup, word,
 }
 import ./images
-import ./moves { is_place, is_resize, is_resized, runs_of }
+import ./moves { is_place, is_resize, runs_of }
 import ./placement
 import ./runs
 import ./search { is_spot, spells }
@@ -22,13 +21,8 @@ pub proof fn spot_is_place(image: [u8], name: [u8], start: Int, end: Int) {
 
   bucket = bucket_in(image, name)
   layout = directory(image)
-  unfold is_canonical(image)
   images.canonical_bucket(image, bucket)
   placement.total_covers(layout.sizes, 0, bucket)
-  front = image[layout.start(bucket)..start]
-  rear = image[end..layout.end(bucket)]
-  search.spliced(front, image[start..end], rear, name, lookup(image, name), layout.buckets())
-  prove front + image[start..end] + rear == images.run(image, bucket)
   prove blocks_in(runs_of(image)[bucket]).size <= block_count(runs_of(image))
 }
 
@@ -81,11 +75,8 @@ proof fn others_are_kept(
   buckets = directory(a).buckets()
   front = a[directory(a).start(bucket)..start]
   rear = a[end..directory(a).end(bucket)]
-  unfold lookup(a, other)
-  unfold lookup(b, other)
   if bucket_in(a, other) == bucket {
     images.canonical_bucket(a, bucket)
-    prove front + a[start..end] + rear == images.run(a, bucket)
     search.spliced(front, a[start..end], rear, name, lookup(a, name), buckets)
     search.spliced(front, middle, rear, name, contents, buckets)
     search.passed_over(
@@ -119,9 +110,6 @@ proof fn buckets_are_kept(
   buckets = directory(a).buckets()
   front = a[directory(a).start(bucket)..start]
   rear = a[end..directory(a).end(bucket)]
-  unfold is_canonical(a)
-  unfold are_buckets(runs_of(a))
-  unfold lookup(b, name)
   images.canonical_bucket(a, bucket)
   prove front + a[start..end] + rear == images.run(a, bucket)
   search.spliced(front, a[start..end], rear, name, lookup(a, name), buckets)
@@ -135,15 +123,8 @@ proof fn resize_splices(a: [u8], b: [u8], name: [u8], start: Int, end: Int, to: 
   claim 0 <= to <= to + size <= b.size and is_spliced(a, b, name, start, end, b[to..to + size])
 
   bucket = bucket_in(a, name)
-  offset = start - directory(a).start(bucket)
-  run = images.run(b, bucket)
   images.canonical_bucket(a, bucket)
   moves.window(b, directory(b), runs_of(b), bucket)
-  unfold is_resized(runs_of(a), runs_of(b), bucket, offset, end - start, size)
-  prove run[..offset] == a[directory(a).start(bucket)..start]
-  prove run[offset + size..] == a[end..directory(a).end(bucket)]
-  prove run[offset..offset + size] == b[to..to + size]
-  prove run == run[..offset] + run[offset..offset + size] + run[offset + size..]
 }
 
 // In `b`, the spot has been resized and filled. `c` has the new totals too.
@@ -166,13 +147,9 @@ pub proof fn updated(
   require word(c, 12) == word(a, 12) + min(size, 1) - min(end - start, 1)
   claim is_update(a, c, name, contents)
 
-  unfold is_canonical(a)
-  unfold is_canonical(c)
   resize_splices(a, b, name, start, end, to, size)
   moves.directory_is_kept(b, c, 8, 16)
   moves.region_is_kept(b, c, directory(b), runs_of(b))
-  unfold moves.carries(c, directory(b), runs_of(b))
-  words.same_items(a, b, 0, 16)
   words.same_word(a, 4, c, 4)
   prove c[..4] == a[..4]
   buckets_are_kept(a, c, name, start, end, b[to..to + size], contents)
@@ -196,11 +173,8 @@ pub proof fn filled(
   claim is_resize(a, c, bucket, start, end, to, size)
   claim directory(b).low <= to <= to + size <= b.size
 
-  offset = start - directory(a).start(bucket)
   moves.window(b, directory(b), runs_of(b), bucket)
-  unfold is_resized(runs_of(a), runs_of(b), bucket, offset, end - start, size)
   moves.place_is_written(b, c, bucket, to, to + size)
-  moves.resized_twice(runs_of(a), runs_of(b), runs_of(c), bucket, offset, end - start, size, size)
 }
 
 // Editing a block's contents where they lie is the same as storing the new ones.
@@ -210,16 +184,8 @@ pub proof fn edited(a: [u8], b: [u8], name: [u8], start: Int, end: Int) {
   claim is_update(a, b, name, definition.part(b, start + 8 + name.size, end))
 
   middle = start + 8 + name.size
-  spot_is_place(a, name, start, end)
   moves.place_is_written(a, b, bucket_in(a, name), start, end)
   runs.first_of_part(a, start, end)
-  runs.first_of_part(b, start, end)
-  words.word_is_kept(a, b, middle, end, 8)
-  words.word_is_kept(a, b, middle, end, 12)
-  words.word_is_kept(a, b, middle, end, start)
-  words.word_is_kept(a, b, middle, end, start + 4)
-  prove word(a, start) == name.size
-  prove b[start + 8..middle] == a[start + 8..middle]
   updated(a, b, b, name, start, end, start, end - start, b[middle..end])
 }
 
@@ -237,10 +203,6 @@ pub spec fn is_blank(image: [u8], bucket: Int) -> Bool {
 pub proof fn starts_blank(image: [u8]) {
   require definition.has_header(image), every at in 8..image.size { image[at] == 0 }
   claim is_blank(image, 0)
-
-  prove every k in 0..directory(image).buckets() { directory(image).sizes[k] == 0 } by {
-    images.entry_of(image, k)
-  }
 }
 
 pub proof fn stays_blank(a: [u8], b: [u8], bucket: Int) {
@@ -249,11 +211,6 @@ pub proof fn stays_blank(a: [u8], b: [u8], bucket: Int) {
     same_outside(a, b, 16, directory(a).low)
   require directory(b) == placement.with_start(directory(a), bucket, directory(a).home(bucket))
   claim is_blank(b, bucket + 1)
-
-  words.word_is_kept(a, b, 16, directory(a).low, 4)
-  words.word_is_kept(a, b, 16, directory(a).low, 8)
-  words.word_is_kept(a, b, 16, directory(a).low, 12)
-  prove b[..4] == a[..4]
 }
 
 proof fn total_is_zero(sizes: [Int], bucket: Int) {
@@ -269,19 +226,14 @@ pub proof fn blank_is_canonical(image: [u8]) {
   claim is_canonical(image) and every name: List<u8> { lookup(image, name) is none }
 
   layout = directory(image)
-  total_is_zero(layout.sizes, 0)
   prove every k in 0..layout.buckets() { layout.is_placed(k) } by { total_is_zero(layout.sizes, k) }
   prove every k in 0..layout.buckets() {
     is_bucket(runs_of(image)[k], k, layout.buckets()) and blocks_in(runs_of(image)[k]).size == 0
-  } by {
-    images.run_of(image, layout, k)
-    runs.no_blocks(runs_of(image)[k])
   }
 
   prove every k in 0..layout.buckets() + 1 {
     definition.is_zero(image, layout.end(k - 1), layout.start(k))
   }
 
-  prove layout.follows_rule() and definition.is_wiped(image, layout)
   prove are_buckets(runs_of(image)) and block_count(runs_of(image)) == 0
 }

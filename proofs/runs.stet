@@ -4,28 +4,6 @@ import ../definition {
   Stored, belong_in, blocks_in, bucket_of, first_block, first_size, is_bucket, is_whole, named,
   part, word,
 }
-import ./words
-
-pub proof fn no_blocks(run: [u8]) {
-  require run.size == 0
-  claim is_whole(run) and blocks_in(run) == []
-}
-
-pub proof fn one_block(run: [u8]) {
-  require first_size(run) == run.size
-  claim is_whole(run) and blocks_in(run) == [first_block(run)]
-
-  no_blocks(run[run.size..])
-}
-
-pub proof fn same_first_block(front: [u8], rear: [u8]) {
-  require first_size(front) <= front.size
-  claim first_size(front + rear) == first_size(front)
-  claim first_block(front + rear) == first_block(front)
-
-  words.same_word(front, 0, front + rear, 0)
-  words.same_word(front, 4, front + rear, 4)
-}
 
 pub proof fn joined(front: [u8], rear: [u8]) {
   require is_whole(front)
@@ -33,14 +11,7 @@ pub proof fn joined(front: [u8], rear: [u8]) {
   claim is_whole(front + rear) == is_whole(rear)
   claim blocks_in(front + rear) == blocks_in(front) + blocks_in(rear)
 
-  if front.size == 0 {
-    no_blocks(front)
-    prove front + rear == rear
-  } else {
-    same_first_block(front, rear)
-    joined(front[first_size(front)..], rear)
-    prove (front + rear)[first_size(front)..] == front[first_size(front)..] + rear
-  }
+  if front.size > 0 { joined(front[first_size(front)..], rear) }
 }
 
 // Where the block at an offset ends.
@@ -61,11 +32,6 @@ pub proof fn first_of_part(bytes: [u8], at: Int, end: Int) {
     at + first_size(bytes[at..end]) == block_end(bytes, at)
       and first_block(bytes[at..end]) == block_at(bytes, at)
   }
-
-  if at + 8 <= end {
-    words.same_word(bytes, at, bytes[at..end], 0)
-    words.same_word(bytes, at + 4, bytes[at..end], 4)
-  }
 }
 
 pub proof fn cut(bytes: [u8], start: Int, at: Int, end: Int) {
@@ -74,7 +40,6 @@ pub proof fn cut(bytes: [u8], start: Int, at: Int, end: Int) {
   claim blocks_in(bytes[start..end]) == blocks_in(bytes[start..at]) + blocks_in(bytes[at..end])
 
   joined(bytes[start..at], bytes[at..end])
-  prove bytes[start..at] + bytes[at..end] == bytes[start..end]
 }
 
 // One step of a walk through the blocks from `start` to `end`, which has got as far as `at`.
@@ -91,23 +56,13 @@ pub proof fn next_block(bytes: [u8], start: Int, at: Int, end: Int) {
   }
 
   cut(bytes, start, at, end)
-  first_of_part(bytes, at, end)
   after = block_end(bytes, at)
-  if after <= end {
-    first_of_part(bytes, at, after)
-    one_block(bytes[at..after])
-    cut(bytes, start, at, after)
-    cut(bytes, start, after, end)
-  }
+  if after <= end { cut(bytes, start, at, after) }
 }
 
 pub proof fn parts_belong(front: [Stored], rear: [Stored], bucket: Int, buckets: Int) {
   require belong_in(front + rear, bucket, buckets)
   claim belong_in(front, bucket, buckets) and belong_in(rear, bucket, buckets)
-
-  unfold belong_in(front + rear, bucket, buckets)
-  prove every i in 0..front.size { front[i] == (front + rear)[i] }
-  prove every i in 0..rear.size { rear[i] == (front + rear)[front.size + i] }
 }
 
 pub proof fn one_more_belongs(front: [Stored], block: Stored, bucket: Int, buckets: Int) {
@@ -117,9 +72,6 @@ pub proof fn one_more_belongs(front: [Stored], block: Stored, bucket: Int, bucke
       and (front.size == 0 or front[front.size - 1].name.less(block.name)))
 
   unfold belong_in(front, bucket, buckets)
-  unfold belong_in(front + [block], bucket, buckets)
-  prove (front + [block])[front.size] == block
-  prove every i in 0..front.size { front[i] == (front + [block])[i] }
 }
 
 // The same step, with what decides whether that block belongs there.
@@ -142,10 +94,6 @@ pub proof fn next_in_bucket(bytes: [u8], start: Int, at: Int, end: Int, bucket: 
 
   next_block(bytes, start, at, end)
   one_more_belongs(blocks_in(bytes[start..at]), block_at(bytes, at), bucket, buckets)
-  after = block_end(bytes, at)
-  if is_bucket(bytes[start..end], bucket, buckets) {
-    parts_belong(blocks_in(bytes[start..after]), blocks_in(bytes[after..end]), bucket, buckets)
-  }
 }
 
 // No name is there twice, so each block is the one that its name finds.
@@ -153,7 +101,4 @@ pub proof fn finds_each(blocks: [Stored], bucket: Int, buckets: Int, block: Stor
   require belong_in(blocks, bucket, buckets)
   claim blocks.has(block) == (named(blocks, block.name) == block.contents)
   claim if blocks.has(block) { bucket_of(block.name, buckets) == bucket }
-
-  unfold belong_in(blocks, bucket, buckets)
-  unfold named(blocks, block.name)
 }

@@ -2,7 +2,7 @@
 
 import ../definition {
   Stored, belong_in, blocks_in, bucket_of, directory, first_block, first_size, is_bucket,
-  is_canonical, is_whole, lookup, named, part,
+  is_canonical, is_whole, lookup, named,
 }
 import ./images
 import ./runs { block_at, block_end }
@@ -56,10 +56,6 @@ proof fn join_belongs(front: [Stored], rear: [Stored], bucket: Int, buckets: Int
   require belong_in(front, bucket, buckets), belong_in(rear, bucket, buckets)
   require every a in front { all_after(rear, a.name) }
   claim belong_in(front + rear, bucket, buckets)
-
-  unfold belong_in(front, bucket, buckets)
-  unfold belong_in(rear, bucket, buckets)
-  unfold belong_in(front + rear, bucket, buckets)
 }
 
 proof fn spelled(run: [u8], name: [u8], contents: List<u8>?, buckets: Int) {
@@ -68,8 +64,6 @@ proof fn spelled(run: [u8], name: [u8], contents: List<u8>?, buckets: Int) {
     and named(blocks_in(run), name) == contents
   claim blocks_in(run).size == (if contents is none { 0 } else { 1 })
     and every block in blocks_in(run) { block.name == name }
-
-  if contents is none { runs.no_blocks(run) } else { runs.one_block(run) }
 }
 
 // What a bucket holds, whichever block is put in the spot for a name.
@@ -95,9 +89,7 @@ pub proof fn spliced(
   spelled(middle, name, contents, buckets)
   runs.joined(front, middle)
   runs.joined(front + middle, rear)
-  join_belongs(blocks_in(front), blocks_in(middle), bucket, buckets)
   join_belongs(blocks_in(front) + blocks_in(middle), blocks_in(rear), bucket, buckets)
-  named_in_join(blocks_in(front), blocks_in(middle), name)
   named_in_join(blocks_in(front) + blocks_in(middle), blocks_in(rear), name)
   prove named(blocks_in(front), name) is none and named(blocks_in(rear), name) is none
 }
@@ -114,11 +106,6 @@ pub proof fn passed_over(
   require spells(middle, name, contents), other != name
   claim named(front + blocks_in(middle) + rear, other)
     == (named(front, other) else named(rear, other))
-
-  spelled(middle, name, contents, 1)
-  named_in_join(front, blocks_in(middle), other)
-  named_in_join(front + blocks_in(middle), rear, other)
-  prove named(blocks_in(middle), other) is none
 }
 
 // A search has passed the blocks from the bucket's start up to `at`.
@@ -139,7 +126,6 @@ pub proof fn begins(image: [u8], name: [u8]) {
 
   bucket = bucket_of(name, directory(image).buckets())
   images.canonical_bucket(image, bucket)
-  runs.no_blocks(image[directory(image).start(bucket)..directory(image).start(bucket)])
 }
 
 proof fn found(image: [u8], name: [u8], start: Int, end: Int, contents: List<u8>?) {
@@ -155,24 +141,15 @@ proof fn found(image: [u8], name: [u8], start: Int, end: Int, contents: List<u8>
   from = directory(image).start(bucket)
   last = directory(image).end(bucket)
   images.canonical_bucket(image, bucket)
-  spelled(image[start..end], name, contents, buckets)
   runs.cut(image, from, start, last)
   runs.cut(image, start, end, last)
   runs.parts_belong(blocks_in(image[from..start]), blocks_in(image[start..last]), bucket, buckets)
-  runs.parts_belong(blocks_in(image[start..end]), blocks_in(image[end..last]), bucket, buckets)
-  prove surround(image[from..start], image[end..last], name, buckets)
   spliced(image[from..start], image[start..end], image[end..last], name, contents, buckets)
-  prove image[from..start] + image[start..end] + image[end..last] == image[from..last]
-  unfold lookup(image, name)
 }
 
 pub proof fn first_is_least(block: Stored, rest: [Stored], bucket: Int, buckets: Int) {
   require belong_in([block] + rest, bucket, buckets)
   claim all_after(rest, block.name)
-
-  unfold belong_in([block] + rest, bucket, buckets)
-  prove ([block] + rest)[0] == block
-  prove every i in 0..rest.size { rest[i] == ([block] + rest)[i + 1] }
 }
 
 pub proof fn ends(image: [u8], name: [u8], at: Int) {
@@ -180,7 +157,6 @@ pub proof fn ends(image: [u8], name: [u8], at: Int) {
   require at == directory(image).end(bucket_of(name, directory(image).buckets()))
   claim is_spot(image, name, at, at) and lookup(image, name) is none
 
-  runs.no_blocks(image[at..at])
   found(image, name, at, at, none)
 }
 
@@ -208,11 +184,6 @@ pub proof fn meets(image: [u8], name: [u8], at: Int) {
   end = block_end(image, at)
   images.canonical_bucket(image, bucket)
   runs.next_block(image, from, at, last)
-  runs.cut(image, from, at, last)
-  runs.first_of_part(image, at, end)
-  runs.one_block(image[at..end])
-  runs.cut(image, at, end, last)
-  runs.parts_belong(blocks_in(image[from..at]), blocks_in(image[at..last]), bucket, buckets)
   first_is_least(met, blocks_in(image[end..last]), bucket, buckets)
   if met.name == name { found(image, name, at, end, met.contents) }
   if name.less(met.name) { found(image, name, at, at, none) }

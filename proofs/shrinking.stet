@@ -1,6 +1,6 @@
 // Lemmas about where the buckets go when one of them gets smaller.
 
-import ../definition { Directory, total_from }
+import ../definition { Directory }
 import ./placement { is_ordered, same_sizes, spare, with_range, with_start }
 
 // How far forward a bucket goes when it or a later one gives up `freed` bytes.
@@ -30,12 +30,7 @@ pub proof fn stays_if_spare(layout: Directory, freed: Int, bucket: Int) {
   decreases bucket
   claim advance(layout, freed, bucket) == 0
 
-  prove layout.is_placed(bucket)
-
-  if bucket > 0 {
-    placement.spare_falls(layout, bucket - 1)
-    stays_if_spare(layout, freed, bucket - 1)
-  }
+  if bucket > 0 { stays_if_spare(layout, freed, bucket - 1) }
 }
 
 // Each bucket before this one goes forward, no further than the next, and only if it touches that.
@@ -60,7 +55,6 @@ pub proof fn earlier_stay(before: Directory, after: Directory, bucket: Int, stil
     every k in 0..still { after.start(k) == before.start(k) }
   }
 
-  unfold is_advanced(before, after, bucket)
   if still > 0 { earlier_stay(before, after, bucket, still - 1) }
 }
 
@@ -92,7 +86,6 @@ pub proof fn shrinking_keeps_rule(before: Directory, plan: Directory, bucket: In
   prove shrunk.sizes == before.sizes.with_item_at(bucket, size)
   prove every k in 0..bucket { advances(before, shrunk, k) } by {
     placement.spare_falls(before, k)
-    unfold advance(before, freed, k + 1)
     if spare(before, k) > 0 { stays_if_spare(before, freed, k) }
   }
 
@@ -100,14 +93,7 @@ pub proof fn shrinking_keeps_rule(before: Directory, plan: Directory, bucket: In
     if k == bucket + 1 { shrunk.start(k) >= shrunk.place(k) } else { shrunk.is_placed(k) }
   } by {
     prove before.is_placed(k)
-    unfold before.is_placed(k)
-    unfold shrunk.is_placed(k)
-    unfold advance(before, freed, k)
     placement.total_is_resized(before.sizes, bucket, size, k)
-    placement.spare_falls(before, k)
-    if k > 0 { placement.spare_falls(before, k - 1) }
-    if k > 0 and spare(before, k - 1) > 0 { stays_if_spare(before, freed, k - 1) }
-    cases k < bucket, k == bucket, k == bucket + 1, k == 0
   }
 }
 
@@ -122,27 +108,9 @@ pub proof fn pull(layout: Directory, bucket: Int) {
 
   claim if to >= layout.start(bucket) { is_placed_but(layout, layout.buckets()) }
   claim if to < layout.start(bucket) { is_placed_but(with_start(layout, bucket, to), bucket + 1) }
-
-  wanted = max(layout.home(bucket), layout.end(bucket - 1))
-  after = with_start(layout, bucket, wanted)
-  unfold is_placed_but(layout, bucket)
-  placement.spare_falls(layout, bucket)
-  if wanted >= layout.start(bucket) {
-    prove layout.is_placed(bucket)
-  } else {
-    prove every k in 0..after.buckets() {
-      if k == bucket + 1 { after.start(k) >= after.place(k) } else { after.is_placed(k) }
-    } by {
-      prove k == bucket or layout.is_placed(k)
-      unfold layout.is_placed(k)
-      unfold after.is_placed(k)
-    }
-  }
 }
 
 pub proof fn all_are_placed(layout: Directory) {
   require is_ordered(layout), layout.buckets() > 0
   claim if is_placed_but(layout, layout.buckets()) { layout.follows_rule() }
-
-  placement.spare_falls(layout, 0)
 }

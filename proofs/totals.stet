@@ -7,15 +7,12 @@ import ../definition {
 import ./images
 import ./moves { runs_of }
 import ./placement
-import ./runs
-import ./search
 
 proof fn run_adds_up(run: [u8]) {
   require is_whole(run)
   decreases run.size
   claim total_footprint(blocks_in(run)) == run.size
 
-  unfold blocks_in(run)
   if run.size > 0 { run_adds_up(run[first_size(run)..]) }
 }
 
@@ -30,8 +27,6 @@ pub proof fn next_bucket(image: [u8], bucket: Int) {
   require 0 <= bucket < directory(image).buckets()
   claim blocks_from(image, bucket)
     == blocks_in(images.run(image, bucket)) + blocks_from(image, bucket + 1)
-
-  prove runs_of(image)[bucket..] == [images.run(image, bucket)] + runs_of(image)[bucket + 1..]
 }
 
 proof fn rest_adds_up(image: [u8], bucket: Int) {
@@ -40,11 +35,9 @@ proof fn rest_adds_up(image: [u8], bucket: Int) {
   claim total_footprint(blocks_from(image, bucket)) == total_from(directory(image).sizes, bucket)
   claim blocks_from(image, bucket).size == block_count(runs_of(image)[bucket..])
 
-  placement.total_step(directory(image).sizes, bucket)
   if bucket < directory(image).buckets() {
     images.canonical_bucket(image, bucket)
     run_adds_up(images.run(image, bucket))
-    next_bucket(image, bucket)
     rest_adds_up(image, bucket + 1)
   }
 }
@@ -56,10 +49,7 @@ pub proof fn header_adds_up(image: [u8]) {
   claim 8 * word(image, 12) <= word(image, 8) <= image.size - directory(image).low
   claim placement.room(directory(image)) == image.size - directory(image).low - word(image, 8)
 
-  unfold is_canonical(image)
-  unfold directory(image).follows_rule()
   rest_adds_up(image, 0)
-  prove runs_of(image)[0..] == runs_of(image)
 }
 
 pub spec fn with_name(blocks: [Stored], name: [u8]) -> List<Stored> {
@@ -77,13 +67,7 @@ proof fn once_in_bucket(blocks: [Stored], bucket: Int, buckets: Int, name: [u8])
   claim with_name(blocks, name) == just(name, named(blocks, name))
   claim if bucket_of(name, buckets) != bucket { named(blocks, name) is none }
 
-  unfold belong_in(blocks, bucket, buckets)
-  unfold named(blocks, name)
   if blocks.size > 0 {
-    prove blocks == [blocks[0]] + blocks[1..]
-    runs.parts_belong([blocks[0]], blocks[1..], bucket, buckets)
-    search.first_is_least(blocks[0], blocks[1..], bucket, buckets)
-    search.named_in_join([blocks[0]], blocks[1..], name)
     once_in_bucket(blocks[1..], bucket, buckets, name)
     if blocks[0].name == name { prove named(blocks[1..], name) is none }
   }
@@ -100,8 +84,6 @@ proof fn once_in_rest(image: [u8], bucket: Int, name: [u8]) {
     }
 
   if bucket < directory(image).buckets() {
-    images.canonical_bucket(image, bucket)
-    unfold lookup(image, name)
     once_in_bucket(blocks_in(images.run(image, bucket)), bucket, directory(image).buckets(), name)
     next_bucket(image, bucket)
     once_in_rest(image, bucket + 1, name)
@@ -114,7 +96,6 @@ pub proof fn listed_once(image: [u8], name: [u8]) {
   claim with_name(blocks_of(image), name) == just(name, lookup(image, name))
 
   once_in_rest(image, 0, name)
-  prove runs_of(image)[0..] == runs_of(image)
 }
 
 proof fn splits_by_name(blocks: [Stored], name: [u8]) {

@@ -14,21 +14,7 @@ pub proof fn same_word(a: [u8], i: Int, b: [u8], j: Int) {
     == (a[i] == b[j] and a[i + 1] == b[j + 1] and a[i + 2] == b[j + 2] and a[i + 3] == b[j + 3])
 }
 
-pub proof fn same_items(a: [u8], b: [u8], start: Int, end: Int) {
-  require 0 <= start <= end, end <= a.size, end <= b.size, a[start..end] == b[start..end]
-  claim every at in start..end { a[at] == b[at] } by {
-    prove a[start..end][at - start] == b[start..end][at - start]
-  }
-}
-
 // Only the bytes in this range may differ.
 pub spec fn same_outside(a: [u8], b: [u8], start: Int, end: Int) -> Bool {
   a.size == b.size and every at in 0..a.size { start <= at < end or a[at] == b[at] }
-}
-
-pub proof fn word_is_kept(a: [u8], b: [u8], start: Int, end: Int, at: Int) {
-  require same_outside(a, b, start, end), at + 4 <= start or end <= at
-  claim word(a, at) == word(b, at)
-
-  if 0 <= at <= a.size - 4 { same_word(a, at, b, at) }
 }
