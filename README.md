@@ -55,15 +55,24 @@ These are from bench/main.stet on one machine, with blocks of about 45 bytes. A 
 Movement grows with the sizes of the blocks, and not with the heap. A very large block crowds those behind it: one of 100 KB in a half-full 1 MiB heap raises the mean for small blocks to about 5 KB. In a nearly full heap, one change can move everything. The hash has no secret key, since equal heaps must be identical, so names that are chosen to share a home make requests slow, though never wrong.
 
 ## What's proved
-- A refused `put`, or a `remove` of a name that isn't found, changes nothing.
-- `put` is refused exactly when the block needs more than `room()` plus the block that it replaces, and `put` and `remove` change `room()` by exactly the difference. Finding the block that's replaced or removed is only tested.
-- `put` and `remove` never change the image's size, never allocate memory and never loop forever.
-- No bytes can make `Heap.open` panic or loop forever, and it doesn't alter an image that it accepts.
+These hold for every size of heap, every name and contents, and every history.
+
+- **No past.** Two heaps of one size with the same names and contents are identical byte for byte. So nothing shows of a block that was removed or overwritten, or of the order in which blocks were stored. Every byte of the region that's in no block is zero.
+- **Blocks read back.** A new heap has no blocks. After `put`, `get` returns what was stored, and after `remove` it returns none. Neither changes what's under any other name. Overwriting a block's contents through `get` leaves the same image as storing them would.
+- **What fits.** `put` is refused exactly when the new block and all the others that it would leave add up to more than `capacity()`. `remove` returns none only if there's no such block. In both cases, every byte is left as it was.
+- **The totals.** `blocks()` lists each block that `get` finds, once, and no other. `count()` is their number, and `room()` is the capacity less their footprints.
+- **What opens.** `Heap.open` accepts every heap's image, and gives back the same bytes and blocks. An image that it accepts is identical to that of any heap of its size with the same blocks, so nothing can hide in one.
+- **No panics.** No bytes can make `Heap.open` panic or loop forever, and no name or contents can make `put` or `remove` do so. Nor can looking up, counting or listing blocks panic. `put` and `remove` never allocate memory or change the image's size.
+
+The claims are in pastless.stet, and those that compare two heaps are in proved.stet. definition.stet says what they mean by an image and its blocks, and proofs/ has the lemmas. `stet prove` checks them all.
+
+The proofs stop at the image. They say nothing of copies that a caller keeps, of what's left in registers, or of how long a request takes. They rely on the claims of Stet's own libraries, including its XXH64.
 
 ## What's only tested
-- That the image depends only on the blocks, that all slack is wiped, that blocks read back as they were stored, and that the counts of bytes moved are exact. After each of thousands of random requests, the heap is compared with a plain version that lays its blocks out from nothing.
+- That the count of bytes moved is exact, and that a refusal's `needed` and `available` are. After each of thousands of requests, the heap is compared with a plain version that lays its blocks out from nothing. That includes 64 KiB heaps with certificates among their settings, a block that takes all the room in 256 KiB, very long names, and hundreds of names with one home.
 - That little moves at moderate fullness.
-- That `Heap.open` accepts every real image and no other, including on every single flipped bit of a sample.
-- That the largest image works up to its last byte.
+- Which fault `Heap.open` reports for a bad image, and at which byte.
+- That the built code works on the largest image, up to its last byte.
 
-Outside `Heap.open`, offsets are checked at run time.
+## What's checked at run time
+`Heap.new` panics if its size is out of range, and `Heap.open` checks the whole of each image that it's given. The built code also keeps some checks on its offsets, which the proofs show can't fail.
