@@ -77,6 +77,16 @@ test "data can't hide in the header's totals" {
   expect Heap.open(image) fails :bad_header
 }
 
+test "a wrong total isn't blamed on a directory that's right" {
+  heap = each(sample(), Heap.new(700))
+  for used in 0..=700 {
+    if used == heap.capacity() - heap.room() { continue }
+    var image = copy heap.image()
+    image.store_le32(8, u32(used))
+    expect Heap.open(image) fails :bad_header
+  }
+}
+
 // An image that's accepted has to be the one that the model makes from its blocks.
 fn is_accepted(image: [u8]) -> Bool {
   heap = Heap.open(image) catch _ { return false }
