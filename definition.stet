@@ -70,6 +70,22 @@ pub spec fn is_bucket(run: [u8], bucket: Int, buckets: Int) -> Bool {
   is_whole(run) and belong_in(blocks_in(run), bucket, buckets)
 }
 
+// A bucket's blocks are sound up to `at`, and no block that starts there could come next.
+pub spec fn goes_wrong_at(
+  image: [u8],
+  start: Int,
+  at: Int,
+  end: Int,
+  bucket: Int,
+  buckets: Int,
+) -> Bool {
+  opaque
+
+  0 <= start <= at < end <= image.size
+    and is_bucket(image[start..at], bucket, buckets)
+    and every next in at + 1..end + 1 { not is_bucket(image[start..next], bucket, buckets) }
+}
+
 // The contents of the first block with this name.
 pub spec fn named(blocks: [Stored], name: [u8]) -> List<u8>? {
   opaque

@@ -51,6 +51,7 @@ pub fn Heap.open(take image: List<u8>) -> Heap fails BadImage {
   claim terminates
   claim succeeds == is_canonical(image)
   claim if succeeds { result.image() == old image }
+  claim if fails fault { fault.is_true_of(old image) }
 
   memory = Image.unverified(image) else fail :bad_header
   verify.check(memory)

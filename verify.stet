@@ -2,7 +2,8 @@
 // place.
 
 import ./definition {
-  block_count, blocks_in, has_header, is_bucket, is_canonical, is_zero, total_from,
+  block_count, blocks_in, directory, goes_wrong_at, has_header, is_bucket, is_canonical, is_zero,
+  total_from, word,
 }
 import ./format { Image }
 import ./proofs/images
@@ -26,8 +27,29 @@ BadImage is Shown {
   }
 }
 
+// Whether an image really has this fault, at this byte.
+pub spec fn BadImage.is_true_of(self, image: [u8]) -> Bool {
+  layout = directory(image)
+  match self {
+    :bad_header => not has_header(image)
+      or word(image, 8) != total_from(layout.sizes, 0)
+      or word(image, 8) > layout.high - layout.low
+      or word(image, 12) != block_count(definition.runs(image, layout))
+    :bad_entry(at) => any bucket in 0..layout.buckets() {
+      at == 16 + 8 * bucket and not layout.is_placed(bucket)
+    }
+    :bad_block(at) => any bucket in 0..layout.buckets() {
+      goes_wrong_at(image, layout.start(bucket), at, layout.end(bucket), bucket, layout.buckets())
+    }
+    :not_wiped(at) => any bucket in 0..layout.buckets() + 1 {
+      layout.end(bucket - 1) <= at < layout.start(bucket) and (image.get(at) else 0) != 0
+    }
+  }
+}
+
 pub fn check(image: Image) fails BadImage {
   claim if has_header(image.bytes) { succeeds == is_canonical(image.bytes) }
+  claim if fails fault { fault.is_true_of(image.bytes) }
 
   spec layout = image.directory()
   spec all = definition.runs(image.bytes, layout)
@@ -62,6 +84,10 @@ pub fn check(image: Image) fails BadImage {
 fn check_blocks(image: Image, bucket: Int, start: Int, end: Int) -> Int fails BadImage {
   require 0 <= start <= end <= image.bytes.size
   claim succeeds == is_bucket(image.bytes[start..end], bucket, image.buckets)
+  claim if fails fault {
+    fault is :bad_block(at) and goes_wrong_at(image.bytes, start, at, end, bucket, image.buckets)
+  }
+
   claim if succeeds {
     result == blocks_in(image.bytes[start..end]).size and result <= end - start
   }
@@ -76,6 +102,7 @@ fn check_blocks(image: Image, bucket: Int, start: Int, end: Int) -> Int fails Ba
     invariant count == 0 or previous == blocks_in(image.bytes[start..at])[count - 1].name
 
     proof runs.next_in_bucket(image.bytes, start, at, end, bucket, image.buckets)
+    proof runs.first_fault(image.bytes, start, at, end, bucket, image.buckets)
     if end - at < format.block_header_size { fail :bad_block(at) }
     block = image.block_at(at)
     if block.end > end { fail :bad_block(at) }
@@ -92,6 +119,9 @@ fn check_blocks(image: Image, bucket: Int, start: Int, end: Int) -> Int fails Ba
 
 fn check_wiped(image: Image, start: Int, end: Int) fails BadImage {
   claim succeeds == is_zero(image.bytes, start, end)
+  claim if fails fault {
+    fault is :not_wiped(at) and start <= at < end and image.bytes[at] != 0
+  }
 
   if image.bytes[start..end].find_where(byte => byte != 0) is some(i) { fail :not_wiped(start + i) }
 }

@@ -1,8 +1,8 @@
 // Lemmas about the blocks in a run of bytes.
 
 import ../definition {
-  Stored, belong_in, blocks_in, bucket_of, first_block, first_size, is_bucket, is_whole, named,
-  part, word,
+  Stored, belong_in, blocks_in, bucket_of, first_block, first_size, goes_wrong_at, is_bucket,
+  is_whole, named, part, word,
 }
 
 pub proof fn joined(front: [u8], rear: [u8]) {
@@ -94,6 +94,24 @@ pub proof fn next_in_bucket(bytes: [u8], start: Int, at: Int, end: Int, bucket: 
 
   next_block(bytes, start, at, end)
   one_more_belongs(blocks_in(bytes[start..at]), block_at(bytes, at), bucket, buckets)
+}
+
+// If that block doesn't belong there, it's the bucket's first fault.
+pub proof fn first_fault(bytes: [u8], start: Int, at: Int, end: Int, bucket: Int, buckets: Int) {
+  require 0 <= start <= at < end <= bytes.size, is_bucket(bytes[start..at], bucket, buckets)
+
+  spec next = block_end(bytes, at)
+  claim if next > end or not is_bucket(bytes[start..next], bucket, buckets) {
+    goes_wrong_at(bytes, start, at, end, bucket, buckets)
+  }
+
+  prove every stop in at + 1..end + 1 {
+    if is_bucket(bytes[start..stop], bucket, buckets) {
+      next <= end and is_bucket(bytes[start..next], bucket, buckets)
+    }
+  } by {
+    next_in_bucket(bytes, start, at, stop, bucket, buckets)
+  }
 }
 
 // No name is there twice, so each block is the one that its name finds.
