@@ -17,4 +17,5 @@
 - Replacing a block with one of the same size moves nothing.
 - The bytes moved don't include updates to the header and the directory, or the wiping.
 - A size outside the format's range is the caller's mistake, and panics. `ImageSize.of(n)` tests one that comes from outside.
+- `open` reports one fault, even if there are several. If the buckets' sizes don't add up to the header's total, that's `bad_header`, whichever of them was damaged.
 - Saved images depend on the hash (XXH64 with seed 0) and the spacing of the homes. A change to either needs a new tag in place of "HNP1".

@@ -1,5 +1,4 @@
-// Checks that an image from outside is the only one that its blocks allow, in one pass and in
-// place.
+// Checks that an image from outside is the only one that its blocks allow, without copying it.
 
 import ./definition {
   block_count, blocks_in, directory, goes_wrong_at, has_header, is_bucket, is_canonical, is_zero,
@@ -11,7 +10,7 @@ import ./proofs/runs
 
 // Each number is an offset in the image.
 pub type BadImage =
-  | bad_header      // It isn't a heap, it was cut short or extended, or its totals are wrong.
+  | bad_header      // It isn't a heap, it was cut short or extended, or its totals don't add up.
   | bad_entry(Int)  // A bucket isn't where the layout rule puts it.
   | bad_block(Int)  // A block overruns its bucket, is in the wrong one, or is out of order.
   | not_wiped(Int)  // A byte that's in no block isn't zero.
@@ -53,31 +52,49 @@ pub fn check(image: Image) fails BadImage {
 
   spec layout = image.directory()
   spec all = definition.runs(image.bytes, layout)
-  spec excess = image.used() - total_from(layout.sizes, 0)
-  if image.used() > image.capacity() { fail :bad_header }
+
+  // Each bucket's place depends on this total, so a wrong one would make sound entries look bad.
+  if image.used() != total_size(image) or image.used() > image.capacity() { fail :bad_header }
 
   var end = image.region_start(), to_come: Int = image.used(), count = 0
   for bucket in 0..image.buckets {
     // This keeps every offset in range, whatever the image holds.
     invariant 0 <= count <= end and to_come >= 0 and end + to_come <= image.bytes.size
-    invariant end == layout.end(bucket - 1) and to_come == total_from(layout.sizes, bucket) + excess
+    invariant end == layout.end(bucket - 1) and to_come == total_from(layout.sizes, bucket)
     invariant count == block_count(all[..bucket])
-    invariant every k in 0..bucket { excess != 0 or layout.is_placed(k) }
+    invariant every k in 0..bucket { layout.is_placed(k) }
     invariant every k in 0..bucket { is_zero(image.bytes, layout.end(k - 1), layout.start(k)) }
     invariant every k in 0..bucket { is_bucket(all[k], k, all.size) }
 
     proof images.one_bucket(image.bytes, bucket)
     start = min(max(image.home(bucket), end), image.bytes.size - to_come)
     size = image.size(bucket)
-    if image.start(bucket) != start or size > to_come { fail :bad_entry(format.entry(bucket)) }
+    if image.start(bucket) != start { fail :bad_entry(format.entry(bucket)) }
     check_wiped(image, end, start)
     end = start + size
     to_come -= size
     count += check_blocks(image, bucket, start, end)
   }
 
-  if to_come != 0 or count != image.count() { fail :bad_header }
+  if count != image.count() { fail :bad_header }
   check_wiped(image, end, image.bytes.size)
+}
+
+// The total size of the buckets, according to the directory.
+fn total_size(image: Image) -> Int {
+  claim result == total_from(image.directory().sizes, 0)
+
+  var total = 0
+  for bucket in 0..image.buckets {
+    invariant 0 <= total <= bucket * 0xffff_ffff
+    invariant total + total_from(image.directory().sizes, bucket)
+      == total_from(image.directory().sizes, 0)
+
+    proof images.one_bucket(image.bytes, bucket)
+    total += image.size(bucket)
+  }
+
+  total
 }
 
 // Returns how many blocks the bucket has.

@@ -87,6 +87,12 @@ test "a wrong total isn't blamed on a directory that's right" {
   }
 }
 
+test "a bucket's size that's damaged doesn't add up to the header's total" {
+  var image = copy sample().image()
+  image[20 + 8 * each(0..5)] ^= 1
+  expect Heap.open(image) fails :bad_header
+}
+
 // An image that's accepted has to be the one that the model makes from its blocks.
 fn is_accepted(image: [u8]) -> Bool {
   heap = Heap.open(image) catch _ { return false }
