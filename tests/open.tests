@@ -43,6 +43,25 @@ test "blocks have to be in order, with no name twice" {
   expect Heap.open(with_names("aa")) fails :bad_block(33)
 }
 
+test "a block that overruns its bucket is named by where it starts" {
+  var image = with_names("ab")
+  image[each(33, 37)] += 1
+  expect Heap.open(image) fails :bad_block(33)
+}
+
+test "so are bytes at a bucket's end that are too few for a block" {
+  var image = with_names("ab")
+  for at in [8, 20] { image[at] += 7 }
+  expect Heap.open(image) fails :bad_block(42)
+}
+
+test "a misplaced bucket is named by its own entry" {
+  var image = copy sample().image()
+  entry = 16 + 8 * each(0..5)
+  image[entry] ^= 1
+  expect Heap.open(image) fails :bad_entry(found) and found == entry
+}
+
 test "data can't hide in the slack" {
   var image = with_names("ab")
   image[59] = 1
