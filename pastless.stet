@@ -32,6 +32,8 @@ NoRoom is Shown {
 
 // The part of a heap's capacity that a block takes up.
 pub fn footprint(name: [u8], contents: [u8]) -> Int {
+  claim result == 8 + name.size + contents.size
+
   format.block_header_size + name.size + contents.size
 }
 
@@ -152,6 +154,12 @@ pub fn Heap.put(edit self, name: [u8], contents: [u8]) -> Size fails NoRoom {
   claim if succeeds { @room() == (old self).room() - growth }
   claim if fails { identical(self, old self) }
   claim @image().size == (old self).image().size
+
+  // A refusal says what the block needs, and exactly what the others leave for it.
+  claim if fails refusal {
+    refusal.needed == 8 + name.size + contents.size
+      and refusal.available == @capacity() - total_footprint(others)
+  }
 
   // The block reads back, and no other is changed, lost or added.
   claim if succeeds { @get(name) == contents }
