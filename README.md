@@ -37,7 +37,7 @@ demo/main.stet is a longer example, which shows the bytes as they change. Build 
 
 Names and contents are any bytes, and may be empty. A set of blocks fits exactly when its footprints add up to no more than the capacity. "Bytes moved" is the total footprint of the *other* blocks that changed place.
 
-The promise is about the image. There's no checksum or encryption, and old copies that you or your storage keep, such as stale flash pages, still show the past.
+The promise is about the image. There's no checksum or encryption, and old copies that you or your storage keep, such as stale flash pages, still show the past. Stet makes such a copy for you, silently, if you use a list after giving it to `Heap.open`, or a heap after `into_image`. `stet check FILE NAME --copies` shows where. A heap that's dropped, or an image that `Heap.open` refuses, is freed without being wiped.
 
 ## How it works
 The hash of a name picks one of the homes that lie every 128 bytes through the region. Blocks are ranked by home and then by name. Each lies at its home, or straight after the block before it if that's further on, and those at the end back up if they'd fall off. A small directory says where each home's blocks start, so a lookup reads only those. format.stet describes the bytes, and layout.stet the moves.
@@ -62,11 +62,12 @@ These hold for every size of heap, every name and contents, and every history.
 - **What fits.** `put` is refused exactly when the new block and all the others that it would leave add up to more than `capacity()`, and its `NoRoom` gives the block's footprint and the room that those others leave. `remove` returns none only if there's no such block. In both cases, every byte is left as it was.
 - **The totals.** `blocks()` lists each block that `get` finds, once, and no other. `count()` is their number, and `room()` is the capacity less their footprints.
 - **What opens.** `Heap.open` accepts every heap's image, and gives back the same bytes and blocks. An image that it accepts is identical to that of any heap of its size with the same blocks, so nothing can hide in one. An image that it refuses really has the fault that's reported, at the byte that's named.
-- **No panics.** No bytes can make `Heap.open` panic or loop forever, and no name or contents can make `put` or `remove` do so. Nor can looking up, counting or listing blocks panic. `put` and `remove` never allocate memory or change the image's size.
+- **No panics.** No bytes can make `Heap.open` panic or loop forever, and no name or contents can make `put` or `remove` do so. Nor can looking up, counting or listing blocks panic.
+- **No copies.** `put`, `remove`, `Heap.open` and `into_image` never allocate memory, so they leave no copy of a block in memory that's been freed. No request changes the image's size.
 
 The claims are in pastless.stet, and those that compare two heaps are in proved.stet. definition.stet says what they mean by an image and its blocks, and proofs/ has the lemmas. `stet prove` checks them all.
 
-The proofs stop at the image. They say nothing of copies that a caller keeps, of what's left in registers, or of how long a request takes. They rely on the claims of Stet's own libraries, including its XXH64.
+The proofs stop at the image. They say nothing of copies that a caller keeps, of what's left in registers or on the stack, or of how long a request takes. They rely on the claims of Stet's own libraries, including its XXH64.
 
 ## What's only tested
 - That the count of bytes moved is exact. After each of thousands of requests, the heap is compared with a plain version that lays its blocks out from nothing. That includes 64 KiB heaps with certificates among their settings, a block that takes all the room in 256 KiB, very long names, and hundreds of names with one home.

@@ -49,6 +49,7 @@ pub fn Heap.new(size: ImageSize) -> Heap {
 // blocks would be, or it could carry hidden data. There's no checksum, so changed contents aren't
 // noticed.
 pub fn Heap.open(take image: List<u8>) -> Heap fails BadImage {
+  claim never allocates
   claim never panics
   claim terminates
   claim succeeds == is_canonical(image)
@@ -65,6 +66,7 @@ pub fn Heap.image(self) -> [u8] { @memory.bytes }
 
 // Hands over the image itself, so that no copy of it is left behind.
 pub fn Heap.into_image(take self) -> List<u8> {
+  claim never allocates
   claim result == @image()
 
   @memory.into_bytes()
