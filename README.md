@@ -72,7 +72,7 @@ The proofs stop at the image. They say nothing of copies that a caller keeps, of
 ## What's only tested
 - That the count of bytes moved is exact. After each of thousands of requests, the heap is compared with a plain version that lays its blocks out from nothing. That includes 64 KiB heaps with certificates among their settings, a block that takes all the room in 256 KiB, very long names, and hundreds of names with one home.
 - That little moves at moderate fullness.
-- That the built code works on the largest image, up to its last byte.
+- That the built code works on the largest image, up to its last byte, and that small requests are still quick there.
 
 ## What's checked at run time
 `Heap.new` panics if its size is out of range, and `Heap.open` checks the whole of each image that it's given. The built code also keeps some checks on its offsets, which the proofs show can't fail.

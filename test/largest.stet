@@ -45,5 +45,21 @@ fn main() {
   }
 
   // This checks that every block is back in its place, and that all the rest is zero.
-  check(Heap.open(heap.into_image()).count() == small_blocks, "a removed block is still counted")
+  heap = Heap.open(heap.into_image())
+  check(heap.count() == small_blocks, "a removed block is still counted")
+
+  check_requests_stay_local(edit heap)
+}
+
+// These take well under a second in all. If each visited the heap's 31 million buckets, and not
+// just those around its block, they'd take hours.
+fn check_requests_stay_local(edit heap: Heap) {
+  deadline = Clock.monotonic() + 30s
+  for i in 0..small_blocks {
+    name = "small {i}"
+    _ = heap.put(name, "longer than before")
+    _ = heap.put(name, "")
+    check(heap.remove(name) is not none and not heap.has(name), "a small block wasn't removed")
+    check(Clock.monotonic() < deadline, "requests are slow in a large heap that's nearly empty")
+  }
 }
