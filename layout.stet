@@ -13,6 +13,7 @@
 
 import ./definition { Directory, total_from }
 import ./format { Extent, Image }
+import ./proofs/counting { moved_around, shifted }
 import ./proofs/moves {
   carries, is_place, is_rearranged, is_resize, is_split, is_tidy, runs_of, same_header,
 }
@@ -30,6 +31,8 @@ pub fn resize(edit image: Image, bucket: Int, place: Extent, size: Int) -> (Int,
   claim never panics
   claim is_resize(old image.bytes, image.bytes, bucket, place.start, place.end, result.0, size)
   claim 0 <= result.1 <= 3 * image.bytes.size
+  claim result.1
+    == moved_around((old image).directory(), image.directory(), bucket, place.start, place.end)
 
   proof placement.spare_falls(image.directory(), bucket)
   if size > place.size() { return grow(edit image, bucket, place, size - place.size()) }
@@ -37,6 +40,8 @@ pub fn resize(edit image: Image, bucket: Int, place: Extent, size: Int) -> (Int,
     return shrink(edit image, bucket, place, place.size() - size)
   }
 
+  proof counting.none_shifted(image.directory(), 0, bucket)
+  proof counting.none_shifted(image.directory(), bucket + 1, image.buckets)
   (place.start, 0)
 }
 
@@ -54,6 +59,8 @@ fn grow(edit image: Image, bucket: Int, place: Extent, growth: Int) -> (Int, Int
     place.end - place.start + growth,
   )
   claim 0 <= result.1 <= 3 * image.bytes.size
+  claim result.1
+    == moved_around((old image).directory(), image.directory(), bucket, place.start, place.end)
 
   spec before = image.directory()
   proof placement.spare_falls(before, bucket)
@@ -83,6 +90,8 @@ fn grow(edit image: Image, bucket: Int, place: Extent, growth: Int) -> (Int, Int
     )
     placement.growing_keeps_rule(before, middle, layout, bucket, forward, back)
     placement.total_is_resized(before.sizes, bucket, before.size(bucket) + growth, 0)
+    counting.same_shifted(middle, layout, before, image.directory(), 0, bucket)
+    counting.same_shifted(before, middle, before, image.directory(), bucket + 1, image.buckets)
   }
 
   (place.start - back, moved_before + moved_within + moved_after)
@@ -102,6 +111,8 @@ fn shrink(edit image: Image, bucket: Int, place: Extent, loss: Int) -> (Int, Int
     place.end - place.start - loss,
   )
   claim 0 <= result.1 <= 3 * image.bytes.size
+  claim result.1
+    == moved_around((old image).directory(), image.directory(), bucket, place.start, place.end)
 
   spec before = image.directory()
   proof placement.in_region(before, bucket)
@@ -129,6 +140,7 @@ fn shrink(edit image: Image, bucket: Int, place: Extent, loss: Int) -> (Int, Int
   )
 
   moved_before = advance_earlier(edit image, bucket, old_start, proof_only(before))
+  spec advanced = image.directory()
   moved_after = pull_later(edit image, bucket)
   proof {
     size = place.end - place.start
@@ -143,6 +155,15 @@ fn shrink(edit image: Image, bucket: Int, place: Extent, loss: Int) -> (Int, Int
       size - loss,
     )
     placement.total_is_resized(before.sizes, bucket, before.size(bucket) - loss, 0)
+    counting.same_shifted(before, advanced, before, image.directory(), 0, bucket)
+    counting.same_shifted(
+      advanced,
+      image.directory(),
+      before,
+      image.directory(),
+      bucket + 1,
+      image.buckets,
+    )
   }
 
   (place.start + forward, moved_before + moved_within + moved_after)
@@ -180,6 +201,9 @@ fn split(edit image: Image, bucket: Int, place: Extent, front_shift: Int, rear_s
     rear_shift,
   )
   claim 0 <= result <= image.bytes.size
+  claim result
+    == (if front_shift != 0 { place.start - before.start(bucket) } else { 0 })
+      + (if rear_shift != 0 { before.end(bucket) - place.end } else { 0 })
 
   start = image.start(bucket)
   end = image.end(bucket)
@@ -198,6 +222,7 @@ fn push_later(edit image: Image, bucket: Int, wanted: Int) -> (Int, Int) {
   claim result.0 == min(wanted, spare((old image).directory(), bucket))
   claim is_pushed_later((old image).directory(), image.directory(), bucket, result.0)
   claim 0 <= result.1 <= image.bytes.size
+  claim result.1 == shifted((old image).directory(), image.directory(), bucket + 1, image.buckets)
 
   spec before = image.directory()
   proof placement.spare_falls(before, bucket)
@@ -216,6 +241,7 @@ fn push_later(edit image: Image, bucket: Int, wanted: Int) -> (Int, Int) {
     placement.spare_falls(before, last)
     placement.spare_is_sorted(before, last)
     placement.spare_is_sorted(before, last + 1)
+    counting.none_shifted(before, bucket + 1, image.buckets)
   }
 
   // The furthest bucket goes first, so that each moves into free space.
@@ -224,6 +250,7 @@ fn push_later(edit image: Image, bucket: Int, wanted: Int) -> (Int, Int) {
   for later in reverse bucket + 1..last + 1 {
     invariant is_rearranged(old image.bytes, image.bytes)
     invariant end == before.high - total_from(before.sizes, later) - (spare(before, bucket) - freed)
+    invariant moved == shifted(before, image.directory(), bucket + 1, image.buckets)
     invariant end <= image.directory().start(later) and 0 <= moved <= before.high - end and end >= 0
     invariant every k in 0..image.buckets {
       spare(image.directory(), k)
@@ -233,7 +260,9 @@ fn push_later(edit image: Image, bucket: Int, wanted: Int) -> (Int, Int) {
     proof placement.spare_falls(before, later)
     prove image.directory().end(later - 1) == before.end(later - 1)
     end -= image.size(later)
+    spec was = image.directory()
     moved += relocate(edit image, later, end)
+    proof counting.one_shifted(before, was, image.directory(), later, bucket + 1, image.buckets)
   }
 
   (freed, moved)
@@ -247,6 +276,7 @@ fn push_earlier(edit image: Image, bucket: Int, wanted: Int) -> Int {
   claim is_rearranged(old image.bytes, image.bytes)
   claim is_pushed_earlier((old image).directory(), image.directory(), bucket, wanted)
   claim 0 <= result <= image.bytes.size
+  claim result == shifted((old image).directory(), image.directory(), 0, bucket)
 
   spec before = image.directory()
   spec target = spare(before, bucket) + wanted
@@ -264,6 +294,7 @@ fn push_earlier(edit image: Image, bucket: Int, wanted: Int) -> Int {
   }
 
   proof {
+    counting.none_shifted(before, 0, bucket)
     placement.spare_is_sorted(before, first)
     if first > 0 {
       placement.spare_falls(before, first - 1)
@@ -275,6 +306,7 @@ fn push_earlier(edit image: Image, bucket: Int, wanted: Int) -> Int {
   for earlier in first..bucket {
     invariant is_rearranged(old image.bytes, image.bytes)
     invariant start == before.high - total_from(before.sizes, earlier) - target
+    invariant moved == shifted(before, image.directory(), 0, bucket)
     invariant image.directory().end(earlier - 1) <= start <= before.high and 0 <= moved <= start
     invariant every k in 0..image.buckets {
       spare(image.directory(), k) == if first <= k < earlier { target } else { spare(before, k) }
@@ -282,7 +314,9 @@ fn push_earlier(edit image: Image, bucket: Int, wanted: Int) -> Int {
 
     proof placement.spare_falls(before, earlier)
     prove image.directory().start(earlier + 1) == before.start(earlier + 1)
+    spec was = image.directory()
     moved += relocate(edit image, earlier, start)
+    proof counting.one_shifted(before, was, image.directory(), earlier, 0, bucket)
     start += image.size(earlier)
   }
 
@@ -295,21 +329,33 @@ fn pull_later(edit image: Image, bucket: Int) -> Int {
   proved require is_placed_but(image.directory(), bucket + 1)
   claim never panics
   claim is_rearranged(old image.bytes, image.bytes) and image.directory().follows_rule()
-  claim image.directory().start(bucket) == (old image).directory().start(bucket)
-  claim 0 <= result <= image.bytes.size
+  claim every k in 0..bucket + 1 {
+    image.directory().start(k) == (old image).directory().start(k)
+  }
 
+  claim 0 <= result <= image.bytes.size
+  claim result == shifted((old image).directory(), image.directory(), bucket + 1, image.buckets)
+
+  spec before = image.directory()
+  proof counting.none_shifted(before, bucket + 1, image.buckets)
   proof placement.in_region(image.directory(), bucket)
   var moved = 0
   for later in bucket + 1..image.buckets {
     invariant is_rearranged(old image.bytes, image.bytes)
       and is_placed_but(image.directory(), later)
     invariant 0 <= moved <= image.directory().end(later - 1) <= image.bytes.size
+    invariant moved == shifted(before, image.directory(), bucket + 1, image.buckets)
+    invariant every k in 0..image.buckets {
+      bucket < k < later or image.directory().start(k) == before.start(k)
+    }
 
     proof placement.in_region(image.directory(), later)
     proof shrinking.pull(image.directory(), later)
     to = max(image.home(later), image.end(later - 1))
     if to >= image.start(later) { break }
+    spec was = image.directory()
     moved += relocate(edit image, later, to)
+    proof counting.one_shifted(before, was, image.directory(), later, bucket + 1, image.buckets)
   }
 
   proof shrinking.all_are_placed(image.directory())
@@ -385,6 +431,7 @@ fn advance_earlier(
   claim same_header(old image.bytes, image.bytes) and image.directory() == plan
   claim carries(image.bytes, plan, definition.runs(old image.bytes, unmoved))
   claim 0 <= result <= image.bytes.size
+  claim result == shifted(before, plan, 0, bucket)
 
   spec layout = image.directory()
 
@@ -400,6 +447,7 @@ fn advance_earlier(
       actual.start(k) == if k < earlier { before.start(k) } else { layout.start(k) }
     }
 
+    invariant moved == shifted(before, layout, earlier, bucket)
     invariant old_end == before.start(earlier)
       and 0 <= old_end
       and 0 <= moved <= image.bytes.size - old_end
@@ -407,6 +455,7 @@ fn advance_earlier(
     proof shrinking.earlier_stay(before, layout, bucket, earlier)
     proof placement.in_region(actual, earlier)
     shift = image.end(earlier) - old_end
+    proof if shift <= 0 { counting.rest_stays(before, layout, 0, earlier + 1, bucket) }
     if shift <= 0 { break }
     spec was = image.bytes
     moved += image.slide(old_end - image.size(earlier), old_end, shift)
@@ -436,7 +485,7 @@ fn relocate(edit image: Image, bucket: Int, to: Int) -> Int {
   claim never panics
   claim is_rearranged(old image.bytes, image.bytes)
   claim image.directory() == with_start(before, bucket, to)
-  claim 0 <= result <= before.size(bucket)
+  claim result == if to != before.start(bucket) { before.size(bucket) } else { 0 }
 
   spec layout = image.directory()
   spec all = runs_of(image.bytes)
