@@ -236,3 +236,23 @@ pub spec fn blocks_of(image: [u8]) -> List<Stored> {
 
 // The capacity that some blocks take up.
 pub spec fn total_footprint(blocks: [Stored]) -> Int { blocks.sum(block => block.footprint()) }
+
+// Where the block with this name starts, which is after the earlier names in its bucket.
+pub spec fn offset_of(image: [u8], name: [u8]) -> Int {
+  opaque
+
+  bucket = bucket_of(name, buckets_for(image.size))
+  blocks = blocks_in(runs(image, directory(image))[bucket])
+  directory(image).start(bucket) + total_footprint(blocks.filter(block => block.name.less(name)))
+}
+
+// The footprints of those of these blocks that a request for another name put somewhere else.
+pub spec fn bytes_moved(blocks: [Stored], before: [u8], after: [u8], name: [u8]) -> Int {
+  opaque
+
+  total_footprint(
+    blocks.filter(
+      block => block.name != name and offset_of(after, block.name) != offset_of(before, block.name)
+    )
+  )
+}

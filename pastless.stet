@@ -3,10 +3,11 @@
 
 pub module
 
-import ./definition { Stored, blocks_of, is_canonical, lookup, total_footprint }
+import ./definition { Stored, blocks_of, bytes_moved, is_canonical, lookup, total_footprint }
 import ./format { Extent, Image }
 import ./layout
 import ./proofs/listing { blocks_after, is_boundary }
+import ./proofs/moves
 import ./proofs/requests { is_update }
 import ./proofs/totals
 import ./proofs/words { same_outside }
@@ -167,6 +168,11 @@ pub fn Heap.put(edit self, name: [u8], contents: [u8]) -> Size fails NoRoom {
   claim if succeeds { @get(name) == contents }
   claim every other: List<u8> { other == name or @get(other) == (old self).get(other) }
 
+  // The count is of the other blocks that changed place.
+  claim if succeeds {
+    result == bytes_moved((old self).held(), (old self).image(), @image(), name)
+  }
+
   // So no copy of a block is left anywhere else in memory.
   claim never allocates
   claim never panics
@@ -188,6 +194,7 @@ pub fn Heap.put(edit self, name: [u8], contents: [u8]) -> Size fails NoRoom {
   proof requests.filled(before, resized, resized, bucket, place.start, place.end, start, needed)
   @memory.write_block(start, name, contents)
   spec written = @memory.bytes
+  proof moves.directory_is_kept(resized, written, start, start + needed)
   proof requests.filled(before, resized, written, bucket, place.start, place.end, start, needed)
   @memory.set_totals(used, count)
   proof requests.updated(
@@ -208,6 +215,11 @@ pub fn Heap.remove(edit self, name: [u8]) -> Size? {
   // The block is gone, and no other is changed, lost or added.
   claim @get(name) is none
   claim every other: List<u8> { other == name or @get(other) == (old self).get(other) }
+
+  // The count is of the other blocks that changed place.
+  claim if result is some(moved) {
+    moved == bytes_moved((old self).held(), (old self).image(), @image(), name)
+  }
 
   claim never allocates
   claim never panics

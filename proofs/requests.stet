@@ -1,10 +1,13 @@
 // Lemmas about a whole request, which replaces what's in the spot for one name.
 
 import ../definition {
-  are_buckets, block_count, blocks_in, bucket_of, directory, is_bucket, is_canonical, lookup, word,
+  are_buckets, block_count, blocks_in, blocks_of, bucket_of, bytes_moved, directory, is_bucket,
+  is_canonical, lookup, word,
 }
+import ./counting { moved_around }
 import ./images
 import ./moves { is_place, is_resize, runs_of }
+import ./movement
 import ./placement
 import ./runs
 import ./search { is_spot, spells }
@@ -37,7 +40,7 @@ pub spec fn is_update(before: [u8], after: [u8], name: [u8], contents: List<u8>?
 }
 
 // The runs of `after` are those of `before`, with new bytes in the spot for a name.
-spec fn is_spliced(
+pub spec fn is_spliced(
   before: [u8],
   after: [u8],
   name: [u8],
@@ -146,6 +149,8 @@ pub proof fn updated(
   require same_outside(b, c, 8, 16), word(c, 8) == word(a, 8) + size - (end - start)
   require word(c, 12) == word(a, 12) + min(size, 1) - min(end - start, 1)
   claim is_update(a, c, name, contents)
+  claim bytes_moved(blocks_of(a), a, c, name)
+    == moved_around(directory(a), directory(b), bucket_in(a, name), start, end)
 
   resize_splices(a, b, name, start, end, to, size)
   moves.directory_is_kept(b, c, 8, 16)
@@ -156,6 +161,8 @@ pub proof fn updated(
   prove every other: List<u8> { other == name or lookup(c, other) == lookup(a, other) } by {
     others_are_kept(a, c, name, start, end, b[to..to + size], contents, other)
   }
+
+  movement.blocks_add_up(a, c, name, start, end, b[to..to + size], contents)
 }
 
 // Filling the place that a resize left doesn't undo anything that it did.

@@ -58,7 +58,7 @@ proof fn join_belongs(front: [Stored], rear: [Stored], bucket: Int, buckets: Int
   claim belong_in(front + rear, bucket, buckets)
 }
 
-proof fn spelled(run: [u8], name: [u8], contents: List<u8>?, buckets: Int) {
+pub proof fn spelled(run: [u8], name: [u8], contents: List<u8>?, buckets: Int) {
   require spells(run, name, contents)
   claim is_bucket(run, bucket_of(name, buckets), buckets)
     and named(blocks_in(run), name) == contents

@@ -8,7 +8,7 @@ import ./images
 import ./moves { runs_of }
 import ./placement
 
-proof fn run_adds_up(run: [u8]) {
+pub proof fn run_adds_up(run: [u8]) {
   require is_whole(run)
   decreases run.size
   claim total_footprint(blocks_in(run)) == run.size
