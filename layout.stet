@@ -34,14 +34,12 @@ pub fn resize(edit image: Image, bucket: Int, place: Extent, size: Int) -> (Int,
   claim result.1
     == moved_around((old image).directory(), image.directory(), bucket, place.start, place.end)
 
-  proof placement.spare_falls(image.directory(), bucket)
   if size > place.size() { return grow(edit image, bucket, place, size - place.size()) }
   if size < place.size() {
     return shrink(edit image, bucket, place, place.size() - size)
   }
 
   proof counting.none_shifted(image.directory(), 0, bucket)
-  proof counting.none_shifted(image.directory(), bucket + 1, image.buckets)
   (place.start, 0)
 }
 
@@ -64,7 +62,6 @@ fn grow(edit image: Image, bucket: Int, place: Extent, growth: Int) -> (Int, Int
 
   spec before = image.directory()
   proof placement.spare_falls(before, bucket)
-  proof placement.total_is_positive(before.sizes, 0)
   (forward, moved_after) = push_later(edit image, bucket, growth)
   spec middle = image.directory()
   back = growth - forward
@@ -225,7 +222,6 @@ fn push_later(edit image: Image, bucket: Int, wanted: Int) -> (Int, Int) {
   claim result.1 == shifted((old image).directory(), image.directory(), bucket + 1, image.buckets)
 
   spec before = image.directory()
-  proof placement.spare_falls(before, bucket)
   var last = bucket, free = gap_after(image, bucket)
   while free < wanted and last + 1 < image.buckets {
     invariant bucket <= last < image.buckets
@@ -250,7 +246,6 @@ fn push_later(edit image: Image, bucket: Int, wanted: Int) -> (Int, Int) {
   for later in reverse bucket + 1..last + 1 {
     invariant is_rearranged(old image.bytes, image.bytes)
     invariant end == before.high - total_from(before.sizes, later) - (spare(before, bucket) - freed)
-    invariant moved == shifted(before, image.directory(), bucket + 1, image.buckets)
     invariant end <= image.directory().start(later) and 0 <= moved <= before.high - end and end >= 0
     invariant every k in 0..image.buckets {
       spare(image.directory(), k)
@@ -306,7 +301,6 @@ fn push_earlier(edit image: Image, bucket: Int, wanted: Int) -> Int {
   for earlier in first..bucket {
     invariant is_rearranged(old image.bytes, image.bytes)
     invariant start == before.high - total_from(before.sizes, earlier) - target
-    invariant moved == shifted(before, image.directory(), 0, bucket)
     invariant image.directory().end(earlier - 1) <= start <= before.high and 0 <= moved <= start
     invariant every k in 0..image.buckets {
       spare(image.directory(), k) == if first <= k < earlier { target } else { spare(before, k) }
@@ -344,7 +338,6 @@ fn pull_later(edit image: Image, bucket: Int) -> Int {
     invariant is_rearranged(old image.bytes, image.bytes)
       and is_placed_but(image.directory(), later)
     invariant 0 <= moved <= image.directory().end(later - 1) <= image.bytes.size
-    invariant moved == shifted(before, image.directory(), bucket + 1, image.buckets)
     invariant every k in 0..image.buckets {
       bucket < k < later or image.directory().start(k) == before.start(k)
     }

@@ -87,10 +87,7 @@ fn total_size(image: Image) -> Int {
   var total = 0
   for bucket in 0..image.buckets {
     invariant 0 <= total <= bucket * 0xffff_ffff
-    invariant total + total_from(image.directory().sizes, bucket)
-      == total_from(image.directory().sizes, 0)
 
-    proof images.one_bucket(image.bytes, bucket)
     total += image.size(bucket)
   }
 

@@ -40,8 +40,6 @@ pub proof fn rest_stays(before: Directory, after: Directory, from: Int, next: In
 
 pub proof fn none_shifted(layout: Directory, from: Int, to: Int) {
   claim shifted(layout, layout, from, to) == 0
-
-  if from < to { rest_stays(layout, layout, from, to, to) }
 }
 
 // One more bucket has been moved, between `middle` and `after`.

@@ -49,12 +49,9 @@ proof fn other_bucket(a: [u8], b: [u8], name: [u8], bucket: Int) {
   shift = directory(b).start(bucket) - directory(a).start(bucket)
   images.canonical_bucket(a, bucket)
   totals.run_adds_up(images.run(a, bucket))
-  prove every block in blocks { bucket_in(a, block.name) == bucket }
-  prove every block in blocks { offset_of(b, block.name) == offset_of(a, block.name) + shift } by {
-    offset_in(a, block.name)
-    offset_in(b, block.name)
-  }
 
+  // The bucket has the same bytes, so each of its blocks goes just as far as its start does.
+  prove every block in blocks { offset_of(b, block.name) == offset_of(a, block.name) + shift }
   move_together(blocks, a, b, name, shift)
 }
 
@@ -100,7 +97,6 @@ proof fn own_bucket(
   unfold search.surround(front, rear, name, buckets)
   search.spliced(front, was, rear, name, lookup(a, name), buckets)
   search.spliced(front, middle, rear, name, contents, buckets)
-  search.spelled(was, name, lookup(a, name), buckets)
   search.spelled(middle, name, contents, buckets)
   totals.run_adds_up(front)
   totals.run_adds_up(was)
@@ -165,7 +161,6 @@ pub proof fn blocks_add_up(
 
   bucket = bucket_in(a, name)
   buckets = directory(a).buckets()
-  prove blocks_from(a, 0) == blocks_of(a)
   other_buckets(a, b, name, 0, bucket)
   totals.next_bucket(a, bucket)
   joined(blocks_in(images.run(a, bucket)), blocks_from(a, bucket + 1), a, b, name)

@@ -63,11 +63,6 @@ pub spec fn is_slid(before: [u8], after: [u8], start: Int, end: Int, shift: Int)
 pub proof fn directory_is_kept(a: [u8], b: [u8], start: Int, end: Int) {
   require same_outside(a, b, start, end), end <= 16 or directory(a).low <= start
   claim directory(a) == directory(b)
-
-  prove every bucket in 0..directory(a).buckets() {
-    directory(a).starts[bucket] == directory(b).starts[bucket]
-      and directory(a).sizes[bucket] == directory(b).sizes[bucket]
-  }
 }
 
 pub proof fn start_is_written(a: [u8], b: [u8], bucket: Int) {
@@ -91,7 +86,6 @@ pub proof fn region_is_kept(a: [u8], b: [u8], layout: Directory, all: [List<u8>]
   require carries(a, layout, all), same_outside(a, b, 0, layout.low)
   claim carries(b, layout, all)
 
-  unfold carries(a, layout, all)
   prove every k in 0..layout.buckets() + 1 { is_zero(b, layout.end(k - 1), layout.start(k)) }
 
   prove every k in 0..layout.buckets() { runs(b, layout)[k] == all[k] } by {

@@ -181,16 +181,12 @@ pub proof fn growing_keeps_rule(
   size = before.size(bucket) + forward + back
   after = with_range(pushed, bucket, before.start(bucket) - back, before.end(bucket) + forward)
   prove after.sizes == before.sizes.with_item_at(bucket, size)
-  total_is_resized(before.sizes, bucket, size, 0)
   spare_is_sorted(before, bucket)
   prove every k in 0..after.buckets() { after.is_placed(k) } by {
     prove before.is_placed(k)
-    unfold before.is_placed(k)
-    unfold after.is_placed(k)
     total_is_resized(before.sizes, bucket, size, k)
     spare_falls(before, k)
     if k > 0 { spare_falls(before, k - 1) }
-    cases k < bucket, k == bucket, k == bucket + 1, back == 0
   }
 }
 

@@ -26,7 +26,6 @@ pub proof fn spot_is_place(image: [u8], name: [u8], start: Int, end: Int) {
   layout = directory(image)
   images.canonical_bucket(image, bucket)
   placement.total_covers(layout.sizes, 0, bucket)
-  prove blocks_in(runs_of(image)[bucket]).size <= block_count(runs_of(image))
 }
 
 // This name has these contents, or none, and every other has what it had.

@@ -48,10 +48,6 @@ pub spec fn is_spot(image: [u8], name: [u8], start: Int, end: Int) -> Bool {
     and spells(image[start..end], name, lookup(image, name))
 }
 
-pub proof fn named_in_join(front: [Stored], rear: [Stored], name: [u8]) {
-  claim named(front + rear, name) == (named(front, name) else named(rear, name))
-}
-
 proof fn join_belongs(front: [Stored], rear: [Stored], bucket: Int, buckets: Int) {
   require belong_in(front, bucket, buckets), belong_in(rear, bucket, buckets)
   require every a in front { all_after(rear, a.name) }
@@ -85,12 +81,10 @@ pub proof fn spliced(
   claim named(blocks, name) == contents
 
   bucket = bucket_of(name, buckets)
-  unfold surround(front, rear, name, buckets)
   spelled(middle, name, contents, buckets)
   runs.joined(front, middle)
   runs.joined(front + middle, rear)
   join_belongs(blocks_in(front) + blocks_in(middle), blocks_in(rear), bucket, buckets)
-  named_in_join(blocks_in(front) + blocks_in(middle), blocks_in(rear), name)
   prove named(blocks_in(front), name) is none and named(blocks_in(rear), name) is none
 }
 

@@ -67,10 +67,7 @@ proof fn once_in_bucket(blocks: [Stored], bucket: Int, buckets: Int, name: [u8])
   claim with_name(blocks, name) == just(name, named(blocks, name))
   claim if bucket_of(name, buckets) != bucket { named(blocks, name) is none }
 
-  if blocks.size > 0 {
-    once_in_bucket(blocks[1..], bucket, buckets, name)
-    if blocks[0].name == name { prove named(blocks[1..], name) is none }
-  }
+  if blocks.size > 0 { once_in_bucket(blocks[1..], bucket, buckets, name) }
 }
 
 proof fn once_in_rest(image: [u8], bucket: Int, name: [u8]) {
