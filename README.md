@@ -30,7 +30,7 @@ demo/main.stet is a longer example, which shows the bytes as they change. Build 
 | `remove(name)` | Removes and wipes a block, and returns the bytes moved, or none if it wasn't there. |
 | `get(name)`, `has(name)` | Look a block up. `get` doesn't copy the contents, and lets you edit them in place. |
 | `blocks()`, `count()` | List the blocks in order of priority, and count them. |
-| `capacity()`, `room()` | The bytes that blocks can take up (about 94% of the image), and those that are free. |
+| `capacity()`, `room()` | The bytes that blocks can take up (about 94% of the image, or less of a tiny one), and those that are free. |
 | `footprint(name, contents)` | What a block takes up: its name, its contents and 8 bytes. |
 | `image()`, `into_image()` | Borrow the heap's whole state as bytes, or take it. |
 | `Heap.open(image)` | Loads an image. It fails with `BadImage` unless that's the one image that its blocks allow. |
@@ -52,7 +52,16 @@ These are from bench/main.stet on one machine, with blocks of about 45 bytes. A 
 | 75% | 330, 370 | 45 ns, 280 ns | 120 ns, 450 ns |
 | 90% | 2,000, 2,500 | 50 ns, 330 ns | 260 ns, 850 ns |
 
-Movement grows with the sizes of the blocks, and not with the heap. A very large block crowds those behind it: one of 100 KB in a half-full 1 MiB heap raises the mean for small blocks to about 5 KB. In a nearly full heap, one change can move everything. The hash has no secret key, since equal heaps must be identical, so names that are chosen to share a home make requests slow, though never wrong.
+Movement grows with the sizes of the blocks, and not with the heap. But it goes by the largest blocks that are held, and not by the one in the request. A very large block crowds those behind it, and a small request can move all of it. These are for small requests in a half-full 1 MiB heap that has one such block:
+
+| Its share of the capacity | Mean bytes moved | Most |
+|-|-|-|
+| 1% | 190 | 19,000 |
+| 10% | 7,600 | 160,000 |
+| 25% | 28,000 | 330,000 |
+| 50% | 70,000 | 490,000 |
+
+In a nearly full heap, one change can move everything. The hash has no secret key, since equal heaps must be identical, so names that are chosen to share a home make requests slow and move many bytes, though never wrong.
 
 ## What's proved
 These hold for every size of heap, every name and contents, and every history.
@@ -71,7 +80,7 @@ The claims are in pastless.stet, and those that compare two heaps are in proved.
 The proofs stop at the image. They say nothing of copies that a caller keeps, of what's left in registers or on the stack, or of how long a request takes. They rely on the claims of Stet's own libraries, including its XXH64.
 
 ## What's only tested
-- That little moves at moderate fullness.
+- That little moves on average at moderate fullness, with blocks of up to 2 KB. Beside a very large block that isn't so, as the second table shows.
 - That the built code works on the largest image, up to its last byte, and that small requests are still quick there.
 
 As a check on the definitions themselves, the heap is also compared with a plain version that lays its blocks out from nothing, after each of thousands of requests. That includes 64 KiB heaps with certificates among their settings, a block that takes all the room in 256 KiB, very long names, and hundreds of names with one home.

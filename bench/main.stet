@@ -53,6 +53,32 @@ fn measure(size: pastless.ImageSize, percent: Int) {
   ])
 }
 
+// Counts what small requests move in a half-full heap, of which one block takes up this percentage.
+// That depends on where its home is, so this tries many names for it.
+fn measure_beside_large(size: pastless.ImageSize, percent: Int) {
+  names = 50
+  pairs = 200
+  var heap = Heap.new(size), moved = 0, most = 0
+  large = List.filled(heap.capacity() * percent / 100, u8(1))
+  while heap.room() - large.size > heap.capacity() / 2 {
+    id = heap.count()
+    _ = heap.put(name_of(id), contents_of(id))
+  }
+
+  for i in 0..names {
+    _ = heap.put("large/{i}", large)
+    for id in heap.count()..heap.count() + pairs {
+      by_put = heap.put(name_of(id), contents_of(id))
+      moved += by_put + (heap.remove(name_of(id)) else panic("a block was lost"))
+      most = max(most, by_put)
+    }
+
+    _ = heap.remove("large/{i}")
+  }
+
+  print_row([size.with_commas(), "{percent}%", "{moved / (2 * names * pairs)}", "{most}"])
+}
+
 fn print_row(cells: [Str]) {
   Console.print(cells.map(cell => cell.pad_start(13)).join(""))
 }
@@ -61,5 +87,11 @@ fn main() {
   print_row(["image", "full", "blocks", "lookup ns", "change ns", "mean moved", "most moved"])
   for size in [4 << 10, 1 << 20, 256 << 20] {
     for percent in [25, 50, 75, 90] { measure(size, percent) }
+  }
+
+  Console.print("")
+  print_row(["image", "one block", "mean moved", "most moved"])
+  for size in [64 << 10, 1 << 20] {
+    for percent in [1, 10, 25, 50] { measure_beside_large(size, percent) }
   }
 }
