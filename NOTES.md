@@ -2,7 +2,7 @@
 
 ## Open questions
 - **May an insertion move a block of higher priority?** SPEC.md only speaks of displacing lower ones. Here a request moves just those, unless it would push one off the end of the region. Then the blocks at the end back up, whatever their priority, and they go forward again when the room is freed. That's about 1 in 40 small insertions into a half-full 4 KiB heap. The other choice was to refuse such a request, even in a nearly empty heap.
-- **Must little move even beside a very large block?** SPEC.md says that the count "should stay small at moderate fullness", and doesn't limit a block's size. Here a small request can move all of a large block. In a 1 MiB heap whose only block has 400 KB and is backed up from the end, about a quarter of small insertions do. README.md has figures. A request may also rewrite the directory's entry for each home that the large block covers, which isn't counted. The other choices are to limit a block's size, or to store large ones in pieces, which needs a new format and a `get` that copies.
+- **Must little move even beside a very large block?** SPEC.md says that the count "should stay small at moderate fullness", and doesn't limit a block's size. Here a small request can move all of a large block. How often depends on its home: in one 1 MiB heap that was 40% full of a single block, a quarter of small insertions did. README.md has figures. A request may also rewrite the directory's entry for each home that the large block covers, which isn't counted. The other choices are to limit a block's size, or to store large ones in pieces, which needs a new format and a `get` that copies.
 - **Can an attacker choose the names?** This assumes not. A few seconds' search finds 16,000 names with one home, and storing them in a 1 MiB heap then moves about 80 KB each, though it's under half full. A secret key for the hash would stop that, but only heaps with the same key would be identical.
 
 ## Rules that must always hold

@@ -75,7 +75,7 @@ These hold for every size of heap, every name and contents, and every history.
 - **No panics.** No bytes can make `Heap.open` panic or loop forever, and no name or contents can make `put` or `remove` do so. Nor can looking up, counting or listing blocks panic.
 - **No copies.** `put`, `remove`, `Heap.open` and `into_image` never allocate memory, so they leave no copy of a block in memory that's been freed. No request changes the image's size.
 
-The claims are in pastless.stet, and those that compare two heaps are in proved.stet. definition.stet says what they mean by an image and its blocks, and proofs/ has the lemmas. `stet prove` checks them all.
+The claims are in pastless.stet, and those that compare two heaps are in proved.stet. definition.stet says what they mean by an image and its blocks, verify.stet what they mean by each fault, and proofs/ has the lemmas. `stet prove` checks them all.
 
 The proofs stop at the image. They say nothing of copies that a caller keeps, of what's left in registers or on the stack, or of how long a request takes. They rely on the claims of Stet's own libraries, including its XXH64.
 

@@ -1,6 +1,7 @@
 // What the claims mean by an image and its blocks. None of this is compiled, and it calls none of
 // the package's code, so it states the format a second time. To judge a claim you only have to read
-// this file: the lemmas in proofs/ are checked by the prover.
+// this file, and `BadImage.is_true_of` in verify.stet: the lemmas in proofs/ are checked by the
+// prover.
 
 import xxh
 
