@@ -3,9 +3,11 @@
 
 pub module
 
+import ./batch { Batch }
 import ./definition { Stored, blocks_of, bytes_moved, is_canonical, lookup, total_footprint }
 import ./format { Extent, Image }
 import ./layout
+import ./plan { Plan }
 import ./proofs/listing { blocks_after, is_boundary }
 import ./proofs/moves
 import ./proofs/requests { is_update }
@@ -249,6 +251,34 @@ pub fn Heap.remove(edit self, name: [u8]) -> Size? {
     none,
   )
   moved
+}
+
+// One change in a batch: `:store(name, contents)` or `:remove(name)`. It only borrows its bytes.
+pub type Change = batch.Change
+
+// The blocks that a batch would store need more bytes than those that it doesn't touch leave.
+pub data NoRoomForBatch { needed: Int, available: Int }
+
+NoRoomForBatch is Shown {
+  fn text(self) -> Text {
+    "the batch needs {@needed} bytes, and there's room for {@available}"
+  }
+}
+
+// How many names would be held only after a batch, with different contents, or only before it.
+pub data Preview { added: Int, changed: Int, removed: Int }
+
+// Says what a batch would do, without doing it.
+pub fn Heap.preview(self, changes: [Change]) -> Preview fails NoRoomForBatch {
+  Plan { added, changed, removed, .. } = @plan_for(Batch.of(changes))
+  Preview { added, changed, removed }
+}
+
+fn Heap.plan_for(self, net: Batch) -> Plan fails NoRoomForBatch {
+  planned = Plan.new(@memory, net)
+  available = @room() + planned.freed
+  if planned.needed > available { fail NoRoomForBatch { needed: planned.needed, available } }
+  planned
 }
 
 // A block's name and contents, borrowed from its heap.
