@@ -7,7 +7,7 @@ import ./batch { Batch }
 import ./definition { Stored, blocks_of, bytes_moved, is_canonical, lookup, total_footprint }
 import ./format { Extent, Image }
 import ./layout
-import ./plan { Plan }
+import ./plan { Edit, Plan }
 import ./proofs/listing { blocks_after, is_boundary }
 import ./proofs/moves
 import ./proofs/requests { is_update }
@@ -274,7 +274,36 @@ pub fn Heap.preview(self, changes: [Change]) -> Preview fails NoRoomForBatch {
   Preview { added, changed, removed }
 }
 
+// How many names are held only after a batch, with different contents, or only before it. If all
+// three are zero, the image is as it was.
+pub data Applied { added: Int, changed: Int, removed: Int }
+
+// Makes several changes as one request. It leaves the blocks that they'd leave if they were made in
+// order with unlimited room, or else changes nothing, because those blocks don't fit.
+pub fn Heap.apply(edit self, changes: [Change]) -> Applied fails NoRoomForBatch {
+  net = Batch.of(changes)
+  var planned = @plan_for(net)
+
+  // All that shrinks goes before all that grows, so the heap is never fuller than at the start or
+  // the end. Large blocks go out first and come in last, so that small ones don't keep moving them.
+  planned.edits.sort_by_int(each_edit => each_edit.growth())
+  @make_edits(planned.edits)
+  Applied { added: planned.added, changed: planned.changed, removed: planned.removed }
+}
+
+fn Heap.make_edits(edit self, edits: [Edit]) {
+  for next in edits {
+    if next.contents is some(contents) {
+      _ = @put(next.name, contents) catch _ { panic("the plan left room for every block") }
+    } else {
+      _ = @remove(next.name)
+    }
+  }
+}
+
 fn Heap.plan_for(self, net: Batch) -> Plan fails NoRoomForBatch {
+  from net
+
   planned = Plan.new(@memory, net)
   available = @room() + planned.freed
   if planned.needed > available { fail NoRoomForBatch { needed: planned.needed, available } }

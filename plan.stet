@@ -6,6 +6,8 @@ import ./format { Image, block_header_size }
 // What happens to one of the names that a batch gives. A size is a footprint, or 0 for no block.
 pub data Edit { name: [u8], contents: [u8]?, bucket: Int, old_size: Int, new_size: Int }
 
+pub fn Edit.growth(self) -> Int { @new_size - @old_size }
+
 pub data Plan {
   edits: List<Edit> = [],
   added: Int = 0,
@@ -18,6 +20,8 @@ pub data Plan {
 }
 
 pub fn Plan.new(image: Image, batch: Batch) -> Plan {
+  from batch
+
   var plan = Plan {}
   for name, contents in batch.named {
     bucket = image.bucket_of(name)

@@ -1,7 +1,7 @@
 // Compares the heap with the plain version in model.tests.
-import pastless { Heap, NoRoom }
+import pastless { Applied, Heap, NoRoom, NoRoomForBatch, Preview }
 import random
-import ./model { Held }
+import ./model { Change, Held }
 
 test "an empty heap of each small size agrees with the model" {
   for size in 24..600 {
@@ -35,6 +35,31 @@ fn Pair.remove(edit self, name: [u8]) {
   moved = @held.swap_remove(name).map(_ => model.moved(@size, before, @held, name))
   expect @heap.remove(name) == moved
   @check(name)
+}
+
+fn Pair.apply(edit self, changes: [Change]) {
+  batch = changes.map(change => match change {
+    :store(name, contents) => pastless.Change.store(name, contents)
+    :remove(name) => pastless.Change.remove(name)
+  })
+
+  wanted = model.after(@held, changes)
+  if model.used(wanted) > model.capacity(@size) {
+    untouched = model.used(@held.filter((name, _) => model.is_untouched(changes, name)))
+    needed = model.used(wanted) - untouched
+    available = model.capacity(@size) - untouched
+    expect @heap.preview(batch) fails NoRoomForBatch { needed, available }
+    expect @heap.apply(batch) fails NoRoomForBatch { needed, available }
+  } else {
+    added = wanted.count((name, _) => not @held.has(name))
+    changed = wanted.count((name, contents) => @held.has(name) and @held[name] != contents)
+    removed = @held.count((name, _) => not wanted.has(name))
+    expect @heap.preview(batch) == Preview { added, changed, removed }
+    expect @heap.apply(batch) == Applied { added, changed, removed }
+    @held = wanted
+  }
+
+  @check("")
 }
 
 fn Pair.check(self, requested: [u8]) {
@@ -147,4 +172,36 @@ test "hundreds of names may share a bucket" {
   expect names.size > 200
   for name in names { pair.put(name, "!") }
   for name in names { pair.remove(name) }
+}
+
+type BatchStep = store(Key, Length) | remove(Key) | other(Change)
+
+test "any batches leave the model's image" (size: SmallSize, batches: List<List<BatchStep>>) {
+  var pair = Pair.new(size)
+  for steps in batches {
+    pair.apply(steps.map(step => match step {
+      :store(key, length) => Change.store("key {key}".bytes, filler(length, 0))
+      :remove(key) => Change.remove("key {key}".bytes)
+      :other(change) => change
+    }))
+  }
+}
+
+// There are only a few sizes, so one change often makes up for another exactly.
+fn random_change(edit rng: random.Rng, names: Int, unit: Int) -> Change {
+  name = "n{rng.below(names).zero_pad(3)}"
+  if rng.below(3) == 0 { return :remove(name.bytes) }
+  :store(name.bytes, filler(unit * rng.below(4), rng.below(2)))
+}
+
+// The heap ends up about a third full, three quarters full, or as full as it can get.
+test "a long life of batches agrees with the model" {
+  size = each(700, 4000)
+  unit = each(12, 128)
+  names = size * each(50, 110, 200) / 100 / (12 + unit * 3 / 2) + 1
+  var pair = Pair.new(size), rng = random.new(1)
+  for _ in 0..150 {
+    length = rng.below(if rng.below(5) == 0 { 30 } else { 5 })
+    pair.apply(List.filled_by(length, _ => random_change(edit rng, names, unit)))
+  }
 }

@@ -1,5 +1,5 @@
 // Batches that were worked out by hand.
-import pastless { Change, Heap, NoRoom, NoRoomForBatch, Preview }
+import pastless { Applied, Change, Heap, NoRoom, NoRoomForBatch, Preview }
 
 fn bytes(size: Int) -> List<u8> { List.filled(size, u8('#')) }
 
@@ -18,30 +18,40 @@ fn with_wifi() -> Heap {
   heap_of(124, [("wifi", "on"), ("wifi/pass", "hunter2"), ("wifi/ssid", "Cafe"), ("zone", "UTC")])
 }
 
+// Applies a batch that should fit, after a preview that has to agree.
+fn applied(edit heap: Heap, changes: [Change]) -> (Int, Int, Int) {
+  preview = heap.preview(changes)
+  Applied { added, changed, removed } = heap.apply(changes)
+  expect preview == Preview { added, changed, removed }
+  (added, changed, removed)
+}
+
+fn expect_refusal(edit heap: Heap, changes: [Change], needed: Int, available: Int) {
+  before = copy heap.image()
+  expect heap.preview(changes) fails NoRoomForBatch { needed, available }
+  expect heap.apply(changes) fails NoRoomForBatch { needed, available }
+  expect heap.image() == before
+}
+
 test "a batch fits if its result does, though its first step wouldn't" {
   var heap = with_certificate()
   expect heap.put("cert", bytes(40)) fails NoRoom { needed: 52, available: 36 }
-  expect heap.preview([:store("cert", bytes(40))]) fails NoRoomForBatch {
-    needed: 52,
-    available: 36,
-  }
+  expect_refusal(edit heap, [:store("cert", bytes(40))], 52, 36)
 
-  expect heap.preview([:store("cert", bytes(40)), :store("key", bytes(20))])
-    == Preview { added: 0, changed: 2, removed: 0 }
+  expect heap.image().find_bytes("tzUTC") == 107 + 8
+  expect applied(edit heap, [:store("cert", bytes(40)), :store("key", bytes(20))]) == (0, 2, 0)
+  expect heap.image().find_bytes("tzUTC") == 107 + 8
 }
 
 test "a batch may take all the room, but not a byte more" {
-  heap = with_certificate()
-  expect heap.preview([:store("cert", bytes(10)), :store("key", bytes(55))]) fails NoRoomForBatch {
-    needed: 88,
-    available: 87,
-  }
-
-  expect heap.preview([:store("cert", bytes(10)), :store("key", bytes(54))])
-    == Preview { added: 0, changed: 2, removed: 0 }
+  var heap = with_certificate()
+  expect_refusal(edit heap, [:store("cert", bytes(10)), :store("key", bytes(55))], 88, 87)
+  expect applied(edit heap, [:store("cert", bytes(10)), :store("key", bytes(54))]) == (0, 2, 0)
+  expect heap.room() == 0
 }
 
-test "changes that cancel out come to nothing" {
+test "changes that cancel out leave the image as it was" {
+  var heap = with_wifi()
   big = bytes(5000)
   changes: List<Change> = [
     :store("big", big),
@@ -50,14 +60,13 @@ test "changes that cancel out come to nothing" {
     :remove("zone"),
     :store("zone", "UTC"),
   ]
-  expect with_wifi().preview(changes) == Preview { added: 0, changed: 0, removed: 0 }
-  expect with_wifi().preview([]) == Preview { added: 0, changed: 0, removed: 0 }
+  expect applied(edit heap, changes) == (0, 0, 0) and heap.image() == with_wifi().image()
+  expect applied(edit heap, []) == (0, 0, 0) and heap.image() == with_wifi().image()
 }
 
 test "one name can take another's place" {
-  heap = heap_of(124, [("a", "1"), ("m", "22"), ("z", "333")])
-  expect heap.preview([:remove("a"), :store("b", "1")])
-    == Preview { added: 1, changed: 0, removed: 1 }
+  var heap = heap_of(124, [("a", "1"), ("m", "22"), ("z", "333")])
+  expect applied(edit heap, [:remove("a"), :store("b", "1")]) == (1, 0, 1)
 }
 
 test "a batch's refusal says how much room there is" {

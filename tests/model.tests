@@ -72,3 +72,25 @@ pub fn moved(size: Int, before: Held, after: Held, name: [u8]) -> Int {
     .filter(block => block.name != name and was_at.get(block.name) != block.at)
     .sum(block => block.size())
 }
+
+// A change in a batch, with its own copy of the bytes.
+pub type Change = store(List<u8>, List<u8>) | remove(List<u8>)
+
+pub fn is_untouched(changes: [Change], name: [u8]) -> Bool {
+  changes.all(change => match change {
+    :store(named, _) | :remove(named) => named != name
+  })
+}
+
+// Makes the changes in order, with unlimited room.
+pub fn after(before: Held, changes: [Change]) -> Held {
+  var held = copy before
+  for change in changes {
+    match change {
+      :store(name, contents) => held[name] = contents
+      :remove(name) => _ = held.swap_remove(name)
+    }
+  }
+
+  held
+}
