@@ -11,6 +11,7 @@ import ./plan { Edit, Plan }
 import ./proofs/listing { blocks_after, is_boundary }
 import ./proofs/moves
 import ./proofs/requests { is_update }
+import ./proofs/runs
 import ./proofs/totals
 import ./proofs/words { same_outside }
 import ./verify
@@ -230,7 +231,12 @@ pub fn Heap.remove(edit self, name: [u8]) -> Size? {
   bucket = @memory.bucket_of(name)
   place = @memory.search(bucket, name)
   if place.size() == 0 { return none }
+  @erase(bucket, place)
+}
 
+// Removes the block at this place, and returns how many bytes of other blocks moved.
+fn Heap.erase(edit self, bucket: Int, place: Extent) -> Size {
+  spec name = runs.block_at(@memory.bytes, place.start).name
   spec before = @memory.bytes
   proof totals.header_adds_up(before)
   proof requests.spot_is_place(before, name, place.start, place.end)
@@ -253,7 +259,8 @@ pub fn Heap.remove(edit self, name: [u8]) -> Size? {
   moved
 }
 
-// One change in a batch: `:store(name, contents)` or `:remove(name)`. It only borrows its bytes.
+// One change in a batch: `:store(name, contents)`, `:remove(name)` or `:remove_prefix(prefix)`. It
+// only borrows its bytes.
 pub type Change = batch.Change
 
 // The blocks that a batch would store need more bytes than those that it doesn't touch leave.
@@ -283,12 +290,25 @@ pub data Applied { added: Int, changed: Int, removed: Int }
 pub fn Heap.apply(edit self, changes: [Change]) -> Applied fails NoRoomForBatch {
   net = Batch.of(changes)
   var planned = @plan_for(net)
+  if net.has_prefix() { @sweep(net) }
 
   // All that shrinks goes before all that grows, so the heap is never fuller than at the start or
   // the end. Large blocks go out first and come in last, so that small ones don't keep moving them.
   planned.edits.sort_by_int(each_edit => each_edit.growth())
   @make_edits(planned.edits)
   Applied { added: planned.added, changed: planned.changed, removed: planned.removed }
+}
+
+// Removes the blocks that go because of a prefix. That's done by place, since a name would have to
+// be copied out of the image to be given to `remove`.
+fn Heap.sweep(edit self, net: Batch) {
+  for bucket in 0..@memory.buckets {
+    var kept = 0
+    while kept < @memory.size(bucket) {
+      block = @memory.block_at(@memory.start(bucket) + kept)
+      if net.sweeps(@memory.name(block)) { _ = @erase(bucket, block) } else { kept += block.size() }
+    }
+  }
 }
 
 fn Heap.make_edits(edit self, edits: [Edit]) {
@@ -304,7 +324,16 @@ fn Heap.make_edits(edit self, edits: [Edit]) {
 fn Heap.plan_for(self, net: Batch) -> Plan fails NoRoomForBatch {
   from net
 
-  planned = Plan.new(@memory, net)
+  var planned = Plan.new(@memory, net)
+  if net.has_prefix() {
+    for block in @blocks() {
+      if net.sweeps(block.name) {
+        planned.removed += 1
+        planned.freed += footprint(block.name, block.contents)
+      }
+    }
+  }
+
   available = @room() + planned.freed
   if planned.needed > available { fail NoRoomForBatch { needed: planned.needed, available } }
   planned

@@ -41,6 +41,7 @@ fn Pair.apply(edit self, changes: [Change]) {
   batch = changes.map(change => match change {
     :store(name, contents) => pastless.Change.store(name, contents)
     :remove(name) => pastless.Change.remove(name)
+    :remove_prefix(prefix) => pastless.Change.remove_prefix(prefix)
   })
 
   wanted = model.after(@held, changes)
@@ -174,7 +175,7 @@ test "hundreds of names may share a bucket" {
   for name in names { pair.remove(name) }
 }
 
-type BatchStep = store(Key, Length) | remove(Key) | other(Change)
+type BatchStep = store(Key, Length) | remove(Key) | remove_prefix(Key) | other(Change)
 
 test "any batches leave the model's image" (size: SmallSize, batches: List<List<BatchStep>>) {
   var pair = Pair.new(size)
@@ -182,6 +183,7 @@ test "any batches leave the model's image" (size: SmallSize, batches: List<List<
     pair.apply(steps.map(step => match step {
       :store(key, length) => Change.store("key {key}".bytes, filler(length, 0))
       :remove(key) => Change.remove("key {key}".bytes)
+      :remove_prefix(key) => Change.remove_prefix("key {key}".bytes)
       :other(change) => change
     }))
   }
@@ -190,6 +192,7 @@ test "any batches leave the model's image" (size: SmallSize, batches: List<List<
 // There are only a few sizes, so one change often makes up for another exactly.
 fn random_change(edit rng: random.Rng, names: Int, unit: Int) -> Change {
   name = "n{rng.below(names).zero_pad(3)}"
+  if rng.below(25) == 0 { return :remove_prefix(name.bytes[..3 + rng.below(2)]) }
   if rng.below(3) == 0 { return :remove(name.bytes) }
   :store(name.bytes, filler(unit * rng.below(4), rng.below(2)))
 }

@@ -64,6 +64,36 @@ test "changes that cancel out leave the image as it was" {
   expect applied(edit heap, []) == (0, 0, 0) and heap.image() == with_wifi().image()
 }
 
+test "a prefix removes what was stored before it, but not after it" {
+  var heap = with_wifi()
+  changes: List<Change> = [
+    :store("wifi/band", "5"),
+    :remove_prefix("wifi/"),
+    :store("wifi/ssid", "Home"),
+  ]
+  expect applied(edit heap, changes) == (0, 1, 1)
+  expect heap.image()
+    == heap_of(124, [("wifi", "on"), ("wifi/ssid", "Home"), ("zone", "UTC")]).image()
+  expect not heap.image().contains("hunter2")
+}
+
+test "a name begins with itself, and every name with the empty prefix" {
+  var heap = with_wifi()
+  expect applied(edit heap, [:remove_prefix("wifi")]) == (0, 0, 3)
+
+  heap = with_wifi()
+  expect applied(edit heap, [:remove_prefix("")]) == (0, 0, 4)
+  expect heap.image() == Heap.new(124).image()
+}
+
+test "the room that a prefix frees is available, though a refused batch removes nothing" {
+  var heap = with_wifi()
+  expect_refusal(edit heap, [:remove_prefix("wifi/"), :store("", bytes(64))], 72, 71)
+  expect applied(edit heap, [:remove_prefix("wifi/"), :store("", bytes(63))]) == (1, 0, 2)
+  expect applied(edit heap, [:remove_prefix("zones"), :remove_prefix([0])]) == (0, 0, 0)
+  expect applied(edit heap, [:remove_prefix("")]) == (0, 0, 3)
+}
+
 test "one name can take another's place" {
   var heap = heap_of(124, [("a", "1"), ("m", "22"), ("z", "333")])
   expect applied(edit heap, [:remove("a"), :store("b", "1")]) == (1, 0, 1)

@@ -74,11 +74,12 @@ pub fn moved(size: Int, before: Held, after: Held, name: [u8]) -> Int {
 }
 
 // A change in a batch, with its own copy of the bytes.
-pub type Change = store(List<u8>, List<u8>) | remove(List<u8>)
+pub type Change = store(List<u8>, List<u8>) | remove(List<u8>) | remove_prefix(List<u8>)
 
 pub fn is_untouched(changes: [Change], name: [u8]) -> Bool {
   changes.all(change => match change {
     :store(named, _) | :remove(named) => named != name
+    :remove_prefix(prefix) => not name.starts_with(prefix)
   })
 }
 
@@ -89,6 +90,7 @@ pub fn after(before: Held, changes: [Change]) -> Held {
     match change {
       :store(name, contents) => held[name] = contents
       :remove(name) => _ = held.swap_remove(name)
+      :remove_prefix(prefix) => held.retain((name, _) => not name.starts_with(prefix))
     }
   }
 
