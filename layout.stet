@@ -461,7 +461,7 @@ fn advance_earlier(
   moved
 }
 
-fn gap_after(image: Image, bucket: Int) -> Int {
+pub fn gap_after(image: Image, bucket: Int) -> Int {
   proved require 0 <= bucket < image.buckets
   claim never panics
   claim result == image.directory().start(bucket + 1) - image.directory().end(bucket)

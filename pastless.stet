@@ -5,6 +5,7 @@ pub module
 
 import ./batch { Batch }
 import ./definition { Stored, blocks_of, bytes_moved, is_canonical, lookup, total_footprint }
+import ./forecast
 import ./format { Extent, Image }
 import ./layout
 import ./plan { Edit, Plan }
@@ -282,21 +283,23 @@ pub fn Heap.preview(self, changes: [Change]) -> Preview fails NoRoomForBatch {
 }
 
 // How many names are held only after a batch, with different contents, or only before it. If all
-// three are zero, the image is as it was.
-pub data Applied { added: Int, changed: Int, removed: Int }
+// three are zero, the image is as it was. `moved` is the total footprint of the blocks that no
+// change touched, and that now start somewhere else.
+pub data Applied { added: Int, changed: Int, removed: Int, moved: Int }
 
 // Makes several changes as one request. It leaves the blocks that they'd leave if they were made in
 // order with unlimited room, or else changes nothing, because those blocks don't fit.
 pub fn Heap.apply(edit self, changes: [Change]) -> Applied fails NoRoomForBatch {
   net = Batch.of(changes)
   var planned = @plan_for(net)
+  moved = forecast.bytes_to_move(@memory, net, planned)
   if net.has_prefix() { @sweep(net) }
 
   // All that shrinks goes before all that grows, so the heap is never fuller than at the start or
   // the end. Large blocks go out first and come in last, so that small ones don't keep moving them.
   planned.edits.sort_by_int(each_edit => each_edit.growth())
   @make_edits(planned.edits)
-  Applied { added: planned.added, changed: planned.changed, removed: planned.removed }
+  Applied { added: planned.added, changed: planned.changed, removed: planned.removed, moved }
 }
 
 // Removes the blocks that go because of a prefix. That's done by place, since a name would have to

@@ -55,8 +55,9 @@ fn Pair.apply(edit self, changes: [Change]) {
     added = wanted.count((name, _) => not @held.has(name))
     changed = wanted.count((name, contents) => @held.has(name) and @held[name] != contents)
     removed = @held.count((name, _) => not wanted.has(name))
+    moved = model.moved_by(@size, @held, changes)
     expect @heap.preview(batch) == Preview { added, changed, removed }
-    expect @heap.apply(batch) == Applied { added, changed, removed }
+    expect @heap.apply(batch) == Applied { added, changed, removed, moved }
     @held = wanted
   }
 
@@ -206,5 +207,22 @@ test "a long life of batches agrees with the model" {
   for _ in 0..150 {
     length = rng.below(if rng.below(5) == 0 { 30 } else { 5 })
     pair.apply(List.filled_by(length, _ => random_change(edit rng, names, unit)))
+  }
+}
+
+// The changes are far apart, so most buckets between them are skipped when the bytes are counted.
+test "batches with certificates among the settings of a 32 KiB heap agree with the model" {
+  var pair = Pair.new(32 << 10), rng = random.new(1)
+  pair.fill(each(10, 50, 75, 90))
+  for i in 0..40 {
+    pair.apply(List.filled_by(1 + rng.below(6), _ => {
+      is_large = rng.below(3) == 0
+      name = if is_large { "certificate {rng.below(6)}" } else { "setting {rng.below(100)}" }
+      match rng.below(20) {
+        0 => Change.remove_prefix(name.bytes)
+        1..=7 => Change.remove(name.bytes)
+        else => Change.store(name.bytes, filler(rng.below(if is_large { 5000 } else { 97 }), i))
+      }
+    }))
   }
 }

@@ -96,3 +96,11 @@ pub fn after(before: Held, changes: [Change]) -> Held {
 
   held
 }
+
+// The total size of the untouched blocks that are in a different place after these changes.
+pub fn moved_by(size: Int, before: Held, changes: [Change]) -> Int {
+  was_at = Map.of(place(size, before), block => (block.name, block.at))
+  place(size, after(before, changes))
+    .filter(block => is_untouched(changes, block.name) and was_at.get(block.name) != block.at)
+    .sum(block => block.size())
+}
