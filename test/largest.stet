@@ -1,6 +1,6 @@
 // Takes the largest image that the format allows through every request, up to its last byte. It
 // needs about 4.5 GB of memory.
-import pastless { Heap }
+import pastless { Applied, Change, Heap }
 
 const size = 0xffff_ffff
 const large = 500_000_000
@@ -32,6 +32,7 @@ fn main() {
 
   check(was_refused, "a full heap took another block")
   check(heap.image()[size - 1] != 0, "the last byte wasn't used")
+  check_batch_in_full_heap(edit heap)
 
   heap = Heap.open(heap.into_image())
   check(heap.blocks().count() == small_blocks + count, "a block wasn't listed")
@@ -48,7 +49,29 @@ fn main() {
   heap = Heap.open(heap.into_image())
   check(heap.count() == small_blocks, "a removed block is still counted")
 
+  check_batches_stay_local(edit heap)
   check_requests_stay_local(edit heap)
+}
+
+// One block grows by the byte that another gives up, and then both go back to what they were.
+fn check_batch_in_full_heap(edit heap: Heap) {
+  there = heap.apply([:store("small 1", "1+"), :store("small 2", "")])
+  back = heap.apply([:store("small 2", "2"), :store("small 1", "1")])
+  check(there.changed == 2 and there == back and heap.room() == 0, "a full heap's batch went wrong")
+}
+
+// Only the last batch, which has a prefix, may visit all the buckets.
+fn check_batches_stay_local(edit heap: Heap) {
+  deadline = Clock.monotonic() + 30s
+  for i in 0..small_blocks {
+    (name, other) = ("small {i}", "other {i}")
+    changes: List<Change> = [:store(name, "changed"), :store(other, ""), :remove("none {i}")]
+    check(heap.preview(changes).added == 1 and heap.apply(changes).changed == 1, "a batch was lost")
+    check(Clock.monotonic() < deadline, "batches are slow in a large heap that's nearly empty")
+  }
+
+  Applied { added, removed, .. } = heap.apply([:remove_prefix("other "), :store("other 0", "")])
+  check(added == 0 and removed == small_blocks - 1, "a prefix missed a block")
 }
 
 // These take well under a second in all. If each visited the heap's 31 million buckets, and not
