@@ -1,6 +1,9 @@
 // Works out what a list of changes comes to, whatever heap it's for. Names and contents are only
 // borrowed from the caller, so that no copy of one is left when this memory is freed.
 
+import ./definition { is_touched }
+import ./proofs/changes as change_lemmas { last_stored }
+
 pub type Change =
   | store([u8], [u8])    // Stores contents under a name.
   | remove([u8])         // Removes a name, if it's there.
@@ -15,11 +18,39 @@ pub type Batch {
   prefix_sizes: Set<Int> = Set(),
   longest_prefix: Size = 0,
 }
+  claim every prefix in @prefixes {
+    @prefix_sizes.has(prefix.size) and prefix.size <= @longest_prefix
+  }
+
+pub spec fn Batch.is_matched(self, name: [u8]) -> Bool {
+  opaque
+
+  any prefix in @prefixes { prefix.is_prefix_of(name) }
+}
+
+pub spec fn Batch.is_touched(self, name: [u8]) -> Bool { @named.has(name) or @is_matched(name) }
+pub spec fn Batch.is_swept(self, name: [u8]) -> Bool { @is_matched(name) and not @named.has(name) }
+
+// What the batch leaves under a name that it touches.
+pub spec fn Batch.stored(self, name: [u8]) -> List<u8>? {
+  if @named.get(name) is some(some(contents)) { contents } else { none }
+}
+
+pub spec fn Batch.means(self, changes: [Change]) -> Bool {
+  every name: List<u8> {
+    @is_touched(name) == is_touched(changes, name) and @stored(name) == last_stored(changes, name)
+  }
+}
 
 // This goes from the last change to the first, and drops each that a later one overrides.
 pub fn Batch.of(changes: [Change]) -> Batch {
+  claim result.means(changes)
+
   var batch = Batch {}
-  for change in reverse changes {
+  for at, change in reverse changes {
+    invariant batch.means(changes[at..])
+
+    spec later = batch
     match change {
       :store(name, contents) => if not batch.touches(name) { batch.named[name] = contents }
       :remove(name) => if not batch.touches(name) { batch.named[name] = none }
@@ -29,21 +60,50 @@ pub fn Batch.of(changes: [Change]) -> Batch {
         batch.longest_prefix = max(batch.longest_prefix, prefix.size)
       }
     }
+
+    prove every name: List<u8> {
+      batch.is_matched(name)
+        == (later.is_matched(name)
+          or (change is :remove_prefix(prefix) and prefix.is_prefix_of(name)))
+    }
+
+    prove every name: List<u8> {
+      batch.is_touched(name) == is_touched(changes[at..], name)
+        and batch.stored(name) == last_stored(changes[at..], name)
+    } by {
+      change_lemmas.first_change(changes[at..], name)
+    }
   }
 
   batch
 }
 
-pub fn Batch.has_prefix(self) -> Bool { not @prefixes.is_empty() }
+pub fn Batch.has_prefix(self) -> Bool {
+  claim result or every name: List<u8> { not @is_matched(name) }
 
-pub fn Batch.touches(self, name: [u8]) -> Bool { @named.has(name) or @matches_prefix(name) }
+  not @prefixes.is_empty()
+}
+
+pub fn Batch.touches(self, name: [u8]) -> Bool {
+  claim result == @is_touched(name)
+
+  @named.has(name) or @matches_prefix(name)
+}
 
 // Whether a prefix has the last word on this name.
-pub fn Batch.sweeps(self, name: [u8]) -> Bool { @matches_prefix(name) and not @named.has(name) }
+pub fn Batch.sweeps(self, name: [u8]) -> Bool {
+  claim result == @is_swept(name)
+
+  @matches_prefix(name) and not @named.has(name)
+}
 
 // Looks up the name's own beginnings, since trying each prefix would be slow in a long batch.
 fn Batch.matches_prefix(self, name: [u8]) -> Bool {
+  claim result == @is_matched(name)
+
   for size in 0..min(name.size, @longest_prefix) + 1 {
+    invariant every prefix in @prefixes { prefix.size >= size or not prefix.is_prefix_of(name) }
+
     if @prefix_sizes.has(size) and @prefixes.has(name[..size]) { return true }
   }
 

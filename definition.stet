@@ -4,6 +4,7 @@
 // prover.
 
 import xxh
+import ./batch { Change }
 
 // The little-endian u32 at an offset.
 pub spec fn word(bytes: [u8], at: Int) -> Int {
@@ -256,4 +257,31 @@ pub spec fn bytes_moved(blocks: [Stored], before: [u8], after: [u8], name: [u8])
       block => block.name != name and offset_of(after, block.name) != offset_of(before, block.name)
     )
   )
+}
+
+// Batches.
+
+pub spec fn touches(change: Change, name: [u8]) -> Bool {
+  match change {
+    :store(given, _) | :remove(given) => name == given
+    :remove_prefix(prefix) => prefix.is_prefix_of(name)
+  }
+}
+
+pub spec fn is_touched(changes: [Change], name: [u8]) -> Bool {
+  opaque
+
+  any change in changes { touches(change, name) }
+}
+
+// The blocks that some changes would leave, if they were made in order with unlimited room.
+pub spec fn left_by(changes: [Change], blocks: [Stored]) -> List<Stored> {
+  opaque
+
+  decreases changes.size
+
+  if changes.size == 0 { return blocks }
+  kept = blocks.filter(block => not touches(changes[0], block.name))
+  stored = if changes[0] is :store(name, contents) { [Stored { name, contents }] } else { [] }
+  left_by(changes[1..], kept + stored)
 }
