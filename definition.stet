@@ -285,3 +285,23 @@ pub spec fn left_by(changes: [Change], blocks: [Stored]) -> List<Stored> {
   stored = if changes[0] is :store(name, contents) { [Stored { name, contents }] } else { [] }
   left_by(changes[1..], kept + stored)
 }
+
+// The blocks that no change names or matches by prefix.
+pub spec fn untouched(blocks: [Stored], changes: [Change]) -> List<Stored> {
+  blocks.filter(block => not is_touched(changes, block.name))
+}
+
+// The names that are held only afterward.
+pub spec fn count_added(before: [Stored], after: [Stored]) -> Int {
+  after.count(block => named(before, block.name) is none)
+}
+
+// The names that are held both times, with different contents.
+pub spec fn count_changed(before: [Stored], after: [Stored]) -> Int {
+  after.count(block => named(before, block.name) is some(was) and was != block.contents)
+}
+
+// The names that were held only beforehand.
+pub spec fn count_removed(before: [Stored], after: [Stored]) -> Int {
+  before.count(block => named(after, block.name) is none)
+}

@@ -4,13 +4,17 @@
 pub module
 
 import ./batch { Batch }
-import ./definition { Stored, blocks_of, bytes_moved, is_canonical, lookup, total_footprint }
+import ./definition {
+  Stored, blocks_of, bytes_moved, count_added, count_changed, count_removed, is_canonical, left_by,
+  lookup, total_footprint, untouched,
+}
 import ./forecast
 import ./format { Extent, Image }
 import ./layout
 import ./plan { Edit, Plan }
 import ./proofs/listing { blocks_after, is_boundary }
 import ./proofs/moves
+import ./proofs/plans { has_edits, is_plan }
 import ./proofs/requests { is_update }
 import ./proofs/runs
 import ./proofs/totals
@@ -278,7 +282,22 @@ pub data Preview { added: Int, changed: Int, removed: Int }
 
 // Says what a batch would do, without doing it.
 pub fn Heap.preview(self, changes: [Change]) -> Preview fails NoRoomForBatch {
-  Plan { added, changed, removed, .. } = @plan_for(Batch.of(changes))
+  spec before = @held()
+  spec after = left_by(changes, before)
+  spec kept = total_footprint(untouched(before, changes))
+
+  claim fails == (total_footprint(after) > @capacity())
+  claim if fails refusal {
+    refusal.needed == total_footprint(after) - kept and refusal.available == @capacity() - kept
+  }
+
+  claim if succeeds {
+    result.added == count_added(before, after)
+      and result.changed == count_changed(before, after)
+      and result.removed == count_removed(before, after)
+  }
+
+  Plan { added, changed, removed, .. } = @plan_for(Batch.of(changes), proof_only(changes))
   Preview { added, changed, removed }
 }
 
@@ -291,7 +310,7 @@ pub data Applied { added: Int, changed: Int, removed: Int, moved: Int }
 // order with unlimited room, or else changes nothing, because those blocks don't fit.
 pub fn Heap.apply(edit self, changes: [Change]) -> Applied fails NoRoomForBatch {
   net = Batch.of(changes)
-  var planned = @plan_for(net)
+  var planned = @plan_for(net, proof_only(changes))
   moved = forecast.bytes_to_move(@memory, net, planned)
   if net.has_prefix() { @sweep(net) }
 
@@ -324,17 +343,51 @@ fn Heap.make_edits(edit self, edits: [Edit]) {
   }
 }
 
-fn Heap.plan_for(self, net: Batch) -> Plan fails NoRoomForBatch {
+fn Heap.plan_for(self, net: Batch, changes: ProofOnly<List<Change>>) -> Plan fails NoRoomForBatch {
   from net
+  spec before = @held()
+  spec after = left_by(changes, before)
+  spec kept = total_footprint(untouched(before, changes))
+  proved require net.means(changes)
+
+  claim fails == (total_footprint(after) > @capacity())
+  claim if fails refusal {
+    refusal.needed == total_footprint(after) - kept and refusal.available == @capacity() - kept
+  }
+
+  claim if succeeds {
+    is_plan(result, @memory.bytes, net)
+      and result.needed <= @room() + result.freed
+      and result.added == count_added(before, after)
+      and result.changed == count_changed(before, after)
+      and result.removed == count_removed(before, after)
+  }
 
   var planned = Plan.new(@memory, net)
   if net.has_prefix() {
     for block in @blocks() {
+      invariant has_edits(planned, @memory.bytes, net)
+      invariant planned.freed + plans.swept_size(_rest.to_come(), net)
+        == planned.edits.sum(change => change.old_size) + plans.swept_size(before, net)
+      invariant planned.removed + _rest.to_come().count(each => net.is_swept(each.name))
+        == planned.edits.count(change => change.old_size > 0 and change.new_size == 0)
+          + before.count(each => net.is_swept(each.name))
+
       if net.sweeps(block.name) {
         planned.removed += 1
         planned.freed += footprint(block.name, block.contents)
       }
     }
+  }
+
+  proof plans.held_names_are_real(@memory.bytes)
+  prove is_plan(planned, @memory.bytes, net)
+  proof {
+    plans.changes_leave(@memory.bytes, net, changes)
+    plans.sizes_are_right(planned, @memory.bytes, net, changes)
+    plans.added_is_right(planned, after, @memory.bytes, net)
+    plans.changed_is_right(planned, after, @memory.bytes, net)
+    plans.removed_is_right(planned, after, @memory.bytes, net)
   }
 
   available = @room() + planned.freed

@@ -1,12 +1,18 @@
 // Compares a batch with an image, to learn what it would do there before anything is written.
 
 import ./batch { Batch }
+import ./definition { is_canonical }
 import ./format { Image, block_header_size }
+import ./proofs/plans { has_edits, has_swept, is_edit }
 
 // What happens to one of the names that a batch gives. A size is a footprint, or 0 for no block.
 pub data Edit { name: [u8], contents: [u8]?, bucket: Int, old_size: Int, new_size: Int }
 
 pub fn Edit.growth(self) -> Int { @new_size - @old_size }
+
+pub spec fn Edit.stored(self) -> List<u8>? {
+  if @contents is some(contents) { contents } else { none }
+}
 
 pub data Plan {
   edits: List<Edit> = [],
@@ -19,11 +25,29 @@ pub data Plan {
   needed: Int = 0,
 }
 
+// Plans for the names that the batch gives. The blocks that its prefixes remove are still to count.
 pub fn Plan.new(image: Image, batch: Batch) -> Plan {
   from batch
+  proved require is_canonical(image.bytes)
+  claim has_edits(result, image.bytes, batch) and has_swept(result, [], batch)
 
   var plan = Plan {}
   for name, contents in batch.named {
+    invariant every change in plan.edits { is_edit(change, image.bytes, batch) }
+    invariant every other: List<u8> {
+      plan.edits.count(change => change.name == other)
+        == if batch.named.has(other) and not _rest.has(other) { 1 } else { 0 }
+    }
+
+    invariant has_swept(plan, [], batch)
+    invariant plan.needed == plan.edits.sum(change => change.new_size)
+    invariant plan.added == plan.edits.count(change => change.old_size == 0 and change.new_size > 0)
+    invariant plan.changed == plan.edits.count(
+      change => change.old_size > 0
+        and change.new_size > 0
+        and change.stored() != definition.lookup(image.bytes, change.name)
+    )
+
     bucket = image.bucket_of(name)
     place = image.search(bucket, name)
     var new_size = 0
