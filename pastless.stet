@@ -6,17 +6,22 @@ pub module
 import ./batch { Batch }
 import ./definition {
   Stored, blocks_of, bytes_moved, count_added, count_changed, count_removed, is_canonical, left_by,
-  lookup, total_footprint, untouched,
+  lookup, named, total_footprint, untouched,
 }
 import ./forecast
 import ./format { Extent, Image }
 import ./layout
 import ./plan { Edit, Plan }
+import ./proofs/applying {
+  all_stay, front, has_made, is_applied, is_by_growth, is_swept_up_to, total_growth,
+}
+import ./proofs/images
 import ./proofs/listing { blocks_after, is_boundary }
 import ./proofs/moves
-import ./proofs/plans { has_edits, is_plan }
+import ./proofs/plans { are_edits, has_edits, is_plan, swept_size }
 import ./proofs/requests { is_update }
 import ./proofs/runs
+import ./proofs/search { is_spot }
 import ./proofs/totals
 import ./proofs/words { same_outside }
 import ./verify
@@ -236,13 +241,24 @@ pub fn Heap.remove(edit self, name: [u8]) -> Size? {
   bucket = @memory.bucket_of(name)
   place = @memory.search(bucket, name)
   if place.size() == 0 { return none }
-  @erase(bucket, place)
+  @erase(bucket, place, proof_only(name))
 }
 
 // Removes the block at this place, and returns how many bytes of other blocks moved.
-fn Heap.erase(edit self, bucket: Int, place: Extent) -> Size {
-  spec name = runs.block_at(@memory.bytes, place.start).name
-  spec before = @memory.bytes
+fn Heap.erase(edit self, bucket: Int, place: Extent, name: ProofOnly<List<u8>>) -> Size {
+  spec before = old @memory.bytes
+  spec offset = place.start - definition.directory(before).start(bucket)
+  proved require bucket == requests.bucket_in(@memory.bytes, name)
+  proved require is_spot(@memory.bytes, name, place.start, place.end) and place.start < place.end
+  claim is_update(before, @memory.bytes, name, none)
+  claim @room() == (old self).room() + (place.end - place.start)
+  claim result == bytes_moved(blocks_of(before), before, @memory.bytes, name)
+  claim front(@memory.bytes, bucket, offset) == front(before, bucket, offset)
+  claim definition.directory(@memory.bytes).size(bucket)
+    == definition.directory(before).size(bucket) - (place.end - place.start)
+  claim never panics
+  claim terminates
+
   proof totals.header_adds_up(before)
   proof requests.spot_is_place(before, name, place.start, place.end)
   used = @memory.used() - place.size()
@@ -261,6 +277,19 @@ fn Heap.erase(edit self, bucket: Int, place: Extent) -> Size {
     0,
     none,
   )
+  proof {
+    moves.directory_is_kept(resized, @memory.bytes, 8, 16)
+    moves.region_is_kept(
+      resized,
+      @memory.bytes,
+      definition.directory(resized),
+      moves.runs_of(resized),
+    )
+    images.canonical_bucket(before, bucket)
+    images.canonical_bucket(@memory.bytes, bucket)
+    prove images.run(@memory.bytes, bucket)[..offset] == images.run(before, bucket)[..offset]
+  }
+
   moved
 }
 
@@ -309,37 +338,111 @@ pub data Applied { added: Int, changed: Int, removed: Int, moved: Int }
 // Makes several changes as one request. It leaves the blocks that they'd leave if they were made in
 // order with unlimited room, or else changes nothing, because those blocks don't fit.
 pub fn Heap.apply(edit self, changes: [Change]) -> Applied fails NoRoomForBatch {
+  spec before = (old self).held()
+  spec after = left_by(changes, before)
+  spec kept = total_footprint(untouched(before, changes))
+
+  // Only the blocks that it would leave decide whether it fits.
+  claim fails == (total_footprint(after) > @capacity())
+  claim if fails { identical(self, old self) }
+  claim if fails refusal {
+    refusal.needed == total_footprint(after) - kept and refusal.available == @capacity() - kept
+  }
+
+  // It leaves just those blocks.
+  claim if succeeds { is_permutation(@held(), after) }
+  claim if succeeds {
+    every name: List<u8> { @get(name) == named(after, name) }
+  }
+
+  claim @image().size == (old self).image().size
+
+  claim if succeeds {
+    result.added == count_added(before, after)
+      and result.changed == count_changed(before, after)
+      and result.removed == count_removed(before, after)
+  }
+
   net = Batch.of(changes)
   var planned = @plan_for(net, proof_only(changes))
   moved = forecast.bytes_to_move(@memory, net, planned)
-  if net.has_prefix() { @sweep(net) }
 
   // All that shrinks goes before all that grows, so the heap is never fuller than at the start or
   // the end. Large blocks go out first and come in last, so that small ones don't keep moving them.
-  planned.edits.sort_by_int(each_edit => each_edit.growth())
-  @make_edits(planned.edits)
+  spec image = @memory.bytes
+  spec unsorted = planned.edits
+  planned.edits.sort_by_int(change => change.growth())
+  proof applying.in_any_order(unsorted, planned.edits, image, net)
+  @carry_out(net, planned.edits)
+  proof applying.leaves_those_blocks(image, @memory.bytes, net, changes)
   Applied { added: planned.added, changed: planned.changed, removed: planned.removed, moved }
 }
 
-// Removes the blocks that go because of a prefix. That's done by place, since a name would have to
-// be copied out of the image to be given to `remove`.
-fn Heap.sweep(edit self, net: Batch) {
-  for bucket in 0..@memory.buckets {
-    var kept = 0
-    while kept < @memory.size(bucket) {
-      block = @memory.block_at(@memory.start(bucket) + kept)
-      if net.sweeps(@memory.name(block)) { _ = @erase(bucket, block) } else { kept += block.size() }
-    }
-  }
-}
+fn Heap.carry_out(edit self, net: Batch, edits: [Edit]) {
+  spec before = old @memory.bytes
+  proved require are_edits(edits, @memory.bytes, net) and is_by_growth(edits)
+  proved require total_growth(edits) <= @room() + swept_size(@held(), net)
+  claim is_applied(before, @memory.bytes, net)
 
-fn Heap.make_edits(edit self, edits: [Edit]) {
-  for next in edits {
+  // So once a batch has begun to write, nothing can stop it partway.
+  claim never allocates
+  claim never panics
+  claim terminates
+
+  if net.has_prefix() { @sweep(net) }
+  proof applying.sweep_frees(before, @memory.bytes, net)
+  for at, next in edits {
+    invariant has_made(before, @memory.bytes, net, edits[..at])
+      and @memory.bytes.size == before.size
+    invariant total_growth(edits[at..]) <= @room()
+
+    spec was = @memory.bytes
+    proof applying.next_edit(before, was, net, edits, at)
     if next.contents is some(contents) {
       _ = @put(next.name, contents) catch _ { panic("the plan left room for every block") }
     } else {
       _ = @remove(next.name)
     }
+
+    proof applying.one_is_made(before, was, @memory.bytes, net, edits, at)
+  }
+
+  proof applying.all_are_made(before, @memory.bytes, net, edits)
+}
+
+// Removes the blocks that go because of a prefix. That's done by place, since a name would have to
+// be copied out of the image to be given to `remove`.
+fn Heap.sweep(edit self, net: Batch) {
+  spec before = old @memory.bytes
+  claim applying.is_swept(before, @memory.bytes, net)
+  claim never panics
+  claim terminates
+
+  for bucket in 0..@memory.buckets {
+    invariant is_swept_up_to(before, @memory.bytes, net, bucket)
+
+    proof applying.none_yet(net)
+    var kept = 0
+    while kept < @memory.size(bucket) {
+      invariant is_swept_up_to(before, @memory.bytes, net, bucket)
+      invariant 0 <= kept <= @memory.directory().size(bucket)
+        and all_stay(front(@memory.bytes, bucket, kept), net)
+      decreases @memory.directory().size(bucket) - kept
+
+      proof applying.meets(@memory.bytes, net, bucket, kept)
+      block = @memory.block_at(@memory.start(bucket) + kept)
+      spec was = @memory.bytes
+      spec name = runs.block_at(was, block.start).name
+      prove block.end == runs.block_end(was, block.start) and @memory.name(block) == name
+      if net.sweeps(@memory.name(block)) {
+        _ = @erase(bucket, block, proof_only(name))
+        proof applying.one_goes(before, was, @memory.bytes, net, bucket, name)
+      } else {
+        kept += block.size()
+      }
+    }
+
+    proof applying.bucket_is_done(before, @memory.bytes, net, bucket)
   }
 }
 
