@@ -305,3 +305,8 @@ pub spec fn count_changed(before: [Stored], after: [Stored]) -> Int {
 pub spec fn count_removed(before: [Stored], after: [Stored]) -> Int {
   before.count(block => named(after, block.name) is none)
 }
+
+// Those of these blocks that start somewhere else afterward.
+pub spec fn displaced(blocks: [Stored], before: [u8], after: [u8]) -> List<Stored> {
+  blocks.filter(block => offset_of(after, block.name) != offset_of(before, block.name))
+}

@@ -75,7 +75,7 @@ pub proof fn meets(image: [u8], batch: Batch, bucket: Int, kept: Int) {
   search.meets(image, met.name, here)
 }
 
-proof fn last_is_greatest(earlier: [Stored], block: Stored, bucket: Int, buckets: Int) {
+pub proof fn last_is_greatest(earlier: [Stored], block: Stored, bucket: Int, buckets: Int) {
   require definition.belong_in(earlier + [block], bucket, buckets)
   claim search.all_before(earlier, block.name)
     and definition.bucket_of(block.name, buckets) == bucket
@@ -223,6 +223,18 @@ pub proof fn in_any_order(edits: [Edit], sorted: [Edit], image: [u8], batch: Bat
   prove total_growth(sorted) == total_growth(edits)
 }
 
+pub proof fn are_the_blocks_left(before: [u8], after: [u8], batch: Batch) {
+  require is_canonical(after), is_applied(before, after, batch)
+  claim plans.are_left(blocks_of(after), before, batch)
+
+  plans.held_names_are_real(after)
+  prove every name: List<u8> {
+    with_name(blocks_of(after), name) == totals.just(name, outcome(before, batch, name))
+  } by {
+    totals.listed_once(after, name)
+  }
+}
+
 pub proof fn leaves_those_blocks(before: [u8], after: [u8], batch: Batch, changes: [Change]) {
   spec left = left_by(changes, blocks_of(before))
 
@@ -237,10 +249,6 @@ pub proof fn leaves_those_blocks(before: [u8], after: [u8], batch: Batch, change
   blocks = left_by(changes, blocks_of(before))
   plans.changes_leave(before, batch, changes)
   plans.finds_left(blocks, before, batch)
-  plans.held_names_are_real(after)
-  prove every name: List<u8> { with_name(blocks_of(after), name) == with_name(blocks, name) } by {
-    totals.listed_once(after, name)
-  }
-
+  are_the_blocks_left(before, after, batch)
   plans.same_blocks(blocks_of(after), blocks)
 }

@@ -1,0 +1,602 @@
+// Lemmas that tie a batch's count of bytes moved, which is made beforehand, to the image that the
+// batch leaves.
+
+import ../batch { Batch, Change }
+import ../definition {
+  Directory, Stored, belong_in, blocks_in, blocks_of, directory, is_canonical, is_whole, lookup,
+  offset_of, total_footprint, total_from,
+}
+import ../plan { Edit }
+import ./applying { is_applied }
+import ./images
+import ./plans { are_edits, is_edit, outcome, swept_size, weigh }
+import ./requests { bucket_in }
+import ./runs { block_at, block_end }
+import ./search
+import ./totals { blocks_from }
+import ./windows { is_relaid, laid_out }
+
+pub spec fn held_in(image: [u8], bucket: Int) -> List<Stored> {
+  if 0 <= bucket < directory(image).buckets() { blocks_in(images.run(image, bucket)) } else { [] }
+}
+
+// With no limit, every name is ahead.
+pub spec fn is_ahead(name: [u8], limit: List<u8>?) -> Bool {
+  if limit is some(other) { name.less(other) } else { true }
+}
+
+spec fn size_ahead(block: Stored, limit: List<u8>?) -> Int {
+  if is_ahead(block.name, limit) { block.footprint() } else { 0 }
+}
+
+// What the edits add to the part of a bucket that's ahead of a name.
+pub spec fn growth_ahead(edits: [Edit], bucket: Int, limit: List<u8>?) -> Int {
+  opaque
+
+  edits.sum(change => if change.bucket == bucket and is_ahead(change.name, limit) {
+    change.new_size - change.old_size
+  } else {
+    0
+  })
+}
+
+// What the prefixes take from it.
+pub spec fn swept_ahead(blocks: [Stored], batch: Batch, limit: List<u8>?) -> Int {
+  opaque
+
+  claim result >= 0
+
+  blocks.sum(block => if batch.is_swept(block.name) { size_ahead(block, limit) } else { 0 })
+}
+
+// A batch, the image that it's for, and its edits that change a block's size.
+pub spec data Setting { image: List<u8>, batch: Batch, resized: List<Edit> }
+
+pub spec fn Setting.net_growth(self, bucket: Int, limit: List<u8>?) -> Int {
+  growth_ahead(@resized, bucket, limit) - swept_ahead(held_in(@image, bucket), @batch, limit)
+}
+
+// The layout that the batch will leave.
+pub spec fn Setting.target(self) -> Directory {
+  opaque
+
+  claim result.buckets() == directory(@image).buckets()
+
+  now = directory(@image)
+  laid_out(
+    now.low,
+    now.high,
+    range_list(0, now.buckets()).map(bucket => now.size(bucket) + @net_growth(bucket, none)),
+  )
+}
+
+// The bytes that will move among these blocks of a bucket, if its start goes this far.
+pub spec fn Setting.moved_among(self, blocks: [Stored], bucket: Int, shift: Int) -> Int {
+  opaque
+
+  blocks.sum(
+    block => if not @batch.is_touched(block.name) and shift + @net_growth(bucket, block.name) != 0 {
+      block.footprint()
+    } else {
+      0
+    }
+  )
+}
+
+pub spec fn Setting.moved_in(self, bucket: Int, start: Int) -> Int {
+  @moved_among(held_in(@image, bucket), bucket, start - directory(@image).start(bucket))
+}
+
+// The bytes that will move in this bucket and all the later ones.
+pub spec fn Setting.moved_from(self, bucket: Int) -> Int {
+  opaque
+
+  decreases directory(@image).buckets() - bucket
+
+  if bucket >= directory(@image).buckets() { return 0 }
+  @moved_in(bucket, @target().start(bucket)) + @moved_from(bucket + 1)
+}
+
+pub spec fn sweeps_nothing(batch: Batch) -> Bool {
+  opaque
+
+  every name: List<u8> { not batch.is_matched(name) }
+}
+
+// The most that the edits add to this bucket and all the later ones.
+pub spec fn most_from(edits: [Edit], bucket: Int) -> Int {
+  opaque
+
+  claim result >= 0
+
+  edits.sum(change => if change.bucket >= bucket {
+    max(change.new_size - change.old_size, 0)
+  } else {
+    0
+  })
+}
+
+pub proof fn one_bucket(setting: Setting, bucket: Int) {
+  spec target = setting.target()
+
+  require 0 <= bucket < directory(setting.image).buckets()
+
+  claim target.size(bucket)
+    == directory(setting.image).size(bucket) + setting.net_growth(bucket, none)
+  claim total_from(target.sizes, bucket)
+    == target.size(bucket) + total_from(target.sizes, bucket + 1)
+  claim setting.moved_from(bucket)
+    == setting.moved_in(bucket, target.start(bucket)) + setting.moved_from(bucket + 1)
+}
+
+proof fn most_covers(edits: [Edit], bucket: Int) {
+  decreases edits.size
+  claim growth_ahead(edits, bucket, none) + most_from(edits, bucket + 1) <= most_from(edits, bucket)
+  claim most_from(edits, bucket) <= most_from(edits, min(bucket, 0))
+
+  if edits.size > 0 { most_covers(edits[1..], bucket) }
+}
+
+proof fn total_is_close(setting: Setting, bucket: Int) {
+  require 0 <= bucket <= directory(setting.image).buckets()
+  decreases directory(setting.image).buckets() - bucket
+  claim total_from(setting.target().sizes, bucket)
+    <= total_from(directory(setting.image).sizes, bucket) + most_from(setting.resized, bucket)
+
+  if bucket < directory(setting.image).buckets() {
+    one_bucket(setting, bucket)
+    images.one_bucket(setting.image, bucket)
+    most_covers(setting.resized, bucket)
+    total_is_close(setting, bucket + 1)
+  }
+}
+
+pub proof fn target_is_relaid(setting: Setting) {
+  require is_canonical(setting.image)
+  claim is_relaid(directory(setting.image), setting.target(), most_from(setting.resized, 0))
+
+  now = directory(setting.image)
+  prove setting.target() == laid_out(now.low, now.high, setting.target().sizes)
+  windows.is_laid_out(now.low, now.high, setting.target().sizes)
+  prove windows.all_placed(now)
+  prove every k in 0..now.buckets() {
+    total_from(setting.target().sizes, k)
+      <= total_from(now.sizes, k) + most_from(setting.resized, 0)
+  } by {
+    total_is_close(setting, k)
+    most_covers(setting.resized, k)
+  }
+}
+
+// The batch changes the size of no block in these buckets.
+pub spec fn Setting.is_quiet(self, from: Int, to: Int) -> Bool {
+  opaque
+
+  sweeps_nothing(@batch)
+    and every change in @resized { change.bucket < from or change.bucket >= to }
+}
+
+proof fn quiet_bucket(setting: Setting, from: Int, to: Int, bucket: Int, limit: List<u8>?) {
+  require is_canonical(setting.image),
+    setting.is_quiet(from, to),
+    0 <= from <= bucket < to <= directory(setting.image).buckets()
+  claim setting.net_growth(bucket, limit) == 0
+
+  images.canonical_bucket(setting.image, bucket)
+  prove every block in held_in(setting.image, bucket) {
+    not setting.batch.is_matched(block.name)
+  } by {
+    prove block.name.size <= 1 << 48
+  }
+
+  prove swept_ahead(held_in(setting.image, bucket), setting.batch, limit) == 0
+  prove growth_ahead(setting.resized, bucket, limit) == 0
+}
+
+pub proof fn sizes_stay(setting: Setting, from: Int, to: Int) {
+  require is_canonical(setting.image),
+    setting.is_quiet(from, to),
+    0 <= from,
+    to <= directory(setting.image).buckets()
+  claim every k in from..to { setting.target().size(k) == directory(setting.image).size(k) } by {
+    quiet_bucket(setting, from, to, k, none)
+    one_bucket(setting, k)
+  }
+}
+
+pub proof fn nothing_moves(setting: Setting, from: Int, to: Int) {
+  require is_canonical(setting.image),
+    setting.is_quiet(from, to),
+    0 <= from <= to <= directory(setting.image).buckets()
+  require every k in from..to {
+    setting.target().start(k) == directory(setting.image).start(k)
+  }
+
+  decreases to - from
+  claim setting.moved_from(from) == setting.moved_from(to)
+
+  if from < to {
+    prove every block in held_in(setting.image, from) {
+      setting.net_growth(from, block.name) == 0
+    } by {
+      quiet_bucket(setting, from, to, from, block.name)
+    }
+
+    prove setting.moved_among(held_in(setting.image, from), from, 0) == 0
+    one_bucket(setting, from)
+    nothing_moves(setting, from + 1, to)
+  }
+}
+
+pub proof fn all_is_quiet(setting: Setting) {
+  require is_canonical(setting.image), setting.is_quiet(0, directory(setting.image).buckets())
+  claim setting.moved_from(0) == 0
+
+  now = directory(setting.image)
+  target_is_relaid(setting)
+  sizes_stay(setting, 0, now.buckets())
+  prove every k in 0..now.buckets() { setting.target().sizes[k] == now.sizes[k] }
+  prove setting.target().sizes == now.sizes
+  prove every k in 0..now.buckets() { setting.target().start(k) == now.start(k) } by {
+    windows.same_start(now, setting.target(), k)
+  }
+
+  nothing_moves(setting, 0, now.buckets())
+}
+
+// One step of a walk through a bucket's blocks, which has got as far as `at`.
+pub proof fn next_block(setting: Setting, bucket: Int, at: Int, shift: Int) {
+  spec image = setting.image
+  spec start = directory(image).start(bucket)
+  spec next = block_end(image, at)
+  spec block = block_at(image, at)
+  spec done = blocks_in(definition.part(image, start, at))
+  spec more = blocks_in(definition.part(image, start, next))
+
+  require is_canonical(image), 0 <= bucket < directory(image).buckets()
+  require start <= at < directory(image).end(bucket), is_whole(definition.part(image, start, at))
+
+  claim 0 <= start
+    and next <= directory(image).end(bucket) <= image.size
+    and is_whole(definition.part(image, start, next))
+  claim swept_ahead(held_in(image, bucket), setting.batch, block.name)
+    == swept_ahead(done, setting.batch, none)
+  claim swept_ahead(more, setting.batch, none)
+    == swept_ahead(done, setting.batch, none)
+      + if setting.batch.is_swept(block.name) { next - at } else { 0 }
+  claim setting.moved_among(more, bucket, shift)
+    == setting.moved_among(done, bucket, shift)
+      + if not setting.batch.is_touched(block.name)
+          and shift + setting.net_growth(bucket, block.name) != 0 {
+            next - at
+          } else {
+            0
+          }
+
+  bytes = setting.image
+  from = directory(bytes).start(bucket)
+  end = directory(bytes).end(bucket)
+  after = block_end(bytes, at)
+  met = block_at(bytes, at)
+  images.canonical_bucket(bytes, bucket)
+  runs.next_block(bytes, from, at, end)
+  prove met.footprint() == after - at
+  only_earlier_are_ahead(
+    blocks_in(bytes[from..at]),
+    met,
+    blocks_in(bytes[after..end]),
+    setting.batch,
+    bucket,
+    directory(bytes).buckets(),
+  )
+  one_more(setting, blocks_in(bytes[from..at]), met, bucket, shift)
+}
+
+proof fn one_more(setting: Setting, done: [Stored], block: Stored, bucket: Int, shift: Int) {
+  claim swept_ahead(done + [block], setting.batch, none)
+    == swept_ahead(done, setting.batch, none)
+      + if setting.batch.is_swept(block.name) { block.footprint() } else { 0 }
+  claim setting.moved_among(done + [block], bucket, shift)
+    == setting.moved_among(done, bucket, shift)
+      + if not setting.batch.is_touched(block.name)
+          and shift + setting.net_growth(bucket, block.name) != 0 {
+            block.footprint()
+          } else {
+            0
+          }
+}
+
+proof fn only_earlier_are_ahead(
+  done: [Stored],
+  block: Stored,
+  rest: [Stored],
+  batch: Batch,
+  bucket: Int,
+  buckets: Int,
+) {
+  require belong_in(done + [block] + rest, bucket, buckets)
+  claim swept_ahead(done + [block] + rest, batch, block.name) == swept_ahead(done, batch, none)
+
+  runs.parts_belong(done + [block], rest, bucket, buckets)
+  prove done + [block] + rest == done + ([block] + rest)
+  runs.parts_belong(done, [block] + rest, bucket, buckets)
+  applying.last_is_greatest(done, block, bucket, buckets)
+  search.first_is_least(block, rest, bucket, buckets)
+  prove every later in [block] + rest { not later.name.less(block.name) }
+  prove swept_ahead([block] + rest, batch, block.name) == 0
+  prove swept_ahead(done, batch, block.name) == swept_ahead(done, batch, none)
+}
+
+// A list in order of buckets has one bucket's edits together.
+pub proof fn edits_are_together(edits: [Edit], from: Int, to: Int, bucket: Int, limit: List<u8>?) {
+  require 0 <= from <= to <= edits.size
+  require every i in 0..edits.size { (edits[i].bucket == bucket) == (from <= i < to) }
+  claim growth_ahead(edits, bucket, limit)
+    == edits[from..to].sum(change => if is_ahead(change.name, limit) {
+      change.new_size - change.old_size
+    } else {
+      0
+    })
+
+  prove edits == edits[..from] + edits[from..to] + edits[to..]
+  prove growth_ahead(edits[..from], bucket, limit) == 0
+    and growth_ahead(edits[to..], bucket, limit) == 0
+  prove growth_ahead(edits, bucket, limit) == growth_ahead(edits[from..to], bucket, limit)
+  prove every change in edits[from..to] { change.bucket == bucket }
+}
+
+proof fn only_in_bucket(image: [u8], from: Int, bucket: Int, weight: fn(Stored) -> Int) {
+  require is_canonical(image),
+    0 <= from <= directory(image).buckets(),
+    0 <= bucket < directory(image).buckets()
+  decreases directory(image).buckets() - from
+  claim blocks_from(image, from)
+      .sum(block => if bucket_in(image, block.name) == bucket { weight(block) } else { 0 })
+    == if from <= bucket { held_in(image, bucket).sum(weight) } else { 0 }
+
+  if from < directory(image).buckets() {
+    images.canonical_bucket(image, from)
+    totals.next_bucket(image, from)
+    only_in_bucket(image, from + 1, bucket, weight)
+    prove every block in held_in(image, from) { bucket_in(image, block.name) == from }
+    prove held_in(image, from)
+        .sum(block => if bucket_in(image, block.name) == bucket { weight(block) } else { 0 })
+      == if from == bucket { held_in(image, from).sum(weight) } else { 0 }
+  }
+}
+
+// The batch turned the setting's image into this one, by these edits.
+pub spec fn Setting.led_to(self, after: [u8], edits: [Edit]) -> Bool {
+  is_canonical(@image)
+    and is_canonical(after)
+    and is_applied(@image, after, @batch)
+    and are_edits(edits, @image, @batch)
+    and is_permutation(@resized, edits.filter(change => change.new_size != change.old_size))
+}
+
+proof fn same_growth(resized: [Edit], edits: [Edit], bucket: Int, limit: List<u8>?) {
+  require is_permutation(resized, edits.filter(change => change.new_size != change.old_size))
+  claim growth_ahead(resized, bucket, limit) == growth_ahead(edits, bucket, limit)
+
+  prove growth_ahead(resized, bucket, limit)
+    == growth_ahead(edits.filter(change => change.new_size != change.old_size), bucket, limit)
+}
+
+pub proof fn needed_covers(resized: [Edit], edits: [Edit], image: [u8], batch: Batch) {
+  require are_edits(edits, image, batch),
+    is_permutation(resized, edits.filter(change => change.new_size != change.old_size))
+  claim most_from(resized, 0) <= edits.sum(change => change.new_size)
+  claim every change in resized { 0 <= change.bucket < directory(image).buckets() }
+
+  prove every change in edits {
+    change.old_size >= 0
+      and change.new_size >= 0
+      and 0 <= change.bucket < directory(image).buckets()
+  } by {
+    prove is_edit(change, image, batch)
+  }
+
+  prove most_from(resized, 0)
+    == most_from(edits.filter(change => change.new_size != change.old_size), 0)
+  prove most_from(resized, 0) == most_from(edits, 0)
+}
+
+// The part of a bucket that's ahead of a name changes by just what was forecast.
+proof fn growth_is_right(
+  setting: Setting,
+  after: [u8],
+  edits: [Edit],
+  bucket: Int,
+  limit: List<u8>?,
+) {
+  require setting.led_to(after, edits), 0 <= bucket < directory(after).buckets()
+  claim held_in(after, bucket).sum(block => size_ahead(block, limit))
+    == held_in(setting.image, bucket).sum(block => size_ahead(block, limit))
+      + setting.net_growth(bucket, limit)
+
+  image = setting.image
+  batch = setting.batch
+  applying.are_the_blocks_left(image, after, batch)
+  same_growth(setting.resized, edits, bucket, limit)
+  plans.left_adds_up(
+    blocks_of(after),
+    image,
+    batch,
+    edits,
+    block => size_in(image, bucket, limit, block),
+  )
+  plans.held_adds_up(image, batch, edits, block => size_in(image, bucket, limit, block))
+  bucket_adds_up(image, image, batch, bucket, limit)
+  bucket_adds_up(after, image, batch, bucket, limit)
+  edits_add_up(image, batch, edits, bucket, limit)
+}
+
+spec fn size_in(image: [u8], bucket: Int, limit: List<u8>?, block: Stored) -> Int {
+  if bucket_in(image, block.name) == bucket { size_ahead(block, limit) } else { 0 }
+}
+
+proof fn bucket_adds_up(image: [u8], like: [u8], batch: Batch, bucket: Int, limit: List<u8>?) {
+  require is_canonical(image), like.size == image.size, 0 <= bucket < directory(image).buckets()
+  claim blocks_of(image).sum(block => size_in(like, bucket, limit, block))
+    == held_in(image, bucket).sum(block => size_ahead(block, limit))
+  claim blocks_of(image).sum(block => if batch.is_swept(block.name) {
+    size_in(like, bucket, limit, block)
+  } else {
+    0
+  }) == swept_ahead(held_in(image, bucket), batch, limit)
+
+  prove blocks_from(image, 0) == blocks_of(image)
+    and directory(like).buckets() == directory(image).buckets()
+
+  only_in_bucket(image, 0, bucket, block => size_ahead(block, limit))
+  only_in_bucket(image, 0, bucket, block => if batch.is_swept(block.name) {
+    size_ahead(block, limit)
+  } else {
+    0
+  })
+}
+
+proof fn edits_add_up(image: [u8], batch: Batch, edits: [Edit], bucket: Int, limit: List<u8>?) {
+  require are_edits(edits, image, batch)
+  claim edits.sum(
+    change => weigh(change.name, change.stored(), block => size_in(image, bucket, limit, block))
+  )
+    == edits.sum(
+      change => weigh(
+        change.name,
+        lookup(image, change.name),
+        block => size_in(image, bucket, limit, block),
+      )
+    ) + growth_ahead(edits, bucket, limit)
+
+  prove every change in edits { is_edit(change, image, batch) }
+
+  plans.splits(
+    edits,
+    change => weigh(change.name, change.stored(), block => size_in(image, bucket, limit, block)),
+    change => weigh(
+      change.name,
+      lookup(image, change.name),
+      block => size_in(image, bucket, limit, block),
+    ),
+    change => if change.bucket == bucket and is_ahead(change.name, limit) {
+      change.new_size - change.old_size
+    } else {
+      0
+    },
+  )
+}
+
+proof fn size_of_bucket(image: [u8], bucket: Int) {
+  require is_canonical(image), 0 <= bucket < directory(image).buckets()
+  claim directory(image).size(bucket)
+    == held_in(image, bucket).sum(block => size_ahead(block, none))
+
+  images.canonical_bucket(image, bucket)
+  totals.run_adds_up(images.run(image, bucket))
+}
+
+proof fn offset_in_bucket(image: [u8], name: [u8]) {
+  claim offset_of(image, name)
+    == directory(image).start(bucket_in(image, name))
+      + held_in(image, bucket_in(image, name)).sum(block => size_ahead(block, name))
+}
+
+proof fn target_is_right(setting: Setting, after: [u8], edits: [Edit]) {
+  require setting.led_to(after, edits)
+  claim every k in 0..directory(after).buckets() {
+    directory(after).start(k) == setting.target().start(k)
+  }
+
+  target_is_relaid(setting)
+  prove every k in 0..directory(after).buckets() {
+    directory(after).sizes[k] == setting.target().sizes[k]
+  } by {
+    growth_is_right(setting, after, edits, k, none)
+    size_of_bucket(after, k)
+    size_of_bucket(setting.image, k)
+    one_bucket(setting, k)
+  }
+
+  prove directory(after).sizes == setting.target().sizes
+  prove every k in 0..directory(after).buckets() {
+    directory(after).start(k) == setting.target().start(k)
+  } by {
+    windows.same_start(directory(after), setting.target(), k)
+  }
+}
+
+// The footprints of those of these blocks that the batch didn't touch, but put somewhere else.
+pub spec fn really_moved(blocks: [Stored], before: [u8], after: [u8], batch: Batch) -> Int {
+  opaque
+
+  blocks.sum(
+    block => if not batch.is_touched(block.name)
+        and offset_of(after, block.name) != offset_of(before, block.name) {
+      block.footprint()
+    } else {
+      0
+    }
+  )
+}
+
+proof fn bucket_is_right(setting: Setting, after: [u8], edits: [Edit], bucket: Int) {
+  require setting.led_to(after, edits), 0 <= bucket < directory(after).buckets()
+  claim setting.moved_in(bucket, directory(after).start(bucket))
+    == really_moved(held_in(setting.image, bucket), setting.image, after, setting.batch)
+
+  image = setting.image
+  shift = directory(after).start(bucket) - directory(image).start(bucket)
+  images.canonical_bucket(image, bucket)
+  prove every block in held_in(image, bucket) {
+    offset_of(after, block.name)
+      == offset_of(image, block.name) + shift + setting.net_growth(bucket, block.name)
+  } by {
+    prove bucket_in(image, block.name) == bucket and bucket_in(after, block.name) == bucket
+    offset_in_bucket(image, block.name)
+    offset_in_bucket(after, block.name)
+    growth_is_right(setting, after, edits, bucket, block.name)
+  }
+
+  prove setting.moved_among(held_in(image, bucket), bucket, shift)
+    == really_moved(held_in(image, bucket), image, after, setting.batch)
+}
+
+proof fn joined(front: [Stored], rear: [Stored], before: [u8], after: [u8], batch: Batch) {
+  claim really_moved(front + rear, before, after, batch)
+    == really_moved(front, before, after, batch) + really_moved(rear, before, after, batch)
+}
+
+pub proof fn count_is_right(setting: Setting, after: [u8], edits: [Edit], bucket: Int) {
+  require setting.led_to(after, edits), 0 <= bucket <= directory(setting.image).buckets()
+  decreases directory(setting.image).buckets() - bucket
+  claim setting.moved_from(bucket)
+    == really_moved(blocks_from(setting.image, bucket), setting.image, after, setting.batch)
+
+  if bucket < directory(setting.image).buckets() {
+    target_is_right(setting, after, edits)
+    one_bucket(setting, bucket)
+    bucket_is_right(setting, after, edits, bucket)
+    totals.next_bucket(setting.image, bucket)
+    joined(
+      held_in(setting.image, bucket),
+      blocks_from(setting.image, bucket + 1),
+      setting.image,
+      after,
+      setting.batch,
+    )
+    count_is_right(setting, after, edits, bucket + 1)
+  }
+}
+
+pub proof fn by_changes(before: [u8], after: [u8], batch: Batch, changes: [Change]) {
+  require is_canonical(before), batch.means(changes)
+  claim really_moved(blocks_of(before), before, after, batch) == total_footprint(
+    definition.displaced(definition.untouched(blocks_of(before), changes), before, after)
+  )
+
+  plans.held_names_are_real(before)
+  prove every block in blocks_of(before) {
+    batch.is_touched(block.name) == definition.is_touched(changes, block.name)
+  }
+}
