@@ -4,9 +4,18 @@
 // result with the directory, wherever the two could differ.
 
 import ./batch { Batch }
+import ./definition { blocks_in, blocks_of, is_canonical, is_whole, part, total_from }
 import ./format { Image }
 import ./layout { gap_after }
 import ./plan { Edit, Plan }
+import ./proofs/applying { is_applied }
+import ./proofs/forecasts { Setting, most_from, really_moved, swept_ahead, sweeps_nothing }
+import ./proofs/images
+import ./proofs/placement { spare }
+import ./proofs/plans { has_edits }
+import ./proofs/runs
+import ./proofs/totals
+import ./proofs/windows
 
 type Forecast {
   image: read Image,
@@ -15,19 +24,54 @@ type Forecast {
   // The edits that change a block's size, in order of their buckets.
   resized: List<Edit>,
 }
+  claim is_canonical(@image.bytes) and @resized.sorted((a, b) => a.bucket < b.bucket)
+
+spec fn Forecast.setting(self) -> Setting {
+  Setting { image: @image.bytes, batch: @batch, resized: @resized }
+}
 
 // The total footprint of the untouched blocks that will start somewhere else. The plan has to fit.
 pub fn bytes_to_move(image: Image, batch: Batch, plan: Plan) -> Int {
-  var resized = plan.edits.filter(change => change.growth() != 0)
-  resized.sort_by_int(change => change.bucket)
-  (first, last) = if batch.has_prefix() {
-    (0, image.buckets)
-  } else {
-    latest = resized.last() else return 0
-    window(image, latest.bucket, plan.needed)
+  proved require is_canonical(image.bytes) and has_edits(plan, image.bytes, batch)
+  claim every after: List<u8> {
+    if is_canonical(after) and is_applied(image.bytes, after, batch) {
+      result == really_moved(blocks_of(image.bytes), image.bytes, after, batch)
+    }
   }
 
+  var resized = plan.edits.filter(change => change.new_size != change.old_size)
+  resized.sort_by_int(change => change.bucket)
+  spec setting = Setting { image: image.bytes, batch, resized }
+  spec most = most_from(resized, 0)
+  proof forecasts.needed_covers(resized, plan.edits, image.bytes, batch)
+  proof forecasts.target_is_relaid(setting)
+  prove totals.blocks_from(image.bytes, 0) == blocks_of(image.bytes)
+  prove every after: List<u8> {
+    if is_canonical(after) and is_applied(image.bytes, after, batch) {
+      setting.moved_from(0) == really_moved(blocks_of(image.bytes), image.bytes, after, batch)
+    }
+  } by {
+    forecasts.count_is_right(setting, after, plan.edits, 0)
+  }
+
+  var first = 0, last: Int = image.buckets
+  if not batch.has_prefix() {
+    prove sweeps_nothing(batch)
+    proof if resized.size == 0 { forecasts.all_is_quiet(setting) }
+    latest = resized.last() else return 0
+    (first, last) = window(image, latest.bucket, plan.needed)
+    proof {
+      prove setting.is_quiet(latest.bucket + 1, image.buckets)
+        and setting.is_quiet(last, image.buckets)
+      forecasts.sizes_stay(setting, latest.bucket + 1, image.buckets)
+      windows.after_window(image.directory(), setting.target(), most, latest.bucket, last)
+      forecasts.nothing_moves(setting, last, image.buckets)
+    }
+  }
+
+  prove setting.moved_from(image.buckets) == 0
   forecast = Forecast { image, batch, resized }
+  prove forecast.setting() == setting
   (end, moved) = forecast.up_to(first)
   moved + forecast.within(first, last, end)
 }
@@ -35,14 +79,29 @@ pub fn bytes_to_move(image: Image, batch: Batch, plan: Plan) -> Int {
 // Returns a range of buckets, around the last one that's resized, with more free bytes than the
 // batch could take. So no bucket before it is backed up, now or afterward, and none after it moves.
 fn window(image: Image, bucket: Int, needed: Int) -> (Int, Int) {
+  spec layout = image.directory()
+  proved require is_canonical(image.bytes) and 0 <= bucket < image.buckets
+  claim 0 <= result.0 <= bucket < result.1 <= image.buckets
+  claim result.0 == 0 or spare(layout, result.0) > needed
+  claim result.1 == image.buckets or spare(layout, bucket) - spare(layout, result.1) > needed
+
+  proof images.canonical_bucket(image.bytes, bucket)
+  proof placement.spare_falls(layout, bucket)
   var first = bucket, last = bucket + 1, free = gap_after(image, bucket)
   while free <= needed and last < image.buckets {
+    invariant bucket < last <= image.buckets and free == spare(layout, bucket) - spare(layout, last)
+
+    proof placement.spare_falls(layout, last)
     free += gap_after(image, last)
     last += 1
   }
 
+  proof placement.spare_falls(layout, last - 1)
   while free <= needed and first > 0 {
+    invariant 0 <= first <= bucket and free == spare(layout, first) - spare(layout, last)
+
     first -= 1
+    proof placement.spare_falls(layout, first)
     free += gap_after(image, first)
   }
 
@@ -51,15 +110,42 @@ fn window(image: Image, bucket: Int, needed: Int) -> (Int, Int) {
 
 // Lays out the buckets before the window. Returns where they'll end, and how many bytes will move.
 fn Forecast.up_to(self, first: Int) -> (Int, Int) {
+  spec setting = @setting()
+  spec layout = @image.directory()
+  spec most = most_from(@resized, 0)
+  proved require 0 <= first < @image.buckets
+  proved require first == 0 or (sweeps_nothing(@batch) and spare(layout, first) > most)
+  claim result.0 == setting.target().end(first - 1)
+  claim result.1 == setting.moved_from(0) - setting.moved_from(first)
+
+  proof forecasts.target_is_relaid(setting)
   var bucket = 0, end = @image.region_start(), moved = 0
   while bucket < first {
+    invariant 0 <= bucket <= first and end == setting.target().end(bucket - 1)
+    invariant moved == setting.moved_from(0) - setting.moved_from(bucket)
+
+    proof windows.before_window(layout, setting.target(), most, bucket, first)
     start = max(@image.home(bucket), end)
     next = min(@resized.get(@edits_before(bucket))?.bucket else first, first)
     if start == @image.start(bucket) and bucket < next {
+      proof {
+        prove every i in 0..@resized.size {
+          @resized[i].bucket < bucket or @resized[i].bucket >= next
+        }
+
+        prove setting.is_quiet(bucket, next)
+        forecasts.sizes_stay(setting, bucket, next)
+        windows.stays_until(layout, setting.target(), most, bucket, next, first)
+        forecasts.nothing_moves(setting, bucket, next)
+        prove setting.target().start(next - 1) == layout.start(next - 1)
+        prove setting.target().size(next - 1) == layout.size(next - 1)
+      }
+
       // Once a bucket stays where it is, so do all those up to the next edit.
       bucket = next
       end = @image.end(next - 1)
     } else {
+      proof forecasts.one_bucket(setting, bucket)
       (size, moved_here) = @one_bucket(bucket, start)
       bucket += 1
       end = start + size
@@ -72,11 +158,33 @@ fn Forecast.up_to(self, first: Int) -> (Int, Int) {
 
 // Lays out the window, which has to end by the start of the bucket after it.
 fn Forecast.within(self, first: Int, last: Int, earlier_end: Int) -> Int {
+  spec setting = @setting()
+  spec target = setting.target()
+  spec limit = target.start(last) + total_from(target.sizes, last)
+  proved require 0 <= first < last <= @image.buckets
+  proved require earlier_end == target.end(first - 1)
+    and target.start(last) == @image.directory().start(last)
+  claim result == setting.moved_from(first) - setting.moved_from(last)
+
+  proof forecasts.target_is_relaid(setting)
+
+  // The furthest on that a bucket can start, and leave room for the rest.
   var latest = @image.end(last - 1) + gap_after(@image, last - 1)
-  for bucket in first..last { latest -= @one_bucket(bucket, 0).0 }
+  for bucket in first..last {
+    invariant latest
+      == target.start(last) - total_from(target.sizes, first) + total_from(target.sizes, bucket)
+
+    proof forecasts.one_bucket(setting, bucket)
+    latest -= @one_bucket(bucket, 0).0
+  }
 
   var end = earlier_end, moved = 0
   for bucket in first..last {
+    invariant end == target.end(bucket - 1) and latest == limit - total_from(target.sizes, bucket)
+    invariant moved == setting.moved_from(first) - setting.moved_from(bucket)
+
+    proof forecasts.one_bucket(setting, bucket)
+    proof windows.in_window(target, bucket, last)
     start = min(max(@image.home(bucket), end), latest)
     (size, moved_here) = @one_bucket(bucket, start)
     end = start + size
@@ -89,13 +197,35 @@ fn Forecast.within(self, first: Int, last: Int, earlier_end: Int) -> Int {
 
 // Returns a bucket's new size, and how many of its bytes will move if this is its new start.
 fn Forecast.one_bucket(self, bucket: Int, start: Int) -> (Int, Int) {
-  edits = @resized[@edits_before(bucket)..@edits_before(bucket + 1)]
+  spec setting = @setting()
+  spec was = @image.directory().start(bucket)
+  proved require 0 <= bucket < @image.buckets
+  claim result.0 == @image.directory().size(bucket) + setting.net_growth(bucket, none)
+  claim result.1 == setting.moved_in(bucket, start)
+
+  proof images.canonical_bucket(@image.bytes, bucket)
+  (from, to) = (@edits_before(bucket), @edits_before(bucket + 1))
+  prove from <= to by {
+    if to < from { prove @resized[to].bucket < bucket }
+  }
+
+  edits = @resized[from..to]
   var at: Int = @image.start(bucket), kept = 0, moved = 0
   while at < @image.end(bucket) {
+    invariant was <= at <= @image.directory().end(bucket) and is_whole(part(@image.bytes, was, at))
+    invariant kept == at - was - swept_ahead(blocks_in(part(@image.bytes, was, at)), @batch, none)
+    invariant moved
+      == setting.moved_among(blocks_in(part(@image.bytes, was, at)), bucket, start - was)
+
+    proof forecasts.next_block(setting, bucket, at, start - was)
     block = @image.block_at(at)
     name = @image.name(block)
+    prove block.end == runs.block_end(@image.bytes, at)
+      and name == runs.block_at(@image.bytes, at).name
     if not @batch.touches(name) {
       growth_before = edits.sum(change => if change.name.less(name) { change.growth() } else { 0 })
+      proof forecasts.edits_are_together(@resized, from, to, bucket, name)
+      prove growth_before == forecasts.growth_ahead(@resized, bucket, name)
       if start + kept + growth_before != at { moved += block.size() }
     }
 
@@ -103,9 +233,14 @@ fn Forecast.one_bucket(self, bucket: Int, start: Int) -> (Int, Int) {
     at = block.end
   }
 
+  proof forecasts.edits_are_together(@resized, from, to, bucket, none)
+  prove blocks_in(part(@image.bytes, was, at)) == forecasts.held_in(@image.bytes, bucket)
   (kept + edits.sum(change => change.growth()), moved)
 }
 
 fn Forecast.edits_before(self, bucket: Int) -> Int {
+  claim 0 <= result <= @resized.size
+  claim every i in 0..@resized.size { (@resized[i].bucket < bucket) == (i < result) }
+
   @resized.partition_point(change => change.bucket < bucket)
 }

@@ -5,8 +5,8 @@ pub module
 
 import ./batch { Batch }
 import ./definition {
-  Stored, blocks_of, bytes_moved, count_added, count_changed, count_removed, is_canonical, left_by,
-  lookup, named, total_footprint, untouched,
+  Stored, blocks_of, bytes_moved, count_added, count_changed, count_removed, displaced,
+  is_canonical, left_by, lookup, named, total_footprint, untouched,
 }
 import ./forecast
 import ./format { Extent, Image }
@@ -15,6 +15,7 @@ import ./plan { Edit, Plan }
 import ./proofs/applying {
   all_stay, front, has_made, is_applied, is_by_growth, is_swept_up_to, total_growth,
 }
+import ./proofs/forecasts
 import ./proofs/images
 import ./proofs/listing { blocks_after, is_boundary }
 import ./proofs/moves
@@ -363,6 +364,11 @@ pub fn Heap.apply(edit self, changes: [Change]) -> Applied fails NoRoomForBatch 
       and result.removed == count_removed(before, after)
   }
 
+  claim if succeeds {
+    result.moved
+      == total_footprint(displaced(untouched(before, changes), (old self).image(), @image()))
+  }
+
   net = Batch.of(changes)
   var planned = @plan_for(net, proof_only(changes))
   moved = forecast.bytes_to_move(@memory, net, planned)
@@ -375,6 +381,7 @@ pub fn Heap.apply(edit self, changes: [Change]) -> Applied fails NoRoomForBatch 
   proof applying.in_any_order(unsorted, planned.edits, image, net)
   @carry_out(net, planned.edits)
   proof applying.leaves_those_blocks(image, @memory.bytes, net, changes)
+  proof forecasts.by_changes(image, @memory.bytes, net, changes)
   Applied { added: planned.added, changed: planned.changed, removed: planned.removed, moved }
 }
 
