@@ -1,8 +1,10 @@
 // The rules that compare two heaps, or that take several calls to state. They use only what a
 // caller can, and nothing calls them: they're here to be proved.
 
-import ./definition { Stored, blocks_of }
-import ./pastless { Heap }
+import ./definition { Stored, blocks_of, is_touched, left_by, named }
+import ./pastless { Change, Heap }
+import ./proofs/changes as change_lemmas
+import ./proofs/plans
 import ./proofs/totals
 import ./proofs/uniqueness
 
@@ -104,6 +106,65 @@ pub fn editing_leaves_no_trace(heap: Heap, name: [u8], contents: [u8]) -> Bool {
   if not stores(edit direct, name, contents) { return false }
   proof same_blocks_same_image(edited, direct)
   edited.image() == direct.image()
+}
+
+// After a batch, the image is that of any heap of its size with the blocks that it should leave.
+pub fn batch_leaves_no_trace(heap: Heap, changes: [Change], other: Heap) -> Bool {
+  spec left = left_by(changes, blocks_of(heap.image()))
+  claim if other.image().size == heap.image().size
+      and every name: List<u8> { other.get(name) == named(left, name) } {
+    result
+  }
+
+  var changed = copy heap
+  _ = changed.apply(changes) catch _ { return true }
+  proof if other.image().size == heap.image().size
+      and every name: List<u8> { other.get(name) == named(left, name) } {
+    same_blocks_same_image(changed, other)
+  }
+
+  changed.image() == other.image()
+}
+
+// Whether or not it fits, a batch does no harm to a block that it doesn't name or match.
+pub fn batch_spares_the_rest(heap: Heap, changes: [Change], name: [u8]) -> Bool {
+  claim result or is_touched(changes, name)
+
+  var changed = copy heap
+  _ = changed.apply(changes) catch _ { return changed.image() == heap.image() }
+  proof {
+    change_lemmas.last_one_wins(changes, blocks_of(heap.image()), name)
+    totals.listed_once(heap.image(), name)
+    if not is_touched(changes, name) {
+      plans.named_is_first(
+        left_by(changes, blocks_of(heap.image())),
+        name,
+        definition.lookup(heap.image(), name),
+      )
+    }
+  }
+
+  changed.get(name) == heap.get(name)
+}
+
+// A caller that skips saving, because a batch added, changed and removed nothing, loses nothing.
+pub fn three_zeros_need_no_saving(heap: Heap, changes: [Change]) -> Bool {
+  claim result
+
+  var changed = copy heap
+  answer = changed.apply(changes) catch _ { return true }
+  if answer.added != 0 or answer.changed != 0 or answer.removed != 0 { return true }
+  proof {
+    before = blocks_of(heap.image())
+    plans.finds_held(heap.image())
+    prove every name: List<u8> { changed.get(name) == heap.get(name) } by {
+      change_lemmas.no_difference(before, left_by(changes, before), name)
+    }
+
+    same_blocks_same_image(changed, heap)
+  }
+
+  changed.image() == heap.image()
 }
 
 inline fn stores(edit heap: Heap, name: [u8], contents: [u8]) -> Bool {

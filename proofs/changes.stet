@@ -1,7 +1,9 @@
 // Lemmas about what a list of changes leaves under each name.
 
 import ../batch { Change }
-import ../definition { Stored, is_touched, left_by, touches }
+import ../definition {
+  Stored, count_added, count_changed, count_removed, is_touched, left_by, named, touches,
+}
 import ./totals { just, with_name }
 
 // What the last change to a name stores there.
@@ -54,4 +56,14 @@ pub proof fn last_one_wins(changes: [Change], blocks: [Stored], name: [u8]) {
     kept_by_name(blocks, other => not touches(change, other), name)
     last_one_wins(changes[1..], kept + stored, name)
   }
+}
+
+pub proof fn no_difference(before: [Stored], after: [Stored], name: [u8]) {
+  require count_added(before, after) == 0,
+    count_changed(before, after) == 0,
+    count_removed(before, after) == 0
+  claim named(after, name) == named(before, name)
+
+  prove every block in after { named(before, block.name) == block.contents }
+  prove every block in before { named(after, block.name) is not none }
 }
