@@ -385,6 +385,7 @@ pub fn Heap.apply(edit self, changes: [Change]) -> Applied fails NoRoomForBatch 
   Applied { added: planned.added, changed: planned.changed, removed: planned.removed, moved }
 }
 
+// Writes a batch that fits. Its edits have to be in order of growth.
 fn Heap.carry_out(edit self, net: Batch, edits: [Edit]) {
   spec before = old @memory.bytes
   proved require are_edits(edits, @memory.bytes, net) and is_by_growth(edits)
@@ -453,6 +454,7 @@ fn Heap.sweep(edit self, net: Batch) {
   }
 }
 
+// Decides all that a preview reports, without writing. Only the proof needs `changes`.
 fn Heap.plan_for(self, net: Batch, changes: ProofOnly<List<Change>>) -> Plan fails NoRoomForBatch {
   from net
   spec before = @held()
