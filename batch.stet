@@ -102,8 +102,6 @@ fn Batch.matches_prefix(self, name: [u8]) -> Bool {
   claim result == @is_matched(name)
 
   for size in 0..min(name.size, @longest_prefix) + 1 {
-    invariant every prefix in @prefixes { prefix.size >= size or not prefix.is_prefix_of(name) }
-
     if @prefix_sizes.has(size) and @prefixes.has(name[..size]) { return true }
   }
 

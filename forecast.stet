@@ -45,7 +45,6 @@ pub fn bytes_to_move(image: Image, batch: Batch, plan: Plan) -> Int {
   spec most = most_from(resized, 0)
   proof forecasts.needed_covers(resized, plan.edits, image.bytes, batch)
   proof forecasts.target_is_relaid(setting)
-  prove totals.blocks_from(image.bytes, 0) == blocks_of(image.bytes)
   prove every after: List<u8> {
     if is_canonical(after) and is_applied(image.bytes, after, batch) {
       setting.moved_from(0) == really_moved(blocks_of(image.bytes), image.bytes, after, batch)
@@ -56,22 +55,17 @@ pub fn bytes_to_move(image: Image, batch: Batch, plan: Plan) -> Int {
 
   var first = 0, last: Int = image.buckets
   if not batch.has_prefix() {
-    prove sweeps_nothing(batch)
     proof if resized.size == 0 { forecasts.all_is_quiet(setting) }
     latest = resized.last() else return 0
     (first, last) = window(image, latest.bucket, plan.needed)
     proof {
-      prove setting.is_quiet(latest.bucket + 1, image.buckets)
-        and setting.is_quiet(last, image.buckets)
       forecasts.sizes_stay(setting, latest.bucket + 1, image.buckets)
       windows.after_window(image.directory(), setting.target(), most, latest.bucket, last)
       forecasts.nothing_moves(setting, last, image.buckets)
     }
   }
 
-  prove setting.moved_from(image.buckets) == 0
   forecast = Forecast { image, batch, resized }
-  prove forecast.setting() == setting
   (end, moved) = forecast.up_to(first)
   moved + forecast.within(first, last, end)
 }
@@ -86,12 +80,10 @@ fn window(image: Image, bucket: Int, needed: Int) -> (Int, Int) {
   claim result.1 == image.buckets or spare(layout, bucket) - spare(layout, result.1) > needed
 
   proof images.canonical_bucket(image.bytes, bucket)
-  proof placement.spare_falls(layout, bucket)
   var first = bucket, last = bucket + 1, free = gap_after(image, bucket)
   while free <= needed and last < image.buckets {
     invariant bucket < last <= image.buckets and free == spare(layout, bucket) - spare(layout, last)
 
-    proof placement.spare_falls(layout, last)
     free += gap_after(image, last)
     last += 1
   }
@@ -101,7 +93,6 @@ fn window(image: Image, bucket: Int, needed: Int) -> (Int, Int) {
     invariant 0 <= first <= bucket and free == spare(layout, first) - spare(layout, last)
 
     first -= 1
-    proof placement.spare_falls(layout, first)
     free += gap_after(image, first)
   }
 
@@ -122,6 +113,8 @@ fn Forecast.up_to(self, first: Int) -> (Int, Int) {
   var bucket = 0, end = @image.region_start(), moved = 0
   while bucket < first {
     invariant 0 <= bucket <= first and end == setting.target().end(bucket - 1)
+
+    // The buckets that were skipped count too, since nothing moves in them.
     invariant moved == setting.moved_from(0) - setting.moved_from(bucket)
 
     proof windows.before_window(layout, setting.target(), most, bucket, first)
@@ -129,16 +122,9 @@ fn Forecast.up_to(self, first: Int) -> (Int, Int) {
     next = min(@resized.get(@edits_before(bucket))?.bucket else first, first)
     if start == @image.start(bucket) and bucket < next {
       proof {
-        prove every i in 0..@resized.size {
-          @resized[i].bucket < bucket or @resized[i].bucket >= next
-        }
-
-        prove setting.is_quiet(bucket, next)
         forecasts.sizes_stay(setting, bucket, next)
         windows.stays_until(layout, setting.target(), most, bucket, next, first)
         forecasts.nothing_moves(setting, bucket, next)
-        prove setting.target().start(next - 1) == layout.start(next - 1)
-        prove setting.target().size(next - 1) == layout.size(next - 1)
       }
 
       // Once a bucket stays where it is, so do all those up to the next edit.
@@ -174,7 +160,6 @@ fn Forecast.within(self, first: Int, last: Int, earlier_end: Int) -> Int {
     invariant latest
       == target.start(last) - total_from(target.sizes, first) + total_from(target.sizes, bucket)
 
-    proof forecasts.one_bucket(setting, bucket)
     latest -= @one_bucket(bucket, 0).0
   }
 
@@ -205,10 +190,6 @@ fn Forecast.one_bucket(self, bucket: Int, start: Int) -> (Int, Int) {
 
   proof images.canonical_bucket(@image.bytes, bucket)
   (from, to) = (@edits_before(bucket), @edits_before(bucket + 1))
-  prove from <= to by {
-    if to < from { prove @resized[to].bucket < bucket }
-  }
-
   edits = @resized[from..to]
   var at: Int = @image.start(bucket), kept = 0, moved = 0
   while at < @image.end(bucket) {

@@ -288,7 +288,6 @@ fn Heap.erase(edit self, bucket: Int, place: Extent, name: ProofOnly<List<u8>>) 
     )
     images.canonical_bucket(before, bucket)
     images.canonical_bucket(@memory.bytes, bucket)
-    prove images.run(@memory.bytes, bucket)[..offset] == images.run(before, bucket)[..offset]
   }
 
   moved
@@ -427,12 +426,12 @@ fn Heap.sweep(edit self, net: Batch) {
   claim terminates
 
   for bucket in 0..@memory.buckets {
+    // Only swept blocks have gone, and the earlier buckets have none left.
     invariant is_swept_up_to(before, @memory.bytes, net, bucket)
 
     proof applying.none_yet(net)
     var kept = 0
     while kept < @memory.size(bucket) {
-      invariant is_swept_up_to(before, @memory.bytes, net, bucket)
       invariant 0 <= kept <= @memory.directory().size(bucket)
         and all_stay(front(@memory.bytes, bucket, kept), net)
       decreases @memory.directory().size(bucket) - kept
@@ -444,7 +443,6 @@ fn Heap.sweep(edit self, net: Batch) {
       prove block.end == runs.block_end(was, block.start) and @memory.name(block) == name
       if net.sweeps(@memory.name(block)) {
         _ = @erase(bucket, block, proof_only(name))
-        proof applying.one_goes(before, was, @memory.bytes, net, bucket, name)
       } else {
         kept += block.size()
       }

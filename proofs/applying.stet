@@ -67,31 +67,10 @@ pub proof fn meets(image: [u8], batch: Batch, bucket: Int, kept: Int) {
   met = block_at(image, here)
   buckets = directory(image).buckets()
   images.canonical_bucket(image, bucket)
-  prove is_whole(image[start..here])
   runs.next_block(image, start, here, end)
   after = block_end(image, here)
   runs.parts_belong(blocks_in(image[start..after]), blocks_in(image[after..end]), bucket, buckets)
-  last_is_greatest(blocks_in(image[start..here]), met, bucket, buckets)
   search.meets(image, met.name, here)
-}
-
-pub proof fn last_is_greatest(earlier: [Stored], block: Stored, bucket: Int, buckets: Int) {
-  require definition.belong_in(earlier + [block], bucket, buckets)
-  claim search.all_before(earlier, block.name)
-    and definition.bucket_of(block.name, buckets) == bucket
-}
-
-pub proof fn one_goes(
-  before: [u8],
-  middle: [u8],
-  after: [u8],
-  batch: Batch,
-  bucket: Int,
-  name: [u8],
-) {
-  require is_swept_up_to(before, middle, batch, bucket), batch.is_swept(name)
-  require requests.is_update(middle, after, name, none)
-  claim is_swept_up_to(before, after, batch, bucket)
 }
 
 pub proof fn bucket_is_done(before: [u8], after: [u8], batch: Batch, bucket: Int) {
@@ -101,12 +80,8 @@ pub proof fn bucket_is_done(before: [u8], after: [u8], batch: Batch, bucket: Int
   claim is_swept_up_to(before, after, batch, bucket + 1)
 
   images.canonical_bucket(after, bucket)
-  blocks = blocks_in(images.run(after, bucket))
-  prove every block in blocks { not batch.is_swept(block.name) }
   prove every name: List<u8> {
     if batch.is_swept(name) and bucket_in(before, name) == bucket { lookup(after, name) is none }
-  } by {
-    prove named(blocks, name) is none
   }
 }
 
@@ -125,7 +100,6 @@ pub proof fn sweep_frees(before: [u8], after: [u8], batch: Batch) {
   }
 
   plans.same_blocks(blocks_of(after), kept)
-  prove total_footprint(blocks_of(after)) == total_footprint(kept)
 }
 
 pub spec fn total_growth(edits: [Edit]) -> Int {
@@ -165,15 +139,6 @@ pub proof fn next_edit(before: [u8], after: [u8], batch: Batch, edits: [Edit], a
   claim total_growth(edits[at..])
     == edits[at].new_size - edits[at].old_size + total_growth(edits[at + 1..])
   claim edits[at].new_size <= edits[at].old_size or total_growth(edits[at + 1..]) >= 0
-
-  next = edits[at]
-  prove is_edit(next, before, batch)
-  prove edits.count(change => change.name == next.name) == 1
-  prove edits == edits[..at] + [next] + edits[at + 1..]
-  prove edits[..at].count(change => change.name == next.name) == 0
-  prove every change in edits[at + 1..] {
-    change.new_size - change.old_size >= next.new_size - next.old_size
-  }
 }
 
 pub proof fn one_is_made(
@@ -189,12 +154,6 @@ pub proof fn one_is_made(
     has_made(before, middle, batch, edits[..at])
   require requests.is_update(middle, after, edits[at].name, edits[at].stored())
   claim has_made(before, after, batch, edits[..at + 1])
-
-  prove every name: List<u8> {
-    edits[..at + 1].count(change => change.name == name)
-      == edits[..at].count(change => change.name == name)
-        + if edits[at].name == name { 1 } else { 0 }
-  }
 }
 
 pub spec fn is_applied(before: [u8], after: [u8], batch: Batch) -> Bool {
@@ -214,25 +173,6 @@ pub proof fn in_any_order(edits: [Edit], sorted: [Edit], image: [u8], batch: Bat
   claim are_edits(sorted, image, batch)
   claim total_growth(sorted)
     == edits.sum(change => change.new_size) - edits.sum(change => change.old_size)
-
-  prove every change in sorted { is_edit(change, image, batch) }
-  prove every name: List<u8> {
-    sorted.count(change => change.name == name) == edits.count(change => change.name == name)
-  }
-
-  prove total_growth(sorted) == total_growth(edits)
-}
-
-pub proof fn are_the_blocks_left(before: [u8], after: [u8], batch: Batch) {
-  require is_canonical(after), is_applied(before, after, batch)
-  claim plans.are_left(blocks_of(after), before, batch)
-
-  plans.held_names_are_real(after)
-  prove every name: List<u8> {
-    with_name(blocks_of(after), name) == totals.just(name, outcome(before, batch, name))
-  } by {
-    totals.listed_once(after, name)
-  }
 }
 
 pub proof fn leaves_those_blocks(before: [u8], after: [u8], batch: Batch, changes: [Change]) {
@@ -249,6 +189,5 @@ pub proof fn leaves_those_blocks(before: [u8], after: [u8], batch: Batch, change
   blocks = left_by(changes, blocks_of(before))
   plans.changes_leave(before, batch, changes)
   plans.finds_left(blocks, before, batch)
-  are_the_blocks_left(before, after, batch)
   plans.same_blocks(blocks_of(after), blocks)
 }

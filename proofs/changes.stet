@@ -63,7 +63,4 @@ pub proof fn no_difference(before: [Stored], after: [Stored], name: [u8]) {
     count_changed(before, after) == 0,
     count_removed(before, after) == 0
   claim named(after, name) == named(before, name)
-
-  prove every block in after { named(before, block.name) == block.contents }
-  prove every block in before { named(after, block.name) is not none }
 }

@@ -129,14 +129,6 @@ pub proof fn one_bucket(setting: Setting, bucket: Int) {
     == setting.moved_in(bucket, target.start(bucket)) + setting.moved_from(bucket + 1)
 }
 
-proof fn most_covers(edits: [Edit], bucket: Int) {
-  decreases edits.size
-  claim growth_ahead(edits, bucket, none) + most_from(edits, bucket + 1) <= most_from(edits, bucket)
-  claim most_from(edits, bucket) <= most_from(edits, min(bucket, 0))
-
-  if edits.size > 0 { most_covers(edits[1..], bucket) }
-}
-
 proof fn total_is_close(setting: Setting, bucket: Int) {
   require 0 <= bucket <= directory(setting.image).buckets()
   decreases directory(setting.image).buckets() - bucket
@@ -145,8 +137,6 @@ proof fn total_is_close(setting: Setting, bucket: Int) {
 
   if bucket < directory(setting.image).buckets() {
     one_bucket(setting, bucket)
-    images.one_bucket(setting.image, bucket)
-    most_covers(setting.resized, bucket)
     total_is_close(setting, bucket + 1)
   }
 }
@@ -158,13 +148,11 @@ pub proof fn target_is_relaid(setting: Setting) {
   now = directory(setting.image)
   prove setting.target() == laid_out(now.low, now.high, setting.target().sizes)
   windows.is_laid_out(now.low, now.high, setting.target().sizes)
-  prove windows.all_placed(now)
   prove every k in 0..now.buckets() {
     total_from(setting.target().sizes, k)
       <= total_from(now.sizes, k) + most_from(setting.resized, 0)
   } by {
     total_is_close(setting, k)
-    most_covers(setting.resized, k)
   }
 }
 
@@ -182,15 +170,7 @@ proof fn quiet_bucket(setting: Setting, from: Int, to: Int, bucket: Int, limit: 
     0 <= from <= bucket < to <= directory(setting.image).buckets()
   claim setting.net_growth(bucket, limit) == 0
 
-  images.canonical_bucket(setting.image, bucket)
-  prove every block in held_in(setting.image, bucket) {
-    not setting.batch.is_matched(block.name)
-  } by {
-    prove block.name.size <= 1 << 48
-  }
-
-  prove swept_ahead(held_in(setting.image, bucket), setting.batch, limit) == 0
-  prove growth_ahead(setting.resized, bucket, limit) == 0
+  prove every block in held_in(setting.image, bucket) { not setting.batch.is_matched(block.name) }
 }
 
 pub proof fn sizes_stay(setting: Setting, from: Int, to: Int) {
@@ -200,7 +180,6 @@ pub proof fn sizes_stay(setting: Setting, from: Int, to: Int) {
     to <= directory(setting.image).buckets()
   claim every k in from..to { setting.target().size(k) == directory(setting.image).size(k) } by {
     quiet_bucket(setting, from, to, k, none)
-    one_bucket(setting, k)
   }
 }
 
@@ -222,8 +201,6 @@ pub proof fn nothing_moves(setting: Setting, from: Int, to: Int) {
       quiet_bucket(setting, from, to, from, block.name)
     }
 
-    prove setting.moved_among(held_in(setting.image, from), from, 0) == 0
-    one_bucket(setting, from)
     nothing_moves(setting, from + 1, to)
   }
 }
@@ -234,9 +211,6 @@ pub proof fn all_is_quiet(setting: Setting) {
 
   now = directory(setting.image)
   target_is_relaid(setting)
-  sizes_stay(setting, 0, now.buckets())
-  prove every k in 0..now.buckets() { setting.target().sizes[k] == now.sizes[k] }
-  prove setting.target().sizes == now.sizes
   prove every k in 0..now.buckets() { setting.target().start(k) == now.start(k) } by {
     windows.same_start(now, setting.target(), k)
   }
@@ -280,7 +254,6 @@ pub proof fn next_block(setting: Setting, bucket: Int, at: Int, shift: Int) {
   met = block_at(bytes, at)
   images.canonical_bucket(bytes, bucket)
   runs.next_block(bytes, from, at, end)
-  prove met.footprint() == after - at
   only_earlier_are_ahead(
     blocks_in(bytes[from..at]),
     met,
@@ -317,14 +290,8 @@ proof fn only_earlier_are_ahead(
   require belong_in(done + [block] + rest, bucket, buckets)
   claim swept_ahead(done + [block] + rest, batch, block.name) == swept_ahead(done, batch, none)
 
-  runs.parts_belong(done + [block], rest, bucket, buckets)
-  prove done + [block] + rest == done + ([block] + rest)
-  runs.parts_belong(done, [block] + rest, bucket, buckets)
-  applying.last_is_greatest(done, block, bucket, buckets)
   search.first_is_least(block, rest, bucket, buckets)
-  prove every later in [block] + rest { not later.name.less(block.name) }
   prove swept_ahead([block] + rest, batch, block.name) == 0
-  prove swept_ahead(done, batch, block.name) == swept_ahead(done, batch, none)
 }
 
 // A list in order of buckets has one bucket's edits together.
@@ -337,12 +304,6 @@ pub proof fn edits_are_together(edits: [Edit], from: Int, to: Int, bucket: Int, 
     } else {
       0
     })
-
-  prove edits == edits[..from] + edits[from..to] + edits[to..]
-  prove growth_ahead(edits[..from], bucket, limit) == 0
-    and growth_ahead(edits[to..], bucket, limit) == 0
-  prove growth_ahead(edits, bucket, limit) == growth_ahead(edits[from..to], bucket, limit)
-  prove every change in edits[from..to] { change.bucket == bucket }
 }
 
 proof fn only_in_bucket(image: [u8], from: Int, bucket: Int, weight: fn(Stored) -> Int) {
@@ -359,9 +320,6 @@ proof fn only_in_bucket(image: [u8], from: Int, bucket: Int, weight: fn(Stored) 
     totals.next_bucket(image, from)
     only_in_bucket(image, from + 1, bucket, weight)
     prove every block in held_in(image, from) { bucket_in(image, block.name) == from }
-    prove held_in(image, from)
-        .sum(block => if bucket_in(image, block.name) == bucket { weight(block) } else { 0 })
-      == if from == bucket { held_in(image, from).sum(weight) } else { 0 }
   }
 }
 
@@ -374,14 +332,6 @@ pub spec fn Setting.led_to(self, after: [u8], edits: [Edit]) -> Bool {
     and is_permutation(@resized, edits.filter(change => change.new_size != change.old_size))
 }
 
-proof fn same_growth(resized: [Edit], edits: [Edit], bucket: Int, limit: List<u8>?) {
-  require is_permutation(resized, edits.filter(change => change.new_size != change.old_size))
-  claim growth_ahead(resized, bucket, limit) == growth_ahead(edits, bucket, limit)
-
-  prove growth_ahead(resized, bucket, limit)
-    == growth_ahead(edits.filter(change => change.new_size != change.old_size), bucket, limit)
-}
-
 pub proof fn needed_covers(resized: [Edit], edits: [Edit], image: [u8], batch: Batch) {
   require are_edits(edits, image, batch),
     is_permutation(resized, edits.filter(change => change.new_size != change.old_size))
@@ -392,13 +342,7 @@ pub proof fn needed_covers(resized: [Edit], edits: [Edit], image: [u8], batch: B
     change.old_size >= 0
       and change.new_size >= 0
       and 0 <= change.bucket < directory(image).buckets()
-  } by {
-    prove is_edit(change, image, batch)
   }
-
-  prove most_from(resized, 0)
-    == most_from(edits.filter(change => change.new_size != change.old_size), 0)
-  prove most_from(resized, 0) == most_from(edits, 0)
 }
 
 // The part of a bucket that's ahead of a name changes by just what was forecast.
@@ -416,8 +360,6 @@ proof fn growth_is_right(
 
   image = setting.image
   batch = setting.batch
-  applying.are_the_blocks_left(image, after, batch)
-  same_growth(setting.resized, edits, bucket, limit)
   plans.left_adds_up(
     blocks_of(after),
     image,
@@ -470,21 +412,6 @@ proof fn edits_add_up(image: [u8], batch: Batch, edits: [Edit], bucket: Int, lim
     ) + growth_ahead(edits, bucket, limit)
 
   prove every change in edits { is_edit(change, image, batch) }
-
-  plans.splits(
-    edits,
-    change => weigh(change.name, change.stored(), block => size_in(image, bucket, limit, block)),
-    change => weigh(
-      change.name,
-      lookup(image, change.name),
-      block => size_in(image, bucket, limit, block),
-    ),
-    change => if change.bucket == bucket and is_ahead(change.name, limit) {
-      change.new_size - change.old_size
-    } else {
-      0
-    },
-  )
 }
 
 proof fn size_of_bucket(image: [u8], bucket: Int) {
@@ -514,11 +441,8 @@ proof fn target_is_right(setting: Setting, after: [u8], edits: [Edit]) {
   } by {
     growth_is_right(setting, after, edits, k, none)
     size_of_bucket(after, k)
-    size_of_bucket(setting.image, k)
-    one_bucket(setting, k)
   }
 
-  prove directory(after).sizes == setting.target().sizes
   prove every k in 0..directory(after).buckets() {
     directory(after).start(k) == setting.target().start(k)
   } by {
@@ -557,14 +481,6 @@ proof fn bucket_is_right(setting: Setting, after: [u8], edits: [Edit], bucket: I
     offset_in_bucket(after, block.name)
     growth_is_right(setting, after, edits, bucket, block.name)
   }
-
-  prove setting.moved_among(held_in(image, bucket), bucket, shift)
-    == really_moved(held_in(image, bucket), image, after, setting.batch)
-}
-
-proof fn joined(front: [Stored], rear: [Stored], before: [u8], after: [u8], batch: Batch) {
-  claim really_moved(front + rear, before, after, batch)
-    == really_moved(front, before, after, batch) + really_moved(rear, before, after, batch)
 }
 
 pub proof fn count_is_right(setting: Setting, after: [u8], edits: [Edit], bucket: Int) {
@@ -575,16 +491,8 @@ pub proof fn count_is_right(setting: Setting, after: [u8], edits: [Edit], bucket
 
   if bucket < directory(setting.image).buckets() {
     target_is_right(setting, after, edits)
-    one_bucket(setting, bucket)
     bucket_is_right(setting, after, edits, bucket)
     totals.next_bucket(setting.image, bucket)
-    joined(
-      held_in(setting.image, bucket),
-      blocks_from(setting.image, bucket + 1),
-      setting.image,
-      after,
-      setting.batch,
-    )
     count_is_right(setting, after, edits, bucket + 1)
   }
 }
@@ -596,7 +504,4 @@ pub proof fn by_changes(before: [u8], after: [u8], batch: Batch, changes: [Chang
   )
 
   plans.held_names_are_real(before)
-  prove every block in blocks_of(before) {
-    batch.is_touched(block.name) == definition.is_touched(changes, block.name)
-  }
 }

@@ -102,8 +102,6 @@ pub proof fn same_blocks(a: [Stored], b: [Stored]) {
 
   prove every block in a + b { a.count_of(block) == b.count_of(block) } by {
     counted_by_name(a, block)
-    counted_by_name(b, block)
-    prove with_name(a, block.name) == with_name(b, block.name)
   }
 }
 
@@ -149,11 +147,6 @@ proof fn by_edits(
     one_block(first, edits, weight)
     prove edits.count(change => change.name == first.name)
       == if batch.named.has(first.name) { 1 } else { 0 }
-    prove every change in edits {
-      with_name(blocks, change.name).sum(weight)
-        == with_name(rest, change.name).sum(weight)
-          + if first.name == change.name { weight(first) } else { 0 }
-    }
 
     splits(
       edits,
@@ -161,7 +154,6 @@ proof fn by_edits(
       change => with_name(rest, change.name).sum(weight),
       change => if first.name == change.name { weight(first) } else { 0 },
     )
-    prove blocks == [first] + rest
   }
 }
 
@@ -308,21 +300,17 @@ pub proof fn sizes_are_right(plan: Plan, image: [u8], batch: Batch, changes: [Ch
 pub proof fn finds_held(image: [u8]) {
   require is_canonical(image)
   claim every name: List<u8> { named(blocks_of(image), name) == lookup(image, name) } by {
-    totals.listed_once(image, name)
     named_is_first(blocks_of(image), name, lookup(image, name))
   }
 
   claim every block in blocks_of(image) { lookup(image, block.name) == block.contents } by {
     totals.listed_once(image, block.name)
-    prove with_name(blocks_of(image), block.name).has(block)
   }
 }
 
 pub proof fn finds_left(left: [Stored], image: [u8], batch: Batch) {
   require are_left(left, image, batch)
-  claim every name: List<u8> { named(left, name) == outcome(image, batch, name) } by {
-    named_is_first(left, name, outcome(image, batch, name))
-  }
+  claim every name: List<u8> { named(left, name) == outcome(image, batch, name) }
 }
 
 pub proof fn added_is_right(plan: Plan, left: [Stored], image: [u8], batch: Batch) {
@@ -330,7 +318,6 @@ pub proof fn added_is_right(plan: Plan, left: [Stored], image: [u8], batch: Batc
   claim plan.added == count_added(blocks_of(image), left)
 
   held = blocks_of(image)
-  held_names_are_real(image)
   finds_held(image)
   left_adds_up(left, image, batch, plan.edits, block => if named(held, block.name) is none {
     1
@@ -343,22 +330,12 @@ pub proof fn added_is_right(plan: Plan, left: [Stored], image: [u8], batch: Batc
     is_edit(change, image, batch) and named(held, change.name) == lookup(image, change.name)
   }
 
-  prove held.sum(block => if batch.is_touched(block.name) {
-    0
-  } else if named(held, block.name) is none {
-    1
-  } else {
-    0
-  }) == 0
-
   prove every change in plan.edits {
     (named(held, change.name) is none) == (change.old_size == 0)
       and (change.stored() is none) == (change.new_size == 0)
       and change.new_size >= 0
   }
 
-  prove plan.added
-    == plan.edits.sum(change => if change.old_size == 0 and change.new_size > 0 { 1 } else { 0 })
   prove plan.added
     == plan.edits.sum(
       change => weigh(change.name, change.stored(), block => if named(held, block.name) is none {
@@ -367,8 +344,6 @@ pub proof fn added_is_right(plan: Plan, left: [Stored], image: [u8], batch: Batc
         0
       })
     )
-  prove count_added(held, left)
-    == left.sum(block => if named(held, block.name) is none { 1 } else { 0 })
 }
 
 pub proof fn changed_is_right(plan: Plan, left: [Stored], image: [u8], batch: Batch) {

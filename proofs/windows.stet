@@ -40,13 +40,6 @@ pub spec fn laid_out(low: Int, high: Int, sizes: [Int]) -> Directory {
 
 pub proof fn is_laid_out(low: Int, high: Int, sizes: [Int]) {
   claim all_placed(laid_out(low, high, sizes))
-
-  layout = laid_out(low, high, sizes)
-  prove layout.starts.size == sizes.size
-  prove every k in 0..sizes.size { layout.start(k) == start_by_rule(low, high, sizes, k) }
-  prove every k in 0..sizes.size { layout.is_placed(k) } by {
-    unfold start_by_rule(low, high, sizes, k)
-  }
 }
 
 pub proof fn same_start(a: Directory, b: Directory, bucket: Int) {
@@ -82,25 +75,11 @@ pub spec fn is_relaid(before: Directory, after: Directory, most: Int) -> Bool {
     }
 }
 
-// The layout rule, in terms of the spare bytes.
-proof fn spare_by_rule(layout: Directory, bucket: Int) {
-  require all_placed(layout), 0 <= bucket < layout.buckets()
-
-  spec at_home = layout.high - total_from(layout.sizes, bucket) - layout.home(bucket)
-  claim spare(layout, bucket)
-    == max(0, if bucket == 0 { at_home } else { min(at_home, spare(layout, bucket - 1)) })
-  claim layout.start(bucket) == layout.place(bucket)
-
-  prove layout.is_placed(bucket)
-}
-
 proof fn spare_only_falls(layout: Directory, earlier: Int, later: Int) {
   require all_placed(layout), 0 <= earlier <= later <= layout.buckets()
   decreases later - earlier
   claim spare(layout, earlier) >= spare(layout, later) >= 0
 
-  if earlier < layout.buckets() { spare_by_rule(layout, earlier) }
-  if earlier + 1 < layout.buckets() { spare_by_rule(layout, earlier + 1) }
   if earlier < later { spare_only_falls(layout, earlier + 1, later) }
 }
 
@@ -109,8 +88,6 @@ proof fn spare_is_close(before: Directory, after: Directory, most: Int, bucket: 
   decreases bucket
   claim spare(after, bucket) >= spare(before, bucket) - most
 
-  spare_by_rule(before, bucket)
-  spare_by_rule(after, bucket)
   if bucket > 0 { spare_is_close(before, after, most, bucket - 1) }
 }
 
@@ -129,9 +106,9 @@ pub proof fn before_window(
   claim after.start(bucket) == max(before.home(bucket), after.end(bucket - 1))
 
   spare_only_falls(before, bucket, first)
+
+  // The batch can't use up all the spare bytes, so there are still some afterward.
   spare_is_close(before, after, most, bucket)
-  spare_by_rule(before, bucket)
-  spare_by_rule(after, bucket)
 }
 
 // So after one that stays where it is, they all do until one has another size.
@@ -153,7 +130,6 @@ pub proof fn stays_until(
 
   if from < to - 1 {
     stays_until(before, after, most, from, to - 1, first)
-    prove after.start(to - 2) == before.start(to - 2) and after.size(to - 2) == before.size(to - 2)
     before_window(before, after, most, to - 1, first)
   }
 }
@@ -165,18 +141,6 @@ pub proof fn in_window(layout: Directory, bucket: Int, last: Int) {
     max(layout.home(bucket), layout.end(bucket - 1)),
     layout.start(last) - total_from(layout.sizes, bucket) + total_from(layout.sizes, last),
   )
-
-  spare_by_rule(layout, bucket)
-  spare_only_falls(layout, bucket, last)
-}
-
-proof fn same_total(before: Directory, after: Directory, bucket: Int) {
-  require before.buckets() == after.buckets(), 0 <= bucket
-  require every k in bucket..before.buckets() { after.size(k) == before.size(k) }
-  decreases before.buckets() - bucket
-  claim total_from(after.sizes, bucket) == total_from(before.sizes, bucket)
-
-  if bucket < before.buckets() { same_total(before, after, bucket + 1) }
 }
 
 // After the last bucket that's resized, the spare bytes agree once they're below what it has in
@@ -189,12 +153,7 @@ proof fn spare_agrees(before: Directory, after: Directory, most: Int, resized: I
   spec least = min(spare(before, resized), spare(after, resized))
   claim min(spare(after, bucket), least) == min(spare(before, bucket), least)
 
-  spare_by_rule(before, bucket)
-  spare_by_rule(after, bucket)
-  if resized < bucket {
-    same_total(before, after, bucket)
-    spare_agrees(before, after, most, resized, bucket - 1)
-  }
+  if resized < bucket { spare_agrees(before, after, most, resized, bucket - 1) }
 }
 
 // After the window, no bucket moves.
@@ -207,7 +166,6 @@ pub proof fn after_window(before: Directory, after: Directory, most: Int, resize
       spare_only_falls(before, last, k)
       spare_is_close(before, after, most, resized)
       spare_agrees(before, after, most, resized, k)
-      same_total(before, after, k)
     }
   }
 }
