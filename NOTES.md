@@ -1,7 +1,7 @@
 # Notes
 
 ## Open questions
-None.
+- **Must a long batch be quick even beside a very large block?** This assumes not, since much may move there. Each change costs about what the single request would, so 100,000 stores take 5 to 10 s, not 0.1 s, in a 16 MiB heap with a block of a quarter of its size. The other choice is a second way to lay the region out, which moves each block once for the whole batch.
 
 ## Rules that must always hold
 1. Two heaps of one size that hold the same names and contents are identical byte for byte, however they got there, by single requests or by batches.
@@ -15,7 +15,7 @@ None.
 9. A batch's numbers compare before with after. If it added, changed and removed nothing, the image is as it was.
 10. A preview changes nothing, and gives the batch's own refusal, or its added, changed and removed.
 11. Neither a batch nor a preview leaves a copy of any name or contents in freed memory. Their working memory grows only with the number of changes.
-12. Without a prefix, a few changes stay quick however large the heap is. A long batch doesn't take time by the square of its length at moderate fullness.
+12. Without a prefix, a few changes stay quick however large the heap is. A long batch doesn't take time by the square of its length at moderate fullness, with the same exceptions as rule 6.
 
 ## Other rules
 - A request displaces only blocks of lower priority, unless that would push one off the region's end. Then the blocks at the end back up, whatever their priority, since a set has to fit whenever its bytes do. They go forward again when the room is freed.

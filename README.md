@@ -28,6 +28,8 @@ demo/main.stet is a longer example, which shows the bytes as they change. Build 
 | `Heap.new(size)` | Makes an empty heap whose image has that many bytes, from 24 to 4 GiB less one. |
 | `put(name, contents)` | Stores or replaces a block, and returns the bytes moved. It fails with `NoRoom` if it doesn't fit. |
 | `remove(name)` | Removes and wipes a block, and returns the bytes moved, or none if it wasn't there. |
+| `apply(changes)` | Makes several changes as one, and returns `added`, `changed`, `removed` and `moved`. It fails with `NoRoomForBatch` if the result doesn't fit. |
+| `preview(changes)` | Gives the same refusal, or the same `added`, `changed` and `removed`, and only reads the heap. |
 | `get(name)`, `has(name)` | Look a block up. `get` doesn't copy the contents, and lets you edit them in place. |
 | `blocks()`, `count()` | List the blocks in order of priority, and count them. |
 | `capacity()`, `room()` | The bytes that blocks can take up (about 94% of the image, or less of a tiny one), and those that are free. |
@@ -39,8 +41,48 @@ Names and contents are any bytes, and may be empty. A set of blocks fits exactly
 
 The promise is about the image. There's no checksum or encryption, and old copies that you or your storage keep, such as stale flash pages, still show the past. Stet makes such a copy for you, silently, if you use a list after giving it to `Heap.open`, or a heap after `into_image`. `stet check FILE NAME --copies` shows where. A heap that's dropped, or an image that `Heap.open` refuses, is freed without being wiped.
 
+## Batches
+Settings that belong together can be changed as one. This replaces a whole VPN profile, so a new certificate never ends up beside the old key:
+
+```stet
+import local/pastless { Heap }
+
+// Returns whether the image has to be saved.
+fn replace_profile(edit settings: Heap, cert: [u8], key: [u8]) -> Bool {
+  done = settings.apply([:remove_prefix("vpn/"), :store("vpn/cert", cert), :store("vpn/key", key)])
+  done.added + done.changed + done.removed > 0
+}
+
+fn main() {
+  var settings = Heap.new(4096)
+  _ = settings.put("vpn/password", "from the old profile")
+  must_save = replace_profile(edit settings, "new certificate", "new key") catch refusal {
+    Console.print("the old profile is still there, since {refusal}")
+    return
+  }
+
+  Console.print("{settings.count()} blocks, must save: {must_save}")
+}
+```
+
+| A `Change` | What it does |
+|-|-|
+| `:store(name, contents)` | Stores or replaces a block. |
+| `:remove(name)` | Removes a block, if it's there. |
+| `:remove_prefix(prefix)` | Removes every block whose name begins with these bytes, or is them. The empty prefix matches every name. |
+
+A batch leaves the blocks that its changes would leave, made in order with unlimited room. So the last change to a name wins, and a prefix removes what the batch stored before it, but not after it. A block that no change names or matches is *untouched*.
+
+- **Fit.** Only the blocks that it would leave decide whether it fits. If they don't, no byte changes. The refusal's `available` is the capacity less the untouched blocks' footprints, and `needed` is the total footprint of the other blocks that it would leave.
+- **The answer** compares before with after. `added` counts the names that are held only afterward, `changed` those with different contents, and `removed` those that were held only beforehand. If all three are zero, the image is as it was, and needn't be saved. `moved` is the total footprint of the untouched blocks that now start somewhere else.
+- **Memory.** A change only borrows its bytes, and can't borrow them from the heap that it's applied to. Working memory grows with the number of changes, and never holds a name or contents.
+
+**All or nothing is about refusals, not power cuts.** A batch edits the image in place, so if the power fails partway, or while you save the image, you can be left with part of it. Saving safely is up to you.
+
 ## How it works
-The hash of a name picks one of the homes that lie every 128 bytes through the region. Blocks are ranked by home and then by name. Each lies at its home, or straight after the block before it if that's further on, and those at the end back up if they'd fall off. A small directory says where each home's blocks start, so a lookup reads only those. format.stet describes the bytes, and layout.stet the moves.
+The hash of a name picks one of the homes that lie every 128 bytes through the region. Blocks are ranked by home and then by name. Each lies at its home, or straight after the block before it if that's further on, and those at the end back up, whatever their priority, if they'd fall off. A small directory says where each home's blocks start, so a lookup reads only those. format.stet describes the bytes, and layout.stet the moves.
+
+A batch is first reduced to one change for each name (batch.stet), and compared with the heap to see whether it fits (plan.stet). forecast.stet counts what it will move. Only then is it written, a block at a time, with all that shrinks before all that grows.
 
 ## Speed
 These are from bench/main.stet on one machine, with blocks of about 45 bytes. A change is a `put` or a `remove`.
@@ -63,27 +105,34 @@ Movement grows with the sizes of the blocks, and not with the heap. But it goes 
 
 In a nearly full heap, one change can move everything. The hash has no secret key, since equal heaps must be identical, so names that are chosen to share a home make requests slow and move many bytes, though never wrong.
 
+Without a prefix, a batch visits only the blocks around its changes, however large the heap is. With one, it looks at every block. Storing 100,000 blocks of 32 bytes in an empty 16 MiB heap takes under 0.1 s. But a batch is written a block at a time, so the limits above apply to each of its changes. The same batch took 0.25 s if the heap already had a block of 5% of its size, and 5 to 10 s with one of 25%.
+
 ## What's proved
 These hold for every size of heap, every name and contents, and every history.
 
 - **No past.** Two heaps of one size with the same names and contents are identical byte for byte. So nothing shows of a block that was removed or overwritten, or of the order in which blocks were stored. Every byte of the region that's in no block is zero.
 - **Blocks read back.** A new heap has no blocks. After `put`, `get` returns what was stored, and after `remove` it returns none. Neither changes what's under any other name. Overwriting a block's contents through `get` leaves the same image as storing them would.
 - **What fits.** `put` is refused exactly when the new block and all the others that it would leave add up to more than `capacity()`, and its `NoRoom` gives the block's footprint and the room that those others leave. `remove` returns none only if there's no such block. In both cases, every byte is left as it was.
+- **Batches.** `apply` is refused exactly when the blocks that its changes would leave add up to more than `capacity()`, and then every byte is left as it was. Otherwise the heap holds just those blocks, and its image is that of any heap of its size with them. `needed`, `available`, `added`, `changed`, `removed` and `moved` are exactly as described above, and three zeros mean that the image is unchanged. `preview` gives the same refusal or the same three counts.
+- **A batch can't stop partway.** The part that writes can't panic, loop forever or allocate memory. The planning that comes before it only reads the heap, and isn't proved free of panics.
 - **The totals.** `blocks()` lists each block that `get` finds, once, and no other. `count()` is their number, and `room()` is the capacity less their footprints.
 - **The bytes moved.** `put` and `remove` return exactly the total footprint of the other blocks that now start somewhere else. That doesn't make it small.
 - **What opens.** `Heap.open` accepts every heap's image, and gives back the same bytes and blocks. An image that it accepts is identical to that of any heap of its size with the same blocks, so nothing can hide in one. An image that it refuses really has the fault that's reported, at the byte that's named.
 - **No panics.** No bytes can make `Heap.open` panic or loop forever, and no name or contents can make `put` or `remove` do so. Nor can looking up, counting or listing blocks panic.
 - **No copies.** `put`, `remove`, `Heap.open` and `into_image` never allocate memory, so they leave no copy of a block in memory that's been freed. No request changes the image's size.
 
-The claims are in pastless.stet, and those that compare two heaps are in proved.stet. definition.stet says what they mean by an image and its blocks, verify.stet what they mean by each fault, and proofs/ has the lemmas. `stet prove` checks them all.
+The claims are in pastless.stet, and those that compare two heaps are in proved.stet. definition.stet says what they mean by an image, its blocks and a batch, verify.stet what they mean by each fault, and proofs/ has the lemmas. `stet prove` checks them all.
 
 The proofs stop at the image. They say nothing of copies that a caller keeps, of what's left in registers or on the stack, or of how long a request takes. They rely on the claims of Stet's own libraries, including its XXH64.
 
 ## What's only tested
 - That little moves on average at moderate fullness, with blocks of up to 2 KB. Beside a very large block that isn't so, as the second table shows.
-- That the built code works on the largest image, up to its last byte, and that small requests are still quick there.
+- That the built code works on the largest image, up to its last byte, and that small requests and batches are still quick there.
+- That batches of 100,000 changes are quick at moderate fullness, including those with as many prefixes.
+- That a batch or a preview leaves no copy of a name or contents in freed memory. The tests check that it allocates exactly as much, however long those are, however large the heap is, and however many blocks it removes or moves. They don't search the freed memory itself.
+- That a batch of one change gives the same numbers as the single request.
 
-As a check on the definitions themselves, the heap is also compared with a plain version that lays its blocks out from nothing, after each of thousands of requests. That includes 64 KiB heaps with certificates among their settings, a block that takes all the room in 256 KiB, very long names, and hundreds of names with one home.
+As a check on the definitions themselves, the heap is also compared with a plain version that lays its blocks out from nothing, after each of thousands of requests and batches. That includes 64 KiB heaps with certificates among their settings, a block that takes all the room in 256 KiB, very long names, and hundreds of names with one home.
 
 ## What's checked at run time
 `Heap.new` panics if its size is out of range, and `Heap.open` checks the whole of each image that it's given. The built code also keeps some checks on its offsets, which the proofs show can't fail.
