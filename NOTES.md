@@ -1,10 +1,10 @@
 # Notes
 
 ## Open questions
-- **Must a long batch be quick even beside a very large block?** This assumes not, since much may move there. Each change costs about what the single request would, so 100,000 stores take 5 to 10 s, not 0.1 s, in a 16 MiB heap with a block of a quarter of its size. The other choice is a second way to lay the region out, which moves each block once for the whole batch.
+- **May a block have another offset in an export, if a private block had displaced it?** The ticket asks for the device's offsets, and for an export that loads like any saved image. Both can't hold there: with "host" private in the ticket's 124-byte heap, "tz" would stay at byte 39 behind a hole, and rule 7 refuses that image. The hole would also show the private block's size. This assumes that rules 1 and 7 win, so "tz" is at byte 24, and a crash log's offset can point at the wrong setting in such an export. The other choices are to log names in place of offsets, or to give support a second format that keeps the holes, and that `open` doesn't load.
 
 ## Rules that must always hold
-1. Two heaps of one size that hold the same names and contents are identical byte for byte, however they got there, by single requests or by batches.
+1. Two heaps of one size that hold the same names and contents are identical byte for byte, however they got there, by single requests, by batches or by loading an export.
 2. Nothing that I removed or overwrote can be found in the image.
 3. I get back exactly what I last stored under a name, whatever has happened to the other blocks.
 4. A request fits exactly when the blocks that it would leave add up to no more than the capacity. For a batch, it doesn't matter how much room a step would take. A removal is never refused.
@@ -15,7 +15,10 @@
 9. A batch's numbers compare before with after. If it added, changed and removed nothing, the image is as it was.
 10. A preview changes nothing, and gives the batch's own refusal, or its added, changed and removed.
 11. Neither a batch nor a preview leaves a copy of any name or contents in freed memory. Their working memory grows only with the number of changes.
-12. Without a prefix, a few changes stay quick however large the heap is. A long batch doesn't take time by the square of its length at moderate fullness, with the same exceptions as rule 6.
+12. Without a prefix, a few changes stay quick however large the heap is. A long batch doesn't take time by the square of its length at moderate fullness, with the same exceptions as rule 6. So it needn't be quick beside a very large block.
+13. No private block's name or contents goes into an export, or is left in freed memory. Every other block is there, with its contents.
+14. Exporting leaves every byte of the heap as it was, and is never refused.
+15. An export loads like any saved image. Its blocks have the device's offsets whenever an image that loads could give them those. Otherwise they lie where they would if the private blocks had never been stored.
 
 ## Other rules
 - A request displaces only blocks of lower priority, unless that would push one off the region's end. Then the blocks at the end back up, whatever their priority, since a set has to fit whenever its bytes do. They go forward again when the room is freed.
