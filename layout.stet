@@ -461,6 +461,17 @@ fn advance_earlier(
   moved
 }
 
+// Gives every bucket its start, in an image that has its sizes and totals, but no blocks yet.
+pub fn place_all(edit image: Image) {
+  var end = image.region_start(), to_come: Int = image.used()
+  for bucket in 0..image.buckets {
+    start = min(max(image.home(bucket), end), image.bytes.size - to_come)
+    image.set_start(bucket, start)
+    end = start + image.size(bucket)
+    to_come -= image.size(bucket)
+  }
+}
+
 pub fn gap_after(image: Image, bucket: Int) -> Int {
   proved require 0 <= bucket < image.buckets
   claim never panics

@@ -25,6 +25,7 @@ import ./proofs/runs
 import ./proofs/search { is_spot }
 import ./proofs/totals
 import ./proofs/words { same_outside }
+import ./support
 import ./verify
 
 // From 24 bytes to 4 GiB less one, which are the limits of the format.
@@ -76,7 +77,7 @@ pub fn Heap.open(take image: List<u8>) -> Heap fails BadImage {
   Heap { memory }
 }
 
-// The heap's whole state, to save or export.
+// The heap's whole state, private blocks and all. For support, use `export_without`.
 pub fn Heap.image(self) -> [u8] { @memory.bytes }
 
 // Hands over the image itself, so that no copy of it is left behind.
@@ -503,6 +504,20 @@ fn Heap.plan_for(self, net: Batch, changes: ProofOnly<List<Change>>) -> Plan fai
   available = @room() + planned.freed
   if planned.needed > available { fail NoRoomForBatch { needed: planned.needed, available } }
   planned
+}
+
+// An image for support, and the number of private blocks that aren't in it.
+pub data Export { image: List<u8>, left_out: Int }
+
+// Makes the image that this heap would have without its private blocks, which are those whose names
+// begin with any of the prefixes. The others keep their offsets, unless a private block had
+// displaced them, directly or by way of other blocks.
+pub fn Heap.export_without(self, prefixes: [[u8]]) -> Export {
+  private = Batch.of(prefixes.map(prefix => Change.remove_prefix(prefix)))
+  var out = Image.new(@memory.bytes.size)
+  support.copy_public(@memory, private, edit out)
+  left_out = @count() - out.count()
+  Export { image: out.into_bytes(), left_out }
 }
 
 // A block's name and contents, borrowed from its heap.
