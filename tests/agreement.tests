@@ -226,3 +226,54 @@ test "batches with certificates among the settings of a 32 KiB heap agree with t
     }))
   }
 }
+
+fn Pair.check_export(self, prefixes: [List<u8>]) {
+  before = copy @heap.image()
+  public = model.public(@held, prefixes)
+  report = @heap.export_without(prefixes.map(prefix => prefix[..]))
+  expect report.left_out == @held.size - public.size and @heap.image() == before
+  Pair { heap: Heap.open(report.image), size: @size, held: public }.check("")
+
+  // With no private block in its stretch, a block can't have been displaced by one.
+  for stretch in model.stretches(@size, @held) {
+    if stretch.all(block => public.has(block.name)) {
+      for block in stretch {
+        expect report.image[block.at..block.at + block.size()]
+          == before[block.at..block.at + block.size()]
+      }
+    }
+  }
+}
+
+test "any export is the model's image of the public blocks" (
+  size: SmallSize,
+  blocks: List<(Key, Length)>,
+  other_names: List<List<u8>>,
+  private_keys: List<Key>,
+  other_prefixes: List<List<u8>>,
+) {
+  var pair = Pair.new(size)
+  for (key, length) in blocks { pair.put("key {key}", filler(length, key)) }
+  for name in other_names { pair.put(name, "") }
+  prefixes = private_keys.map(key => copy "key {key}".bytes)
+  pair.check_export(prefixes)
+  pair.check_export(prefixes + other_prefixes)
+}
+
+// The large block takes all the room, so it backs up or pushes on most of the others.
+test "exports of a 16 KiB heap agree with the model, however full it is" {
+  size = 16 << 10
+  var pair = Pair.new(size), rng = random.new(1)
+  pair.fill(each(10, 50, 90))
+  if each(false, true) {
+    name = name_in_bucket(size, model.buckets(size) / 2)
+    pair.put(name, filler(pair.heap.room() - 8 - name.size, 0))
+  }
+
+  for _ in 0..20 {
+    pair.check_export(List.filled_by(rng.below(5), _ => {
+      prefix = if rng.below(5) == 0 { "large" } else { "setting {rng.below(30)}" }
+      copy prefix.bytes
+    }))
+  }
+}

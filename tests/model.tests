@@ -104,3 +104,20 @@ pub fn moved_by(size: Int, before: Held, changes: [Change]) -> Int {
     .filter(block => is_untouched(changes, block.name) and was_at.get(block.name) != block.at)
     .sum(block => block.size())
 }
+
+// The blocks whose names begin with none of the prefixes.
+pub fn public(held: Held, prefixes: [List<u8>]) -> Held {
+  held.filter((name, _) => not prefixes.any(prefix => name.starts_with(prefix)))
+}
+
+// The blocks in stretches that lie end to end, with free bytes between one stretch and the next.
+pub fn stretches(size: Int, held: Held) -> List<List<Placed>> {
+  var all = List<List<Placed>>(), end = 0
+  for block in place(size, held) {
+    if block.at != end { all.push([]) }
+    all[all.size - 1].push(block)
+    end = block.at + block.size()
+  }
+
+  all
+}
