@@ -1,5 +1,5 @@
 // Takes the largest image that the format allows through every request, up to its last byte. It
-// needs about 4.5 GB of memory.
+// needs about 9 GB of memory, since an export is a second image.
 import pastless { Applied, Change, Heap }
 
 const size = 0xffff_ffff
@@ -33,6 +33,7 @@ fn main() {
   check(was_refused, "a full heap took another block")
   check(heap.image()[size - 1] != 0, "the last byte wasn't used")
   check_batch_in_full_heap(edit heap)
+  check_export_of_full_heap(heap)
 
   heap = Heap.open(heap.into_image())
   check(heap.blocks().count() == small_blocks + count, "a block wasn't listed")
@@ -58,6 +59,17 @@ fn check_batch_in_full_heap(edit heap: Heap) {
   there = heap.apply([:store("small 1", "1+"), :store("small 2", "")])
   back = heap.apply([:store("small 2", "2"), :store("small 1", "1")])
   check(there.changed == 2 and there == back and heap.room() == 0, "a full heap's batch went wrong")
+}
+
+// So little is left out that the export still reaches its last byte.
+fn check_export_of_full_heap(heap: Heap) {
+  report = heap.export_without(["small 9"])
+  check(report.left_out == 11_111 and report.image[size - 1] != 0, "an export went wrong")
+  loaded = Heap.open(report.image)
+  for block in heap.blocks() {
+    expected = if block.name.starts_with("small 9") { none } else { block.contents }
+    check(loaded.get(block.name) == expected, "an export has the wrong blocks")
+  }
 }
 
 // Only the last batch, which has a prefix, may visit all the buckets.

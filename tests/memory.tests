@@ -1,5 +1,5 @@
 // A copy of a name, of contents or of the image would take more memory if they were longer. So
-// these check that a batch allocates exactly the same, however long they are.
+// these check that a batch or an export allocates exactly the same, however long they are.
 import pastless { Change, Heap }
 import sim
 
@@ -46,4 +46,24 @@ test "nor on the size of the heap, or on how many blocks it removes or moves" {
   does_fit = each(true, false)
   expect allocated(each(1 << 18, 1 << 22), each(10, 10_000), 5, does_fit)
     == allocated(300, 10, 5, does_fit)
+}
+
+// The bytes that an export allocates, besides its image. Half of the `held` blocks are private.
+fn allocated_by_export(heap_size: Int, held: Int, length: Int) -> Int {
+  names = List.filled_by(held, i => "{i % 2}/{i.zero_pad(length)}")
+  var heap = Heap.new(heap_size), left_out = 0
+  for name in names { _ = heap.put(name, List.filled(length, u8(1))) }
+
+  // A prefix may be a whole name, so it mustn't be copied either.
+  bytes = sim.bytes_allocated(() => { left_out = heap.export_without(["1/", names[1]]).left_out })
+
+  expect left_out == held / 2
+  bytes - heap_size
+}
+
+test "an export allocates its one image, and nothing that depends on the blocks" {
+  least = allocated_by_export(4096, 10, 1)
+  expect 0 < least < 4096
+  expect allocated_by_export(1 << 20, 10, each(7, 20, 300, 10_000)) == least
+  expect allocated_by_export(each(1 << 18, 1 << 22), 10_000, 5) == least
 }
