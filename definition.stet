@@ -310,3 +310,9 @@ pub spec fn count_removed(before: [Stored], after: [Stored]) -> Int {
 pub spec fn displaced(blocks: [Stored], before: [u8], after: [u8]) -> List<Stored> {
   blocks.filter(block => offset_of(after, block.name) != offset_of(before, block.name))
 }
+
+// Exports.
+
+pub spec fn is_private(prefixes: [[u8]], name: [u8]) -> Bool {
+  any prefix in prefixes { prefix.is_prefix_of(name) }
+}

@@ -51,6 +51,7 @@ pub fn Image.new(size: ImageSize) -> Image {
   claim never panics
   claim result.bytes.size == size and is_canonical(result.bytes)
   claim every name: List<u8> { lookup(result.bytes, name) is none }
+  claim requests.is_blank(result.bytes, 0)
 
   var image = Image { bytes: List.filled(size, u8(0)), buckets: bucket_count(size) }
   image.bytes[..magic.size].copy_from(magic)

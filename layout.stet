@@ -14,6 +14,7 @@
 import ./definition { Directory, total_from }
 import ./format { Extent, Image }
 import ./proofs/counting { moved_around, shifted }
+import ./proofs/images
 import ./proofs/moves {
   carries, is_place, is_rearranged, is_resize, is_split, is_tidy, runs_of, same_header,
 }
@@ -463,8 +464,23 @@ fn advance_earlier(
 
 // Gives every bucket its start, in an image that has its sizes and totals, but no blocks yet.
 pub fn place_all(edit image: Image) {
+  spec before = (old image).directory()
+  proved require definition.word(image.bytes, 8) == total_from(before.sizes, 0)
+    and room(before) >= 0
+  claim never panics
+  claim same_outside(old image.bytes, image.bytes, 16, before.low)
+  claim image.directory().sizes == before.sizes and image.directory().follows_rule()
+
   var end = image.region_start(), to_come: Int = image.used()
   for bucket in 0..image.buckets {
+    invariant same_outside(old image.bytes, image.bytes, 16, before.low)
+      and same_sizes(image.directory(), before)
+    invariant end == image.directory().end(bucket - 1)
+      and to_come == total_from(before.sizes, bucket)
+    invariant 0 <= end and 0 <= to_come and end + to_come <= image.bytes.size
+    invariant every k in 0..bucket { image.directory().start(k) == image.directory().place(k) }
+
+    proof images.one_bucket(image.bytes, bucket)
     start = min(max(image.home(bucket), end), image.bytes.size - to_come)
     image.set_start(bucket, start)
     end = start + image.size(bucket)

@@ -6,7 +6,7 @@ pub module
 import ./batch { Batch }
 import ./definition {
   Stored, blocks_of, bytes_moved, count_added, count_changed, count_removed, displaced,
-  is_canonical, left_by, lookup, named, total_footprint, untouched,
+  is_canonical, is_private, left_by, lookup, named, total_footprint, untouched,
 }
 import ./forecast
 import ./format { Extent, Image }
@@ -15,6 +15,7 @@ import ./plan { Edit, Plan }
 import ./proofs/applying {
   all_stay, front, has_made, is_applied, is_by_growth, is_swept_up_to, total_growth,
 }
+import ./proofs/exports
 import ./proofs/forecasts
 import ./proofs/images
 import ./proofs/listing { blocks_after, is_boundary }
@@ -513,9 +514,20 @@ pub data Export { image: List<u8>, left_out: Int }
 // begin with any of the prefixes. The others keep their offsets, unless a private block had
 // displaced them, directly or by way of other blocks.
 pub fn Heap.export_without(self, prefixes: [[u8]]) -> Export {
+  // It loads, and has every block that isn't private, and no other.
+  claim is_canonical(result.image) and result.image.size == @image().size
+  claim every name: List<u8> {
+    lookup(result.image, name)
+      == if is_private(prefixes, name) { none } else { lookup(@image(), name) }
+  }
+
+  claim result.left_out == @held().count(block => is_private(prefixes, block.name))
+
   private = Batch.of(prefixes.map(prefix => Change.remove_prefix(prefix)))
   var out = Image.new(@memory.bytes.size)
   support.copy_public(@memory, private, edit out)
+  proof exports.by_prefixes(@memory.bytes, private, out.bytes, prefixes)
+  proof totals.header_adds_up(out.bytes)
   left_out = @count() - out.count()
   Export { image: out.into_bytes(), left_out }
 }

@@ -48,7 +48,7 @@ pub spec fn is_spot(image: [u8], name: [u8], start: Int, end: Int) -> Bool {
     and spells(image[start..end], name, lookup(image, name))
 }
 
-proof fn join_belongs(front: [Stored], rear: [Stored], bucket: Int, buckets: Int) {
+pub proof fn join_belongs(front: [Stored], rear: [Stored], bucket: Int, buckets: Int) {
   require belong_in(front, bucket, buckets), belong_in(rear, bucket, buckets)
   require every a in front { all_after(rear, a.name) }
   claim belong_in(front + rear, bucket, buckets)
