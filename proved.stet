@@ -1,7 +1,7 @@
 // The rules that compare two heaps, or that take several calls to state. They use only what a
 // caller can, and nothing calls them: they're here to be proved.
 
-import ./definition { Stored, blocks_of, is_touched, left_by, named }
+import ./definition { Stored, blocks_of, is_private, is_touched, left_by, named }
 import ./pastless { Change, Heap }
 import ./proofs/changes as change_lemmas
 import ./proofs/plans
@@ -165,6 +165,42 @@ pub fn three_zeros_need_no_saving(heap: Heap, changes: [Change]) -> Bool {
   }
 
   changed.image() == heap.image()
+}
+
+// Support can load any export, and finds each block there as the device has it, unless it's
+// private.
+pub proof fn support_reads_the_rest(heap: Heap, prefixes: [[u8]], name: [u8]) {
+  spec image = heap.export_without(prefixes).image
+  claim Heap.open(image) succeeds
+  claim Heap.open(image).get(name) == if is_private(prefixes, name) { none } else { heap.get(name) }
+}
+
+// An export is the image of a heap that never had a private block, so not even their sizes show.
+// And if any image that loads has the other blocks at the device's offsets, the export is that one.
+pub fn export_leaves_no_trace(heap: Heap, prefixes: [[u8]], never_knew: Heap) -> Bool {
+  spec has_the_rest = never_knew.image().size == heap.image().size and every name: List<u8> {
+    never_knew.get(name) == if is_private(prefixes, name) { none } else { heap.get(name) }
+  }
+
+  claim if has_the_rest { result }
+
+  report = heap.export_without(prefixes)
+  proof if has_the_rest { uniqueness.same_image(report.image, never_knew.image()) }
+  report.image == never_knew.image()
+}
+
+// An export that left nothing out is the heap's image as it stands.
+pub fn nothing_private_changes_nothing(heap: Heap, prefixes: [[u8]]) -> Bool {
+  claim result
+
+  report = heap.export_without(prefixes)
+  if report.left_out != 0 { return true }
+  proof {
+    plans.finds_held(heap.image())
+    uniqueness.same_image(report.image, heap.image())
+  }
+
+  report.image == heap.image()
 }
 
 inline fn stores(edit heap: Heap, name: [u8], contents: [u8]) -> Bool {
