@@ -2,9 +2,8 @@
 
 import ../batch { Batch }
 import ../definition {
-  Stored, are_buckets, belong_in, block_count, blocks_in, blocks_of, bucket_of, directory,
-  has_header, is_bucket, is_canonical, is_whole, is_zero, lookup, named, part, total_footprint,
-  total_from, word,
+  Stored, belong_in, block_count, blocks_in, blocks_of, directory, has_header, is_bucket,
+  is_canonical, is_whole, is_zero, lookup, part, total_footprint, total_from, word,
 }
 import ./changes
 import ./images
@@ -74,7 +73,6 @@ pub proof fn one_is_copied(a: [u8], b: [u8], start: Int, to: Int, done: [Stored]
 
   claim holds(b, start, end, done + [block])
 
-  prove b[start..to] == a[start..to]
   runs.cut(b, start, to, to + block.footprint())
 }
 
@@ -104,8 +102,6 @@ pub spec fn is_measured(image: [u8], private: Batch, out: [u8], bucket: Int) -> 
 pub proof fn none_is_measured(image: [u8], private: Batch, out: [u8]) {
   require requests.is_blank(out, 0), out.size == image.size
   claim is_measured(image, private, out, 0) and total_from(directory(out).sizes, 0) == 0
-
-  requests.total_is_zero(directory(out).sizes, 0)
 }
 
 pub proof fn one_is_measured(image: [u8], private: Batch, a: [u8], b: [u8], bucket: Int) {
@@ -119,7 +115,6 @@ pub proof fn one_is_measured(image: [u8], private: Batch, a: [u8], b: [u8], buck
   claim total_from(directory(b).sizes, 0) == total_from(directory(a).sizes, 0) + size
 
   words.same_word(a, 4, b, 4)
-  prove b[..4] == a[..4]
   placement.total_is_resized(
     directory(a).sizes,
     bucket,
@@ -157,17 +152,10 @@ pub proof fn none_is_filled(image: [u8], private: Batch, a: [u8], b: [u8], c: [u
   claim is_filled(image, private, c, 0)
 
   layout = directory(c)
-  words.same_word(a, 4, c, 4)
   words.same_word(b, 8, c, 8)
-  words.same_word(b, 12, c, 12)
-  prove c[..4] == a[..4]
   placement.rule_keeps_order(layout)
   prove is_zero(c, layout.low, c.size)
-  prove every k in 0..layout.buckets() + 1 { is_zero(c, layout.end(k - 1), layout.start(k)) } by {
-    if k > 0 { placement.in_region(layout, k - 1) }
-  }
-
-  prove is_tidy(c)
+  prove every k in 0..layout.buckets() + 1 { is_zero(c, layout.end(k - 1), layout.start(k)) }
 }
 
 pub proof fn has_room(image: [u8], private: Batch, out: [u8], bucket: Int) {
@@ -194,11 +182,7 @@ pub proof fn one_is_filled(image: [u8], private: Batch, a: [u8], b: [u8], bucket
   placement.in_region(layout, bucket)
   moves.place_is_written(a, b, bucket, layout.start(bucket), layout.end(bucket))
   images.run_of(b, layout, bucket)
-  words.same_word(a, 4, b, 4)
-  words.same_word(a, 8, b, 8)
   words.same_word(a, 12, b, 12)
-  prove b[..4] == a[..4]
-  prove runs_of(b) == runs_of(a).with_item_at(bucket, runs_of(b)[bucket])
 }
 
 proof fn public_belong(blocks: [Stored], private: Batch, bucket: Int, buckets: Int) {
@@ -208,10 +192,7 @@ proof fn public_belong(blocks: [Stored], private: Batch, bucket: Int, buckets: I
 
   if blocks.size > 0 {
     rest = public(blocks[1..], private)
-    prove blocks == [blocks[0]] + blocks[1..]
-    runs.parts_belong([blocks[0]], blocks[1..], bucket, buckets)
     public_belong(blocks[1..], private, bucket, buckets)
-    search.first_is_least(blocks[0], blocks[1..], bucket, buckets)
     search.join_belongs([blocks[0]], rest, bucket, buckets)
   }
 }
@@ -234,10 +215,7 @@ proof fn earlier_buckets(image: [u8], private: Batch, out: [u8], bucket: Int) {
   decreases bucket
   claim block_count(runs_of(out)[..bucket]) == count_before(image, private, bucket)
 
-  if bucket > 0 {
-    one_bucket(image, private, out, bucket - 1)
-    earlier_buckets(image, private, out, bucket - 1)
-  }
+  if bucket > 0 { earlier_buckets(image, private, out, bucket - 1) }
 }
 
 proof fn later_buckets(image: [u8], private: Batch, out: [u8], bucket: Int) {
@@ -249,7 +227,6 @@ proof fn later_buckets(image: [u8], private: Batch, out: [u8], bucket: Int) {
   if bucket < directory(image).buckets() {
     one_bucket(image, private, out, bucket)
     totals.next_bucket(image, bucket)
-    totals.next_bucket(out, bucket)
     later_buckets(image, private, out, bucket + 1)
   }
 }
@@ -260,14 +237,12 @@ pub proof fn all_are_filled(image: [u8], private: Batch, out: [u8]) {
   claim blocks_of(out) == public(blocks_of(image), private)
 
   buckets = directory(image).buckets()
-  prove out.size == image.size
   prove every k in 0..buckets { is_bucket(runs_of(out)[k], k, buckets) } by {
     one_bucket(image, private, out, k)
   }
 
   earlier_buckets(image, private, out, buckets)
   later_buckets(image, private, out, 0)
-  prove are_buckets(runs_of(out))
 }
 
 pub proof fn by_prefixes(image: [u8], private: Batch, out: [u8], prefixes: [[u8]]) {

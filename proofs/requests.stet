@@ -219,7 +219,7 @@ pub proof fn stays_blank(a: [u8], b: [u8], bucket: Int) {
   claim is_blank(b, bucket + 1)
 }
 
-pub proof fn total_is_zero(sizes: [Int], bucket: Int) {
+proof fn total_is_zero(sizes: [Int], bucket: Int) {
   require every size in sizes { size == 0 }
   decreases sizes.size - bucket
   claim definition.total_from(sizes, bucket) == 0
