@@ -35,6 +35,7 @@ demo/main.stet is a longer example, which shows the bytes as they change. Build 
 | `capacity()`, `room()` | The bytes that blocks can take up (about 94% of the image, or less of a tiny one), and those that are free. |
 | `footprint(name, contents)` | What a block takes up: its name, its contents and 8 bytes. |
 | `image()`, `into_image()` | Borrow the heap's whole state as bytes, or take it. |
+| `export_without(prefixes)` | Returns a new `image` without the private blocks, and the number `left_out`. It only reads the heap. |
 | `Heap.open(image)` | Loads an image. It fails with `BadImage` unless that's the one image that its blocks allow. |
 
 Names and contents are any bytes, and may be empty. A set of blocks fits exactly when its footprints add up to no more than the capacity. "Bytes moved" is the total footprint of the *other* blocks that changed place.
@@ -79,10 +80,37 @@ A batch leaves the blocks that its changes would leave, made in order with unlim
 
 **All or nothing is about refusals, not power cuts.** A batch edits the image in place, so if the power fails partway, or while you save the image, you can be left with part of it. Saving safely is up to you.
 
+## Exports for support
+An export is a new image of the heap's size, without the blocks that hold passwords and keys:
+
+```stet
+import local/pastless { Heap }
+
+fn main() {
+  var settings = Heap.new(4096)
+  _ = settings.put("host", "gw1")
+  _ = settings.put("vpn/key", "SECRET")
+  _ = settings.put("wifi/pass", "hunter2")
+
+  report = settings.export_without(["vpn/", "wifi/"])
+  Console.print("{report.left_out} blocks were left out")
+
+  // Support loads it like any saved image.
+  loaded = Heap.open(report.image)
+  Console.print("{loaded.count()} block, has the key: {loaded.has("vpn/key")}")
+}
+```
+
+A block is *private* if its name begins with any of the prefixes, as in a batch. Their order and any repeats make no difference. The export is the image that the heap would have if the private blocks had never been stored, so it shows nothing of their names, contents or sizes. If there are none, it's the heap's image as it stands. It's never refused, but it needs memory for a second image.
+
+**An offset in a crash log may point at another setting in the export.** A block keeps the device's offset unless a private block had displaced it, directly or by way of other blocks. If one had, it goes back toward its home, since an image with a hole wouldn't load, and would show the private block's size. That's common: in 4 KiB heaps with blocks of about 45 bytes, a tenth of them private, 8% of the others moved at 25% full, 20% at half full, and 65% at 90% full. So log names if you can.
+
 ## How it works
 The hash of a name picks one of the homes that lie every 128 bytes through the region. Blocks are ranked by home and then by name. Each lies at its home, or straight after the block before it if that's further on, and those at the end back up, whatever their priority, if they'd fall off. A small directory says where each home's blocks start, so a lookup reads only those. format.stet describes the bytes, and layout.stet the moves.
 
 A batch is first reduced to one change for each name (batch.stet), and compared with the heap to see whether it fits (plan.stet). forecast.stet counts what it will move. Only then is it written, a block at a time, with all that shrinks before all that grows.
+
+An export (support.stet) adds up each home's public blocks, lays out a new image for those sizes, and copies each of them straight to its place.
 
 ## Speed
 These are from bench/main.stet on one machine, with blocks of about 45 bytes. A change is a `put` or a `remove`.
@@ -107,6 +135,8 @@ In a nearly full heap, one change can move everything. The hash has no secret ke
 
 Without a prefix, a batch visits only the blocks around its changes, however large the heap is. With one, it looks at every block. Storing 100,000 blocks of 32 bytes in an empty 16 MiB heap takes under 0.1 s. But a batch is written a block at a time, so the limits above apply to each of its changes. The same batch took 0.25 s if the heap already had a block of 5% of its size, and 5 to 10 s with one of 25%.
 
+An export reads every block's name twice, and moves nothing aside. It takes about 15 ms for a full 16 MiB heap of 200,000 blocks, even beside a very large one.
+
 ## What's proved
 These hold for every size of heap, every name and contents, and every history.
 
@@ -115,24 +145,28 @@ These hold for every size of heap, every name and contents, and every history.
 - **What fits.** `put` is refused exactly when the new block and all the others that it would leave add up to more than `capacity()`, and its `NoRoom` gives the block's footprint and the room that those others leave. `remove` returns none only if there's no such block. In both cases, every byte is left as it was.
 - **Batches.** `apply` is refused exactly when the blocks that its changes would leave add up to more than `capacity()`, and then every byte is left as it was. Otherwise the heap holds just those blocks, and its image is that of any heap of its size with them. `needed`, `available`, `added`, `changed`, `removed` and `moved` are exactly as described above, and three zeros mean that the image is unchanged. `preview` gives the same refusal or the same three counts.
 - **A batch can't stop partway.** The part that writes can't panic, loop forever or allocate memory. The planning that comes before it only reads the heap, and isn't proved free of panics.
+- **Exports.** `Heap.open` accepts every export. It has each block that isn't private, with its contents, and no other, and `left_out` is the number of private ones. It's identical to any heap of its size with just those blocks. So nothing shows of a private block, and if any image that loads has the others at the device's offsets, the export does. If `left_out` is 0, it's the heap's image. The compiler ensures that it only reads the heap.
+- **An export makes no other copy of a block.** The part that reads the blocks can't allocate memory, panic or loop forever. Gathering the prefixes, which comes before it, isn't proved free of panics.
 - **The totals.** `blocks()` lists each block that `get` finds, once, and no other. `count()` is their number, and `room()` is the capacity less their footprints.
 - **The bytes moved.** `put` and `remove` return exactly the total footprint of the other blocks that now start somewhere else. That doesn't make it small.
 - **What opens.** `Heap.open` accepts every heap's image, and gives back the same bytes and blocks. An image that it accepts is identical to that of any heap of its size with the same blocks, so nothing can hide in one. An image that it refuses really has the fault that's reported, at the byte that's named.
 - **No panics.** No bytes can make `Heap.open` panic or loop forever, and no name or contents can make `put` or `remove` do so. Nor can looking up, counting or listing blocks panic.
 - **No copies.** `put`, `remove`, `Heap.open` and `into_image` never allocate memory, so they leave no copy of a block in memory that's been freed. No request changes the image's size.
 
-The claims are in pastless.stet, and those that compare two heaps are in proved.stet. definition.stet says what they mean by an image, its blocks and a batch, verify.stet what they mean by each fault, and proofs/ has the lemmas. `stet prove` checks them all.
+The claims are in pastless.stet, and those that compare two heaps are in proved.stet. definition.stet says what they mean by an image, its blocks, a batch and a private name, verify.stet what they mean by each fault, and proofs/ has the lemmas. `stet prove` checks them all.
 
 The proofs stop at the image. They say nothing of copies that a caller keeps, of what's left in registers or on the stack, or of how long a request takes. They rely on the claims of Stet's own libraries, including its XXH64.
 
 ## What's only tested
 - That little moves on average at moderate fullness, with blocks of up to 2 KB. Beside a very large block that isn't so, as the second table shows.
-- That the built code works on the largest image, up to its last byte, and that small requests and batches are still quick there.
+- That the built code works on the largest image, up to its last byte, including an export, and that small requests and batches are still quick there.
 - That batches of 100,000 changes are quick at moderate fullness, including those with as many prefixes.
 - That a batch or a preview leaves no copy of a name or contents in freed memory. The tests check that it allocates exactly as much, however long those are, however large the heap is, and however many blocks it removes or moves. They don't search the freed memory itself.
 - That a batch of one change gives the same numbers as the single request.
+- That a block keeps its offset in an export if there's no private block among those that lie end to end with it.
+- That an export of a full heap is quick, and that it doesn't copy its prefixes, which may be whole names. Apart from its image, it allocates exactly as much, however long those are.
 
-As a check on the definitions themselves, the heap is also compared with a plain version that lays its blocks out from nothing, after each of thousands of requests and batches. That includes 64 KiB heaps with certificates among their settings, a block that takes all the room in 256 KiB, very long names, and hundreds of names with one home.
+As a check on the definitions themselves, the heap is also compared with a plain version that lays its blocks out from nothing, after each of thousands of requests, batches and exports. That includes 64 KiB heaps with certificates among their settings, a block that takes all the room in 256 KiB, very long names, and hundreds of names with one home.
 
 ## What's checked at run time
 `Heap.new` panics if its size is out of range, and `Heap.open` checks the whole of each image that it's given. The built code also keeps some checks on its offsets, which the proofs show can't fail.
