@@ -142,20 +142,19 @@ These hold for every size of heap, every name and contents, and every history.
 
 - **No past.** Two heaps of one size with the same names and contents are identical byte for byte. So nothing shows of a block that was removed or overwritten, or of the order in which blocks were stored. Every byte of the region that's in no block is zero.
 - **Blocks read back.** A new heap has no blocks. After `put`, `get` returns what was stored, and after `remove` it returns none. Neither changes what's under any other name. Overwriting a block's contents through `get` leaves the same image as storing them would.
-- **What fits.** `put` is refused exactly when the new block and all the others that it would leave add up to more than `capacity()`, and its `NoRoom` gives the block's footprint and the room that those others leave. `remove` returns none only if there's no such block. In both cases, every byte is left as it was.
+- **What fits.** `put` is refused exactly when the new block and all the others that it would leave add up to more than `capacity()`, and its `NoRoom` gives the block's footprint and the room that those others leave. `remove` returns none only if there's no such block. A refused `put`, or a `remove` that returns none, leaves every byte as it was.
 - **Batches.** `apply` is refused exactly when the blocks that its changes would leave add up to more than `capacity()`, and then every byte is left as it was. Otherwise the heap holds just those blocks, and its image is that of any heap of its size with them. `needed`, `available`, `added`, `changed`, `removed` and `moved` are exactly as described above, and three zeros mean that the image is unchanged. `preview` gives the same refusal or the same three counts.
-- **A batch can't stop partway.** The part that writes can't panic, loop forever or allocate memory. The planning that comes before it only reads the heap, and isn't proved free of panics.
-- **Exports.** `Heap.open` accepts every export. It has each block that isn't private, with its contents, and no other, and `left_out` is the number of private ones. It's identical to any heap of its size with just those blocks. So nothing shows of a private block, and if any image that loads has the others at the device's offsets, the export does. If `left_out` is 0, it's the heap's image. The compiler ensures that it only reads the heap.
-- **An export makes no other copy of a block.** The part that reads the blocks can't allocate memory, panic or loop forever. Gathering the prefixes, which comes before it, isn't proved free of panics.
+- **A batch that has begun to write finishes,** unless the power fails. That part can't panic, loop forever or allocate memory.
+- **Exports.** `Heap.open` accepts every export. An export has each block that isn't private, with its contents, and no other, and `left_out` is the number of private ones. It's identical to any heap of its size with just those blocks, so its bytes show nothing of a private block. A block may have a different offset than on the device, as described above. If `left_out` is 0, it's the heap's image. Exporting only reads the heap.
 - **The totals.** `blocks()` lists each block that `get` finds, once, and no other. `count()` is their number, and `room()` is the capacity less their footprints.
 - **The bytes moved.** `put` and `remove` return exactly the total footprint of the other blocks that now start somewhere else. That doesn't make it small.
-- **What opens.** `Heap.open` accepts every heap's image, and gives back the same bytes and blocks. An image that it accepts is identical to that of any heap of its size with the same blocks, so nothing can hide in one. An image that it refuses really has the fault that's reported, at the byte that's named.
-- **No panics.** No bytes can make `Heap.open` panic or loop forever, and no name or contents can make `put` or `remove` do so. Nor can looking up, counting or listing blocks panic.
-- **No copies.** `put`, `remove`, `Heap.open` and `into_image` never allocate memory, so they leave no copy of a block in memory that's been freed. No request changes the image's size.
+- **What opens.** `Heap.open` accepts every heap's image, and gives back the same bytes and blocks. An image that it accepts is identical to that of any heap of its size with the same blocks, so nothing can hide outside its blocks. A damaged name or contents may still be accepted. An image that it refuses really has the fault that's reported, at the byte that's named.
+- **No panics.** No bytes can make `Heap.open` panic or loop forever, and no name or contents can make `put` or `remove` do so. Nor can looking up, counting or listing blocks panic. Planning a batch or a preview, and gathering an export's prefixes, aren't proved free of panics, but they happen before anything is written.
+- **No copies.** `put`, `remove`, `Heap.open` and `into_image` never allocate memory, so they make no copy of a block elsewhere. Nor does the step of an export that fills the new image. That the rest of an export or a batch makes no copy is only tested. No request changes the image's size.
 
 The claims are in pastless.stet, and those that compare two heaps are in proved.stet. definition.stet says what they mean by an image, its blocks, a batch and a private name, verify.stet what they mean by each fault, and proofs/ has the lemmas. `stet prove` checks them all.
 
-The proofs stop at the image. They say nothing of copies that a caller keeps, of what's left in registers or on the stack, or of how long a request takes. They rely on the claims of Stet's own libraries, including its XXH64.
+The proofs stop at the image. Secrets can still be left in freed memory, since nothing wipes a dropped heap, an image that `Heap.open` refuses, or a copy such as the one that `Heap.open(settings.image())` makes. The proofs also say nothing of what's left in registers or on the stack, or of how long a request takes. They rely on the claims of Stet's own libraries, including its XXH64.
 
 ## What's only tested
 - That little moves on average at moderate fullness, with blocks of up to 2 KB. Beside a very large block that isn't so, as the second table shows.
