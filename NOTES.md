@@ -9,7 +9,7 @@
 3. I get back exactly what I last stored under a name, whatever has happened to the other blocks.
 4. A request fits exactly when the blocks that it would leave add up to no more than the capacity. For a batch, it doesn't matter how much room a step would take. A removal is never refused.
 5. A refused request leaves every byte unchanged.
-6. The count of bytes moved is true. On average it stays small at moderate fullness, however large the heap is, except beside a very large block, or if names are chosen to share a home.
+6. The count of bytes moved is true. On average it stays small at moderate fullness, however large the heap is, except beside a very large block, if names are chosen to share a home, or past the limit in rule 16.
 7. An image is only loaded if it's exactly what a heap with those blocks would be, so nothing can hide in one.
 8. A batch happens whole or not at all. It leaves the blocks that its changes would leave, made in order with unlimited room.
 9. A batch's numbers compare before with after. If it added, changed and removed nothing, the image is as it was.
@@ -19,6 +19,8 @@
 13. No private block's name or contents goes into an export, or is left in freed memory. Every other block is there, with its contents.
 14. Exporting leaves every byte of the heap as it was, and is never refused.
 15. An export loads like any saved image. Its blocks have the device's offsets whenever an image that loads could give them those. Otherwise they lie where they would if the private blocks had never been stored.
+16. Keeping or removing a stretch of the listed blocks doesn't crowd a heap, unless the same part of the list is picked again and again, as README.md describes.
+17. A listing gives each block once, copies nothing, and has an order that depends only on the heap's size and the names that it holds.
 
 ## Other rules
 - A request displaces only blocks of lower priority, unless that would push one off the region's end. Then the blocks at the end back up, whatever their priority, since a set has to fit whenever its bytes do. They go forward again when the room is freed.

@@ -31,7 +31,7 @@ demo/main.stet is a longer example, which shows the bytes as they change. Build 
 | `apply(changes)` | Makes several changes as one, and returns `added`, `changed`, `removed` and `moved`. It fails with `NoRoomForBatch` if the result doesn't fit. |
 | `preview(changes)` | Gives the same refusal, or the same `added`, `changed` and `removed`, and only reads the heap. |
 | `get(name)`, `has(name)` | Look a block up. `get` doesn't copy the contents, and lets you edit them in place. |
-| `blocks()`, `count()` | List the blocks in order of priority, and count them. |
+| `blocks()`, `count()` | List the blocks without copying them, and count them. The order is scattered, and depends only on the names and the heap's size. |
 | `capacity()`, `room()` | The bytes that blocks can take up (about 94% of the image, or less of a tiny one), and those that are free. |
 | `footprint(name, contents)` | What a block takes up: its name, its contents and 8 bytes. |
 | `image()`, `into_image()` | Borrow the heap's whole state as bytes, or take it. |
@@ -110,6 +110,8 @@ The hash of a name picks one of the homes that lie every 128 bytes through the r
 
 A batch is first reduced to one change for each name (batch.stet), and compared with the heap to see whether it fits (plan.stet). forecast.stet counts what it will move. Only then is it written, a block at a time, with all that shrinks before all that grows.
 
+A listing jumps between the homes, in the order that order.stet gives.
+
 An export (support.stet) adds up each home's public blocks, lays out a new image for those sizes, and copies each of them straight to its place.
 
 ## Speed
@@ -137,6 +139,13 @@ Without a prefix, a batch visits only the blocks around its changes, however lar
 
 An export reads every block's name twice, and moves nothing aside. It takes about 15 ms for a full 16 MiB heap of 200,000 blocks, even beside a very large one.
 
+### Picking blocks from the list
+`blocks()` takes the homes in an order that spreads any stretch of the list evenly over the region. So you can keep or remove the first quarter, say, or copy it to a smaller heap. Listing a half-full heap takes about 20 ns a block at 16 MiB, and 70 ns at 256 MiB. There are two limits.
+
+**Picking from the same part of the list again and again still crowds a heap.** Blocks that share a home are listed together, so a hundredth of the list has only a hundredth of the homes. If you keep refilling a heap and keeping that part, or merge that part of many heaps of one size, blocks pile up at those homes. A half-full 1 MiB cache of 12,000 blocks that always evicts its first listed block moved about 50 bytes a request after 48,000 stores, 110 after 192,000, and 660 after 1,200,000, and that keeps growing. A cache that runs for long should evict by age, or by anything else but the list.
+
+**`blocks().first()` can take as long as listing the whole heap,** since it passes over the empty homes. Emptying a half-full 16 MiB heap by removing its first block again and again took 30 s, and that goes by the square of the size. To empty a heap, use `apply([:remove_prefix("")])`. To remove some of the listed blocks, copy their names in one pass, as in `names = heap.blocks().map(block => copy block.name)`, and then remove those. For that whole heap, it took under 0.1 s.
+
 ## What's proved
 These hold for every size of heap, every name and contents, and every history.
 
@@ -150,7 +159,7 @@ These hold for every size of heap, every name and contents, and every history.
 - **The bytes moved.** `put` and `remove` return exactly the total footprint of the other blocks that now start somewhere else. That doesn't make it small.
 - **What opens.** `Heap.open` accepts every heap's image, and gives back the same bytes and blocks. An image that it accepts is identical to that of any heap of its size with the same blocks, so nothing can hide outside its blocks. A damaged name or contents may still be accepted. An image that it refuses really has the fault that's reported, at the byte that's named.
 - **No panics.** No bytes can make `Heap.open` panic or loop forever, and no name or contents can make `put` or `remove` do so. Nor can looking up, counting or listing blocks panic. Planning a batch or a preview, and gathering an export's prefixes, aren't proved free of panics, but they happen before anything is written.
-- **No copies.** `put`, `remove`, `Heap.open` and `into_image` never allocate memory, so they make no copy of a block elsewhere. Nor does the step of an export that fills the new image. That the rest of an export or a batch makes no copy is only tested. No request changes the image's size.
+- **No copies.** `put`, `remove`, listing, `Heap.open` and `into_image` never allocate memory, so they make no copy of a block elsewhere. Nor does the step of an export that fills the new image. That the rest of an export or a batch makes no copy is only tested. No request changes the image's size.
 
 The claims are in pastless.stet, and those that compare two heaps are in proved.stet. definition.stet says what they mean by an image, its blocks, a batch and a private name, verify.stet what they mean by each fault, and proofs/ has the lemmas. `stet prove` checks them all.
 
@@ -158,6 +167,7 @@ The proofs stop at the image. Secrets can still be left in freed memory, since n
 
 ## What's only tested
 - That little moves on average at moderate fullness, with blocks of up to 2 KB. Beside a very large block that isn't so, as the second table shows.
+- That keeping or removing a stretch of the listed blocks doesn't crowd a heap, within the limit above, and that their order depends only on the names and the heap's size.
 - That the built code works on the largest image, up to its last byte, including an export, and that small requests and batches are still quick there.
 - That batches of 100,000 changes are quick at moderate fullness, including those with as many prefixes.
 - That a batch or a preview leaves no copy of a name or contents in freed memory. The tests check that it allocates exactly as much, however long those are, however large the heap is, and however many blocks it removes or moves. They don't search the freed memory itself.

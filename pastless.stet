@@ -5,12 +5,13 @@ pub module
 
 import ./batch { Batch }
 import ./definition {
-  Stored, blocks_of, bytes_moved, count_added, count_changed, count_removed, displaced,
-  is_canonical, is_private, left_by, lookup, named, total_footprint, untouched,
+  Stored, blocks_in, blocks_of, bytes_moved, count_added, count_changed, count_removed, displaced,
+  is_canonical, is_private, is_whole, left_by, lookup, named, part, total_footprint, untouched,
 }
 import ./forecast
 import ./format { Extent, Image }
 import ./layout
+import ./order { Order }
 import ./plan { Edit, Plan }
 import ./proofs/applying {
   all_stay, front, has_made, is_applied, is_by_growth, is_swept_up_to, total_growth,
@@ -18,7 +19,7 @@ import ./proofs/applying {
 import ./proofs/exports
 import ./proofs/forecasts
 import ./proofs/images
-import ./proofs/listing { blocks_after, is_boundary }
+import ./proofs/listing { listed_from }
 import ./proofs/moves
 import ./proofs/plans { are_edits, has_edits, is_plan, swept_size }
 import ./proofs/requests { is_update }
@@ -476,22 +477,7 @@ fn Heap.plan_for(self, net: Batch, changes: ProofOnly<List<Change>>) -> Plan fai
   }
 
   var planned = Plan.new(@memory, net)
-  if net.has_prefix() {
-    for block in @blocks() {
-      invariant has_edits(planned, @memory.bytes, net)
-      invariant planned.freed + plans.swept_size(_rest.to_come(), net)
-        == planned.edits.sum(change => change.old_size) + plans.swept_size(before, net)
-      invariant planned.removed + _rest.to_come().count(each => net.is_swept(each.name))
-        == planned.edits.count(change => change.old_size > 0 and change.new_size == 0)
-          + before.count(each => net.is_swept(each.name))
-
-      if net.sweeps(block.name) {
-        planned.removed += 1
-        planned.freed += footprint(block.name, block.contents)
-      }
-    }
-  }
-
+  if net.has_prefix() { planned.count_swept(@memory, net) }
   proof plans.held_names_are_real(@memory.bytes)
   prove is_plan(planned, @memory.bytes, net)
   proof {
@@ -535,25 +521,32 @@ pub fn Heap.export_without(self, prefixes: [[u8]]) -> Export {
 // A block's name and contents, borrowed from its heap.
 pub data Block { name: [u8], contents: [u8] }
 
-pub type Blocks { memory: read Image, bucket: Int, at: Int }
-  claim is_canonical(@memory.bytes) and is_boundary(@memory.bytes, @bucket, @at)
+// It has taken `step` steps of the order, and is at an offset in the last bucket that those found.
+pub type Blocks { memory: read Image, order: Order, step: Int, at: Int, end: Int }
+  claim is_canonical(@memory.bytes) and 0 <= @step <= @order.steps()
+  claim 0 <= @at <= @end <= @memory.bytes.size and is_whole(@memory.bytes[@at..@end])
 
 // The blocks that are still to come.
-spec fn Blocks.to_come(self) -> List<Stored> { blocks_after(@memory.bytes, @bucket, @at) }
+spec fn Blocks.to_come(self) -> List<Stored> {
+  blocks_in(part(@memory.bytes, @at, @end)) + listed_from(@memory.bytes, @order, @step)
+}
 
-// Goes through the blocks in order of priority, which depends only on their names and the heap's
-// size.
+// Goes through the blocks in a scattered order, which depends only on their names and the heap's
+// size. Finding the first can take as long as listing them all.
 pub fn Heap.blocks(self) -> Blocks {
   claim never panics
-  claim result.to_come() == @held()
+  claim never allocates
+  claim is_permutation(result.to_come(), @held())
 
-  proof listing.at_start(@memory.bytes, 0)
-  Blocks { memory: @memory, bucket: 0, at: @memory.start(0) }
+  order = Order.of(u32(@memory.buckets))
+  proof listing.lists_all(@memory.bytes, order)
+  Blocks { memory: @memory, order, step: 0, at: 0, end: 0 }
 }
 
 pub Blocks is Iterator {
   fn next(edit self) -> Block? {
     claim never panics
+    claim never allocates
     claim terminates
     claim if result is some(block) {
       (old self).to_come() == [Stored { name: block.name, contents: block.contents }] + @to_come()
@@ -561,17 +554,21 @@ pub Blocks is Iterator {
       (old self).to_come() == [] and @to_come() == []
     }
 
-    while @at == @memory.end(@bucket) {
-      invariant is_boundary(@memory.bytes, @bucket, @at)
-      invariant blocks_after(@memory.bytes, @bucket, @at) == (old self).to_come()
+    while @at == @end {
+      invariant 0 <= @step <= @order.steps() and 0 <= @at <= @end <= @memory.bytes.size
+      invariant is_whole(@memory.bytes[@at..@end]) and @to_come() == (old self).to_come()
 
-      proof listing.at_end(@memory.bytes, @bucket, @at)
-      if @bucket + 1 == @memory.buckets { return none }
-      @bucket += 1
-      @at = @memory.start(@bucket)
+      if @step == @order.steps() { return none }
+      bucket = @order.bucket_at(@step)
+      @step += 1
+      if bucket < @memory.buckets {
+        proof images.canonical_bucket(@memory.bytes, bucket)
+        @at = @memory.start(bucket)
+        @end = @memory.end(bucket)
+      }
     }
 
-    proof listing.at_block(@memory.bytes, @bucket, @at)
+    proof runs.first_of_part(@memory.bytes, @at, @end)
     block = @memory.block_at(@at)
     @at = block.end
     Block { name: @memory.name(block), contents: @memory.contents(block) }

@@ -1,9 +1,11 @@
 // Compares a batch with an image, to learn what it would do there before anything is written.
 
 import ./batch { Batch }
-import ./definition { is_canonical }
+import ./definition { blocks_of, is_canonical }
 import ./format { Image, block_header_size }
-import ./proofs/plans { has_edits, has_swept, is_edit }
+import ./proofs/listing { blocks_after, is_boundary }
+import ./proofs/plans { has_edits, has_swept, is_edit, is_plan, will_sweep }
+import ./proofs/runs
 
 // What happens to one of the names that a batch gives. A size is a footprint, or 0 for no block.
 pub data Edit { name: [u8], contents: [u8]?, bucket: Int, old_size: Int, new_size: Int }
@@ -68,4 +70,45 @@ pub fn Plan.new(image: Image, batch: Batch) -> Plan {
   }
 
   plan
+}
+
+// Counts the blocks that the prefixes remove. This reads the region from end to end, which is
+// quicker than the order of a listing.
+pub fn Plan.count_swept(edit self, image: Image, batch: Batch) {
+  spec all = blocks_of(image.bytes)
+  proved require is_canonical(image.bytes)
+  proved require has_edits(self, image.bytes, batch) and has_swept(self, [], batch)
+  claim is_plan(self, image.bytes, batch)
+
+  proof listing.at_start(image.bytes, 0)
+  for bucket in 0..image.buckets {
+    invariant has_edits(self, image.bytes, batch)
+    invariant will_sweep(
+      self,
+      blocks_after(image.bytes, bucket, image.directory().start(bucket)),
+      all,
+      batch,
+    )
+
+    proof listing.at_start(image.bytes, bucket)
+    end = image.end(bucket)
+    var at: Int = image.start(bucket)
+    while at < end {
+      invariant has_edits(self, image.bytes, batch) and is_boundary(image.bytes, bucket, at)
+      invariant will_sweep(self, blocks_after(image.bytes, bucket, at), all, batch)
+
+      proof listing.at_block(image.bytes, bucket, at)
+      block = image.block_at(at)
+      prove block.end == runs.block_end(image.bytes, at)
+        and image.name(block) == runs.block_at(image.bytes, at).name
+      if batch.sweeps(image.name(block)) {
+        @removed += 1
+        @freed += block.size()
+      }
+
+      at = block.end
+    }
+
+    proof listing.at_end(image.bytes, bucket, at)
+  }
 }

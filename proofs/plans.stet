@@ -265,6 +265,15 @@ pub spec fn has_swept(plan: Plan, blocks: [Stored], batch: Batch) -> Bool {
         + blocks.count(block => batch.is_swept(block.name))
 }
 
+// That will be so of `all`, once the swept ones among the `rest` have been counted.
+pub spec fn will_sweep(plan: Plan, rest: [Stored], all: [Stored], batch: Batch) -> Bool {
+  plan.freed + swept_size(rest, batch)
+      == plan.edits.sum(change => change.old_size) + swept_size(all, batch)
+    and plan.removed + rest.count(block => batch.is_swept(block.name))
+      == plan.edits.count(change => change.old_size > 0 and change.new_size == 0)
+        + all.count(block => batch.is_swept(block.name))
+}
+
 pub spec fn is_plan(plan: Plan, image: [u8], batch: Batch) -> Bool {
   has_edits(plan, image, batch) and has_swept(plan, blocks_of(image), batch)
 }

@@ -61,7 +61,7 @@ pub spec fn just(name: [u8], contents: List<u8>?) -> List<Stored> {
   if contents is some(value) { [Stored { name, contents: value }] } else { [] }
 }
 
-proof fn once_in_bucket(blocks: [Stored], bucket: Int, buckets: Int, name: [u8]) {
+pub proof fn once_in_bucket(blocks: [Stored], bucket: Int, buckets: Int, name: [u8]) {
   require belong_in(blocks, bucket, buckets)
   decreases blocks.size
   claim with_name(blocks, name) == just(name, named(blocks, name))

@@ -73,7 +73,7 @@ fn Pair.check(self, requested: [u8]) {
   expect (@heap.get(requested) is none) == (not @held.has(requested))
   for name, contents in @held { expect @heap.get(name) == contents[..] }
   listed = @heap.blocks().map(block => (copy block.name, copy block.contents))
-  expect listed == model.place(@size, @held).map(block => (block.name, block.contents))
+  expect listed == model.list(@size, @held).map(block => (block.name, block.contents))
 }
 
 // None of these bytes is zero, so any that's left behind shows.

@@ -37,6 +37,23 @@ pub fn place(size: Int, held: Held) -> List<Placed> {
   blocks
 }
 
+// The blocks as they're listed. Each step has a bucket's number in the low bits of its product with
+// the size's odd number, backward.
+pub fn list(size: Int, held: Held) -> List<Placed> {
+  odd = Int(xxh.xxh64(u32(buckets(size)).le_bytes()) % (1 << 32)) / 2 * 2 + 1
+  var bits = 0
+  while 1 << bits < buckets(size) { bits += 1 }
+
+  var step_of = List.filled(1 << bits, 0)
+  for step in 0..1 << bits {
+    var bucket = 0
+    for bit in 0..bits { bucket = 2 * bucket + ((step * odd) >> bit) % 2 }
+    step_of[bucket] = step
+  }
+
+  place(size, held).sorted_by(block => step_of[block.bucket])
+}
+
 pub fn image(size: Int, held: Held) -> List<u8> {
   blocks = place(size, held)
   var out = copy "HNP1".bytes
