@@ -139,3 +139,13 @@ test "a batch's refusal says how much room there is" {
   expect "{NoRoomForBatch { needed: 88, available: 87 }}"
     == "the batch needs 88 bytes, and there's room for 87"
 }
+
+test "a prefix and stores beside a large block count from before to after" {
+  var heap = Heap.new(4096)
+  for i in 0..60 { _ = heap.put("{i % 2}/{i}", bytes(30)) }
+  _ = heap.put("firmware", bytes(1000))
+  same = bytes(30)
+  changes: List<Change> = [:remove_prefix("1/"), :store("1/7", same), :store("1/new", "on")]
+  expect applied(edit heap, changes) == (1, 0, 29, 2145)
+  expect heap.count() == 33 and heap.room() == 1513
+}

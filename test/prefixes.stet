@@ -1,0 +1,81 @@
+// Times removing by prefixes in the built code. That should go by the heap's size, whatever it
+// holds.
+import pastless { Applied, Change, Heap }
+import xxh
+
+fn check(holds: Bool, what: Str) {
+  if not holds { panic("{what}") }
+}
+
+// A block whose contents are `length` bytes that aren't zero.
+data Wanted { name: Text, length: Int }
+
+fn Wanted.size(self) -> Int { 8 + @name.size + @length }
+
+fn numbered(count: Int) -> List<Wanted> {
+  List.filled_by(count, i => Wanted { name: "{i % 2}/{i}", length: 30 })
+}
+
+// This writes the image itself, since filling a large heap to the brim by requests takes a minute.
+fn heap_of(size: Int, blocks: [Wanted]) -> Heap {
+  var buckets = List.filled((size - 16) / 136, List<Wanted>())
+  for block in blocks {
+    buckets[Int(xxh.xxh64(block.name).mul_high(u64(buckets.size)))].push(block)
+  }
+
+  var image = copy "HNP1".bytes, to_come = blocks.sum(block => block.size())
+  for number in [size, to_come, blocks.size] { image.put_le32(u32(number)) }
+  image.grow_to(size, 0)
+  region = 16 + 8 * buckets.size
+  var at = region
+  for i, bucket in buckets {
+    total = bucket.sum(block => block.size())
+    at = min(max(region + 128 * i, at), size - to_come)
+    to_come -= total
+    image.store_le32(16 + 8 * i, u32(at))
+    image.store_le32(20 + 8 * i, u32(total))
+    for block in bucket.sorted_by(each => each.name[..]) {
+      image.store_le32(at, u32(block.name.size))
+      image.store_le32(at + 4, u32(block.length))
+      image[at + 8..at + block.size()].fill(7)
+      image[at + 8..at + 8 + block.name.size].copy_from(block.name)
+      at += block.size()
+    }
+  }
+
+  Heap.open(image)
+}
+
+// The image has to end up as the export without those prefixes.
+fn remove(what: Str, edit heap: Heap, prefixes: [[u8]], limit: Duration) -> Applied {
+  expected = heap.export_without(prefixes)
+  start = Clock.monotonic()
+  answer = heap.apply(prefixes.map(prefix => Change.remove_prefix(prefix)))
+  time = Clock.monotonic() - start
+  Console.print("{what}: {time.ms()} ms")
+  check(time < limit, "{what} was slow")
+  check(heap.image() == expected.image, "{what} left the wrong image")
+  check(answer.removed == expected.left_out, "{what} removed the wrong number")
+  answer
+}
+
+fn check_beside_large_block() {
+  var heap = heap_of(64 << 20, numbered(360_000))
+  _ = heap.put("firmware", List.filled(15_000_000, u8(9)))
+  answer = remove("beside a very large block", edit heap, ["1/"], 2s)
+  check(answer == Applied { added: 0, changed: 0, removed: 180_000, moved: 17_850_684 }, "{answer}")
+  check(heap.room() == 39_936_811, "the prefix left the wrong room")
+}
+
+fn check_full_heap() {
+  var heap = heap_of(256 << 20, numbered(5_399_068))
+  check(heap.room() == 34, "the heap isn't full")
+  answer = remove("clearing a full heap", edit heap, [""], 2s)
+  check(answer == Applied { added: 0, changed: 0, removed: 5_399_068, moved: 0 }, "{answer}")
+  check(heap.image() == Heap.new(256 << 20).image(), "a cleared heap isn't like a new one")
+}
+
+fn main() {
+  check_full_heap()
+  check_beside_large_block()
+}
