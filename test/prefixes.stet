@@ -1,6 +1,7 @@
 // Times removing by prefixes in the built code. That should go by the heap's size, whatever it
 // holds.
 import pastless { Applied, Change, Heap }
+import random
 import xxh
 
 fn check(holds: Bool, what: Str) {
@@ -75,7 +76,46 @@ fn check_full_heap() {
   check(heap.image() == Heap.new(256 << 20).image(), "a cleared heap isn't like a new one")
 }
 
+// Large blocks take up to 90% of what's used, and the others may all have their homes in a small
+// part of the region.
+fn draw_blocks(capacity: Int, edit rng: random.Rng) -> List<Wanted> {
+  var blocks = List<Wanted>(), room = capacity * [25, 50, 90, 100, 100][rng.below(5)] / 100
+  (large, share) = ([0, 1, 3, 100][rng.below(4)], room * rng.below(91) / 100)
+  for i in 0..large {
+    blocks.push(Wanted { name: "{rng.below(10)}/large {i}", length: share / large })
+  }
+
+  room -= blocks.sum(block => block.size())
+
+  (longest, crowding) = ([1, 60, 2000][rng.below(3)], [1, 1, 8][rng.below(3)])
+  part = rng.below(crowding)
+  var i = 0
+  while room > longest + 30 {
+    i += 1
+    block = Wanted { name: "{i % 10}/{i}", length: rng.below(longest) }
+    if xxh.xxh64(block.name).mul_high(u64(crowding)) != part { continue }
+    room -= block.size()
+    blocks.push(block)
+  }
+
+  blocks
+}
+
+// Each takes a tenth of the limit or less, which leaves room for a slow or busy machine.
+fn check_drawn_heaps() {
+  size = 16 << 20
+  capacity = Heap.new(size).capacity()
+  for seed in 0..30 {
+    var rng = random.new(seed), digits = List.filled_by(10, digit => "{digit}/")
+    var heap = heap_of(size, draw_blocks(capacity, edit rng))
+    rng.shuffle(edit digits)
+    prefixes = digits[..1 + rng.below(10)].map(prefix => prefix.bytes)
+    _ = remove("drawn heap {seed}", edit heap, prefixes, 2s)
+  }
+}
+
 fn main() {
+  check_drawn_heaps()
   check_full_heap()
   check_beside_large_block()
 }
