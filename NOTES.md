@@ -15,12 +15,13 @@
 9. A batch's numbers compare before with after. If it added, changed and removed nothing, the image is as it was.
 10. A preview changes nothing, and gives the batch's own refusal, or its added, changed and removed.
 11. Neither a batch nor a preview leaves a copy of any name or contents in freed memory. Their working memory grows only with the number of changes.
-12. Without a prefix, a few changes stay quick however large the heap is. A long batch doesn't take time by the square of its length at moderate fullness, with the same exceptions as rule 6. So it needn't be quick beside a very large block.
+12. Without a prefix, a few changes stay quick however large the heap is. A long batch doesn't take time by the square of its length at moderate fullness, with the same exceptions as rule 6. So its stores and removals by name needn't be quick beside a very large block.
 13. No private block's name or contents goes into an export, or is left in freed memory. Every other block is there, with its contents.
 14. Exporting leaves every byte of the heap as it was, and is never refused.
 15. An export loads like any saved image. Its blocks have the device's offsets whenever an image that loads could give them those. Otherwise they lie where they would if the private blocks had never been stored.
 16. Keeping or removing a stretch of the listed blocks doesn't crowd a heap, unless the same part of the list is picked again and again, as README.md describes.
 17. A listing gives each block once, copies nothing, and has an order that depends only on the heap's size and the names that it holds.
+18. Removing by prefixes takes time in proportion to the heap's size, however full it is, and however large its blocks are.
 
 ## Other rules
 - A request displaces only blocks of lower priority, unless that would push one off the region's end. Then the blocks at the end back up, whatever their priority, since a set has to fit whenever its bytes do. They go forward again when the room is freed.

@@ -108,7 +108,7 @@ A block is *private* if its name begins with any of the prefixes, as in a batch.
 ## How it works
 The hash of a name picks one of the homes that lie every 128 bytes through the region. Blocks are ranked by home and then by name. Each lies at its home, or straight after the block before it if that's further on, and those at the end back up, whatever their priority, if they'd fall off. A small directory says where each home's blocks start, so a lookup reads only those. format.stet describes the bytes, and layout.stet the moves.
 
-A batch is first reduced to one change for each name (batch.stet), and compared with the heap to see whether it fits (plan.stet). forecast.stet counts what it will move. Only then is it written, a block at a time, with all that shrinks before all that grows.
+A batch is first reduced to one change for each name (batch.stet), and compared with the heap to see whether it fits (plan.stet). forecast.stet counts what it will move. Only then is it written. The blocks that its prefixes match all go together (sweep.stet), and the rest is done a block at a time, with all that shrinks before all that grows.
 
 A listing jumps between the homes, in the order that order.stet gives.
 
@@ -135,7 +135,9 @@ Movement grows with the sizes of the blocks, and not with the heap. But it goes 
 
 In a nearly full heap, one change can move everything. The hash has no secret key, since equal heaps must be identical, so names that are chosen to share a home make requests slow and move many bytes, though never wrong.
 
-Without a prefix, a batch visits only the blocks around its changes, however large the heap is. With one, it looks at every block. Storing 100,000 blocks of 32 bytes in an empty 16 MiB heap takes under 0.1 s. But a batch is written a block at a time, so the limits above apply to each of its changes. The same batch took 0.25 s if the heap already had a block of 5% of its size, and 5 to 10 s with one of 25%.
+Without a prefix, a batch visits only the blocks around its changes, however large the heap is. With one, it looks at every block, and removing by prefixes takes time in proportion to the heap's size, however full it is and however large its blocks are. Clearing a full 256 MiB heap of small blocks takes about 0.3 s.
+
+Storing 100,000 blocks of 32 bytes in an empty 16 MiB heap takes under 0.1 s. But a batch's stores and removals by name are written a block at a time, so the limits above apply to each of those. The same batch took 0.25 s if the heap already had a block of 5% of its size, and 5 to 10 s with one of 25%.
 
 An export reads every block's name twice, and moves nothing aside. It takes about 15 ms for a full 16 MiB heap of 200,000 blocks, even beside a very large one.
 
@@ -169,6 +171,7 @@ The proofs stop at the image. Secrets can still be left in freed memory, since n
 - That little moves on average at moderate fullness, with blocks of up to 2 KB. Beside a very large block that isn't so, as the second table shows.
 - That keeping or removing a stretch of the listed blocks doesn't crowd a heap, within the limit above, and that their order depends only on the names and the heap's size.
 - That the built code works on the largest image, up to its last byte, including an export, and that small requests and batches are still quick there.
+- That removing by prefixes is quick, including in full heaps and beside very large blocks.
 - That batches of 100,000 changes are quick at moderate fullness, including those with as many prefixes.
 - That a batch or a preview leaves no copy of a name or contents in freed memory. The tests check that it allocates exactly as much, however long those are, however large the heap is, and however many blocks it removes or moves. They don't search the freed memory itself.
 - That a batch of one change gives the same numbers as the single request.

@@ -45,10 +45,12 @@ pub spec fn Batch.means(self, changes: [Change]) -> Bool {
 // This goes from the last change to the first, and drops each that a later one overrides.
 pub fn Batch.of(changes: [Change]) -> Batch {
   claim result.means(changes)
+  claim if changes.all(change => change is :remove_prefix(_)) { result.named.is_empty() }
 
   var batch = Batch {}
   for at, change in reverse changes {
     invariant batch.means(changes[at..])
+    invariant if changes.all(each => each is :remove_prefix(_)) { batch.named.is_empty() }
 
     spec later = batch
     match change {

@@ -7,7 +7,7 @@
 // would fall off the end, so no space is ever lost to fragmentation. The rule mentions only the
 // sizes that buckets have now, which is why the image has no history.
 //
-// A change visits only the buckets around it, and moves each byte at most once.
+// A change to one block visits only the buckets around it, and moves each byte at most once.
 //
 // To read the code without its proofs, run `stet doc layout.stet --code`.
 
@@ -21,7 +21,7 @@ import ./proofs/moves {
 import ./proofs/placement {
   is_pushed_earlier, is_pushed_later, room, same_sizes, spare, with_range, with_start,
 }
-import ./proofs/shrinking { advance, is_advanced, is_placed_but, is_planned }
+import ./proofs/shrinking { advance, is_advanced, is_placed_but, is_planned, is_settled_up_to }
 import ./proofs/words { same_outside }
 
 // Gives a block's place a new size, which the region has to have room for. The caller then has to
@@ -460,6 +460,46 @@ fn advance_earlier(
 
   prove every k in 0..image.buckets { actual.starts[k] == layout.starts[k] }
   moved
+}
+
+// Moves every bucket to its place, after any number of them have shrunk. A bucket that's before its
+// home may have to go forward, but how far depends on the earlier ones. So it and all those after
+// it first go as far as they can, and then each bucket only has to come back.
+pub fn settle(edit image: Image) {
+  proved require is_tidy(image.bytes)
+  claim never panics
+  claim is_rearranged(old image.bytes, image.bytes) and image.directory().follows_rule()
+
+  var first = 0
+  while first < image.buckets and image.start(first) >= image.home(first) {
+    invariant 0 <= first <= image.buckets
+    invariant every k in 0..first { image.directory().start(k) >= image.directory().home(k) }
+
+    first += 1
+  }
+
+  for bucket in reverse first..image.buckets {
+    invariant is_rearranged(old image.bytes, image.bytes)
+    invariant every k in 0..first { image.directory().start(k) >= image.directory().home(k) }
+    invariant every k in bucket..image.buckets { spare(image.directory(), k) == 0 }
+
+    proof placement.spare_falls(image.directory(), bucket)
+    _ = relocate(edit image, bucket, image.start(bucket) + gap_after(image, bucket))
+  }
+
+  var end = image.region_start()
+  for bucket in 0..image.buckets {
+    invariant is_rearranged(old image.bytes, image.bytes)
+      and end == image.directory().end(bucket - 1)
+    invariant is_settled_up_to(image.directory(), bucket)
+
+    proof shrinking.settles(image.directory(), bucket)
+    to = max(image.home(bucket), end)
+    if to < image.start(bucket) { _ = relocate(edit image, bucket, to) }
+    end = image.end(bucket)
+  }
+
+  proof shrinking.all_are_settled(image.directory())
 }
 
 // Gives every bucket its start, in an image that has its sizes and totals, but no blocks yet.

@@ -13,9 +13,7 @@ import ./format { Extent, Image }
 import ./layout
 import ./order { Order }
 import ./plan { Edit, Plan }
-import ./proofs/applying {
-  all_stay, front, has_made, is_applied, is_by_growth, is_swept_up_to, total_growth,
-}
+import ./proofs/applying { has_made, is_applied, is_by_growth, total_growth }
 import ./proofs/exports
 import ./proofs/forecasts
 import ./proofs/images
@@ -24,10 +22,10 @@ import ./proofs/moves
 import ./proofs/plans { are_edits, has_edits, is_plan, swept_size }
 import ./proofs/requests { is_update }
 import ./proofs/runs
-import ./proofs/search { is_spot }
 import ./proofs/totals
 import ./proofs/words { same_outside }
 import ./support
+import ./sweep
 import ./verify
 
 // From 24 bytes to 4 GiB less one, which are the limits of the format.
@@ -245,24 +243,8 @@ pub fn Heap.remove(edit self, name: [u8]) -> Size? {
   bucket = @memory.bucket_of(name)
   place = @memory.search(bucket, name)
   if place.size() == 0 { return none }
-  @erase(bucket, place, proof_only(name))
-}
 
-// Removes the block at this place, and returns how many bytes of other blocks moved.
-fn Heap.erase(edit self, bucket: Int, place: Extent, name: ProofOnly<List<u8>>) -> Size {
-  spec before = old @memory.bytes
-  spec offset = place.start - definition.directory(before).start(bucket)
-  proved require bucket == requests.bucket_in(@memory.bytes, name)
-  proved require is_spot(@memory.bytes, name, place.start, place.end) and place.start < place.end
-  claim is_update(before, @memory.bytes, name, none)
-  claim @room() == (old self).room() + (place.end - place.start)
-  claim result == bytes_moved(blocks_of(before), before, @memory.bytes, name)
-  claim front(@memory.bytes, bucket, offset) == front(before, bucket, offset)
-  claim definition.directory(@memory.bytes).size(bucket)
-    == definition.directory(before).size(bucket) - (place.end - place.start)
-  claim never panics
-  claim terminates
-
+  spec before = @memory.bytes
   proof totals.header_adds_up(before)
   proof requests.spot_is_place(before, name, place.start, place.end)
   used = @memory.used() - place.size()
@@ -281,18 +263,6 @@ fn Heap.erase(edit self, bucket: Int, place: Extent, name: ProofOnly<List<u8>>) 
     0,
     none,
   )
-  proof {
-    moves.directory_is_kept(resized, @memory.bytes, 8, 16)
-    moves.region_is_kept(
-      resized,
-      @memory.bytes,
-      definition.directory(resized),
-      moves.runs_of(resized),
-    )
-    images.canonical_bucket(before, bucket)
-    images.canonical_bucket(@memory.bytes, bucket)
-  }
-
   moved
 }
 
@@ -399,7 +369,11 @@ fn Heap.carry_out(edit self, net: Batch, edits: [Edit]) {
   claim never panics
   claim terminates
 
-  if net.has_prefix() { @sweep(net) }
+  if net.has_prefix() {
+    sweep.remove_matches(edit @memory, net)
+    proof applying.by_name(before, @memory.bytes, net)
+  }
+
   proof applying.sweep_frees(before, @memory.bytes, net)
   for at, next in edits {
     invariant has_made(before, @memory.bytes, net, edits[..at])
@@ -418,41 +392,6 @@ fn Heap.carry_out(edit self, net: Batch, edits: [Edit]) {
   }
 
   proof applying.all_are_made(before, @memory.bytes, net, edits)
-}
-
-// Removes the blocks that go because of a prefix. That's done by place, since a name would have to
-// be copied out of the image to be given to `remove`.
-fn Heap.sweep(edit self, net: Batch) {
-  spec before = old @memory.bytes
-  claim applying.is_swept(before, @memory.bytes, net)
-  claim never panics
-  claim terminates
-
-  for bucket in 0..@memory.buckets {
-    // Only swept blocks have gone, and the earlier buckets have none left.
-    invariant is_swept_up_to(before, @memory.bytes, net, bucket)
-
-    proof applying.none_yet(net)
-    var kept = 0
-    while kept < @memory.size(bucket) {
-      invariant 0 <= kept <= @memory.directory().size(bucket)
-        and all_stay(front(@memory.bytes, bucket, kept), net)
-      decreases @memory.directory().size(bucket) - kept
-
-      proof applying.meets(@memory.bytes, net, bucket, kept)
-      block = @memory.block_at(@memory.start(bucket) + kept)
-      spec was = @memory.bytes
-      spec name = runs.block_at(was, block.start).name
-      prove block.end == runs.block_end(was, block.start) and @memory.name(block) == name
-      if net.sweeps(@memory.name(block)) {
-        _ = @erase(bucket, block, proof_only(name))
-      } else {
-        kept += block.size()
-      }
-    }
-
-    proof applying.bucket_is_done(before, @memory.bytes, net, bucket)
-  }
 }
 
 // Decides all that a preview reports, without writing. Only the proof needs `changes`.

@@ -19,7 +19,7 @@ import ./proofs/runs
 import ./proofs/totals
 import ./proofs/words { same_outside }
 
-// Fills a new image of the same size with the blocks that `private` doesn't touch. Each is written
+// Fills a new image of the same size with the blocks that `private` doesn't sweep. Each is written
 // once, straight to its place, so this is as quick in a full heap as in any other.
 pub fn copy_public(image: Image, private: Batch, edit out: Image) {
   proved require is_canonical(image.bytes)
@@ -94,7 +94,7 @@ fn measure_bucket(image: Image, private: Batch, bucket: Int) -> (Int, Int) {
     block = image.block_at(at)
     prove block.end == runs.block_end(image.bytes, at)
       and image.name(block) == runs.block_at(image.bytes, at).name
-    if not private.touches(image.name(block)) {
+    if not private.sweeps(image.name(block)) {
       size += block.size()
       count += 1
     }
@@ -135,7 +135,7 @@ fn copy_bucket(image: Image, private: Batch, bucket: Int, edit out: Image) {
     prove block.end == runs.block_end(image.bytes, at)
       and image.name(block) == met.name
       and image.contents(block) == met.contents
-    if not private.touches(image.name(block)) {
+    if not private.sweeps(image.name(block)) {
       spec was = out.bytes
       out.write_block(to, image.name(block), image.contents(block))
       proof exports.one_is_copied(was, out.bytes, from, to, done, met)

@@ -1,33 +1,13 @@
-// Lemmas about carrying a batch out, one block at a time.
+// Lemmas about carrying a batch out: its prefixes, and then one name at a time.
 
 import ../batch { Batch, Change }
-import ../definition {
-  Stored, blocks_in, blocks_of, directory, is_canonical, is_whole, left_by, lookup, named, part,
-  total_footprint,
-}
+import ../definition { blocks_of, is_canonical, left_by, lookup, named, total_footprint }
 import ../plan { Edit }
 import ./changes as change_lemmas
-import ./images
+import ./exports
 import ./plans { are_edits, is_edit, outcome, swept_size }
-import ./requests { bucket_in }
-import ./runs { block_at, block_end }
-import ./search { is_spot }
+import ./requests
 import ./totals { with_name }
-
-// Only swept blocks have gone, and none is left before this bucket.
-pub spec fn is_swept_up_to(before: [u8], after: [u8], batch: Batch, bucket: Int) -> Bool {
-  opaque
-
-  claim if result { after.size == before.size }
-
-  after.size == before.size and every name: List<u8> {
-    if batch.is_swept(name) {
-      bucket_in(before, name) >= bucket or lookup(after, name) is none
-    } else {
-      lookup(after, name) == lookup(before, name)
-    }
-  }
-}
 
 pub spec fn is_swept(before: [u8], after: [u8], batch: Batch) -> Bool {
   after.size == before.size and every name: List<u8> {
@@ -35,53 +15,17 @@ pub spec fn is_swept(before: [u8], after: [u8], batch: Batch) -> Bool {
   }
 }
 
-// The first bytes of a bucket.
-pub spec fn front(image: [u8], bucket: Int, size: Int) -> List<u8> {
-  part(image, directory(image).start(bucket), directory(image).start(bucket) + size)
-}
+pub proof fn by_name(before: [u8], after: [u8], batch: Batch) {
+  require is_canonical(before), is_canonical(after), after.size == before.size
+  require blocks_of(after) == exports.public(blocks_of(before), batch)
+  claim is_swept(before, after, batch)
 
-// These are whole blocks, none of which is swept.
-pub spec fn all_stay(run: [u8], batch: Batch) -> Bool {
-  opaque
-
-  is_whole(run) and every block in blocks_in(run) { not batch.is_swept(block.name) }
-}
-
-pub proof fn none_yet(batch: Batch) { claim all_stay([], batch) }
-
-pub proof fn meets(image: [u8], batch: Batch, bucket: Int, kept: Int) {
-  spec at = directory(image).start(bucket) + kept
-  spec name = block_at(image, at).name
-  spec next = block_end(image, at)
-
-  require is_canonical(image), 0 <= bucket < directory(image).buckets()
-  require 0 <= kept < directory(image).size(bucket), all_stay(front(image, bucket, kept), batch)
-
-  claim 0 <= at and next <= directory(image).end(bucket) <= image.size
-  claim bucket_in(image, name) == bucket and is_spot(image, name, at, next)
-  claim batch.is_swept(name) or all_stay(front(image, bucket, kept + next - at), batch)
-
-  start = directory(image).start(bucket)
-  end = directory(image).end(bucket)
-  here = start + kept
-  met = block_at(image, here)
-  buckets = directory(image).buckets()
-  images.canonical_bucket(image, bucket)
-  runs.next_block(image, start, here, end)
-  after = block_end(image, here)
-  runs.parts_belong(blocks_in(image[start..after]), blocks_in(image[after..end]), bucket, buckets)
-  search.meets(image, met.name, here)
-}
-
-pub proof fn bucket_is_done(before: [u8], after: [u8], batch: Batch, bucket: Int) {
-  require is_canonical(after), 0 <= bucket < directory(after).buckets()
-  require is_swept_up_to(before, after, batch, bucket)
-  require all_stay(front(after, bucket, directory(after).size(bucket)), batch)
-  claim is_swept_up_to(before, after, batch, bucket + 1)
-
-  images.canonical_bucket(after, bucket)
   prove every name: List<u8> {
-    if batch.is_swept(name) and bucket_in(before, name) == bucket { lookup(after, name) is none }
+    lookup(after, name) == if batch.is_swept(name) { none } else { lookup(before, name) }
+  } by {
+    totals.listed_once(before, name)
+    totals.listed_once(after, name)
+    change_lemmas.kept_by_name(blocks_of(before), other => not batch.is_swept(other), name)
   }
 }
 

@@ -17,8 +17,9 @@ import ./search { spells }
 import ./totals
 import ./words { same_outside }
 
+// The blocks that the prefixes leave, in an export or after a sweep.
 pub spec fn public(blocks: [Stored], private: Batch) -> List<Stored> {
-  blocks.filter(block => not private.is_touched(block.name))
+  blocks.filter(block => not private.is_swept(block.name))
 }
 
 // A bucket's public blocks, from an offset on.
@@ -42,7 +43,7 @@ pub proof fn meets(image: [u8], private: Batch, bucket: Int, at: Int) {
 
   claim is_boundary(image, bucket, next) and block.footprint() == next - at
   claim public_from(image, private, bucket, at)
-    == if private.is_touched(block.name) { rest } else { [block] + rest }
+    == if private.is_swept(block.name) { rest } else { [block] + rest }
 
   runs.first_of_part(image, at, directory(image).end(bucket))
 }
@@ -249,7 +250,7 @@ pub proof fn by_prefixes(image: [u8], private: Batch, out: [u8], prefixes: [[u8]
   require is_canonical(image), is_canonical(out)
   require blocks_of(out) == public(blocks_of(image), private)
   require every name: List<u8> {
-    private.is_touched(name) == definition.is_private(prefixes, name)
+    private.is_swept(name) == definition.is_private(prefixes, name)
   }
 
   claim every name: List<u8> {
@@ -258,7 +259,7 @@ pub proof fn by_prefixes(image: [u8], private: Batch, out: [u8], prefixes: [[u8]
   } by {
     totals.listed_once(image, name)
     totals.listed_once(out, name)
-    changes.kept_by_name(blocks_of(image), other => not private.is_touched(other), name)
+    changes.kept_by_name(blocks_of(image), other => not private.is_swept(other), name)
   }
 
   claim blocks_of(image).size - blocks_of(out).size

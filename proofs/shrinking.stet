@@ -114,3 +114,37 @@ pub proof fn all_are_placed(layout: Directory) {
   require is_ordered(layout), layout.buckets() > 0
   claim if is_placed_but(layout, layout.buckets()) { layout.follows_rule() }
 }
+
+// The buckets before this one are in their places, and none of the rest has to go forward.
+pub spec fn is_settled_up_to(layout: Directory, bucket: Int) -> Bool {
+  every k in 0..layout.buckets() {
+    if k < bucket {
+      layout.is_placed(k)
+    } else {
+      layout.start(k) >= layout.home(k) or spare(layout, k) == 0
+    }
+  }
+}
+
+pub proof fn settles(layout: Directory, bucket: Int) {
+  spec to = max(layout.home(bucket), layout.end(bucket - 1))
+
+  require is_ordered(layout), layout.starts.size == layout.buckets(), 0 <= bucket < layout.buckets()
+  require is_settled_up_to(layout, bucket)
+
+  claim 0 <= layout.end(bucket) - layout.start(bucket)
+    and layout.end(bucket) <= layout.start(bucket + 1)
+  claim is_settled_up_to(
+    if to < layout.start(bucket) { with_start(layout, bucket, to) } else { layout },
+    bucket + 1,
+  )
+
+  placement.spare_falls(layout, bucket)
+}
+
+pub proof fn all_are_settled(layout: Directory) {
+  require is_ordered(layout), layout.buckets() > 0, is_settled_up_to(layout, layout.buckets())
+  claim layout.follows_rule()
+
+  placement.spare_falls(layout, 0)
+}
