@@ -76,6 +76,15 @@ fn check_full_heap() {
   check(heap.image() == Heap.new(256 << 20).image(), "a cleared heap isn't like a new one")
 }
 
+// Each prefix has its own size, and nearly matches every name.
+fn check_long_names() {
+  stem = "k".repeat(4000)
+  var heap = heap_of(16 << 20, List.filled_by(2000, i => Wanted { name: "{stem}{i}", length: 0 }))
+  prefixes = List.filled_by(4001, i => "{stem[..i]}1")
+  answer = remove("long names", edit heap, prefixes.map(prefix => prefix.bytes), 2s)
+  check(answer.removed == 1111, "long names were matched wrongly")
+}
+
 // Large blocks take up to 90% of what's used, and the others may all have their homes in a small
 // part of the region.
 fn draw_blocks(capacity: Int, edit rng: random.Rng) -> List<Wanted> {
@@ -116,6 +125,7 @@ fn check_drawn_heaps() {
 
 fn main() {
   check_drawn_heaps()
+  check_long_names()
   check_full_heap()
   check_beside_large_block()
 }
