@@ -108,7 +108,7 @@ A block is *private* if its name begins with any of the prefixes, as in a batch.
 ## How it works
 The hash of a name picks one of the homes that lie every 128 bytes through the region. Blocks are ranked by home and then by name. Each lies at its home, or straight after the block before it if that's further on, and those at the end back up, whatever their priority, if they'd fall off. A small directory says where each home's blocks start, so a lookup reads only those. format.stet describes the bytes, and layout.stet the moves.
 
-A batch is first reduced to one change for each name (batch.stet), and compared with the heap to see whether it fits (plan.stet). forecast.stet counts what it will move. Only then is it written. The blocks that its prefixes match all go together (sweep.stet), and the rest is done a block at a time, with all that shrinks before all that grows.
+A batch is first reduced to one change for each name (batch.stet) and a set of prefixes (prefixes.stet), and compared with the heap to see whether it fits (plan.stet). forecast.stet counts what it will move. Only then is it written. The blocks that its prefixes match all go together (sweep.stet), and the rest is done a block at a time, with all that shrinks before all that grows.
 
 A listing jumps between the homes, in the order that order.stet gives.
 
@@ -171,7 +171,7 @@ The proofs stop at the image. Secrets can still be left in freed memory, since n
 - That little moves on average at moderate fullness, with blocks of up to 2 KB. Beside a very large block that isn't so, as the second table shows.
 - That keeping or removing a stretch of the listed blocks doesn't crowd a heap, within the limit above, and that their order depends only on the names and the heap's size.
 - That the built code works on the largest image, up to its last byte, including an export, and that small requests and batches are still quick there.
-- That removing by prefixes is quick, including in full heaps and beside very large blocks.
+- That removing by prefixes is quick, including in full heaps, beside very large blocks, and with long names and prefixes of many sizes.
 - That batches of 100,000 changes are quick at moderate fullness, including those with as many prefixes.
 - That a batch or a preview leaves no copy of a name or contents in freed memory. The tests check that it allocates exactly as much, however long those are, however large the heap is, and however many blocks it removes or moves. They don't search the freed memory itself.
 - That a batch of one change gives the same numbers as the single request.

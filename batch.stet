@@ -2,6 +2,7 @@
 // borrowed from the caller, so that no copy of one is left when this memory is freed.
 
 import ./definition { is_touched }
+import ./prefixes { Prefixes }
 import ./proofs/changes as change_lemmas { last_stored }
 
 pub type Change =
@@ -14,18 +15,13 @@ pub type Batch {
   // a name that a later prefix matches is left out.
   pub readonly named: Map<[u8], [u8]?> = Map(),
 
-  prefixes: Set<[u8]> = Set(),
-  prefix_sizes: Set<Int> = Set(),
-  longest_prefix: Size = 0,
+  prefixes: Prefixes,
 }
-  claim every prefix in @prefixes {
-    @prefix_sizes.has(prefix.size) and prefix.size <= @longest_prefix
-  }
 
 pub spec fn Batch.is_matched(self, name: [u8]) -> Bool {
   opaque
 
-  any prefix in @prefixes { prefix.is_prefix_of(name) }
+  @prefixes.is_matched(name)
 }
 
 pub spec fn Batch.is_touched(self, name: [u8]) -> Bool { @named.has(name) or @is_matched(name) }
@@ -47,7 +43,7 @@ pub fn Batch.of(changes: [Change]) -> Batch {
   claim result.means(changes)
   claim if changes.all(change => change is :remove_prefix(_)) { result.named.is_empty() }
 
-  var batch = Batch {}
+  var batch = Batch { prefixes: Prefixes.new() }
   for at, change in reverse changes {
     invariant batch.means(changes[at..])
     invariant if changes.all(each => each is :remove_prefix(_)) { batch.named.is_empty() }
@@ -56,11 +52,7 @@ pub fn Batch.of(changes: [Change]) -> Batch {
     match change {
       :store(name, contents) => if not batch.touches(name) { batch.named[name] = contents }
       :remove(name) => if not batch.touches(name) { batch.named[name] = none }
-      :remove_prefix(prefix) => {
-        batch.prefixes.add(prefix)
-        batch.prefix_sizes.add(prefix.size)
-        batch.longest_prefix = max(batch.longest_prefix, prefix.size)
-      }
+      :remove_prefix(prefix) => batch.prefixes.add(prefix)
     }
 
     prove every name: List<u8> {
@@ -89,23 +81,12 @@ pub fn Batch.has_prefix(self) -> Bool {
 pub fn Batch.touches(self, name: [u8]) -> Bool {
   claim result == @is_touched(name)
 
-  @named.has(name) or @matches_prefix(name)
+  @named.has(name) or @prefixes.matches(name)
 }
 
 // Whether a prefix has the last word on this name.
 pub fn Batch.sweeps(self, name: [u8]) -> Bool {
   claim result == @is_swept(name)
 
-  @matches_prefix(name) and not @named.has(name)
-}
-
-// Looks up the name's own beginnings, since trying each prefix would be slow in a long batch.
-fn Batch.matches_prefix(self, name: [u8]) -> Bool {
-  claim result == @is_matched(name)
-
-  for size in 0..min(name.size, @longest_prefix) + 1 {
-    if @prefix_sizes.has(size) and @prefixes.has(name[..size]) { return true }
-  }
-
-  false
+  @prefixes.matches(name) and not @named.has(name)
 }

@@ -227,6 +227,25 @@ test "batches with certificates among the settings of a 32 KiB heap agree with t
   }
 }
 
+fn random_word(edit rng: random.Rng, size: Int) -> List<u8> {
+  List.filled_by(size, _ => u8('a') + u8(rng.below(2)))
+}
+
+// With only two letters, prefixes often begin with each other. The unused ones are read first, and
+// take up most or all of the sizes that prefixes.stet hashes.
+test "batches with prefixes of very many sizes agree with the model" {
+  unused = List.filled_by(each(62, 64, 70), i => Change.remove_prefix(filler(20 + i, 0)))
+  var pair = Pair.new(2000), rng = random.new(1)
+  for _ in 0..40 {
+    changes = List.filled_by(rng.below(40), _ => match rng.below(4) {
+      0 => Change.remove_prefix(random_word(edit rng, 2 + rng.below(5)))
+      else => Change.store(random_word(edit rng, rng.below(8)), [])
+    })
+
+    pair.apply(changes + unused)
+  }
+}
+
 fn Pair.check_export(self, prefixes: [List<u8>]) {
   before = copy @heap.image()
   public = model.public(@held, prefixes)
