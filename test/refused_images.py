@@ -1,0 +1,61 @@
+#!/usr/bin/env python3
+# Searches a built program's memory for what a refused image held. Only built code can show that,
+# since an optimizer may drop a write to memory that's about to be freed.
+import os
+import subprocess
+import sys
+import tempfile
+
+if not os.path.exists("/proc/self/mem"):
+    with open(os.environ["SKIP_FILE"], "w") as reason:
+        reason.write("this system has no /proc to read a program's memory by")
+    sys.exit(0)
+
+folder = tempfile.TemporaryDirectory()
+program, path = folder.name + "/open_image", folder.name + "/image"
+subprocess.run(["stet", "build", "test/programs/open_image.stet", "-o", program], check=True)
+
+
+def image_of(size, name, contents):
+    subprocess.run([program, path, str(size), name, contents], check=True)
+    with open(path, "rb") as file:
+        return file.read()
+
+
+def found_in(child, secrets):
+    found = set()
+    with open(f"/proc/{child.pid}/maps") as maps, open(f"/proc/{child.pid}/mem", "rb", 0) as memory:
+        for line in maps:
+            span, access = line.split()[:2]
+            if access.startswith("rw"):
+                start, end = (int(address, 16) for address in span.split("-"))
+                part = os.pread(memory.fileno(), end - start, start)
+                found.update(secret for secret in secrets if secret.encode() in part)
+    return found
+
+
+# Returns the fault that was reported.
+def refuse(image, secrets):
+    with open(path, "wb") as file:
+        file.write(bytes(byte ^ 0xFF for byte in image))
+    pipes = {"stdin": subprocess.PIPE, "stdout": subprocess.PIPE}
+    with subprocess.Popen([program, path], text=True, **pipes) as child:
+        assert child.stdout.readline() == "held\n"
+        assert found_in(child, secrets) == set(secrets), "the search misses an image that's held"
+        print(file=child.stdin, flush=True)
+        fault = child.stdout.readline().strip()
+        left = found_in(child, secrets)
+        assert not left, f"refused because {fault}, but {left} is still in memory"
+        return fault
+
+
+def flipped(image, at):
+    return image[:at] + bytes([image[at] ^ 1]) + image[at + 1 :]
+
+
+bad_header = "the header doesn't match the image"
+password = "correct horse battery staple"
+image = image_of(4096, "wifi/pass", password)
+assert refuse(flipped(image, 4095), [password]) == "byte 4095 is in no block, but isn't zero"
+assert refuse(flipped(image, 0), [password]) == bad_header
+assert refuse(image[:-1], [password]) == bad_header
