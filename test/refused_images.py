@@ -2,6 +2,7 @@
 # Searches a built program's memory for what a refused image held. Only built code can show that,
 # since an optimizer may drop a write to memory that's about to be freed.
 import os
+import random
 import subprocess
 import sys
 import tempfile
@@ -59,3 +60,29 @@ image = image_of(4096, "wifi/pass", password)
 assert refuse(flipped(image, 4095), [password]) == "byte 4095 is in no block, but isn't zero"
 assert refuse(flipped(image, 0), [password]) == bad_header
 assert refuse(image[:-1], [password]) == bad_header
+
+# Whatever the fault and the size, no part of a name or contents is left. Both repeat a short word,
+# so a wipe that misses some of the block shows too.
+draw = random.Random(1)
+faults = set()
+for case in range(150):
+    size = draw.choice([124, 300, 4096, 20_000, 100_000])
+    secrets = [f"name{case:04}", f"text{case:04}"]
+    name, contents = (word * draw.randint(2, size // 24) for word in secrets)
+    image = image_of(size, name, contents)
+    block = image.index(name.encode()) - 8
+    end = block + 8 + len(name) + len(contents)
+    damaged = draw.choice([
+        flipped(image, draw.randrange(16)),
+        flipped(image, 16 + draw.randrange(8)),
+        flipped(image, block + draw.choice([3, 7])),
+        flipped(image, size - 1 if end < size else block - 1),
+        image[: draw.randint(end, size) - 1],
+        image + bytes(draw.randint(1, 200)),
+        "".join(secrets).encode(),  # This is too short to have a header and a directory.
+    ])
+    fault = refuse(damaged, secrets)
+    assert fault != "loaded"
+    faults.add("".join(letter for letter in fault if not letter.isdigit()))
+
+assert len(faults) == 4, f"only these kinds of fault were tried: {faults}"
