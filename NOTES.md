@@ -22,6 +22,7 @@
 16. Keeping or removing a stretch of the listed blocks doesn't crowd a heap, unless the same part of the list is picked again and again, as README.md describes.
 17. A listing gives each block once, copies nothing, and has an order that depends only on the heap's size and the names that it holds.
 18. Removing by prefixes takes time in proportion to the heap's size, however full it is, and however large its blocks are.
+19. No name or contents of a refused image is left in freed memory.
 
 ## Other rules
 - A request displaces only blocks of lower priority, unless that would push one off the region's end. Then the blocks at the end back up, whatever their priority, since a set has to fit whenever its bytes do. They go forward again when the room is freed.

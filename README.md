@@ -36,11 +36,11 @@ demo/main.stet is a longer example, which shows the bytes as they change. Build 
 | `footprint(name, contents)` | What a block takes up: its name, its contents and 8 bytes. |
 | `image()`, `into_image()` | Borrow the heap's whole state as bytes, or take it. |
 | `export_without(prefixes)` | Returns a new `image` without the private blocks, and the number `left_out`. It only reads the heap. |
-| `Heap.open(image)` | Loads an image. It fails with `BadImage` unless that's the one image that its blocks allow. |
+| `Heap.open(image)` | Loads an image. It fails with `BadImage` unless that's the one image that its blocks allow, and then wipes it. |
 
 Names and contents are any bytes, and may be empty. A set of blocks fits exactly when its footprints add up to no more than the capacity. "Bytes moved" is the total footprint of the *other* blocks that changed place.
 
-The promise is about the image. There's no checksum or encryption, and old copies that you or your storage keep, such as stale flash pages, still show the past. Stet makes such a copy for you, silently, if you use a list after giving it to `Heap.open`, or a heap after `into_image`. `stet check FILE NAME --copies` shows where. A heap that's dropped, or an image that `Heap.open` refuses, is freed without being wiped.
+The promise is about the image. There's no checksum or encryption, and old copies that you or your storage keep, such as stale flash pages, still show the past. Stet makes such a copy for you, silently, if you use a list after giving it to `Heap.open`, or a heap after `into_image`. `stet check FILE NAME --copies` shows where. An image that `Heap.open` refuses is wiped before it's freed, but a heap that's dropped isn't.
 
 ## Batches
 Settings that belong together can be changed as one. This replaces a whole VPN profile, so a new certificate never ends up beside the old key:
@@ -159,13 +159,13 @@ These hold for every size of heap, every name and contents, and every history.
 - **Exports.** `Heap.open` accepts every export. An export has each block that isn't private, with its contents, and no other, and `left_out` is the number of private ones. It's identical to any heap of its size with just those blocks, so its bytes show nothing of a private block. A block may have a different offset than on the device, as described above. If `left_out` is 0, it's the heap's image. Exporting only reads the heap.
 - **The totals.** `blocks()` lists each block that `get` finds, once, and no other. `count()` is their number, and `room()` is the capacity less their footprints.
 - **The bytes moved.** `put` and `remove` return exactly the total footprint of the other blocks that now start somewhere else. That doesn't make it small.
-- **What opens.** `Heap.open` accepts every heap's image, and gives back the same bytes and blocks. An image that it accepts is identical to that of any heap of its size with the same blocks, so nothing can hide outside its blocks. A damaged name or contents may still be accepted. An image that it refuses really has the fault that's reported, at the byte that's named.
+- **What opens.** `Heap.open` accepts every heap's image, and gives back the same bytes and blocks. An image that it accepts is identical to that of any heap of its size with the same blocks, so nothing can hide outside its blocks. A damaged name or contents may still be accepted. An image that it refuses really has the fault that's reported, at the byte that's named, and is handed to the function that wipes it. That the built code then does wipe it is only tested.
 - **No panics.** No bytes can make `Heap.open` panic or loop forever, and no name or contents can make `put` or `remove` do so. Nor can looking up, counting or listing blocks panic. Planning a batch or a preview, and gathering an export's prefixes, aren't proved free of panics, but they happen before anything is written.
 - **No copies.** `put`, `remove`, listing, `Heap.open` and `into_image` never allocate memory, so they make no copy of a block elsewhere. Nor does the step of an export that fills the new image. That the rest of an export or a batch makes no copy is only tested. No request changes the image's size.
 
 The claims are in pastless.stet, and those that compare two heaps are in proved.stet. definition.stet says what they mean by an image, its blocks, a batch and a private name, verify.stet what they mean by each fault, and proofs/ has the lemmas. `stet prove` checks them all.
 
-The proofs stop at the image. Secrets can still be left in freed memory, since nothing wipes a dropped heap, an image that `Heap.open` refuses, or a copy such as the one that `Heap.open(settings.image())` makes. The proofs also say nothing of what's left in registers or on the stack, or of how long a request takes. They rely on the claims of Stet's own libraries, including its XXH64.
+The proofs stop at the image. Secrets can still be left in freed memory, since nothing wipes a dropped heap, or a copy such as the one that `Heap.open(settings.image())` makes. The proofs also say nothing of what's left in registers or on the stack, or of how long a request takes. They rely on the claims of Stet's own libraries, including its XXH64.
 
 ## What's only tested
 - That little moves on average at moderate fullness, with blocks of up to 2 KB. Beside a very large block that isn't so, as the second table shows.
@@ -174,6 +174,7 @@ The proofs stop at the image. Secrets can still be left in freed memory, since n
 - That removing by prefixes is quick, including in full heaps, beside very large blocks, and with long names and prefixes of many sizes.
 - That batches of 100,000 changes are quick at moderate fullness, including those with as many prefixes.
 - That a batch or a preview leaves no copy of a name or contents in freed memory. The tests check that it allocates exactly as much, however long those are, however large the heap is, and however many blocks it removes or moves. They don't search the freed memory itself.
+- That no name or contents of a refused image is left in a built program's memory, whatever its fault. This test does search the memory.
 - That a batch of one change gives the same numbers as the single request.
 - That a block keeps its offset in an export if there's no private block among those that lie end to end with it.
 - That an export of a full heap is quick, and that it doesn't copy its prefixes, which may be whole names. Apart from its image, it allocates exactly as much, however long those are.

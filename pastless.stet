@@ -63,7 +63,7 @@ pub fn Heap.new(size: ImageSize) -> Heap {
 
 // Takes over an image that was saved or exported. It has to be exactly what a heap with those
 // blocks would be, or it could carry hidden data. There's no checksum, so changed contents aren't
-// noticed.
+// noticed. An image that's refused is wiped before it's freed.
 pub fn Heap.open(take image: List<u8>) -> Heap fails BadImage {
   claim never allocates
   claim never panics
@@ -71,9 +71,14 @@ pub fn Heap.open(take image: List<u8>) -> Heap fails BadImage {
   claim succeeds == is_canonical(image)
   claim if succeeds { result.image() == old image }
   claim if fails fault { fault.is_true_of(old image) }
+  claim if fails { format.discard(bytes: old image) called }
 
   memory = Image.unverified(image) else fail :bad_header
-  verify.check(memory)
+  verify.check(memory) catch fault {
+    format.discard(memory.into_bytes())
+    fail fault
+  }
+
   Heap { memory }
 }
 
