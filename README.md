@@ -4,6 +4,8 @@ A heap of named blocks whose bytes depend only on what it holds now. Two heaps o
 Add it to a program with `stet add PATH/TO/pastless local/pastless`, and then:
 
 ```stet
+must wipe memory  // Otherwise a heap that's dropped stays in freed memory.
+
 import local/pastless { Heap }
 
 fn main() {
@@ -16,7 +18,7 @@ fn main() {
   _ = other.put("wifi", "Corner Cafe")
   Console.print("identical: {settings.image() == other.image()}")
 
-  restored = Heap.open(settings.image())
+  restored = Heap.open(settings.into_image())
   if restored.get("wifi") is some(value) { Console.print(value.utf8_lossy()) }
 }
 ```
@@ -40,7 +42,16 @@ demo/main.stet is a longer example, which shows the bytes as they change. Build 
 
 Names and contents are any bytes, and may be empty. A set of blocks fits exactly when its footprints add up to no more than the capacity. "Bytes moved" is the total footprint of the *other* blocks that changed place.
 
-The promise is about the image. There's no checksum or encryption, and old copies that you or your storage keep, such as stale flash pages, still show the past. Stet makes such a copy for you, silently, if you use a list after giving it to `Heap.open`, or a heap after `into_image`. `stet check FILE NAME --copies` shows where. An image that `Heap.open` refuses is wiped before it's freed, but a heap that's dropped isn't.
+The promise is about the image. There's no checksum or encryption, and old copies that you or your storage keep, such as stale flash pages, still show the past.
+
+## Secrets in freed memory
+An image that `Heap.open` refuses is wiped before it's freed, but a heap that's dropped isn't, and nor are your own names, contents and copies of images.
+
+**To have all of a program's freed memory wiped, put `must wipe memory` at the top of the file that has its `main`,** as the example above does. A package can't ask for that on your behalf. Stet tests that wiping, but doesn't prove it, and don't count on it in a JavaScript build (`stet doc NEEDS.must`).
+
+Without that line, watch for these:
+- Stet silently copies an image if you use a list after giving it to `Heap.open`, or a heap after `into_image`, or if you write `Heap.open(heap.image())`. Only the copy is then wiped by a refusal. `stet check FILE --copies` shows where.
+- Bytes that you cut off a list before you hand it over, or that it left behind as it grew, aren't part of the image, and aren't wiped.
 
 ## Batches
 Settings that belong together can be changed as one. This replaces a whole VPN profile, so a new certificate never ends up beside the old key:
@@ -165,7 +176,7 @@ These hold for every size of heap, every name and contents, and every history.
 
 The claims are in pastless.stet, and those that compare two heaps are in proved.stet. definition.stet says what they mean by an image, its blocks, a batch and a private name, verify.stet what they mean by each fault, and proofs/ has the lemmas. `stet prove` checks them all.
 
-The proofs stop at the image. Secrets can still be left in freed memory, since nothing wipes a dropped heap, or a copy such as the one that `Heap.open(settings.image())` makes. The proofs also say nothing of what's left in registers or on the stack, or of how long a request takes. They rely on the claims of Stet's own libraries, including its XXH64.
+The proofs stop at the image. Secrets can still be left in freed memory, since nothing wipes a dropped heap, or a copy of an image, unless your program says `must wipe memory`. The proofs also say nothing of what's left in registers or on the stack, or of how long a request takes. They rely on the claims of Stet's own libraries, including its XXH64.
 
 ## What's only tested
 - That little moves on average at moderate fullness, with blocks of up to 2 KB. Beside a very large block that isn't so, as the second table shows.
@@ -174,7 +185,8 @@ The proofs stop at the image. Secrets can still be left in freed memory, since n
 - That removing by prefixes is quick, including in full heaps, beside very large blocks, and with long names and prefixes of many sizes.
 - That batches of 100,000 changes are quick at moderate fullness, including those with as many prefixes.
 - That a batch or a preview leaves no copy of a name or contents in freed memory. The tests check that it allocates exactly as much, however long those are, however large the heap is, and however many blocks it removes or moves. They don't search the freed memory itself.
-- That no name or contents of a refused image is left in a built program's memory, whatever its fault. This test does search the memory.
+- That no name or contents of a refused image is left in a built program's memory, whatever its fault, and that `must wipe memory` does the same for a dropped heap. These tests do search the memory.
+- That this page's examples make no silent copy.
 - That a batch of one change gives the same numbers as the single request.
 - That a block keeps its offset in an export if there's no private block among those that lie end to end with it.
 - That an export of a full heap is quick, and that it doesn't copy its prefixes, which may be whole names. Apart from its image, it allocates exactly as much, however long those are.

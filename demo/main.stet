@@ -51,7 +51,7 @@ fn main() {
   dump(fresh.image())
 
   Console.print("Identical: {used.image() == fresh.image()}. The export holds:")
-  exported = Heap.open(used.image())
+  exported = Heap.open(used.into_image())
   for block in exported.blocks() {
     Console.print("  {block.name.utf8_lossy()} = {block.contents.utf8_lossy()}")
   }

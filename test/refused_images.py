@@ -14,7 +14,10 @@ if not os.path.exists("/proc/self/mem"):
 
 folder = tempfile.TemporaryDirectory()
 program, path = folder.name + "/open_image", folder.name + "/image"
-subprocess.run(["stet", "build", "test/programs/open_image.stet", "-o", program], check=True)
+
+
+def build(name):
+    subprocess.run(["stet", "build", f"test/programs/{name}.stet", "-o", program], check=True)
 
 
 def image_of(size, name, contents):
@@ -35,8 +38,8 @@ def found_in(child, secrets):
     return found
 
 
-# Returns the fault that was reported.
-def refuse(image, secrets):
+# Returns the fault that was reported, or "loaded" if the heap was opened and dropped.
+def hand_over(image, secrets):
     with open(path, "wb") as file:
         file.write(bytes(byte ^ 0xFF for byte in image))
     pipes = {"stdin": subprocess.PIPE, "stdout": subprocess.PIPE}
@@ -46,7 +49,7 @@ def refuse(image, secrets):
         print(file=child.stdin, flush=True)
         fault = child.stdout.readline().strip()
         left = found_in(child, secrets)
-        assert not left, f"refused because {fault}, but {left} is still in memory"
+        assert not left, f"{left} is still in memory after: {fault}"
         return fault
 
 
@@ -54,12 +57,13 @@ def flipped(image, at):
     return image[:at] + bytes([image[at] ^ 1]) + image[at + 1 :]
 
 
+build("open_image")
 bad_header = "the header doesn't match the image"
 password = "correct horse battery staple"
 image = image_of(4096, "wifi/pass", password)
-assert refuse(flipped(image, 4095), [password]) == "byte 4095 is in no block, but isn't zero"
-assert refuse(flipped(image, 0), [password]) == bad_header
-assert refuse(image[:-1], [password]) == bad_header
+assert hand_over(flipped(image, 4095), [password]) == "byte 4095 is in no block, but isn't zero"
+assert hand_over(flipped(image, 0), [password]) == bad_header
+assert hand_over(image[:-1], [password]) == bad_header
 
 # Whatever the fault and the size, no part of a name or contents is left. Both repeat a short word,
 # so a wipe that misses some of the block shows too.
@@ -81,8 +85,12 @@ for case in range(150):
         image + bytes(draw.randint(1, 200)),
         "".join(secrets).encode(),  # This is too short to have a header and a directory.
     ])
-    fault = refuse(damaged, secrets)
+    fault = hand_over(damaged, secrets)
     assert fault != "loaded"
     faults.add("".join(letter for letter in fault if not letter.isdigit()))
 
 assert len(faults) == 4, f"only these kinds of fault were tried: {faults}"
+
+# A heap that's dropped is only wiped if the program asks for that.
+build("open_image_wiping")
+assert hand_over(image_of(4096, "wifi/pass", password), [password]) == "loaded"

@@ -27,7 +27,7 @@ fn make(path: Path, size: Int, name: Str, contents: Str) {
   io.save(path, heap.image(), durable: false)
 }
 
-fn main() {
+pub fn run() {
   match Env.args() {
     [path] => open("{path}")
     [path, size, name, contents] =>
@@ -35,3 +35,5 @@ fn main() {
     else => panic("it takes a path, and to make an image, a size, a name and contents")
   }
 }
+
+fn main() { run() }
