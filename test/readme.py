@@ -38,3 +38,53 @@ for example in examples:
     expect_no_copy("src/main.stet")
 
 expect_no_copy("demo/main.stet", cwd=package)
+
+# This takes the place of the main in the example that saves and loads.
+damaged_saves = """
+fn loads(expected: [u8]) -> Bool {
+  loaded = load("saved") catch _ { return false }
+  if loaded.image() != expected { panic("a damaged save was loaded") }
+  true
+}
+
+// Whichever of the two the checksum was saved for, only that image may load.
+fn check(before: Heap, after: Heap, damaged: [u8]) {
+  for heap in [before, after] {
+    save(heap, "saved")
+    if not loads(heap.image()) { panic("a whole save was turned away") }
+    io.save("saved", damaged, durable: false)
+    if loads(heap.image()) != (damaged == heap.image()) { panic("the image isn't where it was put") }
+  }
+}
+
+fn check_torn(before: Heap, changes: [pastless.Change], written: Int) {
+  var after = copy before
+  _ = after.apply(changes)
+  check(before, after, concat([after.image()[..written], before.image()[written..]]))
+}
+
+fn check_flipped(heap: Heap, at: Int, bit: Int) {
+  var image = copy heap.image()
+  image[at] ^= u8(1) << bit
+  check(heap, heap, image)
+}
+
+fn main() {
+  var vpn = Heap.new(4096), wifi = Heap.new(4096), small = Heap.new(124)
+  _ = vpn.apply([:store("vpn/cert", "old cert"), :store("vpn/key", "old key")])
+  profile: List<pastless.Change> = [:store("vpn/cert", "new cert"), :store("vpn/key", "new key")]
+  check_torn(vpn, profile, 1536)
+
+  _ = wifi.put("wifi/pass", "SECRET")
+  banner = List.filled(1500, u8('#'))
+  check_torn(wifi, [:store("banner", banner)], 3072)
+
+  _ = small.apply([:store("host", "gw1"), :store("tz", "UTC"), :store("vpn", "on")])
+  _ = small.apply([:store("vpn/key", "SECRET"), :store("wifi/pass", "hunter2")])
+  check_flipped(small, (small.image().find_bytes("vpn/key") else panic("no key")) + 3, 0)
+}
+"""
+
+saving = [example for example in examples if "fn load(" in example]
+assert len(saving) == 1, "the README should have one way to save and load"
+build_and_run(saving[0].split("fn main(")[0] + damaged_saves)
