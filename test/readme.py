@@ -82,6 +82,15 @@ fn main() {
   _ = small.apply([:store("host", "gw1"), :store("tz", "UTC"), :store("vpn", "on")])
   _ = small.apply([:store("vpn/key", "SECRET"), :store("wifi/pass", "hunter2")])
   check_flipped(small, (small.image().find_bytes("vpn/key") else panic("no key")) + 3, 0)
+
+  // Nor may a save that's cut short at any page, or damage to any byte.
+  for written in 0..=4096 by 256 {
+    check_torn(vpn, profile, written)
+    check_torn(wifi, [:store("banner", banner)], written)
+    check(vpn, wifi, vpn.image()[..written])
+  }
+
+  for at in 0..124 { check_flipped(small, at, at % 8) }
 }
 """
 
