@@ -28,7 +28,7 @@
 - A request displaces only blocks of lower priority, unless that would push one off the region's end. Then the blocks at the end back up, whatever their priority, since a set has to fit whenever its bytes do. They go forward again when the room is freed.
 - A block may be of any size that fits, so much may move beside a very large one. A request may also rewrite the directory's entry for each home that the large block covers.
 - Names are trusted, and the hash has no key.
-- The promise is about the image, so there's no checksum, and a dropped heap isn't wiped.
+- The promise is about the image, so there's no checksum, and a dropped heap isn't wiped. A torn or damaged save loads if it's some heap's true image.
 - The heap's size is part of its image and decides each block's home, so heaps of different sizes lay out and list the same blocks differently.
 - Replacing a block with one of the same size moves nothing.
 - The bytes moved don't include updates to the header and the directory, or the wiping.

@@ -89,7 +89,53 @@ A batch leaves the blocks that its changes would leave, made in order with unlim
 - **The answer** compares before with after. `added` counts the names that are held only afterward, `changed` those with different contents, and `removed` those that were held only beforehand. If all three are zero, the image is as it was, and needn't be saved. `moved` is the total footprint of the untouched blocks that now start somewhere else.
 - **Memory.** A change only borrows its bytes, and can't borrow them from the heap that it's applied to. Working memory grows with the number of changes, and never holds a name or contents.
 
-**All or nothing is about refusals, not power cuts.** A batch edits the image in place, so if the power fails partway, or while you save the image, you can be left with part of it. Saving safely is up to you.
+**All or nothing is about refusals, not power cuts.** A batch edits the image in place, so if the power fails partway, or while you save the image, you can be left with part of it. The next section says how to notice that.
+
+## Saving and loading
+**`Heap.open` can accept a save that was cut short or damaged.** The image has no checksum, and a mix of old and new pages may be some heap's true image. Then:
+- Settings that one batch changed can be mixed, such as a new key beside the old certificate.
+- An old password can lie inside a public block's contents, and go into an export with no warning.
+- One flipped bit can turn "vpn/key" into "vpn.key", which an export without "vpn/" includes.
+
+So keep a checksum beside the saved image, and check it before you load:
+
+```stet
+must wipe memory  // This also wipes an image that the checksum turns away.
+
+import io
+import local/pastless { Heap }
+import xxh
+
+type DamagedSave {}
+
+fn checksum(image: [u8]) -> [u8; 8] { xxh.xxh64(image).le_bytes() }
+
+fn save(settings: Heap, folder: Path) {
+  io.make_private_folders(folder)
+  io.save_private("{folder}/image", settings.image())
+  io.save_private("{folder}/checksum", checksum(settings.image()))
+}
+
+fn load(folder: Path) -> Heap {
+  image = io.read("{folder}/image")
+  if io.read("{folder}/checksum") != checksum(image) { fail DamagedSave {} }
+  Heap.open(image)
+}
+
+fn main() {
+  var settings = Heap.new(4096)
+  _ = settings.put("vpn/key", "SECRET")
+
+  // If the power fails while one copy is being saved, the other is still whole.
+  save(settings, "settings")
+  save(settings, "spare")
+
+  loaded = load("settings") catch _ { load("spare") }
+  Console.print("has the key: {loaded.has("vpn/key")}")
+}
+```
+
+If your package.stet has limits, `stet needs --fix` adds those two folders. A checksum finds damage, but can't mend it, and it also turns away a save that stopped between its two files. That's what the spare is for, so if you find either copy damaged, save that one first. It doesn't stop someone who can rewrite both files. Never send it out with an export, since it would let someone test guesses at the private blocks.
 
 ## Exports for support
 An export is a new image of the heap's size, without the blocks that hold passwords and keys:
@@ -170,7 +216,7 @@ These hold for every size of heap, every name and contents, and every history.
 - **Exports.** `Heap.open` accepts every export. An export has each block that isn't private, with its contents, and no other, and `left_out` is the number of private ones. It's identical to any heap of its size with just those blocks, so its bytes show nothing of a private block. A block may have a different offset than on the device, as described above. If `left_out` is 0, it's the heap's image. Exporting only reads the heap.
 - **The totals.** `blocks()` lists each block that `get` finds, once, and no other. `count()` is their number, and `room()` is the capacity less their footprints.
 - **The bytes moved.** `put` and `remove` return exactly the total footprint of the other blocks that now start somewhere else. That doesn't make it small.
-- **What opens.** `Heap.open` accepts every heap's image, and gives back the same bytes and blocks. An image that it accepts is identical to that of any heap of its size with the same blocks, so nothing can hide outside its blocks. A damaged name or contents may still be accepted. An image that it refuses really has the fault that's reported, at the byte that's named, and is handed to the function that wipes it. That the built code then does wipe it is only tested.
+- **What opens.** `Heap.open` accepts every heap's image, and gives back the same bytes and blocks. An image that it accepts is identical to that of any heap of its size with the same blocks, so nothing can hide outside its blocks. A damaged name or contents, or a save that was cut short, may still be accepted. An image that it refuses really has the fault that's reported, at the byte that's named, and is handed to the function that wipes it. That the built code then does wipe it is only tested.
 - **No panics.** No bytes can make `Heap.open` panic or loop forever, and no name or contents can make `put` or `remove` do so. Nor can looking up, counting or listing blocks panic. Planning a batch or a preview, and gathering an export's prefixes, aren't proved free of panics, but they happen before anything is written.
 - **No copies.** `put`, `remove`, listing, `Heap.open` and `into_image` never allocate memory, so they make no copy of a block elsewhere. Nor does the step of an export that fills the new image. That the rest of an export or a batch makes no copy is only tested. No request changes the image's size.
 
@@ -186,7 +232,7 @@ The proofs stop at the image. Secrets can still be left in freed memory, since n
 - That batches of 100,000 changes are quick at moderate fullness, including those with as many prefixes.
 - That a batch or a preview leaves no copy of a name or contents in freed memory. The tests check that it allocates exactly as much, however long those are, however large the heap is, and however many blocks it removes or moves. They don't search the freed memory itself.
 - That no name or contents of a refused image is left in a built program's memory, whatever its fault, and that `must wipe memory` does the same for a dropped heap. These tests do search the memory.
-- That this page's examples make no silent copy.
+- That this page's examples run and make no silent copy, and that its way of saving and loading turns away torn and damaged images.
 - That a batch of one change gives the same numbers as the single request.
 - That a block keeps its offset in an export if there's no private block among those that lie end to end with it.
 - That an export of a full heap is quick, and that it doesn't copy its prefixes, which may be whole names. Apart from its image, it allocates exactly as much, however long those are.

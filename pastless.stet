@@ -62,8 +62,8 @@ pub fn Heap.new(size: ImageSize) -> Heap {
 }
 
 // Takes over an image that was saved or exported. It has to be exactly what a heap with those
-// blocks would be, or it could carry hidden data. There's no checksum, so changed contents aren't
-// noticed. An image that's refused is wiped before it's freed.
+// blocks would be, or it could carry hidden data. There's no checksum, so a damaged or torn save
+// may load: README.md shows how to keep one. An image that's refused is wiped before it's freed.
 pub fn Heap.open(take image: List<u8>) -> Heap fails BadImage {
   claim never allocates
   claim never panics

@@ -23,6 +23,7 @@ def expect_no_copy(file, cwd=folder.name):
 def build_and_run(source):
     with open(folder.name + "/src/main.stet", "w") as file:
         file.write(source)
+    run("stet", "needs", "--fix")
     run("stet", "build", "src/main.stet", "--dev", "-o", "example")
     run("./example")
 
@@ -52,7 +53,7 @@ fn check(before: Heap, after: Heap, damaged: [u8]) {
   for heap in [before, after] {
     save(heap, "saved")
     if not loads(heap.image()) { panic("a whole save was turned away") }
-    io.save("saved", damaged, durable: false)
+    io.save("saved/image", damaged, durable: false)
     if loads(heap.image()) != (damaged == heap.image()) { panic("the image isn't where it was put") }
   }
 }
