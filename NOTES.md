@@ -1,7 +1,7 @@
 # Notes
 
 ## Open questions
-- **May a block have another offset in an export, if a private block had displaced it?** The ticket asks for the device's offsets, and for an export that loads like any saved image. Both can't hold there: with "host" private in the ticket's 124-byte heap, "tz" would stay at byte 39 behind a hole, and rule 7 refuses that image. The hole would also show the private block's size. This assumes that rules 1 and 7 win, so "tz" is at byte 24, and a crash log's offset can point at the wrong setting in such an export. The other choices are to log names in place of offsets, or to give support a second format that keeps the holes, and that `open` doesn't load.
+None.
 
 ## Rules that must always hold
 1. Two heaps of one size that hold the same names and contents are identical byte for byte, however they got there, by single requests, by batches or by loading an export.
@@ -27,6 +27,7 @@
 ## Other rules
 - A request displaces only blocks of lower priority, unless that would push one off the region's end. Then the blocks at the end back up, whatever their priority, since a set has to fit whenever its bytes do. They go forward again when the room is freed.
 - A block may be of any size that fits, so much may move beside a very large one. A request may also rewrite the directory's entry for each home that the large block covers.
+- There's no second format that keeps the device's offsets in an export. A crash log should name its settings.
 - Names are trusted, and the hash has no key.
 - The promise is about the image, so there's no checksum, and a dropped heap isn't wiped. A torn or damaged save loads if it's some heap's true image.
 - The heap's size is part of its image and decides each block's home, so heaps of different sizes lay out and list the same blocks differently.

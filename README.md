@@ -160,7 +160,9 @@ fn main() {
 
 A block is *private* if its name begins with any of the prefixes, as in a batch. Their order and any repeats make no difference. The export is the image that the heap would have if the private blocks had never been stored, so it shows nothing of their names, contents or sizes. If there are none, it's the heap's image as it stands. It's never refused, but it needs memory for a second image.
 
-**An offset in a crash log may point at another setting in the export.** A block keeps the device's offset unless a private block had displaced it, directly or by way of other blocks. If one had, it goes back toward its home, since an image with a hole wouldn't load, and would show the private block's size. That's common: in 4 KiB heaps with blocks of about 45 bytes, a tenth of them private, 8% of the others moved at 25% full, 20% at half full, and 65% at 90% full. So log names if you can.
+**An offset in a crash log may point at another setting in the export.** A block keeps the device's offset unless a private block had displaced it, directly or by way of other blocks. If one had, it goes back toward its home, since an image with a hole wouldn't load, and would show the private block's size. That's common: in 4 KiB heaps with blocks of about 45 bytes, a tenth of them private, 8% of the others moved at 25% full, 20% at half full, and 65% at 90% full. So a crash log should name its settings.
+
+**A log's offsets, beside an export, can show a private block's size.** If the log has "wifi/pass" at byte 86 and the export has it at 65, then 21 bytes of private blocks lay before it.
 
 ## How it works
 The hash of a name picks one of the homes that lie every 128 bytes through the region. Blocks are ranked by home and then by name. Each lies at its home, or straight after the block before it if that's further on, and those at the end back up, whatever their priority, if they'd fall off. A small directory says where each home's blocks start, so a lookup reads only those. format.stet describes the bytes, and layout.stet the moves.
