@@ -471,15 +471,9 @@ pub fn settle(edit image: Image) {
   claim is_rearranged(old image.bytes, image.bytes) and image.directory().follows_rule()
 
   var first = 0
-  while first < image.buckets and image.start(first) >= image.home(first) {
-    invariant 0 <= first <= image.buckets
-    invariant every k in 0..first { image.directory().start(k) >= image.directory().home(k) }
-
-    first += 1
-  }
+  while first < image.buckets and image.start(first) >= image.home(first) { first += 1 }
 
   for bucket in reverse first..image.buckets {
-    invariant is_rearranged(old image.bytes, image.bytes)
     invariant every k in 0..first { image.directory().start(k) >= image.directory().home(k) }
     invariant every k in bucket..image.buckets { spare(image.directory(), k) == 0 }
 

@@ -86,12 +86,7 @@ fn add_in_order(edit others: SortedMap<[u8], ()>, prefix: [u8]) {
     _ = others.remove(next)
   }
 
-  prove every entry in others.entries() { not prefix.is_prefix_of(entry.key) } by {
-    beginnings.comes_first(prefix, entry.key)
-    if others.iter().at_least(prefix).first() is some(next) {
-      beginnings.lies_between(prefix, next.key, entry.key)
-    }
-  }
+  prove every entry in others.entries() { not prefix.is_prefix_of(entry.key) }
 
   _ = others.put(prefix, ())
 }
@@ -102,10 +97,9 @@ fn matches_in_order(others: SortedMap<[u8], ()>, name: [u8]) -> Bool {
   claim never panics
   claim terminates
 
-  proof beginnings.all_come_first(others, name)
   nearest = others.iter().at_most(name).descending().first() else return false
-  prove sorted.has_entry(others.entries(), nearest) and not name.less(nearest.key)
-  prove every entry in others.entries() { name.less(entry.key) or not nearest.key.less(entry.key) }
+
+  // A key that the name began with would be the beginning of the nearest one too.
   prove every entry in others.entries() {
     if entry.key.is_prefix_of(name) { entry.key.is_prefix_of(nearest.key) }
   } by {

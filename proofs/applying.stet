@@ -24,7 +24,6 @@ pub proof fn by_name(before: [u8], after: [u8], batch: Batch) {
     lookup(after, name) == if batch.is_swept(name) { none } else { lookup(before, name) }
   } by {
     totals.listed_once(before, name)
-    totals.listed_once(after, name)
     change_lemmas.kept_by_name(blocks_of(before), other => not batch.is_swept(other), name)
   }
 }

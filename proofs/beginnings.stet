@@ -12,20 +12,6 @@ pub spec fn is_prefix_free(keys: SortedMap<[u8], ()>) -> Bool {
   }
 }
 
-pub proof fn comes_first(prefix: [u8], name: [u8]) {
-  claim if prefix.is_prefix_of(name) { not name.less(prefix) }
-
-  if prefix.is_prefix_of(name) { less_past(name, prefix, prefix.size) }
-}
-
-pub proof fn all_come_first(keys: SortedMap<[u8], ()>, name: [u8]) {
-  claim every entry in keys.entries() {
-    if entry.key.is_prefix_of(name) { not name.less(entry.key) }
-  } by {
-    comes_first(entry.key, name)
-  }
-}
-
 // Whatever lies between a prefix and a name that begins with it, begins with it too.
 pub proof fn lies_between(prefix: [u8], middle: [u8], name: [u8]) {
   decreases prefix.size
@@ -37,11 +23,6 @@ pub proof fn lies_between(prefix: [u8], middle: [u8], name: [u8]) {
       and prefix.is_prefix_of(name)
       and not middle.less(prefix)
       and not name.less(middle) {
-    less_past(middle, prefix, 0)
-    less_past(name, middle, 0)
-    prove middle.size > 0 and middle[0] == prefix[0]
-    less_past(middle, prefix, 1)
-    less_past(name, middle, 1)
     lies_between(prefix[1..], middle[1..], name[1..])
   }
 }

@@ -88,7 +88,6 @@ proof fn once_from(image: [u8], order: Order, step: Int, name: [u8]) {
   if step < order.steps() {
     bucket = order.bucket_at(step)
     if bucket < directory(image).buckets() {
-      images.canonical_bucket(image, bucket)
       totals.once_in_bucket(blocks_at(image, bucket), bucket, directory(image).buckets(), name)
     }
 
@@ -117,7 +116,6 @@ pub proof fn lists_all(image: [u8], order: Order) {
   prove every name: List<u8> {
     with_name(listed_from(image, order, 0), name) == with_name(blocks_of(image), name)
   } by {
-    orders.comes_once(order, bucket_in(image, name))
     once_from(image, order, 0, name)
     totals.listed_once(image, name)
   }

@@ -9,12 +9,7 @@ proof fn odd_cancels(n: Int, odd: Int, bits: Int) {
   claim n == 0
 
   if bits > 0 {
-    half = 1 << (bits - 1)
-    times = (n * odd) / (1 << bits)
-    prove n * odd == 2 * (times * half)
-    prove n * odd == 2 * (n * (odd / 2)) + n
     prove n % 2 == 0
-    prove (n / 2) * odd == times * half
     odd_cancels(n / 2, odd, bits - 1)
   }
 }
@@ -32,11 +27,8 @@ proof fn steps_differ(order: Order, earlier: Int, later: Int) {
 
   if order.bucket_at(earlier) == order.bucket_at(later) {
     (a, b) = (u32(later) *% order.multiplier, u32(earlier) *% order.multiplier)
-    product = (later - earlier) * order.multiplier
     reversed_apart(a, b, order.bits)
     prove Int(a -% b) % (1 << order.bits) == 0
-    prove Int(a -% b) == product % (1 << 32)
-    prove product % (1 << order.bits) == 0 by { cases order.bits }
     odd_cancels(later - earlier, order.multiplier, order.bits)
   }
 }

@@ -145,6 +145,4 @@ pub proof fn settles(layout: Directory, bucket: Int) {
 pub proof fn all_are_settled(layout: Directory) {
   require is_ordered(layout), layout.buckets() > 0, is_settled_up_to(layout, layout.buckets())
   claim layout.follows_rule()
-
-  placement.spare_falls(layout, 0)
 }

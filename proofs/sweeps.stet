@@ -20,9 +20,6 @@ import ./words { same_outside }
 pub proof fn is_undisturbed(a: [u8], b: [u8], start: Int, at: Int) {
   require same_outside(a, b, start, at), 0 <= at, block_end(a, at) <= a.size
   claim block_end(b, at) == block_end(a, at) and block_at(b, at) == block_at(a, at)
-
-  words.same_word(a, at, b, at)
-  words.same_word(a, at + 4, b, at + 4)
 }
 
 pub proof fn one_is_wiped(
@@ -37,8 +34,6 @@ pub proof fn one_is_wiped(
   require holds(a, start, to, done), to <= at <= next <= a.size, is_zero(a, to, at)
   require same_outside(a, b, at, next), every i in at..next { b[i] == 0 }
   claim holds(b, start, to, done) and is_zero(b, to, next)
-
-  prove a[start..to] == b[start..to]
 }
 
 pub proof fn one_is_slid(a: [u8], b: [u8], start: Int, to: Int, at: Int, done: [Stored]) {
@@ -51,11 +46,6 @@ pub proof fn one_is_slid(a: [u8], b: [u8], start: Int, to: Int, at: Int, done: [
   claim holds(b, start, end, done + [block_at(a, at)]) and is_zero(b, end, next)
   claim same_outside(a, b, to, next)
 
-  prove a[start..to] == b[start..to]
-  prove holds(b, start, to, done)
-  prove b[to..end] == a[at..next]
-  runs.first_of_part(a, at, next)
-  prove spells(b[to..end], block_at(a, at).name, block_at(a, at).contents)
   exports.one_is_copied(b, b, start, to, done, block_at(a, at))
 }
 
@@ -88,9 +78,7 @@ pub proof fn size_is_written(a: [u8], batch: Batch, b: [u8], c: [u8], bucket: In
   claim is_sifted(a, batch, c, bucket)
 
   moves.window(a, layout, runs_of(a), bucket)
-  prove is_zero(b, layout.end(bucket - 1), start) and is_zero(b, to, layout.start(bucket + 1))
   moves.bucket_is_rewritten(a, b, layout, runs_of(a), bucket, start, to)
-  prove with_range(layout, bucket, start, to) == directory(c)
   moves.region_is_kept(b, c, directory(c), runs_of(a).with_item_at(bucket, b[start..to]))
 }
 
@@ -123,7 +111,6 @@ pub proof fn next_bucket(image: [u8], batch: Batch, out: [u8], bucket: Int) {
 
   images.canonical_bucket(image, bucket)
   moves.window(out, directory(out), runs_of(out), bucket)
-  prove runs_of(out)[bucket] == runs_of(image)[bucket]
 }
 
 pub proof fn one_is_sifted(image: [u8], batch: Batch, a: [u8], b: [u8], bucket: Int) {
@@ -134,7 +121,6 @@ pub proof fn one_is_sifted(image: [u8], batch: Batch, a: [u8], b: [u8], bucket: 
   claim total_from(directory(b).sizes, 0)
     == total_from(directory(a).sizes, 0) + directory(b).size(bucket) - directory(a).size(bucket)
 
-  next_bucket(image, batch, a, bucket)
   placement.total_is_resized(directory(a).sizes, bucket, directory(b).size(bucket), 0)
 }
 
@@ -158,10 +144,7 @@ pub proof fn all_are_settled(image: [u8], batch: Batch, a: [u8], b: [u8], c: [u8
   claim is_canonical(c) and blocks_of(c) == public(blocks_of(image), batch)
 
   totals_are_written(image, batch, a, b)
-  prove same_header(image, a)
   words.same_word(image, 4, c, 4)
-  words.same_word(b, 8, c, 8)
-  words.same_word(b, 12, c, 12)
   prove c[..4] == image[..4]
   prove every k in 0..buckets {
     directory(c).size(k) == total_footprint(public_in(image, batch, k))
@@ -170,6 +153,5 @@ pub proof fn all_are_settled(image: [u8], batch: Batch, a: [u8], b: [u8], c: [u8
     totals.run_adds_up(runs_of(c)[k])
   }
 
-  prove is_filled(image, batch, c, buckets)
   exports.all_are_filled(image, batch, c)
 }
