@@ -17,7 +17,7 @@ program, path = folder.name + "/open_image", folder.name + "/image"
 
 
 def build(name):
-    subprocess.run(["stet", "build", f"test/programs/{name}.stet", "-o", program], check=True)
+    subprocess.run(["stet", "build", f"tests/programs/{name}.stet", "-o", program], check=True)
 
 
 def image_of(size, name, contents):

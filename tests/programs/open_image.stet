@@ -1,4 +1,4 @@
-// Makes or opens an image for refused_images.py, which searches this program's memory.
+// Makes or opens an image for test/refused_images.py, which searches this program's memory.
 import io
 import pastless { Heap }
 
