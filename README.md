@@ -38,7 +38,7 @@ demo/main.stet is a longer example, which shows the bytes as they change. Build 
 | `footprint(name, contents)` | What a block takes up: its name, its contents and 8 bytes. |
 | `image()`, `into_image()` | Borrow the heap's whole state as bytes, or take it. |
 | `export_without(prefixes)` | Returns a new `image` without the private blocks, and the number `left_out`. It only reads the heap. |
-| `Heap.open(image)` | Loads an image. It fails with `BadImage` unless that's the one image that its blocks allow, and then wipes it. |
+| `Heap.open(image)` | Loads an image. Unless that's the one image that its blocks allow, it wipes it and fails with `BadImage`. |
 
 Names and contents are any bytes, and may be empty. A set of blocks fits exactly when its footprints add up to no more than the capacity. "Bytes moved" is the total footprint of the *other* blocks that changed place.
 

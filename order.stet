@@ -14,10 +14,11 @@ pub type Order { pub readonly bits: Int, pub readonly multiplier: u32 }
   claim 0 <= @bits <= 32 and @multiplier % 2 == 1
 
 pub fn Order.of(buckets: u32) -> Order {
+  require buckets > 0
   claim result.steps() >= buckets
 
   Order {
-    bits: Int((max(buckets, 1) - 1).bit_width()),
+    bits: Int((buckets - 1).bit_width()),
     multiplier: u32.wrap(xxh.xxh64(buckets.le_bytes())) | 1,
   }
 }
