@@ -71,7 +71,7 @@ fn check_flipped(heap: Heap, at: Int, bit: Int) {
 }
 
 fn main() {
-  var vpn = Heap.new(4096), wifi = Heap.new(4096), small = Heap.new(124)
+  var vpn = Heap.new(4096), wifi = Heap.new(4096)
   _ = vpn.apply([:store("vpn/cert", "old cert"), :store("vpn/key", "old key")])
   profile: List<pastless.Change> = [:store("vpn/cert", "new cert"), :store("vpn/key", "new key")]
   check_torn(vpn, profile, 1536)
@@ -80,8 +80,7 @@ fn main() {
   banner = List.filled(1500, u8('#'))
   check_torn(wifi, [:store("banner", banner)], 3072)
 
-  _ = small.apply([:store("host", "gw1"), :store("tz", "UTC"), :store("vpn", "on")])
-  _ = small.apply([:store("vpn/key", "SECRET"), :store("wifi/pass", "hunter2")])
+  small = device(124)
   check_flipped(small, (small.image().find_bytes("vpn/key") else panic("no key")) + 3, 0)
 
   // Nor may a save that's cut short at any page, or damage to any byte.
@@ -97,4 +96,7 @@ fn main() {
 
 saving = [example for example in examples if "fn load(" in example]
 assert len(saving) == 1, "the README should have one way to save and load"
-build_and_run(saving[0].split("fn main(")[0] + damaged_saves)
+with open("tests/device.stet") as source, open(folder.name + "/src/device.stet", "w") as file:
+    file.write(source.read().replace("import pastless", "import local/pastless"))
+saving_code = saving[0].split("fn main(")[0]
+build_and_run(saving_code.replace("import xxh", "import xxh\nimport ./device { device }") + damaged_saves)

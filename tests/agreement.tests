@@ -23,7 +23,7 @@ fn Pair.put(edit self, name: [u8], contents: [u8]) {
     needed = 8 + name.size + contents.size
     expect @heap.put(name, contents) fails NoRoom { needed, available: needed - excess }
   } else {
-    expect @heap.put(name, contents) == model.moved(@size, @held, wanted, name)
+    expect @heap.put(name, contents) == model.moved_by(@size, @held, [:store(name, contents)])
     @held = wanted
   }
 
@@ -32,7 +32,7 @@ fn Pair.put(edit self, name: [u8], contents: [u8]) {
 
 fn Pair.remove(edit self, name: [u8]) {
   before = copy @held
-  moved = @held.swap_remove(name).map(_ => model.moved(@size, before, @held, name))
+  moved = @held.swap_remove(name).map(_ => model.moved_by(@size, before, [:remove(name)]))
   expect @heap.remove(name) == moved
   @check(name)
 }

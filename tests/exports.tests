@@ -1,15 +1,6 @@
 // Exports that were worked out by hand.
 import pastless { Heap }
-
-fn device(size: Int) -> Heap {
-  var heap = Heap.new(size)
-  _ = heap.put("host", "gw1")
-  _ = heap.put("tz", "UTC")
-  _ = heap.put("vpn", "on")
-  _ = heap.put("vpn/key", "SECRET")
-  _ = heap.put("wifi/pass", "hunter2")
-  heap
-}
+import ./device { device }
 
 // Makes an export, which has to leave the heap alone, and loads it.
 fn exported(heap: Heap, prefixes: [[u8]], left_out: Int) -> Heap {

@@ -82,14 +82,6 @@ pub fn image(size: Int, held: Held) -> List<u8> {
   out
 }
 
-// The total size of the blocks that are in a different place after a request for this name.
-pub fn moved(size: Int, before: Held, after: Held, name: [u8]) -> Int {
-  was_at = Map.of(place(size, before), block => (block.name, block.at))
-  place(size, after)
-    .filter(block => block.name != name and was_at.get(block.name) != block.at)
-    .sum(block => block.size())
-}
-
 // A change in a batch, with its own copy of the bytes.
 pub type Change = store(List<u8>, List<u8>) | remove(List<u8>) | remove_prefix(List<u8>)
 

@@ -1,5 +1,6 @@
 // Images that were damaged, or made to hide something.
 import pastless { Heap }
+import ./device { device }
 import ./model
 
 // It has gaps, buckets that were displaced, an empty one, and a last one that's backed up.
@@ -171,10 +172,7 @@ test "or with a password inside a public block" {
 }
 
 test "and one flipped bit can make a private name public" {
-  var heap = Heap.new(124)
-  _ = heap.apply([:store("host", "gw1"), :store("tz", "UTC"), :store("vpn", "on")])
-  _ = heap.apply([:store("vpn/key", "SECRET"), :store("wifi/pass", "hunter2")])
-  var image = heap.into_image()
+  var image = device(124).into_image()
   image[(try image.find_bytes("vpn/key")) + 3] ^= 1
   damaged = Heap.open(image)
   expect damaged.has("vpn.key") and damaged.export_without(["vpn/"]).left_out == 0
