@@ -1,14 +1,11 @@
 // Takes the largest image that the format allows through every request, up to its last byte. It
 // needs about 9 GB of memory, since an export is a second image.
 import pastless { Applied, Change, Heap }
+import ./helpers/checks { check }
 
 const size = 0xffff_ffff
 const large = 500_000_000
 const small_blocks = 100_000
-
-fn check(holds: Bool, what: Str) {
-  if not holds { panic("{what}") }
-}
 
 fn main() {
   var heap = Heap.new(size), contents = List.filled(large, u8(0))

@@ -1,12 +1,9 @@
 // Picks blocks in the order that a heap lists them, in the built code. That mustn't crowd a heap.
 import pastless { Change, Heap }
 import random
+import ./helpers/checks { check }
 
 const contents = "twenty-four bytes of it."
-
-fn check(holds: Bool, what: Str) {
-  if not holds { panic("{what}") }
-}
 
 fn listed_names(heap: Heap) -> List<List<u8>> { heap.blocks().map(block => copy block.name) }
 

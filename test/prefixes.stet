@@ -3,10 +3,7 @@
 import pastless { Applied, Change, Heap }
 import random
 import xxh
-
-fn check(holds: Bool, what: Str) {
-  if not holds { panic("{what}") }
-}
+import ./helpers/checks { check }
 
 // A block whose contents are `length` bytes that aren't zero.
 data Wanted { name: Text, length: Int }

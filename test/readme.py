@@ -49,7 +49,7 @@ fn loads(expected: [u8]) -> Bool {
 }
 
 // Whichever of the two the checksum was saved for, only that image may load.
-fn check(before: Heap, after: Heap, damaged: [u8]) {
+fn check_load(before: Heap, after: Heap, damaged: [u8]) {
   for heap in [before, after] {
     save(heap, "saved")
     if not loads(heap.image()) { panic("a whole save was turned away") }
@@ -61,13 +61,13 @@ fn check(before: Heap, after: Heap, damaged: [u8]) {
 fn check_torn(before: Heap, changes: [pastless.Change], written: Int) {
   var after = copy before
   _ = after.apply(changes)
-  check(before, after, concat([after.image()[..written], before.image()[written..]]))
+  check_load(before, after, concat([after.image()[..written], before.image()[written..]]))
 }
 
 fn check_flipped(heap: Heap, at: Int, bit: Int) {
   var image = copy heap.image()
   image[at] ^= u8(1) << bit
-  check(heap, heap, image)
+  check_load(heap, heap, image)
 }
 
 fn main() {
@@ -87,7 +87,7 @@ fn main() {
   for written in 0..=4096 by 256 {
     check_torn(vpn, profile, written)
     check_torn(wifi, [:store("banner", banner)], written)
-    check(vpn, wifi, vpn.image()[..written])
+    check_load(vpn, wifi, vpn.image()[..written])
   }
 
   for at in 0..124 { check_flipped(small, at, at % 8) }
