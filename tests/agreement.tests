@@ -97,7 +97,7 @@ test "any requests leave the model's image" (size: SmallSize, steps: List<Step>)
 }
 
 // Generated lists are too short to build long runs of displaced blocks.
-test "a long life agrees with the model" {
+test "a long life of single requests agrees with the model" {
   longest = each(10, 100, 900)
   var pair = Pair.new(each(700, 3000)), rng = random.new(1)
   for i in 0..400 {

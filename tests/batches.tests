@@ -77,7 +77,7 @@ test "a prefix removes what was stored before it, but not after it" {
   expect not heap.image().contains("hunter2")
 }
 
-test "a name begins with itself, and every name with the empty prefix" {
+test "a batch's prefix matches a whole name, and the empty prefix matches every name" {
   var heap = with_wifi()
   expect applied(edit heap, [:remove_prefix("wifi")]) == (0, 0, 3, 15)
 
@@ -94,7 +94,7 @@ test "the room that a prefix frees is available, though a refused batch removes 
   expect applied(edit heap, [:remove_prefix("")]) == (0, 0, 3, 0)
 }
 
-test "blocks that end where they began haven't moved" {
+test "a batch doesn't count blocks that end where they began as moved" {
   before = heap_of(124, [("a", "1"), ("m", "22"), ("z", "333")])
   var same_size = copy before, larger = copy before
   expect applied(edit same_size, [:remove("a"), :store("b", "1")]) == (1, 0, 1, 0)
@@ -106,7 +106,7 @@ fn starts(heap: Heap, names: [Str]) -> List<Int> {
   names.map(name => (heap.image().find_bytes("{name}#") else panic("a block was lost")) - 8)
 }
 
-test "blocks that back up twice count once" {
+test "a batch counts blocks that back up twice as moved once" {
   var heap = heap_of(288, [("a", bytes(11)), ("b", bytes(11)), ("c", bytes(11))])
   expect starts(heap, ["a", "b", "c"]) == [160, 32, 180]
   expect applied(edit heap, [:store("f", bytes(100)), :store("g", bytes(11))]) == (2, 0, 0, 40)

@@ -58,7 +58,7 @@ test "editing a block in place is the same as storing the new contents" {
   expect edited.image() == direct.image()
 }
 
-test "a refusal says how much room there is" {
+test "a block's refusal says how much room there is" {
   expect "{NoRoom { needed: 12, available: 5 }}"
     == "the block needs 12 bytes, and there's room for 5"
 }

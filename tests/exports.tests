@@ -20,7 +20,7 @@ fn is_zero(heap: Heap, first: Int, last: Int) -> Bool {
   heap.image()[first..last + 1].all(byte => byte == 0)
 }
 
-test "private blocks are blanked, and the totals count only the others" {
+test "an export has zeros for its private blocks, and its totals count only the others" {
   heap = device(124)
   expect offset(heap, "vpn/key", "SECRET") == 65 and offset(heap, "wifi/pass", "hunter2") == 86
   expect heap.room() == 14
@@ -32,7 +32,7 @@ test "private blocks are blanked, and the totals count only the others" {
   expect is_zero(loaded, 65, 123) and loaded.count() == 3 and loaded.room() == 59
 }
 
-test "a name begins with itself, and prefixes may repeat or overlap" {
+test "an export's prefixes may be whole names, and may repeat or overlap" {
   loaded = exported(device(124), ["vpn", "wifi/pass", "vpn/", "vpn"], 3)
   expect offset(loaded, "host", "gw1") == 24 and offset(loaded, "tz", "UTC") == 39
   expect loaded.room() == 72
@@ -44,12 +44,12 @@ test "if no block is private, the export is the heap's image" {
   expect exported(heap, ["zone", "wifi/passphrase"], 0).image() == heap.image()
 }
 
-test "the empty prefix leaves out every block" {
+test "the empty prefix leaves every block out of an export" {
   loaded = exported(device(124), [""], 5)
   expect loaded.count() == 0 and loaded.room() == 100
 }
 
-test "blocks at their homes keep their offsets" {
+test "blocks at their homes keep their offsets in an export" {
   heap = device(4096)
   loaded = exported(heap, ["wifi/", "vpn/"], 2)
   for either in [heap, loaded] {
@@ -81,7 +81,7 @@ test "an image with a hole where a private block was doesn't load" {
   expect Heap.open(blanked) fails :bad_entry(16)
 }
 
-test "blocks that a private one displaced go back, and those before it stay" {
+test "in an export, blocks that a private one displaced go back, and those before it stay" {
   loaded = exported(device(124), ["tz"], 1)
   expect offset(loaded, "host", "gw1") == 24
   expect offset(loaded, "vpn", "on") == 39
@@ -90,7 +90,7 @@ test "blocks that a private one displaced go back, and those before it stay" {
   expect is_zero(loaded, 97, 123)
 }
 
-test "a block that a private one backed up from the end goes forward" {
+test "in an export, a block that a private one backed up from the end goes forward" {
   var heap = Heap.new(4096)
   _ = heap.put("host", "gw1")
   _ = heap.put("wifi/pass", List.filled(3000, u8('#')))

@@ -42,7 +42,7 @@ test "a batch's memory doesn't depend on the length of its names and contents" {
   expect least.0 > 0 and allocated(1 << 20, 10, each(7, 20, 300, 10_000), does_fit) == least
 }
 
-test "nor on the size of the heap, or on how many blocks it removes or moves" {
+test "a batch's memory doesn't depend on the heap's size, or how many blocks it removes or moves" {
   does_fit = each(true, false)
   expect allocated(each(1 << 18, 1 << 22), each(10, 10_000), 5, does_fit)
     == allocated(300, 10, 5, does_fit)

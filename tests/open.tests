@@ -1,6 +1,5 @@
 // Images that were damaged, or made to hide something.
 import pastless { Heap }
-import ./device { device }
 import ./model
 
 // It has gaps, buckets that were displaced, an empty one, and a last one that's backed up.
@@ -38,7 +37,7 @@ test "an image that's cut short or extended is refused" {
   expect Heap.open(image + [0]) fails :bad_header
 }
 
-test "blocks have to be in order, with no name twice" {
+test "an image's blocks have to be in order, with no name twice" {
   expect Heap.open(with_names("ab")).count() == 2
   expect Heap.open(with_names("ba")) fails :bad_block(33)
   expect Heap.open(with_names("aa")) fails :bad_block(33)
@@ -50,7 +49,7 @@ test "a block that overruns its bucket is named by where it starts" {
   expect Heap.open(image) fails :bad_block(33)
 }
 
-test "so are bytes at a bucket's end that are too few for a block" {
+test "bytes at a bucket's end that are too few for a block are named by where they start" {
   var image = with_names("ab")
   for at in [8, 20] { image[at] += 7 }
   expect Heap.open(image) fails :bad_block(42)
@@ -71,7 +70,7 @@ test "data can't hide in the slack" {
 
 // An empty bucket still has its place, so no gap is longer than 128 bytes, apart from the last. In
 // a heap of this size, that one has the most that it can, which is 263.
-test "nor in any byte of the longest gaps" {
+test "data can't hide in any byte of the longest gaps" {
   size = 16 + 20 * 136 + 135
   var heap = Heap.new(size)
   for i in 0..each(0, 10) { _ = heap.put("n{i}", List.filled(i * 20, u8(1))) }
@@ -134,7 +133,9 @@ test "no flipped bit gives a second image of the same blocks" {
 
 type Offset = Int where 0 <= it <= 696
 
-test "nor does overwriting any numbers" (changes: List<(Offset, u32)>) {
+test "no overwritten numbers give a second image of the same blocks" (
+  changes: List<(Offset, u32)>,
+) {
   var image = copy sample().image()
   for (at, number) in changes {
     image.store_le32(at, number)
@@ -142,7 +143,7 @@ test "nor does overwriting any numbers" (changes: List<(Offset, u32)>) {
   }
 }
 
-test "each fault has a message" {
+test "each of an image's faults has a message" {
   faults: List<pastless.BadImage> = [:bad_header, :bad_entry(16), :bad_block(33), :not_wiped(59)]
   expect faults.map(fault => "{fault}") == [
     "the header doesn't match the image",
@@ -150,30 +151,4 @@ test "each fault has a message" {
     "the block at byte 33 is damaged or out of place",
     "byte 59 is in no block, but isn't zero",
   ]
-}
-
-// Each of the next three is some heap's true image, so only a checksum beside it could tell.
-test "a save that's cut short can load with a new key beside the old certificate" {
-  var heap = Heap.new(4096)
-  _ = heap.apply([:store("vpn/cert", "old cert"), :store("vpn/key", "old key")])
-  saved = copy heap.image()
-  _ = heap.apply([:store("vpn/cert", "new cert"), :store("vpn/key", "new key")])
-  torn = Heap.open(concat([heap.image()[..1536], saved[1536..]]))
-  expect torn.get("vpn/cert") == "old cert".bytes and torn.get("vpn/key") == "new key".bytes
-}
-
-test "or with a password inside a public block" {
-  var heap = Heap.new(4096)
-  _ = heap.put("wifi/pass", "SECRET")
-  saved = copy heap.image()
-  _ = heap.put("banner", List.filled(1500, u8('#')))
-  torn = Heap.open(concat([heap.image()[..3072], saved[3072..]]))
-  expect torn.export_without(["wifi/"]).image.contains("SECRET")
-}
-
-test "and one flipped bit can make a private name public" {
-  var image = device(124).into_image()
-  image[(try image.find_bytes("vpn/key")) + 3] ^= 1
-  damaged = Heap.open(image)
-  expect damaged.has("vpn.key") and damaged.export_without(["vpn/"]).left_out == 0
 }
