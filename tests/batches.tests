@@ -149,3 +149,10 @@ test "a prefix and stores beside a large block count from before to after" {
   expect applied(edit heap, changes) == (1, 0, 29, 2145)
   expect heap.count() == 33 and heap.room() == 1513
 }
+
+test "a block goes forward when a prefix removes the one that backed it up" {
+  var heap = heap_of(4096, [("host", "gw1"), ("wifi/pass", bytes(3000))])
+  expect heap.image().find_bytes("hostgw1") == 1064 + 8
+  expect applied(edit heap, [:remove_prefix("wifi/")]) == (0, 0, 1, 15)
+  expect heap.image().find_bytes("hostgw1") == 1280 + 8 and heap.room() == 3825
+}

@@ -1,5 +1,5 @@
 // Cases that were worked out by hand.
-import pastless { Heap, NoRoom }
+import pastless { Heap, ImageSize, NoRoom }
 
 test "an empty heap is a header, a directory and zeros" {
   heap = Heap.new(300)
@@ -10,6 +10,21 @@ test "an empty heap is a header, a directory and zeros" {
 }
 
 test "the smallest heap has no room" { expect Heap.new(24).room() == 0 }
+
+test "an image's size is from 24 bytes to 4 GiB less one" {
+  expect ImageSize.of(each(-1, 23, 4_294_967_296)) is none
+  for size in [24, 4_294_967_295] { expect ImageSize.of(size) == size }
+}
+
+test "the smallest block needs a heap of 32 bytes, and only the empty prefix matches it" {
+  var too_small = Heap.new(31), heap = Heap.new(32)
+  expect too_small.put("", "") fails refusal
+    and "{refusal}" == "the block needs 8 bytes, and there's room for 7"
+  expect heap.put("", "") == 0 and heap.room() == 0
+  zero: List<u8> = [0]
+  expect heap.export_without([zero]).left_out == 0
+  expect heap.apply([:remove_prefix("")]).removed == 1 and heap.image() == Heap.new(32).image()
+}
 
 test "a block displaces one of lower priority in its bucket" {
   var heap = Heap.new(50)

@@ -1,5 +1,5 @@
 // Exports that were worked out by hand.
-import pastless { Heap }
+import pastless { Applied, Heap }
 import ./device { device }
 
 // Makes an export, which has to leave the heap alone, and loads it.
@@ -96,4 +96,21 @@ test "in an export, a block that a private one backed up from the end goes forwa
   _ = heap.put("wifi/pass", List.filled(3000, u8('#')))
   expect offset(heap, "host", "gw1") == 4096 - 3017 - 15
   expect offset(exported(heap, ["wifi/"], 1), "host", "gw1") == 1280
+}
+
+// These have more sizes than prefixes.stet hashes, so their order decides which of them it does.
+test "an export is the same whichever of its 103 prefixes come first" {
+  few: List<Text> = ["vpn/key", "vpn/", "wifi/pass!"]
+  many = List.filled_by(100, i => "z".repeat(10 + i))
+  prefixes = each(few + many, many + few)
+  loaded = exported(device(4096), prefixes.map(prefix => prefix.bytes), 1)
+  expect loaded.image() == exported(device(4096), ["vpn/"], 1).image()
+  expect loaded.count() == 4 and loaded.room() == 3775
+}
+
+test "storing the private blocks in a loaded export gives the device's image again" {
+  var loaded = exported(device(4096), ["vpn/", "wifi/"], 2)
+  expect loaded.apply([:store("wifi/pass", "hunter2"), :store("vpn/key", "SECRET")])
+    == Applied { added: 2, changed: 0, removed: 0, moved: 0 }
+  expect loaded.image() == device(4096).image()
 }

@@ -2,6 +2,14 @@
 // heap much more than picking them by name.
 import pastless { Heap }
 import random
+import ./device { device }
+
+fn listed(heap: Heap) -> List<Text> { heap.blocks().map(block => block.name.utf8_lossy()) }
+
+test "each size of heap lists the device's blocks in its own order" {
+  expect listed(device(4096)) == ["host", "vpn", "wifi/pass", "tz", "vpn/key"]
+  expect listed(device(1376)) == ["wifi/pass", "tz", "vpn/key", "vpn", "host"]
+}
 
 // These blocks take up about 43 bytes each.
 const contents = "twenty-four bytes of it."

@@ -27,3 +27,17 @@ test "one flipped bit in a save can make a private name public" {
   damaged = Heap.open(image)
   expect damaged.has("vpn.key") and damaged.export_without(["vpn/"]).left_out == 0
 }
+
+test "a save with a damaged name loads only if the name keeps its home" {
+  var heap = Heap.new(288)
+  _ = heap.put("a", "1")
+  var image = heap.into_image()
+  expect image.find_bytes("a1") == 160 + 8
+
+  image[168] = 'b'
+  expect Heap.open(image) fails fault
+    and "{fault}" == "the block at byte 160 is damaged or out of place"
+
+  image[168] = 'c'
+  expect Heap.open(image).get("c") == "1".bytes
+}
