@@ -171,7 +171,7 @@ A batch is first reduced to one change for each name (batch.stet) and a set of p
 
 A listing jumps between the homes, in the order that order.stet gives.
 
-An export (support.stet) adds up each home's public blocks, lays out a new image for those sizes, and copies each of them straight to its place.
+An export (export.stet) adds up each home's public blocks, lays out a new image for those sizes, and copies each of them straight to its place.
 
 ## Speed
 These are from bench/main.stet on one machine, with blocks of about 45 bytes. A change is a `put` or a `remove`.

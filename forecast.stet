@@ -9,7 +9,7 @@ import ./format { Image }
 import ./layout { gap_after }
 import ./plan { Edit, Plan }
 import ./proofs/applying { is_applied }
-import ./proofs/forecasts { Setting, most_from, really_moved, swept_ahead, sweeps_nothing }
+import ./proofs/forecasts { Scenario, most_from, really_moved, swept_ahead, sweeps_nothing }
 import ./proofs/images
 import ./proofs/placement { spare }
 import ./proofs/plans { has_edits }
@@ -26,8 +26,8 @@ type Forecast {
 }
   claim is_canonical(@image.bytes) and @resized.sorted((a, b) => a.bucket < b.bucket)
 
-spec fn Forecast.setting(self) -> Setting {
-  Setting { image: @image.bytes, batch: @batch, resized: @resized }
+spec fn Forecast.scenario(self) -> Scenario {
+  Scenario { image: @image.bytes, batch: @batch, resized: @resized }
 }
 
 // The total footprint of the untouched blocks that will start somewhere else. The plan has to fit.
@@ -41,27 +41,27 @@ pub fn bytes_to_move(image: Image, batch: Batch, plan: Plan) -> Int {
 
   var resized = plan.edits.filter(change => change.new_size != change.old_size)
   resized.sort_by_int(change => change.bucket)
-  spec setting = Setting { image: image.bytes, batch, resized }
+  spec scenario = Scenario { image: image.bytes, batch, resized }
   spec most = most_from(resized, 0)
   proof forecasts.needed_covers(resized, plan.edits, image.bytes, batch)
-  proof forecasts.target_is_relaid(setting)
+  proof forecasts.target_is_relaid(scenario)
   prove every after: List<u8> {
     if is_canonical(after) and is_applied(image.bytes, after, batch) {
-      setting.moved_from(0) == really_moved(blocks_of(image.bytes), image.bytes, after, batch)
+      scenario.moved_from(0) == really_moved(blocks_of(image.bytes), image.bytes, after, batch)
     }
   } by {
-    forecasts.count_is_right(setting, after, plan.edits, 0)
+    forecasts.count_is_right(scenario, after, plan.edits, 0)
   }
 
   var first = 0, last: Int = image.buckets
   if not batch.has_prefix() {
-    proof if resized.size == 0 { forecasts.all_is_quiet(setting) }
+    proof if resized.size == 0 { forecasts.all_is_quiet(scenario) }
     latest = resized.last() else return 0
     (first, last) = window(image, latest.bucket, plan.needed)
     proof {
-      forecasts.sizes_stay(setting, latest.bucket + 1, image.buckets)
-      windows.after_window(image.directory(), setting.target(), most, latest.bucket, last)
-      forecasts.nothing_moves(setting, last, image.buckets)
+      forecasts.sizes_stay(scenario, latest.bucket + 1, image.buckets)
+      windows.after_window(image.directory(), scenario.target(), most, latest.bucket, last)
+      forecasts.nothing_moves(scenario, last, image.buckets)
     }
   }
 
@@ -101,37 +101,37 @@ fn window(image: Image, bucket: Int, needed: Int) -> (Int, Int) {
 
 // Lays out the buckets before the window. Returns where they'll end, and how many bytes will move.
 fn Forecast.up_to(self, first: Int) -> (Int, Int) {
-  spec setting = @setting()
+  spec scenario = @scenario()
   spec layout = @image.directory()
   spec most = most_from(@resized, 0)
   proved require 0 <= first < @image.buckets
   proved require first == 0 or (sweeps_nothing(@batch) and spare(layout, first) > most)
-  claim result.0 == setting.target().end(first - 1)
-  claim result.1 == setting.moved_from(0) - setting.moved_from(first)
+  claim result.0 == scenario.target().end(first - 1)
+  claim result.1 == scenario.moved_from(0) - scenario.moved_from(first)
 
-  proof forecasts.target_is_relaid(setting)
+  proof forecasts.target_is_relaid(scenario)
   var bucket = 0, end = @image.region_start(), moved = 0
   while bucket < first {
-    invariant 0 <= bucket <= first and end == setting.target().end(bucket - 1)
+    invariant 0 <= bucket <= first and end == scenario.target().end(bucket - 1)
 
     // The buckets that were skipped count too, since nothing moves in them.
-    invariant moved == setting.moved_from(0) - setting.moved_from(bucket)
+    invariant moved == scenario.moved_from(0) - scenario.moved_from(bucket)
 
-    proof windows.before_window(layout, setting.target(), most, bucket, first)
+    proof windows.before_window(layout, scenario.target(), most, bucket, first)
     start = max(@image.home(bucket), end)
     next = min(@resized.get(@edits_before(bucket))?.bucket else first, first)
     if start == @image.start(bucket) and bucket < next {
       proof {
-        forecasts.sizes_stay(setting, bucket, next)
-        windows.stays_until(layout, setting.target(), most, bucket, next, first)
-        forecasts.nothing_moves(setting, bucket, next)
+        forecasts.sizes_stay(scenario, bucket, next)
+        windows.stays_until(layout, scenario.target(), most, bucket, next, first)
+        forecasts.nothing_moves(scenario, bucket, next)
       }
 
       // Once a bucket stays where it is, so do all those up to the next edit.
       bucket = next
       end = @image.end(next - 1)
     } else {
-      proof forecasts.one_bucket(setting, bucket)
+      proof forecasts.one_bucket(scenario, bucket)
       (size, moved_here) = @one_bucket(bucket, start)
       bucket += 1
       end = start + size
@@ -144,15 +144,15 @@ fn Forecast.up_to(self, first: Int) -> (Int, Int) {
 
 // Lays out the window, which has to end by the start of the bucket after it.
 fn Forecast.within(self, first: Int, last: Int, earlier_end: Int) -> Int {
-  spec setting = @setting()
-  spec target = setting.target()
+  spec scenario = @scenario()
+  spec target = scenario.target()
   spec limit = target.start(last) + total_from(target.sizes, last)
   proved require 0 <= first < last <= @image.buckets
   proved require earlier_end == target.end(first - 1)
     and target.start(last) == @image.directory().start(last)
-  claim result == setting.moved_from(first) - setting.moved_from(last)
+  claim result == scenario.moved_from(first) - scenario.moved_from(last)
 
-  proof forecasts.target_is_relaid(setting)
+  proof forecasts.target_is_relaid(scenario)
 
   // The furthest on that a bucket can start, and leave room for the rest.
   var latest = @image.end(last - 1) + gap_after(@image, last - 1)
@@ -166,9 +166,9 @@ fn Forecast.within(self, first: Int, last: Int, earlier_end: Int) -> Int {
   var end = earlier_end, moved = 0
   for bucket in first..last {
     invariant end == target.end(bucket - 1) and latest == limit - total_from(target.sizes, bucket)
-    invariant moved == setting.moved_from(first) - setting.moved_from(bucket)
+    invariant moved == scenario.moved_from(first) - scenario.moved_from(bucket)
 
-    proof forecasts.one_bucket(setting, bucket)
+    proof forecasts.one_bucket(scenario, bucket)
     proof windows.in_window(target, bucket, last)
     start = min(max(@image.home(bucket), end), latest)
     (size, moved_here) = @one_bucket(bucket, start)
@@ -182,11 +182,11 @@ fn Forecast.within(self, first: Int, last: Int, earlier_end: Int) -> Int {
 
 // Returns a bucket's new size, and how many of its bytes will move if this is its new start.
 fn Forecast.one_bucket(self, bucket: Int, start: Int) -> (Int, Int) {
-  spec setting = @setting()
+  spec scenario = @scenario()
   spec was = @image.directory().start(bucket)
   proved require 0 <= bucket < @image.buckets
-  claim result.0 == @image.directory().size(bucket) + setting.net_growth(bucket, none)
-  claim result.1 == setting.moved_in(bucket, start)
+  claim result.0 == @image.directory().size(bucket) + scenario.net_growth(bucket, none)
+  claim result.1 == scenario.moved_in(bucket, start)
 
   proof images.canonical_bucket(@image.bytes, bucket)
   (from, to) = (@edits_before(bucket), @edits_before(bucket + 1))
@@ -196,9 +196,9 @@ fn Forecast.one_bucket(self, bucket: Int, start: Int) -> (Int, Int) {
     invariant was <= at <= @image.directory().end(bucket) and is_whole(part(@image.bytes, was, at))
     invariant kept == at - was - swept_ahead(blocks_in(part(@image.bytes, was, at)), @batch, none)
     invariant moved
-      == setting.moved_among(blocks_in(part(@image.bytes, was, at)), bucket, start - was)
+      == scenario.moved_among(blocks_in(part(@image.bytes, was, at)), bucket, start - was)
 
-    proof forecasts.next_block(setting, bucket, at, start - was)
+    proof forecasts.next_block(scenario, bucket, at, start - was)
     block = @image.block_at(at)
     name = @image.name(block)
     prove block.end == runs.block_end(@image.bytes, at)

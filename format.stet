@@ -12,7 +12,7 @@
 
 import xxh
 import ./definition { Directory, buckets_for, directory, is_canonical, lookup, word }
-import ./proofs/moves { is_slid, same_header }
+import ./proofs/writes { is_slid, same_header }
 import ./proofs/placement { with_size, with_start }
 import ./proofs/requests
 import ./proofs/runs
@@ -142,7 +142,7 @@ pub fn Image.set_start(edit self, bucket: Int, start: Int) {
   claim same_outside(old @bytes, @bytes, 16, @directory().low) and same_header(old @bytes, @bytes)
 
   @store(entry(bucket), start)
-  proof moves.start_is_written(old @bytes, @bytes, bucket)
+  proof writes.start_is_written(old @bytes, @bytes, bucket)
 }
 
 pub fn Image.set_size(edit self, bucket: Int, size: Int) {

@@ -13,9 +13,9 @@
 
 import ./definition { Directory, total_from }
 import ./format { Extent, Image }
-import ./proofs/counting { moved_around, shifted }
+import ./proofs/moved_buckets { moved_around, shifted }
 import ./proofs/images
-import ./proofs/moves {
+import ./proofs/writes {
   carries, is_place, is_rearranged, is_resize, is_split, is_tidy, runs_of, same_header,
 }
 import ./proofs/placement {
@@ -40,7 +40,7 @@ pub fn resize(edit image: Image, bucket: Int, place: Extent, size: Int) -> (Int,
     return shrink(edit image, bucket, place, place.size() - size)
   }
 
-  proof counting.none_shifted(image.directory(), 0, bucket)
+  proof moved_buckets.none_shifted(image.directory(), 0, bucket)
   (place.start, 0)
 }
 
@@ -75,7 +75,7 @@ fn grow(edit image: Image, bucket: Int, place: Extent, growth: Int) -> (Int, Int
   proof placement.in_region(layout, bucket)
   moved_within = split(edit image, bucket, place, -back, forward)
   proof {
-    moves.bucket_is_split(
+    writes.bucket_is_split(
       pushed,
       image.bytes,
       layout,
@@ -88,8 +88,8 @@ fn grow(edit image: Image, bucket: Int, place: Extent, growth: Int) -> (Int, Int
     )
     placement.growing_keeps_rule(before, middle, layout, bucket, forward, back)
     placement.total_is_resized(before.sizes, bucket, before.size(bucket) + growth, 0)
-    counting.same_shifted(middle, layout, before, image.directory(), 0, bucket)
-    counting.same_shifted(before, middle, before, image.directory(), bucket + 1, image.buckets)
+    moved_buckets.same_shifted(middle, layout, before, image.directory(), 0, bucket)
+    moved_buckets.same_shifted(before, middle, before, image.directory(), bucket + 1, image.buckets)
   }
 
   (place.start - back, moved_before + moved_within + moved_after)
@@ -116,16 +116,16 @@ fn shrink(edit image: Image, bucket: Int, place: Extent, loss: Int) -> (Int, Int
   proof placement.in_region(before, bucket)
   image.wipe(place.start, place.end)
   spec wiped = image.bytes
-  proof moves.place_is_written(old image.bytes, wiped, bucket, place.start, place.end)
+  proof writes.place_is_written(old image.bytes, wiped, bucket, place.start, place.end)
 
   old_start = image.start(bucket)
   forward = plan_advance(edit image, bucket, loss)
   spec planned = image.bytes
-  proof moves.region_is_kept(wiped, planned, before, runs_of(wiped))
+  proof writes.region_is_kept(wiped, planned, before, runs_of(wiped))
   proof shrinking.shrinking_keeps_rule(before, image.directory(), bucket, loss)
 
   moved_within = split(edit image, bucket, place, forward, forward - loss)
-  proof moves.bucket_is_split(
+  proof writes.bucket_is_split(
     planned,
     image.bytes,
     before,
@@ -142,7 +142,7 @@ fn shrink(edit image: Image, bucket: Int, place: Extent, loss: Int) -> (Int, Int
   moved_after = pull_later(edit image, bucket)
   proof {
     size = place.end - place.start
-    moves.resized_twice(
+    writes.resized_twice(
       runs_of(old image.bytes),
       runs_of(wiped),
       runs_of(image.bytes),
@@ -153,8 +153,8 @@ fn shrink(edit image: Image, bucket: Int, place: Extent, loss: Int) -> (Int, Int
       size - loss,
     )
     placement.total_is_resized(before.sizes, bucket, before.size(bucket) - loss, 0)
-    counting.same_shifted(before, advanced, before, image.directory(), 0, bucket)
-    counting.same_shifted(
+    moved_buckets.same_shifted(before, advanced, before, image.directory(), 0, bucket)
+    moved_buckets.same_shifted(
       advanced,
       image.directory(),
       before,
@@ -238,7 +238,7 @@ fn push_later(edit image: Image, bucket: Int, wanted: Int) -> (Int, Int) {
     placement.spare_falls(before, last)
     placement.spare_is_sorted(before, last)
     placement.spare_is_sorted(before, last + 1)
-    counting.none_shifted(before, bucket + 1, image.buckets)
+    moved_buckets.none_shifted(before, bucket + 1, image.buckets)
   }
 
   // The furthest bucket goes first, so that each moves into free space.
@@ -258,7 +258,14 @@ fn push_later(edit image: Image, bucket: Int, wanted: Int) -> (Int, Int) {
     end -= image.size(later)
     spec was = image.directory()
     moved += relocate(edit image, later, end)
-    proof counting.one_shifted(before, was, image.directory(), later, bucket + 1, image.buckets)
+    proof moved_buckets.one_shifted(
+      before,
+      was,
+      image.directory(),
+      later,
+      bucket + 1,
+      image.buckets,
+    )
   }
 
   (freed, moved)
@@ -290,7 +297,7 @@ fn push_earlier(edit image: Image, bucket: Int, wanted: Int) -> Int {
   }
 
   proof {
-    counting.none_shifted(before, 0, bucket)
+    moved_buckets.none_shifted(before, 0, bucket)
     placement.spare_is_sorted(before, first)
     if first > 0 {
       placement.spare_falls(before, first - 1)
@@ -311,7 +318,7 @@ fn push_earlier(edit image: Image, bucket: Int, wanted: Int) -> Int {
     prove image.directory().start(earlier + 1) == before.start(earlier + 1)
     spec was = image.directory()
     moved += relocate(edit image, earlier, start)
-    proof counting.one_shifted(before, was, image.directory(), earlier, 0, bucket)
+    proof moved_buckets.one_shifted(before, was, image.directory(), earlier, 0, bucket)
     start += image.size(earlier)
   }
 
@@ -332,7 +339,7 @@ fn pull_later(edit image: Image, bucket: Int) -> Int {
   claim result == shifted((old image).directory(), image.directory(), bucket + 1, image.buckets)
 
   spec before = image.directory()
-  proof counting.none_shifted(before, bucket + 1, image.buckets)
+  proof moved_buckets.none_shifted(before, bucket + 1, image.buckets)
   proof placement.in_region(image.directory(), bucket)
   var moved = 0
   for later in bucket + 1..image.buckets {
@@ -349,7 +356,14 @@ fn pull_later(edit image: Image, bucket: Int) -> Int {
     if to >= image.start(later) { break }
     spec was = image.directory()
     moved += relocate(edit image, later, to)
-    proof counting.one_shifted(before, was, image.directory(), later, bucket + 1, image.buckets)
+    proof moved_buckets.one_shifted(
+      before,
+      was,
+      image.directory(),
+      later,
+      bucket + 1,
+      image.buckets,
+    )
   }
 
   proof shrinking.all_are_placed(image.directory())
@@ -415,7 +429,7 @@ fn advance_earlier(
   spec plan = (old image).directory()
   spec unmoved = with_range(before, bucket, plan.start(bucket), plan.end(bucket))
   proved require 0 <= bucket < image.buckets
-    and moves.suits(before, image.bytes)
+    and writes.suits(before, image.bytes)
     and old_start == before.start(bucket)
   proved require carries(image.bytes, unmoved, definition.runs(image.bytes, unmoved))
     and same_sizes(unmoved, plan)
@@ -449,11 +463,14 @@ fn advance_earlier(
     proof shrinking.earlier_stay(before, layout, bucket, earlier)
     proof placement.in_region(actual, earlier)
     shift = image.end(earlier) - old_end
-    proof if shift <= 0 { counting.rest_stays(before, layout, 0, earlier + 1, bucket) }
+    proof if shift <= 0 {
+      moved_buckets.rest_stays(before, layout, 0, earlier + 1, bucket)
+    }
+
     if shift <= 0 { break }
     spec was = image.bytes
     moved += image.slide(old_end - image.size(earlier), old_end, shift)
-    proof moves.bucket_is_moved(was, image.bytes, actual, all, earlier, layout.start(earlier))
+    proof writes.bucket_is_moved(was, image.bytes, actual, all, earlier, layout.start(earlier))
     spec actual = with_start(actual, earlier, layout.start(earlier))
     old_end -= image.size(earlier)
   }
@@ -547,8 +564,8 @@ fn relocate(edit image: Image, bucket: Int, to: Int) -> Int {
   start = image.start(bucket)
   image.set_start(bucket, to)
   spec unmoved = image.bytes
-  proof moves.region_is_kept(old image.bytes, unmoved, layout, all)
+  proof writes.region_is_kept(old image.bytes, unmoved, layout, all)
   moved = image.slide(start, start + image.size(bucket), to - start)
-  proof moves.bucket_is_moved(unmoved, image.bytes, layout, all, bucket, to)
+  proof writes.bucket_is_moved(unmoved, image.bytes, layout, all, bucket, to)
   moved
 }

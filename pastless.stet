@@ -17,14 +17,14 @@ import ./proofs/applying { has_made, is_applied, is_by_growth, total_growth }
 import ./proofs/exports
 import ./proofs/forecasts
 import ./proofs/images
-import ./proofs/listing { listed_from }
-import ./proofs/moves
+import ./proofs/listings { listed_from }
+import ./proofs/writes
 import ./proofs/plans { are_edits, has_edits, is_plan, swept_size }
 import ./proofs/requests { is_update }
 import ./proofs/runs
 import ./proofs/totals
 import ./proofs/words { same_outside }
-import ./support
+import ./export
 import ./sweep
 import ./verify
 
@@ -214,7 +214,7 @@ pub fn Heap.put(edit self, name: [u8], contents: [u8]) -> Size fails NoRoom {
   proof requests.filled(before, resized, resized, bucket, place.start, place.end, start, needed)
   @memory.write_block(start, name, contents)
   spec written = @memory.bytes
-  proof moves.directory_is_kept(resized, written, start, start + needed)
+  proof writes.directory_is_kept(resized, written, start, start + needed)
   proof requests.filled(before, resized, written, bucket, place.start, place.end, start, needed)
   @memory.set_totals(used, count)
   proof requests.updated(
@@ -455,7 +455,7 @@ pub fn Heap.export_without(self, prefixes: [[u8]]) -> Export {
 
   private = Batch.of(prefixes.map(prefix => Change.remove_prefix(prefix)))
   var out = Image.new(@memory.bytes.size)
-  support.copy_public(@memory, private, edit out)
+  export.copy_public(@memory, private, edit out)
   proof exports.by_prefixes(@memory.bytes, private, out.bytes, prefixes)
   proof totals.header_adds_up(out.bytes)
   left_out = @count() - out.count()
@@ -483,7 +483,7 @@ pub fn Heap.blocks(self) -> Blocks {
   claim is_permutation(result.to_come(), @held())
 
   order = Order.of(u32(@memory.buckets))
-  proof listing.lists_all(@memory.bytes, order)
+  proof listings.lists_all(@memory.bytes, order)
   Blocks { memory: @memory, order, step: 0, at: 0, end: 0 }
 }
 

@@ -3,7 +3,7 @@
 import ./batch { Batch }
 import ./definition { blocks_of, is_canonical }
 import ./format { Image, block_header_size }
-import ./proofs/listing { blocks_after, is_boundary }
+import ./proofs/listings { blocks_after, is_boundary }
 import ./proofs/plans { has_edits, has_swept, is_edit, is_plan, will_sweep }
 import ./proofs/runs
 
@@ -80,7 +80,7 @@ pub fn Plan.count_swept(edit self, image: Image, batch: Batch) {
   proved require has_edits(self, image.bytes, batch) and has_swept(self, [], batch)
   claim is_plan(self, image.bytes, batch)
 
-  proof listing.at_start(image.bytes, 0)
+  proof listings.at_start(image.bytes, 0)
   for bucket in 0..image.buckets {
     invariant has_edits(self, image.bytes, batch)
     invariant will_sweep(
@@ -90,14 +90,14 @@ pub fn Plan.count_swept(edit self, image: Image, batch: Batch) {
       batch,
     )
 
-    proof listing.at_start(image.bytes, bucket)
+    proof listings.at_start(image.bytes, bucket)
     end = image.end(bucket)
     var at: Int = image.start(bucket)
     while at < end {
       invariant has_edits(self, image.bytes, batch) and is_boundary(image.bytes, bucket, at)
       invariant will_sweep(self, blocks_after(image.bytes, bucket, at), all, batch)
 
-      proof listing.at_block(image.bytes, bucket, at)
+      proof listings.at_block(image.bytes, bucket, at)
       block = image.block_at(at)
       prove block.end == runs.block_end(image.bytes, at)
         and image.name(block) == runs.block_at(image.bytes, at).name
@@ -109,6 +109,6 @@ pub fn Plan.count_swept(edit self, image: Image, batch: Batch) {
       at = block.end
     }
 
-    proof listing.at_end(image.bytes, bucket, at)
+    proof listings.at_end(image.bytes, bucket, at)
   }
 }

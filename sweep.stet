@@ -10,8 +10,8 @@ import ./format { Image }
 import ./layout
 import ./proofs/exports { count_before, holds, public, public_from, public_in }
 import ./proofs/images
-import ./proofs/listing { is_boundary }
-import ./proofs/moves { is_tidy }
+import ./proofs/listings { is_boundary }
+import ./proofs/writes { is_tidy }
 import ./proofs/placement
 import ./proofs/runs
 import ./proofs/sweeps { is_sifted, is_sifted_up_to }
@@ -84,7 +84,7 @@ fn sift(edit image: Image, batch: Batch, bucket: Int) -> Int {
     spec met = runs.block_at(before, at)
     proof exports.meets(before, batch, bucket, at)
     proof sweeps.is_undisturbed(before, was, start, at)
-    proof moves.directory_is_kept(before, was, start, at)
+    proof writes.directory_is_kept(before, was, start, at)
     block = image.block_at(at)
     prove block.end == runs.block_end(before, at) and image.name(block) == met.name
     if batch.sweeps(image.name(block)) {
@@ -102,7 +102,7 @@ fn sift(edit image: Image, batch: Batch, bucket: Int) -> Int {
   }
 
   spec closed = image.bytes
-  proof moves.directory_is_kept(before, closed, start, end)
+  proof writes.directory_is_kept(before, closed, start, end)
   image.set_size(bucket, to - start)
   proof sweeps.size_is_written(before, batch, closed, image.bytes, bucket, to)
   count

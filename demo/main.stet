@@ -1,4 +1,4 @@
-// Two routers end up with the same settings by different routes, and export the same bytes.
+// Two routers end up with the same settings by different routes, and so with the same image.
 import pastless { Heap }
 
 const memory_size = 312
@@ -50,9 +50,9 @@ fn main() {
   set(edit fresh, "wifi", "Corner Cafe")
   dump(fresh.image())
 
-  Console.print("Identical: {used.image() == fresh.image()}. The export holds:")
-  exported = Heap.open(used.into_image())
-  for block in exported.blocks() {
+  Console.print("Identical: {used.image() == fresh.image()}. The image holds:")
+  loaded = Heap.open(used.into_image())
+  for block in loaded.blocks() {
     Console.print("  {block.name.utf8_lossy()} = {block.contents.utf8_lossy()}")
   }
 }

@@ -7,8 +7,8 @@ import ../definition {
 }
 import ./changes
 import ./images
-import ./listing { is_boundary }
-import ./moves { is_tidy, runs_of }
+import ./listings { is_boundary }
+import ./writes { is_tidy, runs_of }
 import ./placement
 import ./plans
 import ./requests
@@ -181,7 +181,7 @@ pub proof fn one_is_filled(image: [u8], private: Batch, a: [u8], b: [u8], bucket
 
   layout = directory(a)
   placement.in_region(layout, bucket)
-  moves.place_is_written(a, b, bucket, layout.start(bucket), layout.end(bucket))
+  writes.place_is_written(a, b, bucket, layout.start(bucket), layout.end(bucket))
   images.run_of(b, layout, bucket)
   words.same_word(a, 12, b, 12)
 }

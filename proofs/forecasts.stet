@@ -50,14 +50,14 @@ pub spec fn swept_ahead(blocks: [Stored], batch: Batch, limit: List<u8>?) -> Int
 }
 
 // A batch, the image that it's for, and its edits that change a block's size.
-pub spec data Setting { image: List<u8>, batch: Batch, resized: List<Edit> }
+pub spec data Scenario { image: List<u8>, batch: Batch, resized: List<Edit> }
 
-pub spec fn Setting.net_growth(self, bucket: Int, limit: List<u8>?) -> Int {
+pub spec fn Scenario.net_growth(self, bucket: Int, limit: List<u8>?) -> Int {
   growth_ahead(@resized, bucket, limit) - swept_ahead(held_in(@image, bucket), @batch, limit)
 }
 
 // The layout that the batch will leave.
-pub spec fn Setting.target(self) -> Directory {
+pub spec fn Scenario.target(self) -> Directory {
   opaque
 
   claim result.buckets() == directory(@image).buckets()
@@ -71,7 +71,7 @@ pub spec fn Setting.target(self) -> Directory {
 }
 
 // The bytes that will move among these blocks of a bucket, if its start goes this far.
-pub spec fn Setting.moved_among(self, blocks: [Stored], bucket: Int, shift: Int) -> Int {
+pub spec fn Scenario.moved_among(self, blocks: [Stored], bucket: Int, shift: Int) -> Int {
   opaque
 
   blocks.sum(
@@ -83,12 +83,12 @@ pub spec fn Setting.moved_among(self, blocks: [Stored], bucket: Int, shift: Int)
   )
 }
 
-pub spec fn Setting.moved_in(self, bucket: Int, start: Int) -> Int {
+pub spec fn Scenario.moved_in(self, bucket: Int, start: Int) -> Int {
   @moved_among(held_in(@image, bucket), bucket, start - directory(@image).start(bucket))
 }
 
 // The bytes that will move in this bucket and all the later ones.
-pub spec fn Setting.moved_from(self, bucket: Int) -> Int {
+pub spec fn Scenario.moved_from(self, bucket: Int) -> Int {
   opaque
 
   decreases directory(@image).buckets() - bucket
@@ -116,111 +116,113 @@ pub spec fn most_from(edits: [Edit], bucket: Int) -> Int {
   })
 }
 
-pub proof fn one_bucket(setting: Setting, bucket: Int) {
-  spec target = setting.target()
+pub proof fn one_bucket(scenario: Scenario, bucket: Int) {
+  spec target = scenario.target()
 
-  require 0 <= bucket < directory(setting.image).buckets()
+  require 0 <= bucket < directory(scenario.image).buckets()
 
   claim target.size(bucket)
-    == directory(setting.image).size(bucket) + setting.net_growth(bucket, none)
+    == directory(scenario.image).size(bucket) + scenario.net_growth(bucket, none)
   claim total_from(target.sizes, bucket)
     == target.size(bucket) + total_from(target.sizes, bucket + 1)
-  claim setting.moved_from(bucket)
-    == setting.moved_in(bucket, target.start(bucket)) + setting.moved_from(bucket + 1)
+  claim scenario.moved_from(bucket)
+    == scenario.moved_in(bucket, target.start(bucket)) + scenario.moved_from(bucket + 1)
 }
 
-proof fn total_is_close(setting: Setting, bucket: Int) {
-  require 0 <= bucket <= directory(setting.image).buckets()
-  decreases directory(setting.image).buckets() - bucket
-  claim total_from(setting.target().sizes, bucket)
-    <= total_from(directory(setting.image).sizes, bucket) + most_from(setting.resized, bucket)
+proof fn total_is_close(scenario: Scenario, bucket: Int) {
+  require 0 <= bucket <= directory(scenario.image).buckets()
+  decreases directory(scenario.image).buckets() - bucket
+  claim total_from(scenario.target().sizes, bucket)
+    <= total_from(directory(scenario.image).sizes, bucket) + most_from(scenario.resized, bucket)
 
-  if bucket < directory(setting.image).buckets() {
-    one_bucket(setting, bucket)
-    total_is_close(setting, bucket + 1)
+  if bucket < directory(scenario.image).buckets() {
+    one_bucket(scenario, bucket)
+    total_is_close(scenario, bucket + 1)
   }
 }
 
-pub proof fn target_is_relaid(setting: Setting) {
-  require is_canonical(setting.image)
-  claim is_relaid(directory(setting.image), setting.target(), most_from(setting.resized, 0))
+pub proof fn target_is_relaid(scenario: Scenario) {
+  require is_canonical(scenario.image)
+  claim is_relaid(directory(scenario.image), scenario.target(), most_from(scenario.resized, 0))
 
-  now = directory(setting.image)
-  prove setting.target() == laid_out(now.low, now.high, setting.target().sizes)
-  windows.is_laid_out(now.low, now.high, setting.target().sizes)
+  now = directory(scenario.image)
+  prove scenario.target() == laid_out(now.low, now.high, scenario.target().sizes)
+  windows.is_laid_out(now.low, now.high, scenario.target().sizes)
   prove every k in 0..now.buckets() {
-    total_from(setting.target().sizes, k)
-      <= total_from(now.sizes, k) + most_from(setting.resized, 0)
+    total_from(scenario.target().sizes, k)
+      <= total_from(now.sizes, k) + most_from(scenario.resized, 0)
   } by {
-    total_is_close(setting, k)
+    total_is_close(scenario, k)
   }
 }
 
 // The batch changes the size of no block in these buckets.
-pub spec fn Setting.is_quiet(self, from: Int, to: Int) -> Bool {
+pub spec fn Scenario.is_quiet(self, from: Int, to: Int) -> Bool {
   opaque
 
   sweeps_nothing(@batch)
     and every change in @resized { change.bucket < from or change.bucket >= to }
 }
 
-proof fn quiet_bucket(setting: Setting, from: Int, to: Int, bucket: Int, limit: List<u8>?) {
-  require is_canonical(setting.image),
-    setting.is_quiet(from, to),
-    0 <= from <= bucket < to <= directory(setting.image).buckets()
-  claim setting.net_growth(bucket, limit) == 0
+proof fn quiet_bucket(scenario: Scenario, from: Int, to: Int, bucket: Int, limit: List<u8>?) {
+  require is_canonical(scenario.image),
+    scenario.is_quiet(from, to),
+    0 <= from <= bucket < to <= directory(scenario.image).buckets()
+  claim scenario.net_growth(bucket, limit) == 0
 
-  prove every block in held_in(setting.image, bucket) { not setting.batch.is_matched(block.name) }
+  prove every block in held_in(scenario.image, bucket) { not scenario.batch.is_matched(block.name) }
 }
 
-pub proof fn sizes_stay(setting: Setting, from: Int, to: Int) {
-  require is_canonical(setting.image),
-    setting.is_quiet(from, to),
+pub proof fn sizes_stay(scenario: Scenario, from: Int, to: Int) {
+  require is_canonical(scenario.image),
+    scenario.is_quiet(from, to),
     0 <= from,
-    to <= directory(setting.image).buckets()
-  claim every k in from..to { setting.target().size(k) == directory(setting.image).size(k) } by {
-    quiet_bucket(setting, from, to, k, none)
+    to <= directory(scenario.image).buckets()
+  claim every k in from..to {
+    scenario.target().size(k) == directory(scenario.image).size(k)
+  } by {
+    quiet_bucket(scenario, from, to, k, none)
   }
 }
 
-pub proof fn nothing_moves(setting: Setting, from: Int, to: Int) {
-  require is_canonical(setting.image),
-    setting.is_quiet(from, to),
-    0 <= from <= to <= directory(setting.image).buckets()
+pub proof fn nothing_moves(scenario: Scenario, from: Int, to: Int) {
+  require is_canonical(scenario.image),
+    scenario.is_quiet(from, to),
+    0 <= from <= to <= directory(scenario.image).buckets()
   require every k in from..to {
-    setting.target().start(k) == directory(setting.image).start(k)
+    scenario.target().start(k) == directory(scenario.image).start(k)
   }
 
   decreases to - from
-  claim setting.moved_from(from) == setting.moved_from(to)
+  claim scenario.moved_from(from) == scenario.moved_from(to)
 
   if from < to {
-    prove every block in held_in(setting.image, from) {
-      setting.net_growth(from, block.name) == 0
+    prove every block in held_in(scenario.image, from) {
+      scenario.net_growth(from, block.name) == 0
     } by {
-      quiet_bucket(setting, from, to, from, block.name)
+      quiet_bucket(scenario, from, to, from, block.name)
     }
 
-    nothing_moves(setting, from + 1, to)
+    nothing_moves(scenario, from + 1, to)
   }
 }
 
-pub proof fn all_is_quiet(setting: Setting) {
-  require is_canonical(setting.image), setting.is_quiet(0, directory(setting.image).buckets())
-  claim setting.moved_from(0) == 0
+pub proof fn all_is_quiet(scenario: Scenario) {
+  require is_canonical(scenario.image), scenario.is_quiet(0, directory(scenario.image).buckets())
+  claim scenario.moved_from(0) == 0
 
-  now = directory(setting.image)
-  target_is_relaid(setting)
-  prove every k in 0..now.buckets() { setting.target().start(k) == now.start(k) } by {
-    windows.same_start(now, setting.target(), k)
+  now = directory(scenario.image)
+  target_is_relaid(scenario)
+  prove every k in 0..now.buckets() { scenario.target().start(k) == now.start(k) } by {
+    windows.same_start(now, scenario.target(), k)
   }
 
-  nothing_moves(setting, 0, now.buckets())
+  nothing_moves(scenario, 0, now.buckets())
 }
 
 // One step of a walk through a bucket's blocks, which has got as far as `at`.
-pub proof fn next_block(setting: Setting, bucket: Int, at: Int, shift: Int) {
-  spec image = setting.image
+pub proof fn next_block(scenario: Scenario, bucket: Int, at: Int, shift: Int) {
+  spec image = scenario.image
   spec start = directory(image).start(bucket)
   spec next = block_end(image, at)
   spec block = block_at(image, at)
@@ -233,21 +235,21 @@ pub proof fn next_block(setting: Setting, bucket: Int, at: Int, shift: Int) {
   claim 0 <= start
     and next <= directory(image).end(bucket) <= image.size
     and is_whole(definition.part(image, start, next))
-  claim swept_ahead(held_in(image, bucket), setting.batch, block.name)
-    == swept_ahead(done, setting.batch, none)
-  claim swept_ahead(more, setting.batch, none)
-    == swept_ahead(done, setting.batch, none)
-      + if setting.batch.is_swept(block.name) { next - at } else { 0 }
-  claim setting.moved_among(more, bucket, shift)
-    == setting.moved_among(done, bucket, shift)
-      + if not setting.batch.is_touched(block.name)
-          and shift + setting.net_growth(bucket, block.name) != 0 {
+  claim swept_ahead(held_in(image, bucket), scenario.batch, block.name)
+    == swept_ahead(done, scenario.batch, none)
+  claim swept_ahead(more, scenario.batch, none)
+    == swept_ahead(done, scenario.batch, none)
+      + if scenario.batch.is_swept(block.name) { next - at } else { 0 }
+  claim scenario.moved_among(more, bucket, shift)
+    == scenario.moved_among(done, bucket, shift)
+      + if not scenario.batch.is_touched(block.name)
+          and shift + scenario.net_growth(bucket, block.name) != 0 {
             next - at
           } else {
             0
           }
 
-  bytes = setting.image
+  bytes = scenario.image
   from = directory(bytes).start(bucket)
   end = directory(bytes).end(bucket)
   after = block_end(bytes, at)
@@ -258,21 +260,21 @@ pub proof fn next_block(setting: Setting, bucket: Int, at: Int, shift: Int) {
     blocks_in(bytes[from..at]),
     met,
     blocks_in(bytes[after..end]),
-    setting.batch,
+    scenario.batch,
     bucket,
     directory(bytes).buckets(),
   )
-  one_more(setting, blocks_in(bytes[from..at]), met, bucket, shift)
+  one_more(scenario, blocks_in(bytes[from..at]), met, bucket, shift)
 }
 
-proof fn one_more(setting: Setting, done: [Stored], block: Stored, bucket: Int, shift: Int) {
-  claim swept_ahead(done + [block], setting.batch, none)
-    == swept_ahead(done, setting.batch, none)
-      + if setting.batch.is_swept(block.name) { block.footprint() } else { 0 }
-  claim setting.moved_among(done + [block], bucket, shift)
-    == setting.moved_among(done, bucket, shift)
-      + if not setting.batch.is_touched(block.name)
-          and shift + setting.net_growth(bucket, block.name) != 0 {
+proof fn one_more(scenario: Scenario, done: [Stored], block: Stored, bucket: Int, shift: Int) {
+  claim swept_ahead(done + [block], scenario.batch, none)
+    == swept_ahead(done, scenario.batch, none)
+      + if scenario.batch.is_swept(block.name) { block.footprint() } else { 0 }
+  claim scenario.moved_among(done + [block], bucket, shift)
+    == scenario.moved_among(done, bucket, shift)
+      + if not scenario.batch.is_touched(block.name)
+          and shift + scenario.net_growth(bucket, block.name) != 0 {
             block.footprint()
           } else {
             0
@@ -323,8 +325,8 @@ proof fn only_in_bucket(image: [u8], from: Int, bucket: Int, weight: fn(Stored) 
   }
 }
 
-// The batch turned the setting's image into this one, by these edits.
-pub spec fn Setting.led_to(self, after: [u8], edits: [Edit]) -> Bool {
+// The batch turned the scenario's image into this one, by these edits.
+pub spec fn Scenario.led_to(self, after: [u8], edits: [Edit]) -> Bool {
   is_canonical(@image)
     and is_canonical(after)
     and is_applied(@image, after, @batch)
@@ -347,19 +349,19 @@ pub proof fn needed_covers(resized: [Edit], edits: [Edit], image: [u8], batch: B
 
 // The part of a bucket that's ahead of a name changes by just what was forecast.
 proof fn growth_is_right(
-  setting: Setting,
+  scenario: Scenario,
   after: [u8],
   edits: [Edit],
   bucket: Int,
   limit: List<u8>?,
 ) {
-  require setting.led_to(after, edits), 0 <= bucket < directory(after).buckets()
+  require scenario.led_to(after, edits), 0 <= bucket < directory(after).buckets()
   claim held_in(after, bucket).sum(block => size_ahead(block, limit))
-    == held_in(setting.image, bucket).sum(block => size_ahead(block, limit))
-      + setting.net_growth(bucket, limit)
+    == held_in(scenario.image, bucket).sum(block => size_ahead(block, limit))
+      + scenario.net_growth(bucket, limit)
 
-  image = setting.image
-  batch = setting.batch
+  image = scenario.image
+  batch = scenario.batch
   plans.left_adds_up(
     blocks_of(after),
     image,
@@ -429,24 +431,24 @@ proof fn offset_in_bucket(image: [u8], name: [u8]) {
       + held_in(image, bucket_in(image, name)).sum(block => size_ahead(block, name))
 }
 
-proof fn target_is_right(setting: Setting, after: [u8], edits: [Edit]) {
-  require setting.led_to(after, edits)
+proof fn target_is_right(scenario: Scenario, after: [u8], edits: [Edit]) {
+  require scenario.led_to(after, edits)
   claim every k in 0..directory(after).buckets() {
-    directory(after).start(k) == setting.target().start(k)
+    directory(after).start(k) == scenario.target().start(k)
   }
 
-  target_is_relaid(setting)
+  target_is_relaid(scenario)
   prove every k in 0..directory(after).buckets() {
-    directory(after).sizes[k] == setting.target().sizes[k]
+    directory(after).sizes[k] == scenario.target().sizes[k]
   } by {
-    growth_is_right(setting, after, edits, k, none)
+    growth_is_right(scenario, after, edits, k, none)
     size_of_bucket(after, k)
   }
 
   prove every k in 0..directory(after).buckets() {
-    directory(after).start(k) == setting.target().start(k)
+    directory(after).start(k) == scenario.target().start(k)
   } by {
-    windows.same_start(directory(after), setting.target(), k)
+    windows.same_start(directory(after), scenario.target(), k)
   }
 }
 
@@ -464,36 +466,36 @@ pub spec fn really_moved(blocks: [Stored], before: [u8], after: [u8], batch: Bat
   )
 }
 
-proof fn bucket_is_right(setting: Setting, after: [u8], edits: [Edit], bucket: Int) {
-  require setting.led_to(after, edits), 0 <= bucket < directory(after).buckets()
-  claim setting.moved_in(bucket, directory(after).start(bucket))
-    == really_moved(held_in(setting.image, bucket), setting.image, after, setting.batch)
+proof fn bucket_is_right(scenario: Scenario, after: [u8], edits: [Edit], bucket: Int) {
+  require scenario.led_to(after, edits), 0 <= bucket < directory(after).buckets()
+  claim scenario.moved_in(bucket, directory(after).start(bucket))
+    == really_moved(held_in(scenario.image, bucket), scenario.image, after, scenario.batch)
 
-  image = setting.image
+  image = scenario.image
   shift = directory(after).start(bucket) - directory(image).start(bucket)
   images.canonical_bucket(image, bucket)
   prove every block in held_in(image, bucket) {
     offset_of(after, block.name)
-      == offset_of(image, block.name) + shift + setting.net_growth(bucket, block.name)
+      == offset_of(image, block.name) + shift + scenario.net_growth(bucket, block.name)
   } by {
     prove bucket_in(image, block.name) == bucket and bucket_in(after, block.name) == bucket
     offset_in_bucket(image, block.name)
     offset_in_bucket(after, block.name)
-    growth_is_right(setting, after, edits, bucket, block.name)
+    growth_is_right(scenario, after, edits, bucket, block.name)
   }
 }
 
-pub proof fn count_is_right(setting: Setting, after: [u8], edits: [Edit], bucket: Int) {
-  require setting.led_to(after, edits), 0 <= bucket <= directory(setting.image).buckets()
-  decreases directory(setting.image).buckets() - bucket
-  claim setting.moved_from(bucket)
-    == really_moved(blocks_from(setting.image, bucket), setting.image, after, setting.batch)
+pub proof fn count_is_right(scenario: Scenario, after: [u8], edits: [Edit], bucket: Int) {
+  require scenario.led_to(after, edits), 0 <= bucket <= directory(scenario.image).buckets()
+  decreases directory(scenario.image).buckets() - bucket
+  claim scenario.moved_from(bucket)
+    == really_moved(blocks_from(scenario.image, bucket), scenario.image, after, scenario.batch)
 
-  if bucket < directory(setting.image).buckets() {
-    target_is_right(setting, after, edits)
-    bucket_is_right(setting, after, edits, bucket)
-    totals.next_bucket(setting.image, bucket)
-    count_is_right(setting, after, edits, bucket + 1)
+  if bucket < directory(scenario.image).buckets() {
+    target_is_right(scenario, after, edits)
+    bucket_is_right(scenario, after, edits, bucket)
+    totals.next_bucket(scenario.image, bucket)
+    count_is_right(scenario, after, edits, bucket + 1)
   }
 }
 

@@ -4,10 +4,10 @@ import ../definition {
   are_buckets, block_count, blocks_in, blocks_of, bucket_of, bytes_moved, directory, is_bucket,
   is_canonical, lookup, word,
 }
-import ./counting { moved_around }
+import ./moved_buckets { moved_around }
 import ./images
-import ./moves { is_place, is_resize, runs_of }
-import ./movement
+import ./writes { is_place, is_resize, runs_of }
+import ./moved_blocks
 import ./placement
 import ./runs
 import ./search { is_spot, spells }
@@ -126,7 +126,7 @@ proof fn resize_splices(a: [u8], b: [u8], name: [u8], start: Int, end: Int, to: 
 
   bucket = bucket_in(a, name)
   images.canonical_bucket(a, bucket)
-  moves.window(b, directory(b), runs_of(b), bucket)
+  writes.window(b, directory(b), runs_of(b), bucket)
 }
 
 // In `b`, the spot has been resized and filled. `c` has the new totals too.
@@ -152,8 +152,8 @@ pub proof fn updated(
     == moved_around(directory(a), directory(b), bucket_in(a, name), start, end)
 
   resize_splices(a, b, name, start, end, to, size)
-  moves.directory_is_kept(b, c, 8, 16)
-  moves.region_is_kept(b, c, directory(b), runs_of(b))
+  writes.directory_is_kept(b, c, 8, 16)
+  writes.region_is_kept(b, c, directory(b), runs_of(b))
   words.same_word(a, 4, c, 4)
   prove c[..4] == a[..4]
   buckets_are_kept(a, c, name, start, end, b[to..to + size], contents)
@@ -161,7 +161,7 @@ pub proof fn updated(
     others_are_kept(a, c, name, start, end, b[to..to + size], contents, other)
   }
 
-  movement.blocks_add_up(a, c, name, start, end, b[to..to + size], contents)
+  moved_blocks.blocks_add_up(a, c, name, start, end, b[to..to + size], contents)
 }
 
 // Filling the place that a resize left doesn't undo anything that it did.
@@ -179,8 +179,8 @@ pub proof fn filled(
   claim is_resize(a, c, bucket, start, end, to, size)
   claim directory(b).low <= to <= to + size <= b.size
 
-  moves.window(b, directory(b), runs_of(b), bucket)
-  moves.place_is_written(b, c, bucket, to, to + size)
+  writes.window(b, directory(b), runs_of(b), bucket)
+  writes.place_is_written(b, c, bucket, to, to + size)
 }
 
 // Editing a block's contents where they lie is the same as storing the new ones.
@@ -190,7 +190,7 @@ pub proof fn edited(a: [u8], b: [u8], name: [u8], start: Int, end: Int) {
   claim is_update(a, b, name, definition.part(b, start + 8 + name.size, end))
 
   middle = start + 8 + name.size
-  moves.place_is_written(a, b, bucket_in(a, name), start, end)
+  writes.place_is_written(a, b, bucket_in(a, name), start, end)
   runs.first_of_part(a, start, end)
   updated(a, b, b, name, start, end, start, end - start, b[middle..end])
 }

@@ -8,8 +8,8 @@ import ../definition {
 }
 import ./exports { count_before, holds, is_filled, public, public_in }
 import ./images
-import ./listing { is_boundary }
-import ./moves { is_rearranged, is_slid, is_tidy, runs_of, same_header }
+import ./listings { is_boundary }
+import ./writes { is_rearranged, is_slid, is_tidy, runs_of, same_header }
 import ./placement { with_range, with_size }
 import ./runs { block_at, block_end }
 import ./search { spells }
@@ -77,9 +77,9 @@ pub proof fn size_is_written(a: [u8], batch: Batch, b: [u8], c: [u8], bucket: In
 
   claim is_sifted(a, batch, c, bucket)
 
-  moves.window(a, layout, runs_of(a), bucket)
-  moves.bucket_is_rewritten(a, b, layout, runs_of(a), bucket, start, to)
-  moves.region_is_kept(b, c, directory(c), runs_of(a).with_item_at(bucket, b[start..to]))
+  writes.window(a, layout, runs_of(a), bucket)
+  writes.bucket_is_rewritten(a, b, layout, runs_of(a), bucket, start, to)
+  writes.region_is_kept(b, c, directory(c), runs_of(a).with_item_at(bucket, b[start..to]))
 }
 
 // That's been done to the buckets before this one.
@@ -110,7 +110,7 @@ pub proof fn next_bucket(image: [u8], batch: Batch, out: [u8], bucket: Int) {
   claim directory(out).size(bucket) == directory(image).size(bucket)
 
   images.canonical_bucket(image, bucket)
-  moves.window(out, directory(out), runs_of(out), bucket)
+  writes.window(out, directory(out), runs_of(out), bucket)
 }
 
 pub proof fn one_is_sifted(image: [u8], batch: Batch, a: [u8], b: [u8], bucket: Int) {
@@ -128,8 +128,8 @@ pub proof fn totals_are_written(image: [u8], batch: Batch, a: [u8], b: [u8]) {
   require is_sifted_up_to(image, batch, a, directory(image).buckets()), same_outside(a, b, 8, 16)
   claim is_tidy(b) and directory(b) == directory(a) and runs_of(b) == runs_of(a)
 
-  moves.directory_is_kept(a, b, 8, 16)
-  moves.region_is_kept(a, b, directory(a), runs_of(a))
+  writes.directory_is_kept(a, b, 8, 16)
+  writes.region_is_kept(a, b, directory(a), runs_of(a))
 }
 
 // `a` has been sifted, `b` has the totals too, and `c` has its buckets in their places.
@@ -149,7 +149,7 @@ pub proof fn all_are_settled(image: [u8], batch: Batch, a: [u8], b: [u8], c: [u8
   prove every k in 0..buckets {
     directory(c).size(k) == total_footprint(public_in(image, batch, k))
   } by {
-    moves.window(c, directory(c), runs_of(c), k)
+    writes.window(c, directory(c), runs_of(c), k)
     totals.run_adds_up(runs_of(c)[k])
   }
 

@@ -5,7 +5,7 @@ import ../definition {
   is_canonical, is_whole, lookup, named, total_footprint, total_from, word,
 }
 import ./images
-import ./moves { runs_of }
+import ./writes { runs_of }
 import ./placement
 
 pub proof fn run_adds_up(run: [u8]) {

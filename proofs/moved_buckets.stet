@@ -1,4 +1,4 @@
-// Lemmas about how many bytes move between one layout and another.
+// Lemmas that count the bytes moved by whole buckets, between one layout and another.
 
 import ../definition { Directory }
 

@@ -1,11 +1,10 @@
-// Lemmas that tie the count of bytes moved, which goes by buckets, to the blocks that changed
-// place.
+// Lemmas that tie the count of bytes moved in moved_buckets.stet to the blocks that changed place.
 
 import ../definition {
   Stored, blocks_in, blocks_of, bucket_of, bytes_moved, directory, is_canonical, lookup, offset_of,
   total_footprint,
 }
-import ./counting { moved_around, shifted }
+import ./moved_buckets { moved_around, shifted }
 import ./images
 import ./requests { bucket_in, is_spliced }
 import ./search { all_after, all_before, spells }

@@ -12,8 +12,8 @@ import ./proofs/exports {
   count_before, holds, is_filled, is_measured, public, public_from, public_in,
 }
 import ./proofs/images
-import ./proofs/listing { is_boundary }
-import ./proofs/moves
+import ./proofs/listings { is_boundary }
+import ./proofs/writes
 import ./proofs/requests { is_blank }
 import ./proofs/runs
 import ./proofs/totals
@@ -54,7 +54,7 @@ pub fn copy_public(image: Image, private: Batch, edit out: Image) {
   spec measured = out.bytes
   out.set_totals(used, count)
   spec totaled = out.bytes
-  proof moves.directory_is_kept(measured, totaled, 8, 16)
+  proof writes.directory_is_kept(measured, totaled, 8, 16)
   layout.place_all(edit out)
   proof exports.none_is_filled(image.bytes, private, measured, totaled, out.bytes)
   for bucket in 0..image.buckets {
@@ -79,7 +79,7 @@ fn measure_bucket(image: Image, private: Batch, bucket: Int) -> (Int, Int) {
   claim never panics
   claim terminates
 
-  proof listing.at_start(image.bytes, bucket)
+  proof listings.at_start(image.bytes, bucket)
   proof exports.ends(image.bytes, private, bucket)
   end = image.end(bucket)
   var at: Int = image.start(bucket), size = 0, count = 0
@@ -117,7 +117,7 @@ fn copy_bucket(image: Image, private: Batch, bucket: Int, edit out: Image) {
   claim never panics
   claim terminates
 
-  proof listing.at_start(image.bytes, bucket)
+  proof listings.at_start(image.bytes, bucket)
   proof exports.ends(image.bytes, private, bucket)
   proof exports.none_yet(out.bytes, from)
   spec var done: List<Stored> = []
