@@ -7,12 +7,12 @@ import ./batch { Batch }
 import ./definition { blocks_in, blocks_of, is_canonical, is_whole, part, total_from }
 import ./format { Image }
 import ./layout { gap_after }
-import ./plan { Edit, Plan }
+import ./plan { Action, Plan }
 import ./proofs/applying { is_applied }
 import ./proofs/forecasts { Scenario, most_from, really_moved, swept_ahead, sweeps_nothing }
 import ./proofs/images
 import ./proofs/placement { spare }
-import ./proofs/plans { has_edits }
+import ./proofs/plans { has_actions }
 import ./proofs/runs
 import ./proofs/totals
 import ./proofs/windows
@@ -21,8 +21,8 @@ type Forecast {
   image: read Image,
   batch: read Batch,
 
-  // The edits that change a block's size, in order of their buckets.
-  resized: List<Edit>,
+  // The actions that change a block's size, in order of their buckets.
+  resized: List<Action>,
 }
   claim is_canonical(@image.bytes) and @resized.sorted((a, b) => a.bucket < b.bucket)
 
@@ -32,25 +32,25 @@ spec fn Forecast.scenario(self) -> Scenario {
 
 // The total footprint of the untouched blocks that will start somewhere else. The plan has to fit.
 pub fn bytes_to_move(image: Image, batch: Batch, plan: Plan) -> Int {
-  proved require is_canonical(image.bytes) and has_edits(plan, image.bytes, batch)
+  proved require is_canonical(image.bytes) and has_actions(plan, image.bytes, batch)
   claim every after: List<u8> {
     if is_canonical(after) and is_applied(image.bytes, after, batch) {
       result == really_moved(blocks_of(image.bytes), image.bytes, after, batch)
     }
   }
 
-  var resized = plan.edits.filter(change => change.new_size != change.old_size)
-  resized.sort_by_int(change => change.bucket)
+  var resized = plan.actions.filter(action => action.new_size != action.old_size)
+  resized.sort_by_int(action => action.bucket)
   spec scenario = Scenario { image: image.bytes, batch, resized }
   spec most = most_from(resized, 0)
-  proof forecasts.needed_covers(resized, plan.edits, image.bytes, batch)
+  proof forecasts.needed_covers(resized, plan.actions, image.bytes, batch)
   proof forecasts.target_is_relaid(scenario)
   prove every after: List<u8> {
     if is_canonical(after) and is_applied(image.bytes, after, batch) {
       scenario.moved_from(0) == really_moved(blocks_of(image.bytes), image.bytes, after, batch)
     }
   } by {
-    forecasts.count_is_right(scenario, after, plan.edits, 0)
+    forecasts.count_is_right(scenario, after, plan.actions, 0)
   }
 
   var first = 0, last: Int = image.buckets
@@ -119,7 +119,7 @@ fn Forecast.up_to(self, first: Int) -> (Int, Int) {
 
     proof windows.before_window(layout, scenario.target(), most, bucket, first)
     start = max(@image.home(bucket), end)
-    next = min(@resized.get(@edits_before(bucket))?.bucket else first, first)
+    next = min(@resized.get(@actions_before(bucket))?.bucket else first, first)
     if start == @image.start(bucket) and bucket < next {
       proof {
         forecasts.sizes_stay(scenario, bucket, next)
@@ -127,7 +127,7 @@ fn Forecast.up_to(self, first: Int) -> (Int, Int) {
         forecasts.nothing_moves(scenario, bucket, next)
       }
 
-      // Once a bucket stays where it is, so do all those up to the next edit.
+      // Once a bucket stays where it is, so do all those up to the next action.
       bucket = next
       end = @image.end(next - 1)
     } else {
@@ -189,8 +189,8 @@ fn Forecast.one_bucket(self, bucket: Int, start: Int) -> (Int, Int) {
   claim result.1 == scenario.moved_in(bucket, start)
 
   proof images.canonical_bucket(@image.bytes, bucket)
-  (from, to) = (@edits_before(bucket), @edits_before(bucket + 1))
-  edits = @resized[from..to]
+  (from, to) = (@actions_before(bucket), @actions_before(bucket + 1))
+  actions = @resized[from..to]
   var at: Int = @image.start(bucket), kept = 0, moved = 0
   while at < @image.end(bucket) {
     invariant was <= at <= @image.directory().end(bucket) and is_whole(part(@image.bytes, was, at))
@@ -204,8 +204,9 @@ fn Forecast.one_bucket(self, bucket: Int, start: Int) -> (Int, Int) {
     prove block.end == runs.block_end(@image.bytes, at)
       and name == runs.block_at(@image.bytes, at).name
     if not @batch.touches(name) {
-      growth_before = edits.sum(change => if change.name.less(name) { change.growth() } else { 0 })
-      proof forecasts.edits_are_together(@resized, from, to, bucket, name)
+      growth_before =
+        actions.sum(action => if action.name.less(name) { action.growth() } else { 0 })
+      proof forecasts.actions_are_together(@resized, from, to, bucket, name)
       prove growth_before == forecasts.growth_ahead(@resized, bucket, name)
       if start + kept + growth_before != at { moved += block.size() }
     }
@@ -214,14 +215,14 @@ fn Forecast.one_bucket(self, bucket: Int, start: Int) -> (Int, Int) {
     at = block.end
   }
 
-  proof forecasts.edits_are_together(@resized, from, to, bucket, none)
+  proof forecasts.actions_are_together(@resized, from, to, bucket, none)
   prove blocks_in(part(@image.bytes, was, at)) == forecasts.held_in(@image.bytes, bucket)
-  (kept + edits.sum(change => change.growth()), moved)
+  (kept + actions.sum(action => action.growth()), moved)
 }
 
-fn Forecast.edits_before(self, bucket: Int) -> Int {
+fn Forecast.actions_before(self, bucket: Int) -> Int {
   claim 0 <= result <= @resized.size
   claim every i in 0..@resized.size { (@resized[i].bucket < bucket) == (i < result) }
 
-  @resized.partition_point(change => change.bucket < bucket)
+  @resized.partition_point(action => action.bucket < bucket)
 }

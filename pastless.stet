@@ -3,7 +3,7 @@
 
 pub module
 
-import ./batch { Batch }
+import ./batch as batches { Batch }
 import ./definition {
   Stored, blocks_in, blocks_of, bytes_moved, count_added, count_changed, count_removed, displaced,
   is_canonical, is_private, is_whole, left_by, lookup, named, part, total_footprint, untouched,
@@ -12,14 +12,14 @@ import ./forecast
 import ./format { Extent, Image }
 import ./layout
 import ./order { Order }
-import ./plan { Edit, Plan }
+import ./plan { Action, Plan }
 import ./proofs/applying { has_made, is_applied, is_by_growth, total_growth }
 import ./proofs/exports
 import ./proofs/forecasts
 import ./proofs/images
 import ./proofs/listings { listed_from }
 import ./proofs/writes
-import ./proofs/plans { are_edits, has_edits, is_plan, swept_size }
+import ./proofs/plans { are_actions, has_actions, is_plan, swept_size }
 import ./proofs/requests { is_update }
 import ./proofs/runs
 import ./proofs/totals
@@ -273,7 +273,7 @@ pub fn Heap.remove(edit self, name: [u8]) -> Size? {
 
 // One change in a batch: `:store(name, contents)`, `:remove(name)` or `:remove_prefix(prefix)`. It
 // only borrows its bytes.
-pub type Change = batch.Change
+pub type Change = batches.Change
 
 // The blocks that a batch would store need more bytes than those that it doesn't touch leave.
 pub data NoRoomForBatch { needed: Int, available: Int }
@@ -346,66 +346,67 @@ pub fn Heap.apply(edit self, changes: [Change]) -> Applied fails NoRoomForBatch 
       == total_footprint(displaced(untouched(before, changes), (old self).image(), @image()))
   }
 
-  net = Batch.of(changes)
-  var planned = @plan_for(net, proof_only(changes))
-  moved = forecast.bytes_to_move(@memory, net, planned)
+  batch = Batch.of(changes)
+  var planned = @plan_for(batch, proof_only(changes))
+  moved = forecast.bytes_to_move(@memory, batch, planned)
 
   // All that shrinks goes before all that grows, so the heap is never fuller than at the start or
   // the end. Large blocks go out first and come in last, so that small ones don't keep moving them.
   spec image = @memory.bytes
-  spec unsorted = planned.edits
-  planned.edits.sort_by_int(change => change.growth())
-  proof applying.in_any_order(unsorted, planned.edits, image, net)
-  @carry_out(net, planned.edits)
-  proof applying.leaves_those_blocks(image, @memory.bytes, net, changes)
-  proof forecasts.by_changes(image, @memory.bytes, net, changes)
+  spec unsorted = planned.actions
+  planned.actions.sort_by_int(action => action.growth())
+  proof applying.in_any_order(unsorted, planned.actions, image, batch)
+  @carry_out(batch, planned.actions)
+  proof applying.leaves_those_blocks(image, @memory.bytes, batch, changes)
+  proof forecasts.by_changes(image, @memory.bytes, batch, changes)
   Applied { added: planned.added, changed: planned.changed, removed: planned.removed, moved }
 }
 
-// Writes a batch that fits. Its edits have to be in order of growth.
-fn Heap.carry_out(edit self, net: Batch, edits: [Edit]) {
+// Writes a batch that fits. Its actions have to be in order of growth.
+fn Heap.carry_out(edit self, batch: Batch, actions: [Action]) {
   spec before = old @memory.bytes
-  proved require are_edits(edits, @memory.bytes, net) and is_by_growth(edits)
-  proved require total_growth(edits) <= @room() + swept_size(@held(), net)
-  claim is_applied(before, @memory.bytes, net)
+  proved require are_actions(actions, @memory.bytes, batch) and is_by_growth(actions)
+  proved require total_growth(actions) <= @room() + swept_size(@held(), batch)
+  claim is_applied(before, @memory.bytes, batch)
 
   // So once a batch has begun to write, nothing can stop it partway.
   claim never allocates
   claim never panics
   claim terminates
 
-  if net.has_prefix() {
-    sweep.remove_matches(edit @memory, net)
-    proof applying.by_name(before, @memory.bytes, net)
+  if batch.has_prefix() {
+    sweep.remove_matches(edit @memory, batch)
+    proof applying.by_name(before, @memory.bytes, batch)
   }
 
-  proof applying.sweep_frees(before, @memory.bytes, net)
-  for at, next in edits {
-    invariant has_made(before, @memory.bytes, net, edits[..at])
+  proof applying.sweep_frees(before, @memory.bytes, batch)
+  for at, next in actions {
+    invariant has_made(before, @memory.bytes, batch, actions[..at])
       and @memory.bytes.size == before.size
-    invariant total_growth(edits[at..]) <= @room()
+    invariant total_growth(actions[at..]) <= @room()
 
     spec was = @memory.bytes
-    proof applying.next_edit(before, was, net, edits, at)
+    proof applying.next_action(before, was, batch, actions, at)
     if next.contents is some(contents) {
       _ = @put(next.name, contents) catch _ { panic("the plan left room for every block") }
     } else {
       _ = @remove(next.name)
     }
 
-    proof applying.one_is_made(before, was, @memory.bytes, net, edits, at)
+    proof applying.one_is_made(before, was, @memory.bytes, batch, actions, at)
   }
 
-  proof applying.all_are_made(before, @memory.bytes, net, edits)
+  proof applying.all_are_made(before, @memory.bytes, batch, actions)
 }
 
 // Decides all that a preview reports, without writing. Only the proof needs `changes`.
-fn Heap.plan_for(self, net: Batch, changes: ProofOnly<List<Change>>) -> Plan fails NoRoomForBatch {
-  from net
+fn Heap.plan_for(self, batch: Batch, changes: ProofOnly<List<Change>>) -> Plan
+    fails NoRoomForBatch {
+  from batch
   spec before = @held()
   spec after = left_by(changes, before)
   spec kept = total_footprint(untouched(before, changes))
-  proved require net.means(changes)
+  proved require batch.means(changes)
 
   claim fails == (total_footprint(after) > @capacity())
   claim if fails refusal {
@@ -413,23 +414,23 @@ fn Heap.plan_for(self, net: Batch, changes: ProofOnly<List<Change>>) -> Plan fai
   }
 
   claim if succeeds {
-    is_plan(result, @memory.bytes, net)
+    is_plan(result, @memory.bytes, batch)
       and result.needed <= @room() + result.freed
       and result.added == count_added(before, after)
       and result.changed == count_changed(before, after)
       and result.removed == count_removed(before, after)
   }
 
-  var planned = Plan.new(@memory, net)
-  if net.has_prefix() { planned.count_swept(@memory, net) }
+  var planned = Plan.new(@memory, batch)
+  if batch.has_prefix() { planned.count_swept(@memory, batch) }
   proof plans.held_names_are_real(@memory.bytes)
-  prove is_plan(planned, @memory.bytes, net)
+  prove is_plan(planned, @memory.bytes, batch)
   proof {
-    plans.changes_leave(@memory.bytes, net, changes)
-    plans.sizes_are_right(planned, @memory.bytes, net, changes)
-    plans.added_is_right(planned, after, @memory.bytes, net)
-    plans.changed_is_right(planned, after, @memory.bytes, net)
-    plans.removed_is_right(planned, after, @memory.bytes, net)
+    plans.changes_leave(@memory.bytes, batch, changes)
+    plans.sizes_are_right(planned, @memory.bytes, batch, changes)
+    plans.added_is_right(planned, after, @memory.bytes, batch)
+    plans.changed_is_right(planned, after, @memory.bytes, batch)
+    plans.removed_is_right(planned, after, @memory.bytes, batch)
   }
 
   available = @room() + planned.freed

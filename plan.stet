@@ -4,20 +4,20 @@ import ./batch { Batch }
 import ./definition { blocks_of, is_canonical }
 import ./format { Image, block_header_size }
 import ./proofs/listings { blocks_after, is_boundary }
-import ./proofs/plans { has_edits, has_swept, is_edit, is_plan, will_sweep }
+import ./proofs/plans { has_actions, has_swept, is_action, is_plan, will_sweep }
 import ./proofs/runs
 
 // What happens to one of the names that a batch gives. A size is a footprint, or 0 for no block.
-pub data Edit { name: [u8], contents: [u8]?, bucket: Int, old_size: Int, new_size: Int }
+pub data Action { name: [u8], contents: [u8]?, bucket: Int, old_size: Int, new_size: Int }
 
-pub fn Edit.growth(self) -> Int { @new_size - @old_size }
+pub fn Action.growth(self) -> Int { @new_size - @old_size }
 
-pub spec fn Edit.stored(self) -> List<u8>? {
+pub spec fn Action.stored(self) -> List<u8>? {
   if @contents is some(contents) { contents } else { none }
 }
 
 pub data Plan {
-  edits: List<Edit> = [],
+  actions: List<Action> = [],
   added: Int = 0,
   changed: Int = 0,
   removed: Int = 0,
@@ -31,23 +31,24 @@ pub data Plan {
 pub fn Plan.new(image: Image, batch: Batch) -> Plan {
   from batch
   proved require is_canonical(image.bytes)
-  claim has_edits(result, image.bytes, batch) and has_swept(result, [], batch)
+  claim has_actions(result, image.bytes, batch) and has_swept(result, [], batch)
 
   var plan = Plan {}
   for name, contents in batch.named {
-    invariant every change in plan.edits { is_edit(change, image.bytes, batch) }
+    invariant every action in plan.actions { is_action(action, image.bytes, batch) }
     invariant every other: List<u8> {
-      plan.edits.count(change => change.name == other)
+      plan.actions.count(action => action.name == other)
         == if batch.named.has(other) and not _rest.has(other) { 1 } else { 0 }
     }
 
     invariant has_swept(plan, [], batch)
-    invariant plan.needed == plan.edits.sum(change => change.new_size)
-    invariant plan.added == plan.edits.count(change => change.old_size == 0 and change.new_size > 0)
-    invariant plan.changed == plan.edits.count(
-      change => change.old_size > 0
-        and change.new_size > 0
-        and change.stored() != definition.lookup(image.bytes, change.name)
+    invariant plan.needed == plan.actions.sum(action => action.new_size)
+    invariant plan.added
+      == plan.actions.count(action => action.old_size == 0 and action.new_size > 0)
+    invariant plan.changed == plan.actions.count(
+      action => action.old_size > 0
+        and action.new_size > 0
+        and action.stored() != definition.lookup(image.bytes, action.name)
     )
 
     bucket = image.bucket_of(name)
@@ -66,7 +67,7 @@ pub fn Plan.new(image: Image, batch: Batch) -> Plan {
 
     plan.freed += place.size()
     plan.needed += new_size
-    plan.edits.push(Edit { name, contents, bucket, old_size: place.size(), new_size })
+    plan.actions.push(Action { name, contents, bucket, old_size: place.size(), new_size })
   }
 
   plan
@@ -77,12 +78,12 @@ pub fn Plan.new(image: Image, batch: Batch) -> Plan {
 pub fn Plan.count_swept(edit self, image: Image, batch: Batch) {
   spec all = blocks_of(image.bytes)
   proved require is_canonical(image.bytes)
-  proved require has_edits(self, image.bytes, batch) and has_swept(self, [], batch)
+  proved require has_actions(self, image.bytes, batch) and has_swept(self, [], batch)
   claim is_plan(self, image.bytes, batch)
 
   proof listings.at_start(image.bytes, 0)
   for bucket in 0..image.buckets {
-    invariant has_edits(self, image.bytes, batch)
+    invariant has_actions(self, image.bytes, batch)
     invariant will_sweep(
       self,
       blocks_after(image.bytes, bucket, image.directory().start(bucket)),
@@ -94,7 +95,7 @@ pub fn Plan.count_swept(edit self, image: Image, batch: Batch) {
     end = image.end(bucket)
     var at: Int = image.start(bucket)
     while at < end {
-      invariant has_edits(self, image.bytes, batch) and is_boundary(image.bytes, bucket, at)
+      invariant has_actions(self, image.bytes, batch) and is_boundary(image.bytes, bucket, at)
       invariant will_sweep(self, blocks_after(image.bytes, bucket, at), all, batch)
 
       proof listings.at_block(image.bytes, bucket, at)

@@ -2,14 +2,15 @@
 
 import ../batch { Batch, Change }
 import ../definition { blocks_of, is_canonical, left_by, lookup, named, total_footprint }
-import ../plan { Edit }
+import ../plan { Action }
 import ./changes as change_lemmas
 import ./exports
-import ./plans { are_edits, is_edit, outcome, swept_size }
+import ./plans { are_actions, is_action, outcome, swept_size }
 import ./requests
 import ./totals { with_name }
 
-pub spec fn is_swept(before: [u8], after: [u8], batch: Batch) -> Bool {
+// The swept blocks are gone, and every other name has what it had.
+pub spec fn is_after_sweep(before: [u8], after: [u8], batch: Batch) -> Bool {
   after.size == before.size and every name: List<u8> {
     lookup(after, name) == if batch.is_swept(name) { none } else { lookup(before, name) }
   }
@@ -18,7 +19,7 @@ pub spec fn is_swept(before: [u8], after: [u8], batch: Batch) -> Bool {
 pub proof fn by_name(before: [u8], after: [u8], batch: Batch) {
   require is_canonical(before), is_canonical(after), after.size == before.size
   require blocks_of(after) == exports.public(blocks_of(before), batch)
-  claim is_swept(before, after, batch)
+  claim is_after_sweep(before, after, batch)
 
   prove every name: List<u8> {
     lookup(after, name) == if batch.is_swept(name) { none } else { lookup(before, name) }
@@ -29,7 +30,7 @@ pub proof fn by_name(before: [u8], after: [u8], batch: Batch) {
 }
 
 pub proof fn sweep_frees(before: [u8], after: [u8], batch: Batch) {
-  require is_canonical(before), is_canonical(after), is_swept(before, after, batch)
+  require is_canonical(before), is_canonical(after), is_after_sweep(before, after, batch)
   claim total_footprint(blocks_of(after))
     == total_footprint(blocks_of(before)) - swept_size(blocks_of(before), batch)
 
@@ -45,27 +46,27 @@ pub proof fn sweep_frees(before: [u8], after: [u8], batch: Batch) {
   plans.same_blocks(blocks_of(after), kept)
 }
 
-pub spec fn total_growth(edits: [Edit]) -> Int {
-  edits.sum(change => change.new_size - change.old_size)
+pub spec fn total_growth(actions: [Action]) -> Int {
+  actions.sum(action => action.new_size - action.old_size)
 }
 
-pub spec fn is_by_growth(edits: [Edit]) -> Bool {
+pub spec fn is_by_growth(actions: [Action]) -> Bool {
   opaque
 
-  every j in 0..edits.size {
+  every j in 0..actions.size {
     every i in 0..j {
-      edits[i].new_size - edits[i].old_size <= edits[j].new_size - edits[j].old_size
+      actions[i].new_size - actions[i].old_size <= actions[j].new_size - actions[j].old_size
     }
   }
 }
 
-// These edits have been made, and the other names have what the sweep left.
-pub spec fn has_made(before: [u8], after: [u8], batch: Batch, made: [Edit]) -> Bool {
+// These actions have been made, and the other names have what the sweep left.
+pub spec fn has_made(before: [u8], after: [u8], batch: Batch, made: [Action]) -> Bool {
   opaque
 
   every name: List<u8> {
     lookup(after, name)
-      == if batch.named.has(name) and made.count(change => change.name == name) == 0 {
+      == if batch.named.has(name) and made.count(action => action.name == name) == 0 {
         lookup(before, name)
       } else {
         outcome(before, batch, name)
@@ -73,15 +74,16 @@ pub spec fn has_made(before: [u8], after: [u8], batch: Batch, made: [Edit]) -> B
   }
 }
 
-// The next edit's block is still as it was, and no later edit gives back room that this one needs.
-pub proof fn next_edit(before: [u8], after: [u8], batch: Batch, edits: [Edit], at: Int) {
-  require are_edits(edits, before, batch), is_by_growth(edits), 0 <= at < edits.size
-  require has_made(before, after, batch, edits[..at])
-  claim is_edit(edits[at], before, batch)
-    and lookup(after, edits[at].name) == lookup(before, edits[at].name)
-  claim total_growth(edits[at..])
-    == edits[at].new_size - edits[at].old_size + total_growth(edits[at + 1..])
-  claim edits[at].new_size <= edits[at].old_size or total_growth(edits[at + 1..]) >= 0
+// The next action's block is still as it was, and no later action gives back room that this one
+// needs.
+pub proof fn next_action(before: [u8], after: [u8], batch: Batch, actions: [Action], at: Int) {
+  require are_actions(actions, before, batch), is_by_growth(actions), 0 <= at < actions.size
+  require has_made(before, after, batch, actions[..at])
+  claim is_action(actions[at], before, batch)
+    and lookup(after, actions[at].name) == lookup(before, actions[at].name)
+  claim total_growth(actions[at..])
+    == actions[at].new_size - actions[at].old_size + total_growth(actions[at + 1..])
+  claim actions[at].new_size <= actions[at].old_size or total_growth(actions[at + 1..]) >= 0
 }
 
 pub proof fn one_is_made(
@@ -89,14 +91,14 @@ pub proof fn one_is_made(
   middle: [u8],
   after: [u8],
   batch: Batch,
-  edits: [Edit],
+  actions: [Action],
   at: Int,
 ) {
-  require 0 <= at < edits.size,
-    is_edit(edits[at], before, batch),
-    has_made(before, middle, batch, edits[..at])
-  require requests.is_update(middle, after, edits[at].name, edits[at].stored())
-  claim has_made(before, after, batch, edits[..at + 1])
+  require 0 <= at < actions.size,
+    is_action(actions[at], before, batch),
+    has_made(before, middle, batch, actions[..at])
+  require requests.is_update(middle, after, actions[at].name, actions[at].stored())
+  claim has_made(before, after, batch, actions[..at + 1])
 }
 
 pub spec fn is_applied(before: [u8], after: [u8], batch: Batch) -> Bool {
@@ -104,18 +106,18 @@ pub spec fn is_applied(before: [u8], after: [u8], batch: Batch) -> Bool {
     and every name: List<u8> { lookup(after, name) == outcome(before, batch, name) }
 }
 
-pub proof fn all_are_made(before: [u8], after: [u8], batch: Batch, edits: [Edit]) {
-  require are_edits(edits, before, batch),
-    has_made(before, after, batch, edits),
+pub proof fn all_are_made(before: [u8], after: [u8], batch: Batch, actions: [Action]) {
+  require are_actions(actions, before, batch),
+    has_made(before, after, batch, actions),
     after.size == before.size
   claim is_applied(before, after, batch)
 }
 
-pub proof fn in_any_order(edits: [Edit], sorted: [Edit], image: [u8], batch: Batch) {
-  require are_edits(edits, image, batch), is_permutation(sorted, edits)
-  claim are_edits(sorted, image, batch)
+pub proof fn in_any_order(actions: [Action], sorted: [Action], image: [u8], batch: Batch) {
+  require are_actions(actions, image, batch), is_permutation(sorted, actions)
+  claim are_actions(sorted, image, batch)
   claim total_growth(sorted)
-    == edits.sum(change => change.new_size) - edits.sum(change => change.old_size)
+    == actions.sum(action => action.new_size) - actions.sum(action => action.old_size)
 }
 
 pub proof fn leaves_those_blocks(before: [u8], after: [u8], batch: Batch, changes: [Change]) {

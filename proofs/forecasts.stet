@@ -6,10 +6,10 @@ import ../definition {
   Directory, Stored, belong_in, blocks_in, blocks_of, directory, is_canonical, is_whole, lookup,
   offset_of, total_footprint, total_from,
 }
-import ../plan { Edit }
+import ../plan { Action }
 import ./applying { is_applied }
 import ./images
-import ./plans { are_edits, is_edit, outcome, swept_size, weigh }
+import ./plans { are_actions, is_action, outcome, swept_size, weigh }
 import ./requests { bucket_in }
 import ./runs { block_at, block_end }
 import ./search
@@ -29,12 +29,12 @@ spec fn size_ahead(block: Stored, limit: List<u8>?) -> Int {
   if is_ahead(block.name, limit) { block.footprint() } else { 0 }
 }
 
-// What the edits add to the part of a bucket that's ahead of a name.
-pub spec fn growth_ahead(edits: [Edit], bucket: Int, limit: List<u8>?) -> Int {
+// What the actions add to the part of a bucket that's ahead of a name.
+pub spec fn growth_ahead(actions: [Action], bucket: Int, limit: List<u8>?) -> Int {
   opaque
 
-  edits.sum(change => if change.bucket == bucket and is_ahead(change.name, limit) {
-    change.new_size - change.old_size
+  actions.sum(action => if action.bucket == bucket and is_ahead(action.name, limit) {
+    action.new_size - action.old_size
   } else {
     0
   })
@@ -49,8 +49,8 @@ pub spec fn swept_ahead(blocks: [Stored], batch: Batch, limit: List<u8>?) -> Int
   blocks.sum(block => if batch.is_swept(block.name) { size_ahead(block, limit) } else { 0 })
 }
 
-// A batch, the image that it's for, and its edits that change a block's size.
-pub spec data Scenario { image: List<u8>, batch: Batch, resized: List<Edit> }
+// A batch, the image that it's for, and its actions that change a block's size.
+pub spec data Scenario { image: List<u8>, batch: Batch, resized: List<Action> }
 
 pub spec fn Scenario.net_growth(self, bucket: Int, limit: List<u8>?) -> Int {
   growth_ahead(@resized, bucket, limit) - swept_ahead(held_in(@image, bucket), @batch, limit)
@@ -103,14 +103,14 @@ pub spec fn sweeps_nothing(batch: Batch) -> Bool {
   every name: List<u8> { not batch.is_matched(name) }
 }
 
-// The most that the edits add to this bucket and all the later ones.
-pub spec fn most_from(edits: [Edit], bucket: Int) -> Int {
+// The most that the actions add to this bucket and all the later ones.
+pub spec fn most_from(actions: [Action], bucket: Int) -> Int {
   opaque
 
   claim result >= 0
 
-  edits.sum(change => if change.bucket >= bucket {
-    max(change.new_size - change.old_size, 0)
+  actions.sum(action => if action.bucket >= bucket {
+    max(action.new_size - action.old_size, 0)
   } else {
     0
   })
@@ -161,7 +161,7 @@ pub spec fn Scenario.is_quiet(self, from: Int, to: Int) -> Bool {
   opaque
 
   sweeps_nothing(@batch)
-    and every change in @resized { change.bucket < from or change.bucket >= to }
+    and every action in @resized { action.bucket < from or action.bucket >= to }
 }
 
 proof fn quiet_bucket(scenario: Scenario, from: Int, to: Int, bucket: Int, limit: List<u8>?) {
@@ -296,13 +296,19 @@ proof fn only_earlier_are_ahead(
   prove swept_ahead([block] + rest, batch, block.name) == 0
 }
 
-// A list in order of buckets has one bucket's edits together.
-pub proof fn edits_are_together(edits: [Edit], from: Int, to: Int, bucket: Int, limit: List<u8>?) {
-  require 0 <= from <= to <= edits.size
-  require every i in 0..edits.size { (edits[i].bucket == bucket) == (from <= i < to) }
-  claim growth_ahead(edits, bucket, limit)
-    == edits[from..to].sum(change => if is_ahead(change.name, limit) {
-      change.new_size - change.old_size
+// A list in order of buckets has one bucket's actions together.
+pub proof fn actions_are_together(
+  actions: [Action],
+  from: Int,
+  to: Int,
+  bucket: Int,
+  limit: List<u8>?,
+) {
+  require 0 <= from <= to <= actions.size
+  require every i in 0..actions.size { (actions[i].bucket == bucket) == (from <= i < to) }
+  claim growth_ahead(actions, bucket, limit)
+    == actions[from..to].sum(action => if is_ahead(action.name, limit) {
+      action.new_size - action.old_size
     } else {
       0
     })
@@ -325,25 +331,25 @@ proof fn only_in_bucket(image: [u8], from: Int, bucket: Int, weight: fn(Stored) 
   }
 }
 
-// The batch turned the scenario's image into this one, by these edits.
-pub spec fn Scenario.led_to(self, after: [u8], edits: [Edit]) -> Bool {
+// The batch turned the scenario's image into this one, by these actions.
+pub spec fn Scenario.led_to(self, after: [u8], actions: [Action]) -> Bool {
   is_canonical(@image)
     and is_canonical(after)
     and is_applied(@image, after, @batch)
-    and are_edits(edits, @image, @batch)
-    and is_permutation(@resized, edits.filter(change => change.new_size != change.old_size))
+    and are_actions(actions, @image, @batch)
+    and is_permutation(@resized, actions.filter(action => action.new_size != action.old_size))
 }
 
-pub proof fn needed_covers(resized: [Edit], edits: [Edit], image: [u8], batch: Batch) {
-  require are_edits(edits, image, batch),
-    is_permutation(resized, edits.filter(change => change.new_size != change.old_size))
-  claim most_from(resized, 0) <= edits.sum(change => change.new_size)
-  claim every change in resized { 0 <= change.bucket < directory(image).buckets() }
+pub proof fn needed_covers(resized: [Action], actions: [Action], image: [u8], batch: Batch) {
+  require are_actions(actions, image, batch),
+    is_permutation(resized, actions.filter(action => action.new_size != action.old_size))
+  claim most_from(resized, 0) <= actions.sum(action => action.new_size)
+  claim every action in resized { 0 <= action.bucket < directory(image).buckets() }
 
-  prove every change in edits {
-    change.old_size >= 0
-      and change.new_size >= 0
-      and 0 <= change.bucket < directory(image).buckets()
+  prove every action in actions {
+    action.old_size >= 0
+      and action.new_size >= 0
+      and 0 <= action.bucket < directory(image).buckets()
   }
 }
 
@@ -351,11 +357,11 @@ pub proof fn needed_covers(resized: [Edit], edits: [Edit], image: [u8], batch: B
 proof fn growth_is_right(
   scenario: Scenario,
   after: [u8],
-  edits: [Edit],
+  actions: [Action],
   bucket: Int,
   limit: List<u8>?,
 ) {
-  require scenario.led_to(after, edits), 0 <= bucket < directory(after).buckets()
+  require scenario.led_to(after, actions), 0 <= bucket < directory(after).buckets()
   claim held_in(after, bucket).sum(block => size_ahead(block, limit))
     == held_in(scenario.image, bucket).sum(block => size_ahead(block, limit))
       + scenario.net_growth(bucket, limit)
@@ -366,13 +372,13 @@ proof fn growth_is_right(
     blocks_of(after),
     image,
     batch,
-    edits,
+    actions,
     block => size_in(image, bucket, limit, block),
   )
-  plans.held_adds_up(image, batch, edits, block => size_in(image, bucket, limit, block))
+  plans.held_adds_up(image, batch, actions, block => size_in(image, bucket, limit, block))
   bucket_adds_up(image, image, batch, bucket, limit)
   bucket_adds_up(after, image, batch, bucket, limit)
-  edits_add_up(image, batch, edits, bucket, limit)
+  actions_add_up(image, batch, actions, bucket, limit)
 }
 
 spec fn size_in(image: [u8], bucket: Int, limit: List<u8>?, block: Stored) -> Int {
@@ -400,20 +406,26 @@ proof fn bucket_adds_up(image: [u8], like: [u8], batch: Batch, bucket: Int, limi
   })
 }
 
-proof fn edits_add_up(image: [u8], batch: Batch, edits: [Edit], bucket: Int, limit: List<u8>?) {
-  require are_edits(edits, image, batch)
-  claim edits.sum(
-    change => weigh(change.name, change.stored(), block => size_in(image, bucket, limit, block))
+proof fn actions_add_up(
+  image: [u8],
+  batch: Batch,
+  actions: [Action],
+  bucket: Int,
+  limit: List<u8>?,
+) {
+  require are_actions(actions, image, batch)
+  claim actions.sum(
+    action => weigh(action.name, action.stored(), block => size_in(image, bucket, limit, block))
   )
-    == edits.sum(
-      change => weigh(
-        change.name,
-        lookup(image, change.name),
+    == actions.sum(
+      action => weigh(
+        action.name,
+        lookup(image, action.name),
         block => size_in(image, bucket, limit, block),
       )
-    ) + growth_ahead(edits, bucket, limit)
+    ) + growth_ahead(actions, bucket, limit)
 
-  prove every change in edits { is_edit(change, image, batch) }
+  prove every action in actions { is_action(action, image, batch) }
 }
 
 proof fn size_of_bucket(image: [u8], bucket: Int) {
@@ -431,8 +443,8 @@ proof fn offset_in_bucket(image: [u8], name: [u8]) {
       + held_in(image, bucket_in(image, name)).sum(block => size_ahead(block, name))
 }
 
-proof fn target_is_right(scenario: Scenario, after: [u8], edits: [Edit]) {
-  require scenario.led_to(after, edits)
+proof fn target_is_right(scenario: Scenario, after: [u8], actions: [Action]) {
+  require scenario.led_to(after, actions)
   claim every k in 0..directory(after).buckets() {
     directory(after).start(k) == scenario.target().start(k)
   }
@@ -441,7 +453,7 @@ proof fn target_is_right(scenario: Scenario, after: [u8], edits: [Edit]) {
   prove every k in 0..directory(after).buckets() {
     directory(after).sizes[k] == scenario.target().sizes[k]
   } by {
-    growth_is_right(scenario, after, edits, k, none)
+    growth_is_right(scenario, after, actions, k, none)
     size_of_bucket(after, k)
   }
 
@@ -466,8 +478,8 @@ pub spec fn really_moved(blocks: [Stored], before: [u8], after: [u8], batch: Bat
   )
 }
 
-proof fn bucket_is_right(scenario: Scenario, after: [u8], edits: [Edit], bucket: Int) {
-  require scenario.led_to(after, edits), 0 <= bucket < directory(after).buckets()
+proof fn bucket_is_right(scenario: Scenario, after: [u8], actions: [Action], bucket: Int) {
+  require scenario.led_to(after, actions), 0 <= bucket < directory(after).buckets()
   claim scenario.moved_in(bucket, directory(after).start(bucket))
     == really_moved(held_in(scenario.image, bucket), scenario.image, after, scenario.batch)
 
@@ -481,21 +493,21 @@ proof fn bucket_is_right(scenario: Scenario, after: [u8], edits: [Edit], bucket:
     prove bucket_in(image, block.name) == bucket and bucket_in(after, block.name) == bucket
     offset_in_bucket(image, block.name)
     offset_in_bucket(after, block.name)
-    growth_is_right(scenario, after, edits, bucket, block.name)
+    growth_is_right(scenario, after, actions, bucket, block.name)
   }
 }
 
-pub proof fn count_is_right(scenario: Scenario, after: [u8], edits: [Edit], bucket: Int) {
-  require scenario.led_to(after, edits), 0 <= bucket <= directory(scenario.image).buckets()
+pub proof fn count_is_right(scenario: Scenario, after: [u8], actions: [Action], bucket: Int) {
+  require scenario.led_to(after, actions), 0 <= bucket <= directory(scenario.image).buckets()
   decreases directory(scenario.image).buckets() - bucket
   claim scenario.moved_from(bucket)
     == really_moved(blocks_from(scenario.image, bucket), scenario.image, after, scenario.batch)
 
   if bucket < directory(scenario.image).buckets() {
-    target_is_right(scenario, after, edits)
-    bucket_is_right(scenario, after, edits, bucket)
+    target_is_right(scenario, after, actions)
+    bucket_is_right(scenario, after, actions, bucket)
     totals.next_bucket(scenario.image, bucket)
-    count_is_right(scenario, after, edits, bucket + 1)
+    count_is_right(scenario, after, actions, bucket + 1)
   }
 }
 

@@ -1,11 +1,11 @@
-// Lemmas that tie a plan's totals, which go by its edits, to the blocks before and after a batch.
+// Lemmas that tie a plan's totals, which go by its actions, to the blocks before and after a batch.
 
 import ../batch { Batch, Change }
 import ../definition {
   Stored, blocks_of, count_added, count_changed, count_removed, is_canonical, left_by, lookup,
   named, total_footprint, untouched,
 }
-import ../plan { Edit, Plan }
+import ../plan { Action, Plan }
 import ./changes as change_lemmas
 import ./requests { bucket_in }
 import ./totals { just, with_name }
@@ -20,20 +20,20 @@ pub spec fn outcome(image: [u8], batch: Batch, name: [u8]) -> List<u8>? {
   if batch.is_touched(name) { batch.stored(name) } else { lookup(image, name) }
 }
 
-pub spec fn is_edit(change: Edit, image: [u8], batch: Batch) -> Bool {
-  batch.named.has(change.name)
-    and change.stored() == batch.stored(change.name)
-    and change.bucket == bucket_in(image, change.name)
-    and change.old_size == size_of(change.name, lookup(image, change.name))
-    and change.new_size == size_of(change.name, change.stored())
+pub spec fn is_action(action: Action, image: [u8], batch: Batch) -> Bool {
+  batch.named.has(action.name)
+    and action.stored() == batch.stored(action.name)
+    and action.bucket == bucket_in(image, action.name)
+    and action.old_size == size_of(action.name, lookup(image, action.name))
+    and action.new_size == size_of(action.name, action.stored())
 }
 
-// There's one edit for each name that the batch gives, in any order.
-pub spec fn are_edits(edits: [Edit], image: [u8], batch: Batch) -> Bool {
+// There's one action for each name that the batch gives, in any order.
+pub spec fn are_actions(actions: [Action], image: [u8], batch: Batch) -> Bool {
   opaque
 
-  (every change in edits { is_edit(change, image, batch) }) and every name: List<u8> {
-    edits.count(change => change.name == name) == if batch.named.has(name) { 1 } else { 0 }
+  (every action in actions { is_action(action, image, batch) }) and every name: List<u8> {
+    actions.count(action => action.name == name) == if batch.named.has(name) { 1 } else { 0 }
   }
 }
 
@@ -119,40 +119,40 @@ pub proof fn splits<T: Exact>(
   if items.size > 0 { splits(items[1..], whole, one, other) }
 }
 
-proof fn one_block(block: Stored, edits: [Edit], weight: fn(Stored) -> Int) {
-  decreases edits.size
-  claim edits.sum(change => if block.name == change.name { weight(block) } else { 0 })
-    == edits.count(change => change.name == block.name) * weight(block)
+proof fn one_block(block: Stored, actions: [Action], weight: fn(Stored) -> Int) {
+  decreases actions.size
+  claim actions.sum(action => if block.name == action.name { weight(block) } else { 0 })
+    == actions.count(action => action.name == block.name) * weight(block)
 
-  if edits.size > 0 { one_block(block, edits[1..], weight) }
+  if actions.size > 0 { one_block(block, actions[1..], weight) }
 }
 
-// A total over the blocks that a batch names can be added up edit by edit.
-proof fn by_edits(
+// A total over the blocks that a batch names can be added up action by action.
+proof fn by_actions(
   blocks: [Stored],
-  edits: [Edit],
+  actions: [Action],
   image: [u8],
   batch: Batch,
   weight: fn(Stored) -> Int,
 ) {
-  require have_real_names(blocks), are_edits(edits, image, batch)
+  require have_real_names(blocks), are_actions(actions, image, batch)
   decreases blocks.size
   claim blocks.sum(block => if batch.named.has(block.name) { weight(block) } else { 0 })
-    == edits.sum(change => with_name(blocks, change.name).sum(weight))
+    == actions.sum(action => with_name(blocks, action.name).sum(weight))
 
   if blocks.size > 0 {
     first = blocks[0]
     rest = blocks[1..]
-    by_edits(rest, edits, image, batch, weight)
-    one_block(first, edits, weight)
-    prove edits.count(change => change.name == first.name)
+    by_actions(rest, actions, image, batch, weight)
+    one_block(first, actions, weight)
+    prove actions.count(action => action.name == first.name)
       == if batch.named.has(first.name) { 1 } else { 0 }
 
     splits(
-      edits,
-      change => with_name(blocks, change.name).sum(weight),
-      change => with_name(rest, change.name).sum(weight),
-      change => if first.name == change.name { weight(first) } else { 0 },
+      actions,
+      action => with_name(blocks, action.name).sum(weight),
+      action => with_name(rest, action.name).sum(weight),
+      action => if first.name == action.name { weight(first) } else { 0 },
     )
   }
 }
@@ -163,20 +163,20 @@ pub spec fn weigh(name: [u8], contents: List<u8>?, weight: fn(Stored) -> Int) ->
 }
 
 // Any total over the blocks beforehand is that of the untouched, the swept and the named.
-pub proof fn held_adds_up(image: [u8], batch: Batch, edits: [Edit], weight: fn(Stored) -> Int) {
-  require is_canonical(image), are_edits(edits, image, batch)
+pub proof fn held_adds_up(image: [u8], batch: Batch, actions: [Action], weight: fn(Stored) -> Int) {
+  require is_canonical(image), are_actions(actions, image, batch)
   claim blocks_of(image).sum(weight)
     == blocks_of(image).sum(block => if batch.is_touched(block.name) { 0 } else { weight(block) })
       + blocks_of(image).sum(block => if batch.is_swept(block.name) { weight(block) } else { 0 })
-      + edits.sum(change => weigh(change.name, lookup(image, change.name), weight))
+      + actions.sum(action => weigh(action.name, lookup(image, action.name), weight))
 
   held_names_are_real(image)
-  by_edits(blocks_of(image), edits, image, batch, weight)
-  prove every change in edits {
-    with_name(blocks_of(image), change.name).sum(weight)
-      == weigh(change.name, lookup(image, change.name), weight)
+  by_actions(blocks_of(image), actions, image, batch, weight)
+  prove every action in actions {
+    with_name(blocks_of(image), action.name).sum(weight)
+      == weigh(action.name, lookup(image, action.name), weight)
   } by {
-    totals.listed_once(image, change.name)
+    totals.listed_once(image, action.name)
   }
 }
 
@@ -204,15 +204,15 @@ pub proof fn left_adds_up(
   left: [Stored],
   image: [u8],
   batch: Batch,
-  edits: [Edit],
+  actions: [Action],
   weight: fn(Stored) -> Int,
 ) {
-  require is_canonical(image), are_edits(edits, image, batch), are_left(left, image, batch)
+  require is_canonical(image), are_actions(actions, image, batch), are_left(left, image, batch)
   claim left.sum(weight)
     == blocks_of(image).sum(block => if batch.is_touched(block.name) { 0 } else { weight(block) })
-      + edits.sum(change => weigh(change.name, change.stored(), weight))
+      + actions.sum(action => weigh(action.name, action.stored(), weight))
 
-  by_edits(left, edits, image, batch, weight)
+  by_actions(left, actions, image, batch, weight)
   untouched_are_left(left, image, batch)
   unnamed = left.filter(block => not batch.named.has(block.name))
   kept = blocks_of(image).filter(block => not batch.is_touched(block.name))
@@ -221,17 +221,17 @@ pub proof fn left_adds_up(
     == left.sum(block => if batch.named.has(block.name) { 0 } else { weight(block) })
   prove kept.sum(weight)
     == blocks_of(image).sum(block => if batch.is_touched(block.name) { 0 } else { weight(block) })
-  prove every change in edits {
-    with_name(left, change.name).sum(weight) == weigh(change.name, change.stored(), weight)
+  prove every action in actions {
+    with_name(left, action.name).sum(weight) == weigh(action.name, action.stored(), weight)
   } by {
-    prove is_edit(change, image, batch)
-    prove with_name(left, change.name) == just(change.name, change.stored())
+    prove is_action(action, image, batch)
+    prove with_name(left, action.name) == just(action.name, action.stored())
   }
 
   sum_same(
-    edits,
-    change => with_name(left, change.name).sum(weight),
-    change => weigh(change.name, change.stored(), weight),
+    actions,
+    action => with_name(left, action.name).sum(weight),
+    action => weigh(action.name, action.stored(), weight),
   )
   splits(
     left,
@@ -241,15 +241,15 @@ pub proof fn left_adds_up(
   )
 }
 
-// The plan has its edits, and the totals for them alone.
-pub spec fn has_edits(plan: Plan, image: [u8], batch: Batch) -> Bool {
-  are_edits(plan.edits, image, batch)
-    and plan.needed == plan.edits.sum(change => change.new_size)
-    and plan.added == plan.edits.count(change => change.old_size == 0 and change.new_size > 0)
-    and plan.changed == plan.edits.count(
-      change => change.old_size > 0
-        and change.new_size > 0
-        and change.stored() != lookup(image, change.name)
+// The plan has its actions, and the totals for them alone.
+pub spec fn has_actions(plan: Plan, image: [u8], batch: Batch) -> Bool {
+  are_actions(plan.actions, image, batch)
+    and plan.needed == plan.actions.sum(action => action.new_size)
+    and plan.added == plan.actions.count(action => action.old_size == 0 and action.new_size > 0)
+    and plan.changed == plan.actions.count(
+      action => action.old_size > 0
+        and action.new_size > 0
+        and action.stored() != lookup(image, action.name)
     )
 }
 
@@ -259,23 +259,23 @@ pub spec fn swept_size(blocks: [Stored], batch: Batch) -> Int {
 
 // What it frees and removes also counts the swept ones among these blocks.
 pub spec fn has_swept(plan: Plan, blocks: [Stored], batch: Batch) -> Bool {
-  plan.freed == plan.edits.sum(change => change.old_size) + swept_size(blocks, batch)
+  plan.freed == plan.actions.sum(action => action.old_size) + swept_size(blocks, batch)
     and plan.removed
-      == plan.edits.count(change => change.old_size > 0 and change.new_size == 0)
+      == plan.actions.count(action => action.old_size > 0 and action.new_size == 0)
         + blocks.count(block => batch.is_swept(block.name))
 }
 
 // That will be so of `all`, once the swept ones among the `rest` have been counted.
 pub spec fn will_sweep(plan: Plan, rest: [Stored], all: [Stored], batch: Batch) -> Bool {
   plan.freed + swept_size(rest, batch)
-      == plan.edits.sum(change => change.old_size) + swept_size(all, batch)
+      == plan.actions.sum(action => action.old_size) + swept_size(all, batch)
     and plan.removed + rest.count(block => batch.is_swept(block.name))
-      == plan.edits.count(change => change.old_size > 0 and change.new_size == 0)
+      == plan.actions.count(action => action.old_size > 0 and action.new_size == 0)
         + all.count(block => batch.is_swept(block.name))
 }
 
 pub spec fn is_plan(plan: Plan, image: [u8], batch: Batch) -> Bool {
-  has_edits(plan, image, batch) and has_swept(plan, blocks_of(image), batch)
+  has_actions(plan, image, batch) and has_swept(plan, blocks_of(image), batch)
 }
 
 pub proof fn sizes_are_right(plan: Plan, image: [u8], batch: Batch, changes: [Change]) {
@@ -290,20 +290,20 @@ pub proof fn sizes_are_right(plan: Plan, image: [u8], batch: Batch, changes: [Ch
   blocks = blocks_of(image)
   held_names_are_real(image)
   changes_leave(image, batch, changes)
-  held_adds_up(image, batch, plan.edits, block => block.footprint())
-  left_adds_up(left_by(changes, blocks), image, batch, plan.edits, block => block.footprint())
+  held_adds_up(image, batch, plan.actions, block => block.footprint())
+  left_adds_up(left_by(changes, blocks), image, batch, plan.actions, block => block.footprint())
   prove every block in blocks {
     batch.is_touched(block.name) == definition.is_touched(changes, block.name)
   }
 
   prove total_footprint(untouched(blocks, changes))
     == blocks.sum(block => if batch.is_touched(block.name) { 0 } else { block.footprint() })
-  prove every change in plan.edits { is_edit(change, image, batch) }
-  prove plan.edits.sum(change => change.old_size) == plan.edits.sum(
-    change => weigh(change.name, lookup(image, change.name), block => block.footprint())
+  prove every action in plan.actions { is_action(action, image, batch) }
+  prove plan.actions.sum(action => action.old_size) == plan.actions.sum(
+    action => weigh(action.name, lookup(image, action.name), block => block.footprint())
   )
   prove plan.needed
-    == plan.edits.sum(change => weigh(change.name, change.stored(), block => block.footprint()))
+    == plan.actions.sum(action => weigh(action.name, action.stored(), block => block.footprint()))
 }
 
 pub proof fn finds_held(image: [u8]) {
@@ -328,26 +328,26 @@ pub proof fn added_is_right(plan: Plan, left: [Stored], image: [u8], batch: Batc
 
   held = blocks_of(image)
   finds_held(image)
-  left_adds_up(left, image, batch, plan.edits, block => if named(held, block.name) is none {
+  left_adds_up(left, image, batch, plan.actions, block => if named(held, block.name) is none {
     1
   } else {
     0
   })
 
   prove every block in held { named(held, block.name) == block.contents }
-  prove every change in plan.edits {
-    is_edit(change, image, batch) and named(held, change.name) == lookup(image, change.name)
+  prove every action in plan.actions {
+    is_action(action, image, batch) and named(held, action.name) == lookup(image, action.name)
   }
 
-  prove every change in plan.edits {
-    (named(held, change.name) is none) == (change.old_size == 0)
-      and (change.stored() is none) == (change.new_size == 0)
-      and change.new_size >= 0
+  prove every action in plan.actions {
+    (named(held, action.name) is none) == (action.old_size == 0)
+      and (action.stored() is none) == (action.new_size == 0)
+      and action.new_size >= 0
   }
 
   prove plan.added
-    == plan.edits.sum(
-      change => weigh(change.name, change.stored(), block => if named(held, block.name) is none {
+    == plan.actions.sum(
+      action => weigh(action.name, action.stored(), block => if named(held, block.name) is none {
         1
       } else {
         0
@@ -366,12 +366,12 @@ pub proof fn changed_is_right(plan: Plan, left: [Stored], image: [u8], batch: Ba
     left,
     image,
     batch,
-    plan.edits,
+    plan.actions,
     block => if named(held, block.name) is some(was) and was != block.contents { 1 } else { 0 },
   )
   prove every block in held { named(held, block.name) == block.contents }
-  prove every change in plan.edits {
-    is_edit(change, image, batch) and named(held, change.name) == lookup(image, change.name)
+  prove every action in plan.actions {
+    is_action(action, image, batch) and named(held, action.name) == lookup(image, action.name)
   }
 
   prove held.sum(block => if batch.is_touched(block.name) {
@@ -383,10 +383,10 @@ pub proof fn changed_is_right(plan: Plan, left: [Stored], image: [u8], batch: Ba
   }) == 0
 
   prove plan.changed
-    == plan.edits.sum(
-      change => weigh(
-        change.name,
-        change.stored(),
+    == plan.actions.sum(
+      action => weigh(
+        action.name,
+        action.stored(),
         block => if named(held, block.name) is some(was) and was != block.contents { 1 } else { 0 },
       )
     )
@@ -406,7 +406,7 @@ pub proof fn removed_is_right(plan: Plan, left: [Stored], image: [u8], batch: Ba
   held_names_are_real(image)
   finds_held(image)
   finds_left(left, image, batch)
-  held_adds_up(image, batch, plan.edits, block => if named(left, block.name) is none {
+  held_adds_up(image, batch, plan.actions, block => if named(left, block.name) is none {
     1
   } else {
     0
@@ -421,8 +421,8 @@ pub proof fn removed_is_right(plan: Plan, left: [Stored], image: [u8], batch: Ba
     not batch.is_swept(block.name) or named(left, block.name) is none
   }
 
-  prove every change in plan.edits {
-    is_edit(change, image, batch) and named(left, change.name) == change.stored()
+  prove every action in plan.actions {
+    is_action(action, image, batch) and named(left, action.name) == action.stored()
   }
 
   prove held.sum(block => if batch.is_touched(block.name) {
@@ -439,11 +439,11 @@ pub proof fn removed_is_right(plan: Plan, left: [Stored], image: [u8], batch: Ba
     0
   }) == held.count(block => batch.is_swept(block.name))
 
-  prove plan.edits.count(change => change.old_size > 0 and change.new_size == 0)
-    == plan.edits.sum(
-      change => weigh(
-        change.name,
-        lookup(image, change.name),
+  prove plan.actions.count(action => action.old_size > 0 and action.new_size == 0)
+    == plan.actions.sum(
+      action => weigh(
+        action.name,
+        lookup(image, action.name),
         block => if named(left, block.name) is none { 1 } else { 0 },
       )
     )
