@@ -4,6 +4,7 @@
 import ./definition { is_touched }
 import ./prefixes { Prefixes }
 import ./proofs/changes as change_lemmas { last_stored }
+import ./sieve { Sieve }
 
 pub type Change =
   | store([u8], [u8])    // Stores contents under a name.
@@ -41,12 +42,10 @@ pub spec fn Batch.means(self, changes: [Change]) -> Bool {
 // This goes from the last change to the first, and drops each that a later one overrides.
 pub fn Batch.of(changes: [Change]) -> Batch {
   claim result.means(changes)
-  claim if changes.all(change => change is :remove_prefix(_)) { result.named.is_empty() }
 
   var batch = Batch { prefixes: Prefixes.new() }
   for at, change in reverse changes {
     invariant batch.means(changes[at..])
-    invariant if changes.all(each => each is :remove_prefix(_)) { batch.named.is_empty() }
 
     spec later = batch
     match change {
@@ -89,4 +88,9 @@ pub fn Batch.sweeps(self, name: [u8]) -> Bool {
   claim result == @is_swept(name)
 
   @prefixes.matches(name) and not @named.has(name)
+}
+
+pub Batch is Sieve {
+  spec fn is_dropped(self, name: [u8]) -> Bool { @is_swept(name) }
+  fn drops(self, name: [u8]) -> Bool { @sweeps(name) }
 }

@@ -13,6 +13,7 @@ import ./format { Extent, Image }
 import ./layout
 import ./order { Order }
 import ./plan { Action, Plan }
+import ./prefixes { Prefixes }
 import ./proofs/applying { has_made, is_applied, is_by_growth, total_growth }
 import ./proofs/exports
 import ./proofs/forecasts
@@ -454,7 +455,7 @@ pub fn Heap.export_without(self, prefixes: [[u8]]) -> Export {
 
   claim result.left_out == @held().count(block => is_private(prefixes, block.name))
 
-  private = Batch.of(prefixes.map(prefix => Change.remove_prefix(prefix)))
+  private = Prefixes.of(prefixes)
   var out = Image.new(@memory.bytes.size)
   export.copy_public(@memory, private, edit out)
   proof exports.by_prefixes(@memory.bytes, private, out.bytes, prefixes)

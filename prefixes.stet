@@ -3,6 +3,7 @@
 
 import sorted { SortedMap }
 import ./proofs/beginnings { begins_with_key, is_prefix_free }
+import ./sieve { Sieve }
 
 // It's quickest to look up a name's own beginnings, but that reads the name again for each size of
 // prefix. So only this many sizes are hashed, and prefixes of any other size are kept in order.
@@ -29,6 +30,24 @@ pub fn Prefixes.new() -> Prefixes {
   claim every name: List<u8> { not result.is_matched(name) }
 
   Prefixes { others: SortedMap.new() }
+}
+
+// Their order only decides which sizes are hashed. This goes from last to first, as a batch does.
+pub fn Prefixes.of(list: [[u8]]) -> Prefixes {
+  claim every name: List<u8> {
+    result.is_matched(name) == any prefix in list { prefix.is_prefix_of(name) }
+  }
+
+  var prefixes = Prefixes.new()
+  for at, prefix in reverse list {
+    invariant every name: List<u8> {
+      prefixes.is_matched(name) == any done in list[at..] { done.is_prefix_of(name) }
+    }
+
+    prefixes.add(prefix)
+  }
+
+  prefixes
 }
 
 pub fn Prefixes.is_empty(self) -> Bool {
@@ -63,6 +82,11 @@ pub fn Prefixes.matches(self, name: [u8]) -> Bool {
   }
 
   not @others.is_empty() and matches_in_order(@others, name)
+}
+
+pub Prefixes is Sieve {
+  spec fn is_dropped(self, name: [u8]) -> Bool { @is_matched(name) }
+  fn drops(self, name: [u8]) -> Bool { @matches(name) }
 }
 
 // Of two prefixes that begin alike, only the shorter is kept.

@@ -8,12 +8,12 @@ import ./definition {
 }
 import ./format { Image }
 import ./layout
-import ./proofs/exports { count_before, holds, public, public_from, public_in }
 import ./proofs/images
 import ./proofs/listings { is_boundary }
 import ./proofs/writes { is_tidy }
 import ./proofs/placement
 import ./proofs/runs
+import ./proofs/sieves { count_before, holds, kept, kept_from, kept_in }
 import ./proofs/sweeps { is_sifted, is_sifted_up_to }
 import ./proofs/totals
 import ./proofs/words { same_outside }
@@ -22,7 +22,7 @@ pub fn remove_matches(edit image: Image, batch: Batch) {
   spec before = old image.bytes
   proved require is_canonical(image.bytes)
   claim is_canonical(image.bytes) and image.bytes.size == before.size
-  claim blocks_of(image.bytes) == public(blocks_of(before), batch)
+  claim blocks_of(image.bytes) == kept(blocks_of(before), batch)
   claim never panics
   claim terminates
 
@@ -56,7 +56,7 @@ pub fn remove_matches(edit image: Image, batch: Batch) {
 // Wipes a bucket's swept blocks, and slides the others toward its start. Returns how many are left.
 fn sift(edit image: Image, batch: Batch, bucket: Int) -> Int {
   spec before = old image.bytes
-  spec all = public_in(before, batch, bucket)
+  spec all = kept_in(before, batch, bucket)
   proved require is_tidy(image.bytes) and 0 <= bucket < image.buckets
   proved require is_boundary(image.bytes, bucket, image.directory().start(bucket))
   claim is_sifted(before, batch, image.bytes, bucket)
@@ -65,14 +65,13 @@ fn sift(edit image: Image, batch: Batch, bucket: Int) -> Int {
   claim terminates
 
   proof placement.in_region(image.directory(), bucket)
-  proof exports.ends(before, batch, bucket)
+  proof sieves.ends(before, batch, bucket)
   (start, end) = (image.start(bucket), image.end(bucket))
-  proof exports.none_yet(before, start)
+  proof sieves.none_yet(before, start)
   spec var done: List<Stored> = []
   var at: Int = start, to: Int = start, count = 0
   while at < end {
-    invariant is_boundary(before, bucket, at)
-      and done + public_from(before, batch, bucket, at) == all
+    invariant is_boundary(before, bucket, at) and done + kept_from(before, batch, bucket, at) == all
     invariant holds(image.bytes, start, to, done)
       and count == done.size
       and 0 <= count <= to - start
@@ -82,7 +81,7 @@ fn sift(edit image: Image, batch: Batch, bucket: Int) -> Int {
 
     spec was = image.bytes
     spec met = runs.block_at(before, at)
-    proof exports.meets(before, batch, bucket, at)
+    proof sieves.meets(before, batch, bucket, at)
     proof sweeps.is_undisturbed(before, was, start, at)
     proof writes.directory_is_kept(before, was, start, at)
     block = image.block_at(at)

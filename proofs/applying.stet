@@ -4,9 +4,9 @@ import ../batch { Batch, Change }
 import ../definition { blocks_of, is_canonical, left_by, lookup, named, total_footprint }
 import ../plan { Action }
 import ./changes as change_lemmas
-import ./exports
 import ./plans { are_actions, is_action, outcome, swept_size }
 import ./requests
+import ./sieves
 import ./totals { with_name }
 
 // The swept blocks are gone, and every other name has what it had.
@@ -18,14 +18,13 @@ pub spec fn is_after_sweep(before: [u8], after: [u8], batch: Batch) -> Bool {
 
 pub proof fn by_name(before: [u8], after: [u8], batch: Batch) {
   require is_canonical(before), is_canonical(after), after.size == before.size
-  require blocks_of(after) == exports.public(blocks_of(before), batch)
+  require blocks_of(after) == sieves.kept(blocks_of(before), batch)
   claim is_after_sweep(before, after, batch)
 
   prove every name: List<u8> {
     lookup(after, name) == if batch.is_swept(name) { none } else { lookup(before, name) }
   } by {
-    totals.listed_once(before, name)
-    change_lemmas.kept_by_name(blocks_of(before), other => not batch.is_swept(other), name)
+    sieves.by_name(before, batch, after, name)
   }
 }
 

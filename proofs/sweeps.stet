@@ -1,18 +1,17 @@
-// Lemmas about removing a batch's swept blocks, a bucket at a time. What's left is what an export
-// would have, so this ends with the lemmas in exports.stet.
+// Lemmas about removing a batch's swept blocks, a bucket at a time.
 
 import ../batch { Batch }
 import ../definition {
   Stored, blocks_in, blocks_of, directory, is_canonical, is_whole, is_zero, total_footprint,
   total_from, word,
 }
-import ./exports { count_before, holds, is_filled, public, public_in }
 import ./images
 import ./listings { is_boundary }
 import ./writes { is_rearranged, is_slid, is_tidy, runs_of, same_header }
 import ./placement { with_range, with_size }
 import ./runs { block_at, block_end }
 import ./search { spells }
+import ./sieves { count_before, holds, kept, kept_in }
 import ./totals
 import ./words { same_outside }
 
@@ -46,7 +45,7 @@ pub proof fn one_is_slid(a: [u8], b: [u8], start: Int, to: Int, at: Int, done: [
   claim holds(b, start, end, done + [block_at(a, at)]) and is_zero(b, end, next)
   claim same_outside(a, b, to, next)
 
-  exports.one_is_copied(b, b, start, to, done, block_at(a, at))
+  sieves.one_is_copied(b, b, start, to, done, block_at(a, at))
 }
 
 // In `b`, this bucket has just the blocks that aren't swept, and the others are as they were.
@@ -59,7 +58,7 @@ pub spec fn is_sifted(a: [u8], batch: Batch, b: [u8], bucket: Int) -> Bool {
     and size <= directory(a).size(bucket)
     and runs_of(b) == runs_of(a).with_item_at(bucket, runs_of(b)[bucket])
     and is_whole(runs_of(b)[bucket])
-    and blocks_in(runs_of(b)[bucket]) == public_in(a, batch, bucket)
+    and blocks_in(runs_of(b)[bucket]) == kept_in(a, batch, bucket)
 }
 
 // In `b`, the bucket has closed up, and ends at `to`. `c` has its new size too.
@@ -72,7 +71,7 @@ pub proof fn size_is_written(a: [u8], batch: Batch, b: [u8], c: [u8], bucket: In
     0 <= bucket < layout.buckets(),
     start <= to <= end,
     same_outside(a, b, start, end)
-  require holds(b, start, to, public_in(a, batch, bucket)), is_zero(b, to, end)
+  require holds(b, start, to, kept_in(a, batch, bucket)), is_zero(b, to, end)
   require same_outside(b, c, 16, layout.low), directory(c) == with_size(layout, bucket, to - start)
 
   claim is_sifted(a, batch, c, bucket)
@@ -88,7 +87,7 @@ pub spec fn is_sifted_up_to(image: [u8], batch: Batch, out: [u8], bucket: Int) -
 
   same_header(image, out) and is_tidy(out) and every k in 0..directory(out).buckets() {
     if k < bucket {
-      is_whole(runs_of(out)[k]) and blocks_in(runs_of(out)[k]) == public_in(image, batch, k)
+      is_whole(runs_of(out)[k]) and blocks_in(runs_of(out)[k]) == kept_in(image, batch, k)
     } else {
       runs_of(out)[k] == runs_of(image)[k]
     }
@@ -106,7 +105,7 @@ pub proof fn next_bucket(image: [u8], batch: Batch, out: [u8], bucket: Int) {
   require is_canonical(image), 0 <= bucket < directory(image).buckets()
   require is_sifted_up_to(image, batch, out, bucket)
   claim is_tidy(out) and is_boundary(out, bucket, directory(out).start(bucket))
-  claim public_in(out, batch, bucket) == public_in(image, batch, bucket)
+  claim kept_in(out, batch, bucket) == kept_in(image, batch, bucket)
   claim directory(out).size(bucket) == directory(image).size(bucket)
 
   images.canonical_bucket(image, bucket)
@@ -141,17 +140,17 @@ pub proof fn all_are_settled(image: [u8], batch: Batch, a: [u8], b: [u8], c: [u8
     word(b, 12) == count_before(image, batch, buckets)
   require is_rearranged(b, c), directory(c).follows_rule()
 
-  claim is_canonical(c) and blocks_of(c) == public(blocks_of(image), batch)
+  claim is_canonical(c) and blocks_of(c) == kept(blocks_of(image), batch)
 
   totals_are_written(image, batch, a, b)
   words.same_word(image, 4, c, 4)
   prove c[..4] == image[..4]
   prove every k in 0..buckets {
-    directory(c).size(k) == total_footprint(public_in(image, batch, k))
+    directory(c).size(k) == total_footprint(kept_in(image, batch, k))
   } by {
     writes.window(c, directory(c), runs_of(c), k)
     totals.run_adds_up(runs_of(c)[k])
   }
 
-  exports.all_are_filled(image, batch, c)
+  sieves.all_are_filled(image, batch, c)
 }

@@ -1,0 +1,174 @@
+// Lemmas about the blocks that a sieve keeps, and the image that has just those. Both an export and
+// a sweep end with that image.
+
+import ../definition {
+  Stored, belong_in, block_count, blocks_in, blocks_of, directory, has_header, is_bucket,
+  is_canonical, is_whole, lookup, part, total_footprint, total_from, word,
+}
+import ../sieve { Sieve }
+import ./changes
+import ./images
+import ./listings { is_boundary }
+import ./runs { block_at, block_end }
+import ./search { spells }
+import ./totals
+import ./words { same_outside }
+import ./writes { is_tidy, runs_of }
+
+// The blocks that a sieve keeps.
+pub spec fn kept(blocks: [Stored], sieve: any Sieve) -> List<Stored> {
+  blocks.filter(block => not sieve.is_dropped(block.name))
+}
+
+// Those of one bucket, from an offset on.
+pub spec fn kept_from(image: [u8], sieve: any Sieve, bucket: Int, at: Int) -> List<Stored> {
+  opaque
+
+  kept(blocks_in(part(image, at, directory(image).end(bucket))), sieve)
+}
+
+pub spec fn kept_in(image: [u8], sieve: any Sieve, bucket: Int) -> List<Stored> {
+  kept_from(image, sieve, bucket, directory(image).start(bucket))
+}
+
+// One step of a walk through a bucket.
+pub proof fn meets(image: [u8], sieve: any Sieve, bucket: Int, at: Int) {
+  spec block = block_at(image, at)
+  spec next = block_end(image, at)
+  spec rest = kept_from(image, sieve, bucket, next)
+
+  require is_boundary(image, bucket, at), at < directory(image).end(bucket)
+
+  claim is_boundary(image, bucket, next) and block.footprint() == next - at
+  claim kept_from(image, sieve, bucket, at)
+    == if sieve.is_dropped(block.name) { rest } else { [block] + rest }
+
+  runs.first_of_part(image, at, directory(image).end(bucket))
+}
+
+pub proof fn ends(image: [u8], sieve: any Sieve, bucket: Int) {
+  claim kept_from(image, sieve, bucket, directory(image).end(bucket)) == []
+}
+
+// This range is just these blocks, end to end.
+pub spec fn holds(image: [u8], start: Int, end: Int, blocks: [Stored]) -> Bool {
+  opaque
+
+  0 <= start <= end <= image.size
+    and is_whole(image[start..end])
+    and blocks_in(image[start..end]) == blocks
+}
+
+pub proof fn none_yet(image: [u8], start: Int) {
+  require 0 <= start <= image.size
+  claim holds(image, start, start, [])
+}
+
+pub proof fn one_is_copied(a: [u8], b: [u8], start: Int, to: Int, done: [Stored], block: Stored) {
+  spec end = to + block.footprint()
+
+  require holds(a, start, to, done), 0 <= to, end <= b.size, same_outside(a, b, to, end)
+  require spells(b[to..end], block.name, block.contents)
+
+  claim holds(b, start, end, done + [block])
+
+  runs.cut(b, start, to, to + block.footprint())
+}
+
+// The number of kept blocks in the buckets before this one.
+pub spec fn count_before(image: [u8], sieve: any Sieve, bucket: Int) -> Int {
+  opaque
+
+  decreases bucket
+
+  if bucket <= 0 { return 0 }
+  count_before(image, sieve, bucket - 1) + kept_in(image, sieve, bucket - 1).size
+}
+
+// `out` has its header and directory, and the kept blocks of the buckets before this one.
+pub spec fn is_filled(image: [u8], sieve: any Sieve, out: [u8], bucket: Int) -> Bool {
+  opaque
+
+  layout = directory(out)
+  has_header(out)
+    and out.size == image.size
+    and word(out, 8) == total_from(layout.sizes, 0)
+    and word(out, 12) == count_before(image, sieve, layout.buckets())
+    and layout.follows_rule()
+    and is_tidy(out)
+    and (every k in 0..layout.buckets() {
+      layout.size(k) == total_footprint(kept_in(image, sieve, k))
+    })
+    and every k in 0..min(bucket, layout.buckets()) {
+      is_whole(runs_of(out)[k]) and blocks_in(runs_of(out)[k]) == kept_in(image, sieve, k)
+    }
+}
+
+proof fn kept_belong(blocks: [Stored], sieve: any Sieve, bucket: Int, buckets: Int) {
+  require belong_in(blocks, bucket, buckets)
+  decreases blocks.size
+  claim belong_in(kept(blocks, sieve), bucket, buckets)
+
+  if blocks.size > 0 {
+    rest = kept(blocks[1..], sieve)
+    kept_belong(blocks[1..], sieve, bucket, buckets)
+    search.join_belongs([blocks[0]], rest, bucket, buckets)
+  }
+}
+
+// What a filled image has in one bucket.
+proof fn one_bucket(image: [u8], sieve: any Sieve, out: [u8], bucket: Int) {
+  require is_canonical(image), is_filled(image, sieve, out, directory(image).buckets())
+  require out.size == image.size, 0 <= bucket < directory(image).buckets()
+  claim is_bucket(images.run(out, bucket), bucket, directory(out).buckets())
+  claim blocks_in(images.run(out, bucket)) == kept_in(image, sieve, bucket)
+  claim kept_in(image, sieve, bucket) == kept(blocks_in(images.run(image, bucket)), sieve)
+
+  images.canonical_bucket(image, bucket)
+  kept_belong(blocks_in(images.run(image, bucket)), sieve, bucket, directory(image).buckets())
+}
+
+proof fn earlier_buckets(image: [u8], sieve: any Sieve, out: [u8], bucket: Int) {
+  require is_canonical(image), is_filled(image, sieve, out, directory(image).buckets())
+  require out.size == image.size, 0 <= bucket <= directory(image).buckets()
+  decreases bucket
+  claim block_count(runs_of(out)[..bucket]) == count_before(image, sieve, bucket)
+
+  if bucket > 0 { earlier_buckets(image, sieve, out, bucket - 1) }
+}
+
+proof fn later_buckets(image: [u8], sieve: any Sieve, out: [u8], bucket: Int) {
+  require is_canonical(image), is_filled(image, sieve, out, directory(image).buckets())
+  require out.size == image.size, 0 <= bucket <= directory(image).buckets()
+  decreases directory(image).buckets() - bucket
+  claim totals.blocks_from(out, bucket) == kept(totals.blocks_from(image, bucket), sieve)
+
+  if bucket < directory(image).buckets() {
+    one_bucket(image, sieve, out, bucket)
+    totals.next_bucket(image, bucket)
+    later_buckets(image, sieve, out, bucket + 1)
+  }
+}
+
+pub proof fn all_are_filled(image: [u8], sieve: any Sieve, out: [u8]) {
+  require is_canonical(image), is_filled(image, sieve, out, directory(image).buckets())
+  claim out.size == image.size and is_canonical(out)
+  claim blocks_of(out) == kept(blocks_of(image), sieve)
+
+  buckets = directory(image).buckets()
+  prove every k in 0..buckets { is_bucket(runs_of(out)[k], k, buckets) } by {
+    one_bucket(image, sieve, out, k)
+  }
+
+  earlier_buckets(image, sieve, out, buckets)
+  later_buckets(image, sieve, out, 0)
+}
+
+pub proof fn by_name(image: [u8], sieve: any Sieve, out: [u8], name: [u8]) {
+  require is_canonical(image), is_canonical(out), blocks_of(out) == kept(blocks_of(image), sieve)
+  claim lookup(out, name) == if sieve.is_dropped(name) { none } else { lookup(image, name) }
+
+  totals.listed_once(image, name)
+  totals.listed_once(out, name)
+  changes.kept_by_name(blocks_of(image), other => not sieve.is_dropped(other), name)
+}
