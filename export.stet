@@ -82,32 +82,21 @@ fn copy_bucket(image: Image, private: Prefixes, bucket: Int, edit out: Image) {
   claim never panics
   claim terminates
 
-  proof listings.at_start(image.bytes, bucket)
-  proof sieves.ends(image.bytes, private, bucket)
   proof sieves.none_yet(out.bytes, from)
   spec var done: List<Stored> = []
-  end = image.end(bucket)
-  var at: Int = image.start(bucket), to: Int = out.start(bucket)
-  while at < end {
-    invariant is_boundary(image.bytes, bucket, at)
-      and done + kept_from(image.bytes, private, bucket, at) == all
+  var to: Int = out.start(bucket)
+  for block in image.walk(bucket) {
+    invariant done + kept(_rest.to_come(), private) == all
     invariant to == from + total_footprint(done) and holds(out.bytes, from, to, done)
     invariant same_outside(old out.bytes, out.bytes, from, to)
 
-    proof sieves.meets(image.bytes, private, bucket, at)
-    block = image.block_at(at)
-    spec met = runs.block_at(image.bytes, at)
-    prove block.end == runs.block_end(image.bytes, at)
-      and image.name(block) == met.name
-      and image.contents(block) == met.contents
     if not private.matches(image.name(block)) {
       spec was = out.bytes
+      spec met = runs.block_at(image.bytes, block.start)
       out.write_block(to, image.name(block), image.contents(block))
       proof sieves.one_is_copied(was, out.bytes, from, to, done, met)
       spec done = done + [met]
       to += block.size()
     }
-
-    at = block.end
   }
 }

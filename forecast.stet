@@ -191,32 +191,30 @@ fn Forecast.one_bucket(self, bucket: Int, start: Int) -> (Int, Int) {
   proof images.canonical_bucket(@image.bytes, bucket)
   (from, to) = (@actions_before(bucket), @actions_before(bucket + 1))
   actions = @resized[from..to]
-  var at: Int = @image.start(bucket), kept = 0, moved = 0
-  while at < @image.end(bucket) {
-    invariant was <= at <= @image.directory().end(bucket) and is_whole(part(@image.bytes, was, at))
-    invariant kept == at - was - swept_ahead(blocks_in(part(@image.bytes, was, at)), @batch, none)
+  var kept = 0, moved = 0
+  for block in @image.walk(bucket) {
+    invariant was <= _rest.at and is_whole(part(@image.bytes, was, _rest.at))
+    invariant kept
+      == _rest.at - was - swept_ahead(blocks_in(part(@image.bytes, was, _rest.at)), @batch, none)
     invariant moved
-      == scenario.moved_among(blocks_in(part(@image.bytes, was, at)), bucket, start - was)
+      == scenario.moved_among(blocks_in(part(@image.bytes, was, _rest.at)), bucket, start - was)
 
-    proof forecasts.next_block(scenario, bucket, at, start - was)
-    block = @image.block_at(at)
+    proof forecasts.next_block(scenario, bucket, block.start, start - was)
     name = @image.name(block)
-    prove block.end == runs.block_end(@image.bytes, at)
-      and name == runs.block_at(@image.bytes, at).name
     if not @batch.touches(name) {
       growth_before =
         actions.sum(action => if action.name.less(name) { action.growth() } else { 0 })
       proof forecasts.actions_are_together(@resized, from, to, bucket, name)
       prove growth_before == forecasts.growth_ahead(@resized, bucket, name)
-      if start + kept + growth_before != at { moved += block.size() }
+      if start + kept + growth_before != block.start { moved += block.size() }
     }
 
     if not @batch.sweeps(name) { kept += block.size() }
-    at = block.end
   }
 
   proof forecasts.actions_are_together(@resized, from, to, bucket, none)
-  prove blocks_in(part(@image.bytes, was, at)) == forecasts.held_in(@image.bytes, bucket)
+  prove blocks_in(part(@image.bytes, was, @image.directory().end(bucket)))
+    == images.blocks_at(@image.bytes, bucket)
   (kept + actions.sum(action => action.growth()), moved)
 }
 

@@ -11,7 +11,10 @@
 // bytes into the region, and layout.stet says where it really starts.
 
 import xxh
-import ./definition { Directory, buckets_for, directory, is_canonical, lookup, word }
+import ./definition {
+  Directory, Stored, blocks_in, buckets_for, directory, is_canonical, is_whole, lookup, word,
+}
+import ./proofs/images { blocks_at }
 import ./proofs/writes { is_slid, same_header }
 import ./proofs/placement { with_size, with_start }
 import ./proofs/requests
@@ -171,11 +174,27 @@ pub fn Image.bucket_of(self, name: [u8]) -> Int {
 // The offsets of a block's parts.
 pub data Extent { start: Int, contents: Int, end: Int }
 
+fn Extent.empty(at: Int) -> Extent { Extent { start: at, contents: at, end: at } }
+
 pub fn Extent.size(self) -> Int { @end - @start }
+
+// The extent has the parts of the block that the lemmas find at its start.
+pub spec fn Image.is_block(self, block: Extent) -> Bool {
+  found = runs.block_at(@bytes, block.start)
+  0 <= block.start
+    and block.start + 8 <= block.contents <= block.end <= @bytes.size
+    and block.end == runs.block_end(@bytes, block.start)
+    and @bytes[block.start + 8..block.contents] == found.name
+    and @bytes[block.contents..block.end] == found.contents
+}
 
 pub fn Image.block_at(self, start: Int) -> Extent {
   proved require 0 <= start <= @bytes.size - 8
   claim never panics
+
+  // The code finds the same block here as the lemmas do, if it ends within the image.
+  claim result.end == runs.block_end(@bytes, start)
+  claim if result.end <= @bytes.size { @is_block(result) }
 
   contents = start + block_header_size + @load(start)
   Extent { start, contents, end: contents + @load(start + 4) }
@@ -186,6 +205,44 @@ pub fn Image.name(self, block: Extent) -> [u8] {
 }
 
 pub fn Image.contents(self, block: Extent) -> edit [u8] { @bytes[block.contents..block.end] }
+
+// Goes through a bucket's blocks, in order of their names. The next one starts at `at`.
+pub type Walk { pub readonly image: read Image, pub readonly at: Int, pub readonly end: Int }
+  claim 0 <= @at <= @end <= @image.bytes.size and is_whole(@image.bytes[@at..@end])
+
+pub spec fn Walk.to_come(self) -> List<Stored> { blocks_in(@image.bytes[@at..@end]) }
+
+pub fn Image.walk(self, bucket: Int) -> Walk {
+  proved require is_canonical(@bytes) and 0 <= bucket < @buckets
+  claim never panics
+  claim identical(result.image, self)
+  claim result.at == @directory().start(bucket) and result.end == @directory().end(bucket)
+  claim result.to_come() == blocks_at(@bytes, bucket)
+
+  proof images.canonical_bucket(@bytes, bucket)
+  Walk { image: self, at: @start(bucket), end: @end(bucket) }
+}
+
+pub Walk is Iterator {
+  fn next(edit self) -> Extent? {
+    claim never panics
+    claim identical(@image, old @image) and @end == old @end
+    claim if result is some(block) {
+      @image.is_block(block)
+        and block.start == old @at
+        and block.end == @at
+        and (old self).to_come() == [runs.block_at(@image.bytes, block.start)] + @to_come()
+    } else {
+      @at == old @at and @at == @end and @to_come() == []
+    }
+
+    if @at == @end { return none }
+    proof runs.first_of_part(@image.bytes, @at, @end)
+    block = @image.block_at(@at)
+    @at = block.end
+    block
+  }
+}
 
 // Returns the block with this name, or else an empty extent at the place where it would go.
 pub fn Image.search(self, bucket: Int, name: [u8]) -> Extent {
@@ -202,25 +259,18 @@ pub fn Image.search(self, bucket: Int, name: [u8]) -> Extent {
   }
 
   proof search.begins(@bytes, name)
-  end = @end(bucket)
-  var at: Int = @start(bucket)
-  while at < end {
+  for block in @walk(bucket) {
     // Every block that it has passed has an earlier name.
-    invariant has_passed(@bytes, name, at)
+    invariant has_passed(@bytes, name, _rest.at)
 
-    proof search.meets(@bytes, name, at)
-    block = @block_at(at)
-    prove block.end == runs.block_end(@bytes, at) and @name(block) == runs.block_at(@bytes, at).name
+    proof search.meets(@bytes, name, block.start)
     if not @name(block).less(name) {
-      if @name(block) == name { return block }
-      break
+      return if @name(block) == name { block } else { Extent.empty(block.start) }
     }
-
-    at = block.end
   }
 
-  proof if at == end { search.ends(@bytes, name, at) }
-  Extent { start: at, contents: at, end: at }
+  proof search.ends(@bytes, name, @directory().end(bucket))
+  Extent.empty(@end(bucket))
 }
 
 pub fn Image.write_block(edit self, start: Int, name: [u8], contents: [u8]) {

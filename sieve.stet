@@ -5,7 +5,7 @@ import ./definition { is_canonical, total_footprint }
 import ./format { Image }
 import ./proofs/listings { is_boundary }
 import ./proofs/runs
-import ./proofs/sieves { kept_from, kept_in }
+import ./proofs/sieves { kept, kept_in }
 
 pub trait Sieve {
   spec is_dropped(self, name: [u8]) -> Bool
@@ -23,27 +23,16 @@ pub fn measure_bucket(image: Image, sieve: any Sieve, bucket: Int) -> (Int, Int)
   claim never panics
   claim terminates
 
-  proof listings.at_start(image.bytes, bucket)
-  proof sieves.ends(image.bytes, sieve, bucket)
-  end = image.end(bucket)
-  var at: Int = image.start(bucket), size = 0, count = 0
-  while at < end {
-    invariant is_boundary(image.bytes, bucket, at)
-      and 0 <= count <= size <= at - image.directory().start(bucket)
-    invariant size + total_footprint(kept_from(image.bytes, sieve, bucket, at))
-      == total_footprint(all)
-    invariant count + kept_from(image.bytes, sieve, bucket, at).size == all.size
+  var size = 0, count = 0
+  for block in image.walk(bucket) {
+    invariant 0 <= count <= size <= _rest.at - image.directory().start(bucket)
+    invariant size + total_footprint(kept(_rest.to_come(), sieve)) == total_footprint(all)
+    invariant count + kept(_rest.to_come(), sieve).size == all.size
 
-    proof sieves.meets(image.bytes, sieve, bucket, at)
-    block = image.block_at(at)
-    prove block.end == runs.block_end(image.bytes, at)
-      and image.name(block) == runs.block_at(image.bytes, at).name
     if not sieve.drops(image.name(block)) {
       size += block.size()
       count += 1
     }
-
-    at = block.end
   }
 
   (size, count)

@@ -54,6 +54,7 @@ pub fn remove_matches(edit image: Image, batch: Batch) {
 }
 
 // Wipes a bucket's swept blocks, and slides the others toward its start. Returns how many are left.
+// It can't use a `Walk`, which borrows the image that this edits.
 fn sift(edit image: Image, batch: Batch, bucket: Int) -> Int {
   spec before = old image.bytes
   spec all = kept_in(before, batch, bucket)
@@ -85,7 +86,6 @@ fn sift(edit image: Image, batch: Batch, bucket: Int) -> Int {
     proof sweeps.is_undisturbed(before, was, start, at)
     proof writes.directory_is_kept(before, was, start, at)
     block = image.block_at(at)
-    prove block.end == runs.block_end(before, at) and image.name(block) == met.name
     if batch.sweeps(image.name(block)) {
       image.wipe(at, block.end)
       proof sweeps.one_is_wiped(was, image.bytes, start, to, at, block.end, done)

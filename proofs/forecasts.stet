@@ -8,17 +8,13 @@ import ../definition {
 }
 import ../plan { Action }
 import ./applying { is_applied }
-import ./images
+import ./images { blocks_at }
 import ./plans { are_actions, is_action, outcome, swept_size, weigh }
 import ./requests { bucket_in }
 import ./runs { block_at, block_end }
 import ./search
 import ./totals { blocks_from }
 import ./windows { is_relaid, laid_out }
-
-pub spec fn held_in(image: [u8], bucket: Int) -> List<Stored> {
-  if 0 <= bucket < directory(image).buckets() { blocks_in(images.run(image, bucket)) } else { [] }
-}
 
 // With no limit, every name is ahead.
 pub spec fn is_ahead(name: [u8], limit: List<u8>?) -> Bool {
@@ -53,7 +49,7 @@ pub spec fn swept_ahead(blocks: [Stored], batch: Batch, limit: List<u8>?) -> Int
 pub spec data Scenario { image: List<u8>, batch: Batch, resized: List<Action> }
 
 pub spec fn Scenario.net_growth(self, bucket: Int, limit: List<u8>?) -> Int {
-  growth_ahead(@resized, bucket, limit) - swept_ahead(held_in(@image, bucket), @batch, limit)
+  growth_ahead(@resized, bucket, limit) - swept_ahead(blocks_at(@image, bucket), @batch, limit)
 }
 
 // The layout that the batch will leave.
@@ -84,7 +80,7 @@ pub spec fn Scenario.moved_among(self, blocks: [Stored], bucket: Int, shift: Int
 }
 
 pub spec fn Scenario.moved_in(self, bucket: Int, start: Int) -> Int {
-  @moved_among(held_in(@image, bucket), bucket, start - directory(@image).start(bucket))
+  @moved_among(blocks_at(@image, bucket), bucket, start - directory(@image).start(bucket))
 }
 
 // The bytes that will move in this bucket and all the later ones.
@@ -170,7 +166,9 @@ proof fn quiet_bucket(scenario: Scenario, from: Int, to: Int, bucket: Int, limit
     0 <= from <= bucket < to <= directory(scenario.image).buckets()
   claim scenario.net_growth(bucket, limit) == 0
 
-  prove every block in held_in(scenario.image, bucket) { not scenario.batch.is_matched(block.name) }
+  prove every block in blocks_at(scenario.image, bucket) {
+    not scenario.batch.is_matched(block.name)
+  }
 }
 
 pub proof fn sizes_stay(scenario: Scenario, from: Int, to: Int) {
@@ -197,7 +195,7 @@ pub proof fn nothing_moves(scenario: Scenario, from: Int, to: Int) {
   claim scenario.moved_from(from) == scenario.moved_from(to)
 
   if from < to {
-    prove every block in held_in(scenario.image, from) {
+    prove every block in blocks_at(scenario.image, from) {
       scenario.net_growth(from, block.name) == 0
     } by {
       quiet_bucket(scenario, from, to, from, block.name)
@@ -235,7 +233,7 @@ pub proof fn next_block(scenario: Scenario, bucket: Int, at: Int, shift: Int) {
   claim 0 <= start
     and next <= directory(image).end(bucket) <= image.size
     and is_whole(definition.part(image, start, next))
-  claim swept_ahead(held_in(image, bucket), scenario.batch, block.name)
+  claim swept_ahead(blocks_at(image, bucket), scenario.batch, block.name)
     == swept_ahead(done, scenario.batch, none)
   claim swept_ahead(more, scenario.batch, none)
     == swept_ahead(done, scenario.batch, none)
@@ -321,13 +319,13 @@ proof fn only_in_bucket(image: [u8], from: Int, bucket: Int, weight: fn(Stored) 
   decreases directory(image).buckets() - from
   claim blocks_from(image, from)
       .sum(block => if bucket_in(image, block.name) == bucket { weight(block) } else { 0 })
-    == if from <= bucket { held_in(image, bucket).sum(weight) } else { 0 }
+    == if from <= bucket { blocks_at(image, bucket).sum(weight) } else { 0 }
 
   if from < directory(image).buckets() {
     images.canonical_bucket(image, from)
     totals.next_bucket(image, from)
     only_in_bucket(image, from + 1, bucket, weight)
-    prove every block in held_in(image, from) { bucket_in(image, block.name) == from }
+    prove every block in blocks_at(image, from) { bucket_in(image, block.name) == from }
   }
 }
 
@@ -362,8 +360,8 @@ proof fn growth_is_right(
   limit: List<u8>?,
 ) {
   require scenario.led_to(after, actions), 0 <= bucket < directory(after).buckets()
-  claim held_in(after, bucket).sum(block => size_ahead(block, limit))
-    == held_in(scenario.image, bucket).sum(block => size_ahead(block, limit))
+  claim blocks_at(after, bucket).sum(block => size_ahead(block, limit))
+    == blocks_at(scenario.image, bucket).sum(block => size_ahead(block, limit))
       + scenario.net_growth(bucket, limit)
 
   image = scenario.image
@@ -388,12 +386,12 @@ spec fn size_in(image: [u8], bucket: Int, limit: List<u8>?, block: Stored) -> In
 proof fn bucket_adds_up(image: [u8], like: [u8], batch: Batch, bucket: Int, limit: List<u8>?) {
   require is_canonical(image), like.size == image.size, 0 <= bucket < directory(image).buckets()
   claim blocks_of(image).sum(block => size_in(like, bucket, limit, block))
-    == held_in(image, bucket).sum(block => size_ahead(block, limit))
+    == blocks_at(image, bucket).sum(block => size_ahead(block, limit))
   claim blocks_of(image).sum(block => if batch.is_swept(block.name) {
     size_in(like, bucket, limit, block)
   } else {
     0
-  }) == swept_ahead(held_in(image, bucket), batch, limit)
+  }) == swept_ahead(blocks_at(image, bucket), batch, limit)
 
   prove blocks_from(image, 0) == blocks_of(image)
     and directory(like).buckets() == directory(image).buckets()
@@ -431,7 +429,7 @@ proof fn actions_add_up(
 proof fn size_of_bucket(image: [u8], bucket: Int) {
   require is_canonical(image), 0 <= bucket < directory(image).buckets()
   claim directory(image).size(bucket)
-    == held_in(image, bucket).sum(block => size_ahead(block, none))
+    == blocks_at(image, bucket).sum(block => size_ahead(block, none))
 
   images.canonical_bucket(image, bucket)
   totals.run_adds_up(images.run(image, bucket))
@@ -440,7 +438,7 @@ proof fn size_of_bucket(image: [u8], bucket: Int) {
 proof fn offset_in_bucket(image: [u8], name: [u8]) {
   claim offset_of(image, name)
     == directory(image).start(bucket_in(image, name))
-      + held_in(image, bucket_in(image, name)).sum(block => size_ahead(block, name))
+      + blocks_at(image, bucket_in(image, name)).sum(block => size_ahead(block, name))
 }
 
 proof fn target_is_right(scenario: Scenario, after: [u8], actions: [Action]) {
@@ -481,12 +479,12 @@ pub spec fn really_moved(blocks: [Stored], before: [u8], after: [u8], batch: Bat
 proof fn bucket_is_right(scenario: Scenario, after: [u8], actions: [Action], bucket: Int) {
   require scenario.led_to(after, actions), 0 <= bucket < directory(after).buckets()
   claim scenario.moved_in(bucket, directory(after).start(bucket))
-    == really_moved(held_in(scenario.image, bucket), scenario.image, after, scenario.batch)
+    == really_moved(blocks_at(scenario.image, bucket), scenario.image, after, scenario.batch)
 
   image = scenario.image
   shift = directory(after).start(bucket) - directory(image).start(bucket)
   images.canonical_bucket(image, bucket)
-  prove every block in held_in(image, bucket) {
+  prove every block in blocks_at(image, bucket) {
     offset_of(after, block.name)
       == offset_of(image, block.name) + shift + scenario.net_growth(bucket, block.name)
   } by {

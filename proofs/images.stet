@@ -14,6 +14,11 @@ pub spec fn run(image: [u8], bucket: Int) -> List<u8> {
   runs(image, directory(image))[bucket]
 }
 
+// The blocks in a bucket, or none if it's past the last.
+pub spec fn blocks_at(image: [u8], bucket: Int) -> List<Stored> {
+  if 0 <= bucket < directory(image).buckets() { blocks_in(run(image, bucket)) } else { [] }
+}
+
 pub proof fn entry_of(image: [u8], bucket: Int) {
   require 0 <= bucket < directory(image).buckets()
   claim directory(image).starts[bucket] == word(image, 16 + 8 * bucket)

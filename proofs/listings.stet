@@ -4,7 +4,7 @@ import ../definition {
   Stored, blocks_in, blocks_of, directory, is_canonical, is_whole, lookup, part,
 }
 import ../order { Order }
-import ./images
+import ./images { blocks_at }
 import ./orders { step_to }
 import ./plans { have_real_names }
 import ./requests { bucket_in }
@@ -56,11 +56,6 @@ pub proof fn at_block(image: [u8], bucket: Int, at: Int) {
   claim is_boundary(image, bucket, block_end(image, at))
   claim blocks_after(image, bucket, at)
     == [block_at(image, at)] + blocks_after(image, bucket, block_end(image, at))
-}
-
-// The blocks in a bucket, or none if it's past the last.
-pub spec fn blocks_at(image: [u8], bucket: Int) -> List<Stored> {
-  if 0 <= bucket < directory(image).buckets() { blocks_in(images.run(image, bucket)) } else { [] }
 }
 
 // The blocks that a listing finds from this step on.
