@@ -10,11 +10,10 @@ import ./layout
 import ./prefixes { Prefixes }
 import ./proofs/exports { is_measured }
 import ./proofs/images
-import ./proofs/listings { is_boundary }
 import ./proofs/writes
 import ./proofs/requests { is_blank }
 import ./proofs/runs
-import ./proofs/sieves { count_before, holds, is_filled, kept, kept_from, kept_in }
+import ./proofs/sieves { count_before, holds, is_filled, kept, kept_in }
 import ./proofs/totals
 import ./proofs/words { same_outside }
 import ./sieve

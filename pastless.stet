@@ -422,10 +422,7 @@ fn Heap.plan_for(self, batch: Batch, changes: ProofOnly<List<Change>>) -> Plan
       and result.removed == count_removed(before, after)
   }
 
-  var planned = Plan.new(@memory, batch)
-  if batch.has_prefix() { planned.count_swept(@memory, batch) }
-  proof plans.held_names_are_real(@memory.bytes)
-  prove is_plan(planned, @memory.bytes, batch)
+  planned = Plan.new(@memory, batch)
   proof {
     plans.changes_leave(@memory.bytes, batch, changes)
     plans.sizes_are_right(planned, @memory.bytes, batch, changes)

@@ -1,11 +1,12 @@
 // Compares a batch with an image, to learn what it would do there before anything is written.
 
 import ./batch { Batch }
-import ./definition { blocks_of, is_canonical }
+import ./definition { blocks_of, is_canonical, total_footprint }
 import ./format { Image, block_header_size }
-import ./proofs/listings { blocks_after, is_boundary }
-import ./proofs/plans { has_actions, has_swept, is_action, is_plan, will_sweep }
-import ./proofs/runs
+import ./proofs/plans { has_actions, has_swept, is_action, swept_size }
+import ./proofs/sieves { kept }
+import ./proofs/totals { blocks_from }
+import ./sieve
 
 // What happens to one of the names that a batch gives. A size is a footprint, or 0 for no block.
 pub data Action { name: [u8], contents: [u8]?, bucket: Int, old_size: Int, new_size: Int }
@@ -27,8 +28,24 @@ pub data Plan {
   needed: Int = 0,
 }
 
-// Plans for the names that the batch gives. The blocks that its prefixes remove are still to count.
 pub fn Plan.new(image: Image, batch: Batch) -> Plan {
+  from batch
+  proved require is_canonical(image.bytes)
+  claim plans.is_plan(result, image.bytes, batch)
+
+  var plan = for_names(image, batch)
+  if batch.has_prefix() {
+    (size, count) = measure_swept(image, batch)
+    plan.freed += size
+    plan.removed += count
+  }
+
+  proof plans.held_names_are_real(image.bytes)
+  plan
+}
+
+// The actions for the names that the batch gives, and their totals.
+fn for_names(image: Image, batch: Batch) -> Plan {
   from batch
   proved require is_canonical(image.bytes)
   claim has_actions(result, image.bytes, batch) and has_swept(result, [], batch)
@@ -73,43 +90,27 @@ pub fn Plan.new(image: Image, batch: Batch) -> Plan {
   plan
 }
 
-// Counts the blocks that the prefixes remove. This reads the region from end to end, which is
-// quicker than the order of a listing.
-pub fn Plan.count_swept(edit self, image: Image, batch: Batch) {
+// Returns the total size of the blocks that the prefixes remove, and their number. This reads the
+// region from end to end, which is quicker than the order of a listing.
+fn measure_swept(image: Image, batch: Batch) -> (Int, Int) {
   spec all = blocks_of(image.bytes)
   proved require is_canonical(image.bytes)
-  proved require has_actions(self, image.bytes, batch) and has_swept(self, [], batch)
-  claim is_plan(self, image.bytes, batch)
+  claim result.0 == swept_size(all, batch)
+  claim result.1 == all.count(block => batch.is_swept(block.name))
 
-  proof listings.at_start(image.bytes, 0)
+  proof totals.header_adds_up(image.bytes)
+  var kept_size = 0, kept_count = 0
   for bucket in 0..image.buckets {
-    invariant has_actions(self, image.bytes, batch)
-    invariant will_sweep(
-      self,
-      blocks_after(image.bytes, bucket, image.directory().start(bucket)),
-      all,
-      batch,
-    )
+    invariant kept_size + total_footprint(kept(blocks_from(image.bytes, bucket), batch))
+      == total_footprint(kept(all, batch))
+    invariant kept_count + kept(blocks_from(image.bytes, bucket), batch).size
+      == kept(all, batch).size
 
-    proof listings.at_start(image.bytes, bucket)
-    end = image.end(bucket)
-    var at: Int = image.start(bucket)
-    while at < end {
-      invariant has_actions(self, image.bytes, batch) and is_boundary(image.bytes, bucket, at)
-      invariant will_sweep(self, blocks_after(image.bytes, bucket, at), all, batch)
-
-      proof listings.at_block(image.bytes, bucket, at)
-      block = image.block_at(at)
-      prove block.end == runs.block_end(image.bytes, at)
-        and image.name(block) == runs.block_at(image.bytes, at).name
-      if batch.sweeps(image.name(block)) {
-        @removed += 1
-        @freed += block.size()
-      }
-
-      at = block.end
-    }
-
-    proof listings.at_end(image.bytes, bucket, at)
+    proof totals.next_bucket(image.bytes, bucket)
+    (size, count) = sieve.measure_bucket(image, batch, bucket)
+    kept_size += size
+    kept_count += count
   }
+
+  (image.used() - kept_size, image.count() - kept_count)
 }

@@ -9,12 +9,11 @@ import ./definition {
 import ./format { Image }
 import ./layout
 import ./proofs/images
-import ./proofs/listings { is_boundary }
 import ./proofs/writes { is_tidy }
 import ./proofs/placement
 import ./proofs/runs
-import ./proofs/sieves { count_before, holds, kept, kept_from, kept_in }
-import ./proofs/sweeps { is_sifted, is_sifted_up_to }
+import ./proofs/sieves { count_before, holds, kept, kept_in }
+import ./proofs/sweeps { is_boundary, is_sifted, is_sifted_up_to, kept_from }
 import ./proofs/totals
 import ./proofs/words { same_outside }
 
@@ -66,7 +65,7 @@ fn sift(edit image: Image, batch: Batch, bucket: Int) -> Int {
   claim terminates
 
   proof placement.in_region(image.directory(), bucket)
-  proof sieves.ends(before, batch, bucket)
+  proof sweeps.ends(before, batch, bucket)
   (start, end) = (image.start(bucket), image.end(bucket))
   proof sieves.none_yet(before, start)
   spec var done: List<Stored> = []
@@ -82,7 +81,7 @@ fn sift(edit image: Image, batch: Batch, bucket: Int) -> Int {
 
     spec was = image.bytes
     spec met = runs.block_at(before, at)
-    proof sieves.meets(before, batch, bucket, at)
+    proof sweeps.meets(before, batch, bucket, at)
     proof sweeps.is_undisturbed(before, was, start, at)
     proof writes.directory_is_kept(before, was, start, at)
     block = image.block_at(at)

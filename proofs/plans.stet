@@ -265,15 +265,6 @@ pub spec fn has_swept(plan: Plan, blocks: [Stored], batch: Batch) -> Bool {
         + blocks.count(block => batch.is_swept(block.name))
 }
 
-// That will be so of `all`, once the swept ones among the `rest` have been counted.
-pub spec fn will_sweep(plan: Plan, rest: [Stored], all: [Stored], batch: Batch) -> Bool {
-  plan.freed + swept_size(rest, batch)
-      == plan.actions.sum(action => action.old_size) + swept_size(all, batch)
-    and plan.removed + rest.count(block => batch.is_swept(block.name))
-      == plan.actions.count(action => action.old_size > 0 and action.new_size == 0)
-        + all.count(block => batch.is_swept(block.name))
-}
-
 pub spec fn is_plan(plan: Plan, image: [u8], batch: Batch) -> Bool {
   has_actions(plan, image, batch) and has_swept(plan, blocks_of(image), batch)
 }

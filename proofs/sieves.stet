@@ -8,7 +8,6 @@ import ../definition {
 import ../sieve { Sieve }
 import ./changes
 import ./images
-import ./listings { is_boundary }
 import ./runs { block_at, block_end }
 import ./search { spells }
 import ./totals
@@ -20,34 +19,10 @@ pub spec fn kept(blocks: [Stored], sieve: any Sieve) -> List<Stored> {
   blocks.filter(block => not sieve.is_dropped(block.name))
 }
 
-// Those of one bucket, from an offset on.
-pub spec fn kept_from(image: [u8], sieve: any Sieve, bucket: Int, at: Int) -> List<Stored> {
+pub spec fn kept_in(image: [u8], sieve: any Sieve, bucket: Int) -> List<Stored> {
   opaque
 
-  kept(blocks_in(part(image, at, directory(image).end(bucket))), sieve)
-}
-
-pub spec fn kept_in(image: [u8], sieve: any Sieve, bucket: Int) -> List<Stored> {
-  kept_from(image, sieve, bucket, directory(image).start(bucket))
-}
-
-// One step of a walk through a bucket.
-pub proof fn meets(image: [u8], sieve: any Sieve, bucket: Int, at: Int) {
-  spec block = block_at(image, at)
-  spec next = block_end(image, at)
-  spec rest = kept_from(image, sieve, bucket, next)
-
-  require is_boundary(image, bucket, at), at < directory(image).end(bucket)
-
-  claim is_boundary(image, bucket, next) and block.footprint() == next - at
-  claim kept_from(image, sieve, bucket, at)
-    == if sieve.is_dropped(block.name) { rest } else { [block] + rest }
-
-  runs.first_of_part(image, at, directory(image).end(bucket))
-}
-
-pub proof fn ends(image: [u8], sieve: any Sieve, bucket: Int) {
-  claim kept_from(image, sieve, bucket, directory(image).end(bucket)) == []
+  kept(blocks_in(part(image, directory(image).start(bucket), directory(image).end(bucket))), sieve)
 }
 
 // This range is just these blocks, end to end.

@@ -2,11 +2,10 @@
 
 import ../batch { Batch }
 import ../definition {
-  Stored, blocks_in, blocks_of, directory, is_canonical, is_whole, is_zero, total_footprint,
+  Stored, blocks_in, blocks_of, directory, is_canonical, is_whole, is_zero, part, total_footprint,
   total_from, word,
 }
 import ./images
-import ./listings { is_boundary }
 import ./writes { is_rearranged, is_slid, is_tidy, runs_of, same_header }
 import ./placement { with_range, with_size }
 import ./runs { block_at, block_end }
@@ -14,6 +13,40 @@ import ./search { spells }
 import ./sieves { count_before, holds, kept, kept_in }
 import ./totals
 import ./words { same_outside }
+
+// One of this bucket's blocks starts here, or else the bucket ends here.
+pub spec fn is_boundary(image: [u8], bucket: Int, at: Int) -> Bool {
+  layout = directory(image)
+  0 <= bucket < layout.buckets()
+    and 0 <= at <= layout.end(bucket) <= image.size
+    and is_whole(image[at..layout.end(bucket)])
+}
+
+// The blocks that a bucket keeps, from an offset on.
+pub spec fn kept_from(image: [u8], batch: Batch, bucket: Int, at: Int) -> List<Stored> {
+  opaque
+
+  kept(blocks_in(part(image, at, directory(image).end(bucket))), batch)
+}
+
+// One step of a walk through a bucket.
+pub proof fn meets(image: [u8], batch: Batch, bucket: Int, at: Int) {
+  spec block = block_at(image, at)
+  spec next = block_end(image, at)
+  spec rest = kept_from(image, batch, bucket, next)
+
+  require is_boundary(image, bucket, at), at < directory(image).end(bucket)
+
+  claim is_boundary(image, bucket, next) and block.footprint() == next - at
+  claim kept_from(image, batch, bucket, at)
+    == if batch.is_swept(block.name) { rest } else { [block] + rest }
+
+  runs.first_of_part(image, at, directory(image).end(bucket))
+}
+
+pub proof fn ends(image: [u8], batch: Batch, bucket: Int) {
+  claim kept_from(image, batch, bucket, directory(image).end(bucket)) == []
+}
 
 // The block that comes next hasn't been written over.
 pub proof fn is_undisturbed(a: [u8], b: [u8], start: Int, at: Int) {
