@@ -12,7 +12,7 @@ import ./forecast
 import ./format { Extent, Image }
 import ./layout
 import ./order { Order }
-import ./plan { Action, Plan }
+import ./plan as planning { Action, Plan }
 import ./prefixes { Prefixes }
 import ./proofs/applying { has_made, is_applied, is_by_growth, total_growth }
 import ./proofs/exports
@@ -276,14 +276,8 @@ pub fn Heap.remove(edit self, name: [u8]) -> Size? {
 // only borrows its bytes.
 pub type Change = batches.Change
 
-// The blocks that a batch would store need more bytes than those that it doesn't touch leave.
-pub data NoRoomForBatch { needed: Int, available: Int }
-
-NoRoomForBatch is Shown {
-  fn text(self) -> Text {
-    "the batch needs {@needed} bytes, and there's room for {@available}"
-  }
-}
+// A batch's refusal, which has the bytes that it `needed`, and those that are `available`.
+pub type NoRoomForBatch = planning.NoRoomForBatch
 
 // How many names would be held only after a batch, with different contents, or only before it.
 pub data Preview { added: Int, changed: Int, removed: Int }
@@ -305,7 +299,7 @@ pub fn Heap.preview(self, changes: [Change]) -> Preview fails NoRoomForBatch {
       and result.removed == count_removed(before, after)
   }
 
-  Plan { added, changed, removed, .. } = @plan_for(Batch.of(changes), proof_only(changes))
+  Plan { added, changed, removed, .. } = Plan.new(@memory, Batch.of(changes), proof_only(changes))
   Preview { added, changed, removed }
 }
 
@@ -348,19 +342,19 @@ pub fn Heap.apply(edit self, changes: [Change]) -> Applied fails NoRoomForBatch 
   }
 
   batch = Batch.of(changes)
-  var planned = @plan_for(batch, proof_only(changes))
-  moved = forecast.bytes_to_move(@memory, batch, planned)
+  var plan = Plan.new(@memory, batch, proof_only(changes))
+  moved = forecast.bytes_to_move(@memory, batch, plan)
 
   // All that shrinks goes before all that grows, so the heap is never fuller than at the start or
   // the end. Large blocks go out first and come in last, so that small ones don't keep moving them.
   spec image = @memory.bytes
-  spec unsorted = planned.actions
-  planned.actions.sort_by_int(action => action.growth())
-  proof applying.in_any_order(unsorted, planned.actions, image, batch)
-  @carry_out(batch, planned.actions)
+  spec unsorted = plan.actions
+  plan.actions.sort_by_int(action => action.growth())
+  proof applying.in_any_order(unsorted, plan.actions, image, batch)
+  @carry_out(batch, plan.actions)
   proof applying.leaves_those_blocks(image, @memory.bytes, batch, changes)
   proof forecasts.by_changes(image, @memory.bytes, batch, changes)
-  Applied { added: planned.added, changed: planned.changed, removed: planned.removed, moved }
+  Applied { added: plan.added, changed: plan.changed, removed: plan.removed, moved }
 }
 
 // Writes a batch that fits. Its actions have to be in order of growth.
@@ -398,42 +392,6 @@ fn Heap.carry_out(edit self, batch: Batch, actions: [Action]) {
   }
 
   proof applying.all_are_made(before, @memory.bytes, batch, actions)
-}
-
-// Decides all that a preview reports, without writing. Only the proof needs `changes`.
-fn Heap.plan_for(self, batch: Batch, changes: ProofOnly<List<Change>>) -> Plan
-    fails NoRoomForBatch {
-  from batch
-  spec before = @held()
-  spec after = left_by(changes, before)
-  spec kept = total_footprint(untouched(before, changes))
-  proved require batch.means(changes)
-
-  claim fails == (total_footprint(after) > @capacity())
-  claim if fails refusal {
-    refusal.needed == total_footprint(after) - kept and refusal.available == @capacity() - kept
-  }
-
-  claim if succeeds {
-    is_plan(result, @memory.bytes, batch)
-      and result.needed <= @room() + result.freed
-      and result.added == count_added(before, after)
-      and result.changed == count_changed(before, after)
-      and result.removed == count_removed(before, after)
-  }
-
-  planned = Plan.new(@memory, batch)
-  proof {
-    plans.changes_leave(@memory.bytes, batch, changes)
-    plans.sizes_are_right(planned, @memory.bytes, batch, changes)
-    plans.added_is_right(planned, after, @memory.bytes, batch)
-    plans.changed_is_right(planned, after, @memory.bytes, batch)
-    plans.removed_is_right(planned, after, @memory.bytes, batch)
-  }
-
-  available = @room() + planned.freed
-  if planned.needed > available { fail NoRoomForBatch { needed: planned.needed, available } }
-  planned
 }
 
 // An image for support, and the number of private blocks that aren't in it.

@@ -1,9 +1,12 @@
 // Compares a batch with an image, to learn what it would do there before anything is written.
 
-import ./batch { Batch }
-import ./definition { blocks_of, is_canonical, total_footprint }
+import ./batch { Batch, Change }
+import ./definition {
+  blocks_of, count_added, count_changed, count_removed, is_canonical, left_by, total_footprint,
+  untouched,
+}
 import ./format { Image, block_header_size }
-import ./proofs/plans { has_actions, has_swept, is_action, swept_size }
+import ./proofs/plans { has_actions, has_swept, is_action, is_plan, swept_size }
 import ./proofs/sieves { kept }
 import ./proofs/totals { blocks_from }
 import ./sieve
@@ -28,10 +31,37 @@ pub data Plan {
   needed: Int = 0,
 }
 
-pub fn Plan.new(image: Image, batch: Batch) -> Plan {
+// The blocks that a batch would store need more bytes than those that it doesn't touch leave.
+pub data NoRoomForBatch { needed: Int, available: Int }
+
+NoRoomForBatch is Shown {
+  fn text(self) -> Text {
+    "the batch needs {@needed} bytes, and there's room for {@available}"
+  }
+}
+
+// Decides all that a preview reports. Only the proof needs `changes`.
+pub fn Plan.new(image: Image, batch: Batch, changes: ProofOnly<List<Change>>) -> Plan
+    fails NoRoomForBatch {
   from batch
-  proved require is_canonical(image.bytes)
-  claim plans.is_plan(result, image.bytes, batch)
+  spec before = blocks_of(image.bytes)
+  spec after = left_by(changes, before)
+  spec spared = total_footprint(untouched(before, changes))
+  proved require is_canonical(image.bytes) and batch.means(changes)
+
+  claim fails == (total_footprint(after) > image.capacity())
+  claim if fails refusal {
+    refusal.needed == total_footprint(after) - spared
+      and refusal.available == image.capacity() - spared
+  }
+
+  claim if succeeds {
+    is_plan(result, image.bytes, batch)
+      and result.needed <= image.capacity() - image.used() + result.freed
+      and result.added == count_added(before, after)
+      and result.changed == count_changed(before, after)
+      and result.removed == count_removed(before, after)
+  }
 
   var plan = for_names(image, batch)
   if batch.has_prefix() {
@@ -41,6 +71,18 @@ pub fn Plan.new(image: Image, batch: Batch) -> Plan {
   }
 
   proof plans.held_names_are_real(image.bytes)
+  prove is_plan(plan, image.bytes, batch)
+  proof {
+    totals.header_adds_up(image.bytes)
+    plans.changes_leave(image.bytes, batch, changes)
+    plans.sizes_are_right(plan, image.bytes, batch, changes)
+    plans.added_is_right(plan, after, image.bytes, batch)
+    plans.changed_is_right(plan, after, image.bytes, batch)
+    plans.removed_is_right(plan, after, image.bytes, batch)
+  }
+
+  available = image.capacity() - image.used() + plan.freed
+  if plan.needed > available { fail NoRoomForBatch { needed: plan.needed, available } }
   plan
 }
 
