@@ -3,6 +3,7 @@
 
 pub module
 
+import ./apply
 import ./batch as batches { Batch }
 import ./definition {
   Stored, blocks_in, blocks_of, bytes_moved, count_added, count_changed, count_removed, displaced,
@@ -26,7 +27,7 @@ import ./proofs/runs
 import ./proofs/totals
 import ./proofs/words { same_outside }
 import ./export
-import ./sweep
+import ./request
 import ./verify
 
 // From 24 bytes to 4 GiB less one, which are the limits of the format.
@@ -201,27 +202,12 @@ pub fn Heap.put(edit self, name: [u8], contents: [u8]) -> Size fails NoRoom {
 
   bucket = @memory.bucket_of(name)
   place = @memory.search(bucket, name)
-  spec before = @memory.bytes
-  proof totals.header_adds_up(before)
-  proof totals.others_add_up(before, name)
+  proof totals.header_adds_up(@memory.bytes)
+  proof totals.others_add_up(@memory.bytes, name)
   needed = footprint(name, contents)
   available = @room() + place.size()
   if needed > available { fail NoRoom { needed, available } }
-
-  used = @memory.used() - place.size() + needed
-  count = @count() + Int(place.size() == 0)
-  (start, moved) = layout.resize(edit @memory, bucket, place, needed)
-  spec resized = @memory.bytes
-  proof requests.filled(before, resized, resized, bucket, place.start, place.end, start, needed)
-  @memory.write_block(start, name, contents)
-  spec written = @memory.bytes
-  proof writes.directory_is_kept(resized, written, start, start + needed)
-  proof requests.filled(before, resized, written, bucket, place.start, place.end, start, needed)
-  @memory.set_totals(used, count)
-  proof requests.updated(
-    before, written, @memory.bytes, name, place.start, place.end, start, needed, contents,
-  )
-  moved
+  request.store(edit @memory, bucket, place, name, contents)
 }
 
 // Removes a block and wipes it. Returns how many bytes of other blocks moved back, or none if
@@ -249,27 +235,7 @@ pub fn Heap.remove(edit self, name: [u8]) -> Size? {
   bucket = @memory.bucket_of(name)
   place = @memory.search(bucket, name)
   if place.size() == 0 { return none }
-
-  spec before = @memory.bytes
-  proof totals.header_adds_up(before)
-  proof requests.spot_is_place(before, name, place.start, place.end)
-  used = @memory.used() - place.size()
-  count = @count() - 1
-  (_start, moved) = layout.resize(edit @memory, bucket, place, 0)
-  spec resized = @memory.bytes
-  @memory.set_totals(used, count)
-  proof requests.updated(
-    before,
-    resized,
-    @memory.bytes,
-    name,
-    place.start,
-    place.end,
-    _start,
-    0,
-    none,
-  )
-  moved
+  request.remove(edit @memory, bucket, place, proof_only(name))
 }
 
 // One change in a batch: `:store(name, contents)`, `:remove(name)` or `:remove_prefix(prefix)`. It
@@ -342,56 +308,14 @@ pub fn Heap.apply(edit self, changes: [Change]) -> Applied fails NoRoomForBatch 
   }
 
   batch = Batch.of(changes)
-  var plan = Plan.new(@memory, batch, proof_only(changes))
+  plan = Plan.new(@memory, batch, proof_only(changes))
+  Plan { added, changed, removed, .. } = plan
   moved = forecast.bytes_to_move(@memory, batch, plan)
-
-  // All that shrinks goes before all that grows, so the heap is never fuller than at the start or
-  // the end. Large blocks go out first and come in last, so that small ones don't keep moving them.
   spec image = @memory.bytes
-  spec unsorted = plan.actions
-  plan.actions.sort_by_int(action => action.growth())
-  proof applying.in_any_order(unsorted, plan.actions, image, batch)
-  @carry_out(batch, plan.actions)
+  apply.carry_out(edit @memory, batch, plan)
   proof applying.leaves_those_blocks(image, @memory.bytes, batch, changes)
   proof forecasts.by_changes(image, @memory.bytes, batch, changes)
-  Applied { added: plan.added, changed: plan.changed, removed: plan.removed, moved }
-}
-
-// Writes a batch that fits. Its actions have to be in order of growth.
-fn Heap.carry_out(edit self, batch: Batch, actions: [Action]) {
-  spec before = old @memory.bytes
-  proved require are_actions(actions, @memory.bytes, batch) and is_by_growth(actions)
-  proved require total_growth(actions) <= @room() + swept_size(@held(), batch)
-  claim is_applied(before, @memory.bytes, batch)
-
-  // So once a batch has begun to write, nothing can stop it partway.
-  claim never allocates
-  claim never panics
-  claim terminates
-
-  if batch.has_prefix() {
-    sweep.remove_matches(edit @memory, batch)
-    proof applying.by_name(before, @memory.bytes, batch)
-  }
-
-  proof applying.sweep_frees(before, @memory.bytes, batch)
-  for at, next in actions {
-    invariant has_made(before, @memory.bytes, batch, actions[..at])
-      and @memory.bytes.size == before.size
-    invariant total_growth(actions[at..]) <= @room()
-
-    spec was = @memory.bytes
-    proof applying.next_action(before, was, batch, actions, at)
-    if next.contents is some(contents) {
-      _ = @put(next.name, contents) catch _ { panic("the plan left room for every block") }
-    } else {
-      _ = @remove(next.name)
-    }
-
-    proof applying.one_is_made(before, was, @memory.bytes, batch, actions, at)
-  }
-
-  proof applying.all_are_made(before, @memory.bytes, batch, actions)
+  Applied { added, changed, removed, moved }
 }
 
 // An image for support, and the number of private blocks that aren't in it.

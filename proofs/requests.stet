@@ -164,6 +164,22 @@ pub proof fn updated(
   moved_blocks.blocks_add_up(a, c, name, start, end, b[to..to + size], contents)
 }
 
+// The place that a resize leaves is in the region, so a block can be written there.
+pub proof fn resized_in_region(
+  a: [u8],
+  b: [u8],
+  bucket: Int,
+  start: Int,
+  end: Int,
+  to: Int,
+  size: Int,
+) {
+  require is_resize(a, b, bucket, start, end, to, size)
+  claim directory(b).low <= to <= to + size <= b.size
+
+  writes.window(b, directory(b), runs_of(b), bucket)
+}
+
 // Filling the place that a resize left doesn't undo anything that it did.
 pub proof fn filled(
   a: [u8],
@@ -177,7 +193,6 @@ pub proof fn filled(
 ) {
   require is_resize(a, b, bucket, start, end, to, size), same_outside(b, c, to, to + size)
   claim is_resize(a, c, bucket, start, end, to, size)
-  claim directory(b).low <= to <= to + size <= b.size
 
   writes.window(b, directory(b), runs_of(b), bucket)
   writes.place_is_written(b, c, bucket, to, to + size)
