@@ -11,8 +11,7 @@ import ./definition {
 }
 import ./forecast
 import ./format { Extent, Image }
-import ./layout
-import ./order { Order }
+import ./listing
 import ./plan as planning { Action, Plan }
 import ./prefixes { Prefixes }
 import ./proofs/applying { has_made, is_applied, is_by_growth, total_growth }
@@ -343,18 +342,11 @@ pub fn Heap.export_without(self, prefixes: [[u8]]) -> Export {
   Export { image: out.into_bytes(), left_out }
 }
 
-// A block's name and contents, borrowed from its heap.
-pub data Block { name: [u8], contents: [u8] }
+// A block's `name` and `contents`, borrowed from its heap.
+pub type Block = listing.Block
 
-// It has taken `step` steps of the order, and is at an offset in the last bucket that those found.
-pub type Blocks { memory: read Image, order: Order, step: Int, at: Int, end: Int }
-  claim is_canonical(@memory.bytes) and 0 <= @step <= @order.steps()
-  claim 0 <= @at <= @end <= @memory.bytes.size and is_whole(@memory.bytes[@at..@end])
-
-// The blocks that are still to come.
-spec fn Blocks.to_come(self) -> List<Stored> {
-  blocks_in(part(@memory.bytes, @at, @end)) + listed_from(@memory.bytes, @order, @step)
-}
+// An iterator over a heap's blocks.
+pub type Blocks = listing.Blocks
 
 // Goes through the blocks in a scattered order, which depends only on their names and the heap's
 // size. Finding the first can take as long as listing them all.
@@ -363,39 +355,5 @@ pub fn Heap.blocks(self) -> Blocks {
   claim never allocates
   claim is_permutation(result.to_come(), @held())
 
-  order = Order.of(u32(@memory.buckets))
-  proof listings.lists_all(@memory.bytes, order)
-  Blocks { memory: @memory, order, step: 0, at: 0, end: 0 }
-}
-
-pub Blocks is Iterator {
-  fn next(edit self) -> Block? {
-    claim never panics
-    claim never allocates
-    claim terminates
-    claim if result is some(block) {
-      (old self).to_come() == [Stored { name: block.name, contents: block.contents }] + @to_come()
-    } else {
-      (old self).to_come() == [] and @to_come() == []
-    }
-
-    while @at == @end {
-      invariant 0 <= @step <= @order.steps() and 0 <= @at <= @end <= @memory.bytes.size
-      invariant is_whole(@memory.bytes[@at..@end]) and @to_come() == (old self).to_come()
-
-      if @step == @order.steps() { return none }
-      bucket = @order.bucket_at(@step)
-      @step += 1
-      if bucket < @memory.buckets {
-        proof images.canonical_bucket(@memory.bytes, bucket)
-        @at = @memory.start(bucket)
-        @end = @memory.end(bucket)
-      }
-    }
-
-    proof runs.first_of_part(@memory.bytes, @at, @end)
-    block = @memory.block_at(@at)
-    @at = block.end
-    Block { name: @memory.name(block), contents: @memory.contents(block) }
-  }
+  listing.begin(@memory)
 }
