@@ -70,26 +70,22 @@ pub fn Image.new(size: ImageSize) -> Image {
   image
 }
 
-// Wipes the bytes and returns none, unless they begin with a header that's right for their size.
-// Nothing past that can be trusted until verify.stet has checked it.
-pub fn Image.unverified(take bytes: List<u8>) -> Image? {
-  claim (result is not none) == definition.has_header(bytes)
-  claim if result is some(image) { image.bytes == bytes }
+// Whether some bytes begin with a header that's right for their size.
+pub fn has_header(bytes: [u8]) -> Bool {
+  claim result == definition.has_header(bytes)
 
-  if ImageSize.of(bytes.size) is some(size)
-      and bytes.starts_with(magic)
-      and bytes.load_le32(size_field) == size {
-    return Image { bytes, buckets: bucket_count(size) }
-  }
-
-  discard(bytes)
-  none
+  ImageSize.of(bytes.size) is some(size)
+    and bytes.starts_with(magic)
+    and bytes.load_le32(size_field) == size
 }
 
-// Wipes some bytes, and frees them. test/refused_images.py checks that a build keeps this write.
-pub fn discard(take bytes: List<u8>) {
-  // allow(lost-edit): it's only for whoever might read the freed memory.
-  bytes.fill(0)
+// Nothing past the header can be trusted until verify.stet has checked it.
+pub fn Image.unverified(take bytes: List<u8>) -> Image {
+  proved require definition.has_header(bytes)
+  claim result.bytes == bytes
+
+  buckets = bucket_count(bytes.size)
+  Image { bytes, buckets }
 }
 
 pub fn Image.into_bytes(take self) -> List<u8> { take @bytes }

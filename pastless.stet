@@ -72,15 +72,9 @@ pub fn Heap.open(take image: List<u8>) -> Heap fails BadImage {
   claim succeeds == is_canonical(image)
   claim if succeeds { result.image() == old image }
   claim if fails fault { fault.is_true_of(old image) }
-  claim if fails { format.discard(bytes: old image) called }
+  claim if fails { verify.discard(bytes: old image) called }
 
-  memory = Image.unverified(image) else fail :bad_header
-  verify.check(memory) catch fault {
-    format.discard(memory.into_bytes())
-    fail fault
-  }
-
-  Heap { memory }
+  Heap { memory: verify.admit(image) }
 }
 
 // The heap's whole state, private blocks and all. For support, use `export_without`.

@@ -1,4 +1,5 @@
-// Checks that an image from outside is the only one that its blocks allow, without copying it.
+// Checks that an image from outside is the only one that its blocks allow, without copying it, and
+// wipes it if it isn't.
 
 import ./definition {
   block_count, blocks_in, directory, goes_wrong_at, has_header, is_bucket, is_canonical, is_zero,
@@ -46,7 +47,32 @@ pub spec fn BadImage.is_true_of(self, image: [u8]) -> Bool {
   }
 }
 
-pub fn check(image: Image) fails BadImage {
+pub fn admit(take bytes: List<u8>) -> Image fails BadImage {
+  claim succeeds == is_canonical(bytes)
+  claim if succeeds { result.bytes == old bytes }
+  claim if fails fault { fault.is_true_of(old bytes) }
+
+  if not format.has_header(bytes) {
+    discard(bytes)
+    fail :bad_header
+  }
+
+  image = Image.unverified(bytes)
+  check(image) catch fault {
+    discard(image.into_bytes())
+    fail fault
+  }
+
+  image
+}
+
+// Wipes some bytes, and frees them. test/refused_images.py checks that a build keeps this write.
+pub fn discard(take bytes: List<u8>) {
+  // allow(lost-edit): it's only for whoever might read the freed memory.
+  bytes.fill(0)
+}
+
+fn check(image: Image) fails BadImage {
   claim if has_header(image.bytes) { succeeds == is_canonical(image.bytes) }
   claim if fails fault { fault.is_true_of(image.bytes) }
 
