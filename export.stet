@@ -10,12 +10,12 @@ import ./layout
 import ./prefixes { Prefixes }
 import ./proofs/exports { is_measured }
 import ./proofs/images
-import ./proofs/writes
 import ./proofs/requests { is_blank }
 import ./proofs/runs
 import ./proofs/sieves { count_before, holds, is_filled, kept, kept_in }
 import ./proofs/totals
 import ./proofs/words { same_outside }
+import ./proofs/writes
 import ./sieve
 
 // Fills a new image of the same size with the blocks that `private` doesn't match. Each is written

@@ -13,8 +13,6 @@ import ./proofs/forecasts { Scenario, most_from, really_moved, swept_ahead, swee
 import ./proofs/images
 import ./proofs/placement { spare }
 import ./proofs/plans { has_actions }
-import ./proofs/runs
-import ./proofs/totals
 import ./proofs/windows
 
 type Forecast {

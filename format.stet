@@ -15,12 +15,12 @@ import ./definition {
   Directory, Stored, blocks_in, buckets_for, directory, is_canonical, is_whole, lookup, word,
 }
 import ./proofs/images { blocks_at }
-import ./proofs/writes { is_slid, same_header }
 import ./proofs/placement { with_size, with_start }
 import ./proofs/requests
 import ./proofs/runs
 import ./proofs/search { has_passed, is_spot, spells }
 import ./proofs/words { same_outside }
+import ./proofs/writes { is_slid, same_header }
 
 pub const magic = "HNP1"
 pub const header_size = 16

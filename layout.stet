@@ -13,16 +13,16 @@
 
 import ./definition { Directory, total_from }
 import ./format { Extent, Image }
-import ./proofs/moved_buckets { moved_around, shifted }
 import ./proofs/images
-import ./proofs/writes {
-  carries, is_place, is_rearranged, is_resize, is_split, is_tidy, runs_of, same_header,
-}
+import ./proofs/moved_buckets { moved_around, shifted }
 import ./proofs/placement {
   is_pushed_earlier, is_pushed_later, room, same_sizes, spare, with_range, with_start,
 }
 import ./proofs/shrinking { advance, is_advanced, is_placed_but, is_planned, is_settled_up_to }
 import ./proofs/words { same_outside }
+import ./proofs/writes {
+  carries, is_place, is_rearranged, is_resize, is_split, is_tidy, runs_of, same_header,
+}
 
 // Gives a block's place a new size, which the region has to have room for. The caller then has to
 // overwrite all of it. Returns where it now starts, and how many bytes of other blocks moved.

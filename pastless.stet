@@ -6,26 +6,21 @@ pub module
 import ./apply
 import ./batch as batches { Batch }
 import ./definition {
-  Stored, blocks_in, blocks_of, bytes_moved, count_added, count_changed, count_removed, displaced,
-  is_canonical, is_private, is_whole, left_by, lookup, named, part, total_footprint, untouched,
+  Stored, blocks_of, bytes_moved, count_added, count_changed, count_removed, displaced,
+  is_canonical, is_private, left_by, lookup, named, total_footprint, untouched,
 }
+import ./export
 import ./forecast
 import ./format { Extent, Image }
 import ./listing
-import ./plan as planning { Action, Plan }
+import ./plan as planning { Plan }
 import ./prefixes { Prefixes }
-import ./proofs/applying { has_made, is_applied, is_by_growth, total_growth }
+import ./proofs/applying
 import ./proofs/exports
 import ./proofs/forecasts
-import ./proofs/images
-import ./proofs/listings { listed_from }
-import ./proofs/writes
-import ./proofs/plans { are_actions, has_actions, is_plan, swept_size }
 import ./proofs/requests { is_update }
-import ./proofs/runs
 import ./proofs/totals
 import ./proofs/words { same_outside }
-import ./export
 import ./request
 import ./verify
 

@@ -3,7 +3,6 @@
 
 import ./definition { is_canonical, total_footprint }
 import ./format { Image }
-import ./proofs/runs
 import ./proofs/sieves { kept, kept_in }
 
 pub trait Sieve {

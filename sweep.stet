@@ -3,19 +3,17 @@
 // blocks go from before it.
 
 import ./batch { Batch }
-import ./definition {
-  Stored, blocks_of, is_canonical, is_whole, is_zero, total_footprint, total_from,
-}
+import ./definition { Stored, blocks_of, is_canonical, is_zero, total_from }
 import ./format { Image }
 import ./layout
 import ./proofs/images
-import ./proofs/writes { is_tidy }
 import ./proofs/placement
 import ./proofs/runs
 import ./proofs/sieves { count_before, holds, kept, kept_in }
 import ./proofs/sweeps { is_boundary, is_sifted, is_sifted_up_to, kept_from }
 import ./proofs/totals
 import ./proofs/words { same_outside }
+import ./proofs/writes { is_tidy }
 
 pub fn remove_matches(edit image: Image, batch: Batch) {
   spec before = old image.bytes

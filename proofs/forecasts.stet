@@ -9,7 +9,7 @@ import ../definition {
 import ../plan { Action }
 import ./applying { is_applied }
 import ./images { blocks_at }
-import ./plans { are_actions, is_action, outcome, swept_size, weigh }
+import ./plans { are_actions, is_action, weigh }
 import ./requests { bucket_in }
 import ./runs { block_at, block_end }
 import ./search

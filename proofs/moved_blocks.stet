@@ -1,13 +1,13 @@
 // Lemmas that tie the count of bytes moved in moved_buckets.stet to the blocks that changed place.
 
 import ../definition {
-  Stored, blocks_in, blocks_of, bucket_of, bytes_moved, directory, is_canonical, lookup, offset_of,
+  Stored, blocks_in, blocks_of, bytes_moved, directory, is_canonical, lookup, offset_of,
   total_footprint,
 }
-import ./moved_buckets { moved_around, shifted }
 import ./images
+import ./moved_buckets { moved_around, shifted }
 import ./requests { bucket_in, is_spliced }
-import ./search { all_after, all_before, spells }
+import ./search { spells }
 import ./totals { blocks_from }
 
 spec fn size_before(blocks: [Stored], name: [u8]) -> Int {

@@ -4,14 +4,14 @@ import ../definition {
   are_buckets, block_count, blocks_in, blocks_of, bucket_of, bytes_moved, directory, is_bucket,
   is_canonical, lookup, word,
 }
-import ./moved_buckets { moved_around }
 import ./images
-import ./writes { is_place, is_resize, runs_of }
 import ./moved_blocks
+import ./moved_buckets { moved_around }
 import ./placement
 import ./runs
 import ./search { is_spot, spells }
 import ./words { same_outside }
+import ./writes { is_place, is_resize, runs_of }
 
 pub spec fn bucket_in(image: [u8], name: [u8]) -> Int {
   bucket_of(name, directory(image).buckets())

@@ -8,7 +8,7 @@ import ../definition {
 import ../sieve { Sieve }
 import ./changes
 import ./images
-import ./runs { block_at, block_end }
+import ./runs
 import ./search { spells }
 import ./totals
 import ./words { same_outside }

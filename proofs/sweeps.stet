@@ -6,13 +6,12 @@ import ../definition {
   total_from, word,
 }
 import ./images
-import ./writes { is_rearranged, is_slid, is_tidy, runs_of, same_header }
-import ./placement { with_range, with_size }
+import ./placement { with_size }
 import ./runs { block_at, block_end }
-import ./search { spells }
 import ./sieves { count_before, holds, kept, kept_in }
 import ./totals
 import ./words { same_outside }
+import ./writes { is_rearranged, is_slid, is_tidy, runs_of, same_header }
 
 // One of this bucket's blocks starts here, or else the bucket ends here.
 pub spec fn is_boundary(image: [u8], bucket: Int, at: Int) -> Bool {

@@ -5,8 +5,8 @@ import ../definition {
   is_canonical, is_whole, lookup, named, total_footprint, total_from, word,
 }
 import ./images
-import ./writes { runs_of }
 import ./placement
+import ./writes { runs_of }
 
 pub proof fn run_adds_up(run: [u8]) {
   require is_whole(run)

@@ -1,7 +1,7 @@
 // Lemmas about where two layouts of one region can differ, when some buckets have other sizes.
 
 import ../definition { Directory, total_from }
-import ./placement { is_ordered, spare }
+import ./placement { spare }
 
 spec fn start_by_rule(low: Int, high: Int, sizes: [Int], bucket: Int) -> Int {
   opaque
