@@ -111,7 +111,8 @@ pub fn Heap.room(self) -> Size {
   @capacity() - @memory.used()
 }
 
-// Returns a block's contents without copying them.
+// Returns a block's contents without copying them. A function that returns a place can't have
+// claims, so proved.stet has the one that this never panics.
 pub fn Heap.get(self, name: [u8]) -> edit [u8]? {
   block = @find(name)
   if block.size() > 0 { @memory.contents(block) } else { none }

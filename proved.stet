@@ -25,6 +25,15 @@ pub proof fn get_finds_what_is_held(heap: Heap, name: [u8]) {
   totals.listed_once(heap.image(), name)
 }
 
+// No name can make `get` panic or loop forever, whatever the heap holds.
+pub fn get_always_answers(heap: Heap, name: [u8]) -> Bool {
+  claim never panics
+  claim terminates
+  claim result == heap.has(name)
+
+  heap.get(name) is not none
+}
+
 // Every heap's image can be opened again, with all of its blocks.
 pub proof fn reopens(heap: Heap, name: [u8]) {
   claim Heap.open(heap.image()).get(name) == heap.get(name)
