@@ -31,9 +31,12 @@ pub fn resize(edit image: Image, bucket: Int, place: Extent, size: Int) -> (Int,
   proved require 0 <= size <= room(image.directory()) + (place.end - place.start)
   claim never panics
   claim is_resize(old image.bytes, image.bytes, bucket, place.start, place.end, result.0, size)
-  claim 0 <= result.1 <= 3 * image.bytes.size
   claim result.1
     == moved_around((old image).directory(), image.directory(), bucket, place.start, place.end)
+
+  // The exact count is a recursive sum, so callers need this bound to show that it fits in a Size.
+  // It has three parts, for before, within and after the bucket, and none is more than the image.
+  claim 0 <= result.1 <= 3 * image.bytes.size
 
   if size > place.size() { return grow(edit image, bucket, place, size - place.size()) }
   if size < place.size() {
@@ -44,6 +47,7 @@ pub fn resize(edit image: Image, bucket: Int, place: Extent, size: Int) -> (Int,
   (place.start, 0)
 }
 
+// This and `shrink` are the two halves of `resize`, so they have its claims.
 fn grow(edit image: Image, bucket: Int, place: Extent, growth: Int) -> (Int, Int) {
   proved require is_place(image.bytes, bucket, place.start, place.end)
   proved require 0 < growth <= room(image.directory())
