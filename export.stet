@@ -13,7 +13,7 @@ import ./proofs/images
 import ./proofs/requests { is_blank }
 import ./proofs/runs
 import ./proofs/sieves { count_before, holds, is_filled, kept, kept_in }
-import ./proofs/totals
+import ./proofs/totals { blocks_from }
 import ./proofs/words { same_outside }
 import ./proofs/writes
 import ./sieve
@@ -33,23 +33,31 @@ pub fn copy_public(image: Image, private: Prefixes, edit out: Image) {
 
   proof totals.header_adds_up(image.bytes)
   proof exports.none_is_measured(image.bytes, private, out.bytes)
-  var used = 0, count = 0
+  prove blocks_from(image.bytes, 0) == blocks_of(image.bytes)
+  var used = 0, count: Int = image.count()
   for bucket in 0..image.buckets {
     invariant is_measured(image.bytes, private, out.bytes, bucket)
       and out.bytes.size == image.bytes.size
     invariant used == total_from(out.directory().sizes, 0)
-      and count == count_before(image.bytes, private, bucket)
-    invariant 0 <= count <= used <= image.used() - total_from(image.directory().sizes, bucket)
+    invariant count
+      == count_before(image.bytes, private, bucket) + blocks_from(image.bytes, bucket).size
+    invariant 0 <= used <= image.used() - total_from(image.directory().sizes, bucket)
+    invariant 0 <= count_before(image.bytes, private, bucket) and count <= image.count()
 
     proof images.one_bucket(image.bytes, bucket)
+    proof totals.next_bucket(image.bytes, bucket)
+    proof sieves.rest_is_kept(image.bytes, private, bucket)
     spec was = out.bytes
-    (size, blocks) = sieve.measure_bucket(image, private, bucket)
+    (private_size, private_count) = sieve.measure_dropped(image, private, bucket, bucket + 1)
+    size = image.size(bucket) - private_size
     out.set_size(bucket, size)
     proof exports.one_is_measured(image.bytes, private, was, out.bytes, bucket)
     used += size
-    count += blocks
+    count -= private_count
   }
 
+  prove blocks_from(image.bytes, image.buckets) == []
+  prove 0 <= count <= image.count() and 0 <= used <= image.used()
   spec measured = out.bytes
   out.set_totals(used, count)
   spec totaled = out.bytes

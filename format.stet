@@ -168,7 +168,7 @@ pub fn Image.bucket_of(self, name: [u8]) -> Int {
 }
 
 // The offsets of a block's parts.
-pub data Extent { start: Int, contents: Int, end: Int }
+pub data Extent { start: Size, contents: Size, end: Size }
 
 fn Extent.empty(at: Int) -> Extent { Extent { start: at, contents: at, end: at } }
 
@@ -232,7 +232,7 @@ pub Walk is Iterator {
       @at == old @at and @at == @end and @to_come() == []
     }
 
-    if @at == @end { return none }
+    if @at >= @end { return none }
     proof runs.first_of_part(@image.bytes, @at, @end)
     block = @image.block_at(@at)
     @at = block.end

@@ -6,9 +6,8 @@ import ./definition {
   untouched,
 }
 import ./format { Image, block_header_size }
-import ./proofs/plans { has_actions, has_swept, is_action, is_plan, swept_size }
-import ./proofs/sieves { kept }
-import ./proofs/totals { blocks_from }
+import ./proofs/plans { has_actions, has_swept, is_action, is_plan }
+import ./proofs/totals
 import ./sieve
 
 // What happens to one of the names that a batch gives. A size is a footprint, or 0 for no block.
@@ -65,7 +64,8 @@ pub fn Plan.new(image: Image, batch: Batch, changes: ProofOnly<List<Change>>) ->
 
   var plan = for_names(image, batch)
   if batch.has_prefix() {
-    (size, count) = measure_swept(image, batch)
+    (size, count) = sieve.measure_dropped(image, batch, 0, image.buckets)
+    proof plans.swept_are_dropped(image.bytes, batch)
     plan.freed += size
     plan.removed += count
   }
@@ -130,29 +130,4 @@ fn for_names(image: Image, batch: Batch) -> Plan {
   }
 
   plan
-}
-
-// Returns the total size of the blocks that the prefixes remove, and their number. This reads the
-// region from end to end, which is quicker than the order of a listing.
-fn measure_swept(image: Image, batch: Batch) -> (Int, Int) {
-  spec all = blocks_of(image.bytes)
-  proved require is_canonical(image.bytes)
-  claim result.0 == swept_size(all, batch)
-  claim result.1 == all.count(block => batch.is_swept(block.name))
-
-  proof totals.header_adds_up(image.bytes)
-  var kept_size = 0, kept_count = 0
-  for bucket in 0..image.buckets {
-    invariant kept_size + total_footprint(kept(blocks_from(image.bytes, bucket), batch))
-      == total_footprint(kept(all, batch))
-    invariant kept_count + kept(blocks_from(image.bytes, bucket), batch).size
-      == kept(all, batch).size
-
-    proof totals.next_bucket(image.bytes, bucket)
-    (size, count) = sieve.measure_bucket(image, batch, bucket)
-    kept_size += size
-    kept_count += count
-  }
-
-  (image.used() - kept_size, image.count() - kept_count)
 }

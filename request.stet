@@ -1,4 +1,5 @@
-// Stores or removes one block, at the place that `Image.search` found for its name.
+// Stores or removes one block, at the place that `Image.search` found for its name. Both functions
+// are inline, since the call would add about 2% to a small request.
 
 import ./definition { blocks_of, bytes_moved, is_canonical }
 import ./format { Extent, Image, block_header_size }
@@ -9,7 +10,13 @@ import ./proofs/totals
 import ./proofs/writes
 
 // The block has to fit. Returns how many bytes of other blocks moved.
-pub fn store(edit image: Image, bucket: Int, place: Extent, name: [u8], contents: [u8]) -> Size {
+pub inline fn store(
+  edit image: Image,
+  bucket: Int,
+  place: Extent,
+  name: [u8],
+  contents: [u8],
+) -> Size {
   spec before = old image.bytes
   spec growth = 8 + name.size + contents.size - (place.end - place.start)
   proved require is_canonical(image.bytes) and bucket == bucket_in(image.bytes, name)
@@ -41,7 +48,12 @@ pub fn store(edit image: Image, bucket: Int, place: Extent, name: [u8], contents
 }
 
 // The block has to be there. Returns how many bytes of other blocks moved.
-pub fn remove(edit image: Image, bucket: Int, place: Extent, name: ProofOnly<List<u8>>) -> Size {
+pub inline fn remove(
+  edit image: Image,
+  bucket: Int,
+  place: Extent,
+  name: ProofOnly<List<u8>>,
+) -> Size {
   spec before = old image.bytes
   proved require is_canonical(image.bytes) and bucket == bucket_in(image.bytes, name)
   proved require is_spot(image.bytes, name, place.start, place.end) and place.start < place.end

@@ -8,6 +8,7 @@ import ../definition {
 import ../plan { Action, Plan }
 import ./changes as change_lemmas
 import ./requests { bucket_in }
+import ./sieves
 import ./totals { just, with_name }
 
 // The footprint of this block, or 0 if there are no contents.
@@ -255,6 +256,15 @@ pub spec fn has_actions(plan: Plan, image: [u8], batch: Batch) -> Bool {
 
 pub spec fn swept_size(blocks: [Stored], batch: Batch) -> Int {
   blocks.sum(block => if batch.is_swept(block.name) { block.footprint() } else { 0 })
+}
+
+pub proof fn swept_are_dropped(image: [u8], batch: Batch) {
+  spec swept = sieves.dropped_between(image, batch, 0, definition.directory(image).buckets())
+  claim total_footprint(swept) == swept_size(blocks_of(image), batch)
+  claim swept.size == blocks_of(image).count(block => batch.is_swept(block.name))
+
+  sieves.dropped_to_end(image, batch, 0)
+  prove swept == blocks_of(image).filter(block => batch.is_swept(block.name))
 }
 
 // What it frees and removes also counts the swept ones among these blocks.

@@ -19,10 +19,80 @@ pub spec fn kept(blocks: [Stored], sieve: any Sieve) -> List<Stored> {
   blocks.filter(block => not sieve.is_dropped(block.name))
 }
 
+// The blocks that it keeps in one bucket.
 pub spec fn kept_in(image: [u8], sieve: any Sieve, bucket: Int) -> List<Stored> {
   opaque
 
   kept(blocks_in(part(image, directory(image).start(bucket), directory(image).end(bucket))), sieve)
+}
+
+pub spec fn dropped(blocks: [Stored], sieve: any Sieve) -> List<Stored> {
+  blocks.filter(block => sieve.is_dropped(block.name))
+}
+
+// The blocks that it drops from a range of buckets.
+pub spec fn dropped_between(image: [u8], sieve: any Sieve, from: Int, to: Int) -> List<Stored> {
+  opaque
+
+  decreases to - from
+
+  if from >= to { return [] }
+  dropped(images.blocks_at(image, from), sieve) + dropped_between(image, sieve, from + 1, to)
+}
+
+pub proof fn dropped_to_end(image: [u8], sieve: any Sieve, from: Int) {
+  require 0 <= from <= directory(image).buckets()
+  decreases directory(image).buckets() - from
+  claim dropped_between(image, sieve, from, directory(image).buckets())
+    == dropped(totals.blocks_from(image, from), sieve)
+
+  if from < directory(image).buckets() {
+    totals.next_bucket(image, from)
+    dropped_to_end(image, sieve, from + 1)
+  }
+}
+
+// So adding them up can't overflow.
+pub proof fn dropped_fit(image: [u8], sieve: any Sieve, from: Int, to: Int) {
+  spec layout = directory(image)
+
+  require is_canonical(image), 0 <= from <= to <= layout.buckets()
+  decreases to - from
+
+  claim total_footprint(dropped_between(image, sieve, from, to)) <= (to - from) * 0xffff_ffff
+
+  if from < to {
+    images.canonical_bucket(image, from)
+    totals.run_adds_up(images.run(image, from))
+    dropped_fit(image, sieve, from + 1, to)
+  }
+}
+
+proof fn kept_or_dropped(blocks: [Stored], sieve: any Sieve) {
+  decreases blocks.size
+  claim kept(blocks, sieve).size + dropped(blocks, sieve).size == blocks.size
+  claim total_footprint(kept(blocks, sieve)) + total_footprint(dropped(blocks, sieve))
+    == total_footprint(blocks)
+
+  if blocks.size > 0 { kept_or_dropped(blocks[1..], sieve) }
+}
+
+// A bucket keeps all that it doesn't drop.
+pub proof fn rest_is_kept(image: [u8], sieve: any Sieve, bucket: Int) {
+  spec gone = dropped_between(image, sieve, bucket, bucket + 1)
+  spec left = kept_in(image, sieve, bucket)
+
+  require is_canonical(image), 0 <= bucket < directory(image).buckets()
+
+  claim total_footprint(left) == directory(image).size(bucket) - total_footprint(gone)
+  claim 0 <= total_footprint(left) <= directory(image).size(bucket)
+  claim left.size == images.blocks_at(image, bucket).size - gone.size
+
+  images.canonical_bucket(image, bucket)
+  totals.run_adds_up(images.run(image, bucket))
+  kept_or_dropped(images.blocks_at(image, bucket), sieve)
+  prove left == kept(images.blocks_at(image, bucket), sieve)
+  prove gone == dropped(images.blocks_at(image, bucket), sieve)
 }
 
 // This range is just these blocks, end to end.
