@@ -25,22 +25,25 @@ def build_and_run(source):
         file.write(source)
     run("stet", "needs", "--fix")
     run("stet", "build", "src/main.stet", "--dev", "-o", "example")
-    run("./example")
+    return run("./example")
 
 
 run("stet", "new", ".", "tool", "empty")
 run("stet", "add", package, "local/pastless")
 with open("README.md") as readme:
-    examples = re.findall(r"```stet\n(.*?)```", readme.read(), re.DOTALL)
+    page = readme.read()
 
-assert examples
-for example in examples:
-    build_and_run(example)
+examples = re.findall(r"```stet\n(.*?)```", page, re.DOTALL)
+outputs = re.findall(r"```text\n(.*?)```", page, re.DOTALL)
+assert examples and len(examples) == len(outputs), "each example should have its output"
+for example, shown in zip(examples, outputs):
+    printed = build_and_run(example)
+    assert printed == shown, f"an example printed:\n{printed}"
     expect_no_copy("src/main.stet")
 
 expect_no_copy("demo/main.stet", cwd=package)
 
-# This takes the place of the main in the example that saves and loads.
+# This takes the place of all that comes after `load` in the example that saves and loads.
 damaged_saves = """
 fn loads(expected: [u8]) -> Bool {
   loaded = load("saved") catch _ { return false }
@@ -98,5 +101,5 @@ saving = [example for example in examples if "fn load(" in example]
 assert len(saving) == 1, "the README should have one way to save and load"
 with open("tests/device.stet") as source, open(folder.name + "/src/device.stet", "w") as file:
     file.write(source.read().replace("import pastless", "import local/pastless"))
-saving_code = saving[0].split("fn main(")[0]
+saving_code = saving[0].split("fn show(")[0]
 build_and_run(saving_code.replace("import xxh", "import xxh\nimport ./device { device }") + damaged_saves)
