@@ -17,9 +17,7 @@ pub fn carry_out(edit image: Image, batch: Batch, take plan: Plan) {
 
   // All that shrinks goes before all that grows, so the heap is never fuller than at the start or
   // the end. Large blocks go out first and come in last, so that small ones don't keep moving them.
-  spec unsorted = plan.actions
   plan.actions.sort_by_int(action => action.growth())
-  proof applying.in_any_order(unsorted, plan.actions, image.bytes, batch)
   write(edit image, batch, plan.actions)
 }
 
@@ -45,7 +43,7 @@ fn write(edit image: Image, batch: Batch, actions: [Action]) {
   proof totals.header_adds_up(image.bytes)
   proof applying.sweep_frees(before, image.bytes, batch)
   for at, action in actions {
-    invariant is_canonical(image.bytes) and image.bytes.size == before.size
+    // The earlier actions have been made, and there's room for the rest.
     invariant has_made(before, image.bytes, batch, actions[..at])
     invariant total_growth(actions[at..]) <= image.capacity() - image.used()
 
@@ -61,6 +59,4 @@ fn write(edit image: Image, batch: Batch, actions: [Action]) {
 
     proof applying.one_is_made(before, was, image.bytes, batch, actions, at)
   }
-
-  proof applying.all_are_made(before, image.bytes, batch, actions)
 }

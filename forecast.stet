@@ -186,7 +186,6 @@ fn Forecast.one_bucket(self, bucket: Int, start: Int) -> (Int, Int) {
   claim result.0 == @image.directory().size(bucket) + scenario.net_growth(bucket, none)
   claim result.1 == scenario.moved_in(bucket, start)
 
-  proof images.canonical_bucket(@image.bytes, bucket)
   (from, to) = (@actions_before(bucket), @actions_before(bucket + 1))
   actions = @resized[from..to]
   var kept = 0, moved = 0

@@ -233,7 +233,6 @@ pub Walk is Iterator {
     }
 
     if @at >= @end { return none }
-    proof runs.first_of_part(@image.bytes, @at, @end)
     block = @image.block_at(@at)
     @at = block.end
     block

@@ -191,7 +191,6 @@ pub fn Heap.put(edit self, name: [u8], contents: [u8]) -> Size fails NoRoom {
 
   bucket = @memory.bucket_of(name)
   place = @memory.search(bucket, name)
-  proof totals.header_adds_up(@memory.bytes)
   proof totals.others_add_up(@memory.bytes, name)
   needed = footprint(name, contents)
   available = @room() + place.size()

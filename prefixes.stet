@@ -39,13 +39,7 @@ pub fn Prefixes.of(list: [[u8]]) -> Prefixes {
   }
 
   var prefixes = Prefixes.new()
-  for at, prefix in reverse list {
-    invariant every name: List<u8> {
-      prefixes.is_matched(name) == any done in list[at..] { done.is_prefix_of(name) }
-    }
-
-    prefixes.add(prefix)
-  }
+  for prefix in reverse list { prefixes.add(prefix) }
 
   prefixes
 }

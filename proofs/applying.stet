@@ -105,20 +105,6 @@ pub spec fn is_applied(before: [u8], after: [u8], batch: Batch) -> Bool {
     and every name: List<u8> { lookup(after, name) == outcome(before, batch, name) }
 }
 
-pub proof fn all_are_made(before: [u8], after: [u8], batch: Batch, actions: [Action]) {
-  require are_actions(actions, before, batch),
-    has_made(before, after, batch, actions),
-    after.size == before.size
-  claim is_applied(before, after, batch)
-}
-
-pub proof fn in_any_order(actions: [Action], sorted: [Action], image: [u8], batch: Batch) {
-  require are_actions(actions, image, batch), is_permutation(sorted, actions)
-  claim are_actions(sorted, image, batch)
-  claim total_growth(sorted)
-    == actions.sum(action => action.new_size) - actions.sum(action => action.old_size)
-}
-
 pub proof fn leaves_those_blocks(before: [u8], after: [u8], batch: Batch, changes: [Change]) {
   spec left = left_by(changes, blocks_of(before))
 

@@ -41,7 +41,6 @@ pub proof fn one_is_measured(image: [u8], private: Prefixes, a: [u8], b: [u8], b
   claim is_measured(image, private, b, bucket + 1)
   claim total_from(directory(b).sizes, 0) == total_from(directory(a).sizes, 0) + size
 
-  words.same_word(a, 4, b, 4)
   placement.total_is_resized(
     directory(a).sizes,
     bucket,
@@ -60,7 +59,6 @@ pub proof fn none_is_filled(image: [u8], private: Prefixes, a: [u8], b: [u8], c:
   claim is_filled(image, private, c, 0)
 
   layout = directory(c)
-  words.same_word(b, 8, c, 8)
   placement.rule_keeps_order(layout)
   prove is_zero(c, layout.low, c.size)
   prove every k in 0..layout.buckets() + 1 { is_zero(c, layout.end(k - 1), layout.start(k)) }

@@ -46,10 +46,7 @@ pub proof fn dropped_to_end(image: [u8], sieve: any Sieve, from: Int) {
   claim dropped_between(image, sieve, from, directory(image).buckets())
     == dropped(totals.blocks_from(image, from), sieve)
 
-  if from < directory(image).buckets() {
-    totals.next_bucket(image, from)
-    dropped_to_end(image, sieve, from + 1)
-  }
+  if from < directory(image).buckets() { dropped_to_end(image, sieve, from + 1) }
 }
 
 // So adding them up can't overflow.
@@ -154,11 +151,7 @@ proof fn kept_belong(blocks: [Stored], sieve: any Sieve, bucket: Int, buckets: I
   decreases blocks.size
   claim belong_in(kept(blocks, sieve), bucket, buckets)
 
-  if blocks.size > 0 {
-    rest = kept(blocks[1..], sieve)
-    kept_belong(blocks[1..], sieve, bucket, buckets)
-    search.join_belongs([blocks[0]], rest, bucket, buckets)
-  }
+  if blocks.size > 0 { kept_belong(blocks[1..], sieve, bucket, buckets) }
 }
 
 // What a filled image has in one bucket.
@@ -214,6 +207,5 @@ pub proof fn by_name(image: [u8], sieve: any Sieve, out: [u8], name: [u8]) {
   claim lookup(out, name) == if sieve.is_dropped(name) { none } else { lookup(image, name) }
 
   totals.listed_once(image, name)
-  totals.listed_once(out, name)
   changes.kept_by_name(blocks_of(image), other => not sieve.is_dropped(other), name)
 }
