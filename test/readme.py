@@ -57,7 +57,7 @@ fn check_load(before: Heap, after: Heap, damaged: [u8]) {
     save(heap, "saved")
     if not loads(heap.image()) { panic("a whole save was turned away") }
     io.save("saved/image", damaged, durable: false)
-    if loads(heap.image()) != (damaged == heap.image()) { panic("the image isn't where it was put") }
+    if loads(heap.image()) != (damaged == heap.image()) { panic("the image wasn't replaced") }
   }
 }
 
@@ -101,5 +101,6 @@ saving = [example for example in examples if "fn load(" in example]
 assert len(saving) == 1, "the README should have one way to save and load"
 with open("tests/device.stet") as source, open(folder.name + "/src/device.stet", "w") as file:
     file.write(source.read().replace("import pastless", "import local/pastless"))
-saving_code = saving[0].split("fn show(")[0]
-build_and_run(saving_code.replace("import xxh", "import xxh\nimport ./device { device }") + damaged_saves)
+save_and_load = saving[0].split("fn show(")[0]
+save_and_load = save_and_load.replace("import xxh", "import xxh\nimport ./device { device }")
+build_and_run(save_and_load + damaged_saves)
