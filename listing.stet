@@ -1,4 +1,7 @@
-// Lists an image's blocks, taking its buckets in the order that order.stet gives.
+// Lists an image's blocks, taking its buckets in the order that order.stet gives. This is a part of
+// pastless.stet, since callers couldn't give `Blocks` a trait of their own if it were an alias.
+
+part of pastless
 
 import ./definition { Stored, blocks_in, blocks_of, is_canonical, is_whole, part }
 import ./format { Image }
@@ -7,19 +10,17 @@ import ./proofs/images
 import ./proofs/listings { listed_from }
 import ./proofs/runs
 
-pub data Block { name: [u8], contents: [u8] }
-
 // It has taken `step` steps of the order, and is at an offset in the last bucket that those found.
 pub type Blocks { image: read Image, order: Order, step: Int, at: Int, end: Int }
   claim is_canonical(@image.bytes) and 0 <= @step <= @order.steps()
   claim 0 <= @at <= @end <= @image.bytes.size and is_whole(@image.bytes[@at..@end])
 
 // The blocks that are still to come.
-internal spec fn Blocks.to_come(self) -> List<Stored> {
+spec fn Blocks.to_come(self) -> List<Stored> {
   blocks_in(part(@image.bytes, @at, @end)) + listed_from(@image.bytes, @order, @step)
 }
 
-pub fn begin(image: Image) -> Blocks {
+fn begin_listing(image: Image) -> Blocks {
   proved require is_canonical(image.bytes)
   claim never panics
   claim is_permutation(result.to_come(), blocks_of(image.bytes))

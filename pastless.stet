@@ -3,6 +3,8 @@
 
 pub module
 
+part listing
+
 import ./apply
 import ./batch as batches { Batch }
 import ./definition {
@@ -12,8 +14,7 @@ import ./definition {
 import ./export
 import ./forecast
 import ./format { Extent, Image }
-import ./listing
-import ./plan as planning { Plan }
+import ./plan { Plan }
 import ./prefixes { Prefixes }
 import ./proofs/applying
 import ./proofs/exports
@@ -230,8 +231,19 @@ pub fn Heap.remove(edit self, name: [u8]) -> Size? {
 // only borrows its bytes.
 pub type Change = batches.Change
 
-// A batch's refusal, which has the bytes that it `needed`, and those that are `available`.
-pub type NoRoomForBatch = planning.NoRoomForBatch
+// The blocks that a batch would store need more bytes than those that it doesn't touch leave.
+pub data NoRoomForBatch { needed: Int, available: Int }
+
+NoRoomForBatch is Shown {
+  fn text(self) -> Text {
+    "the batch needs {@needed} bytes, and there's room for {@available}"
+  }
+}
+
+fn check_fit(plan: Plan) fails NoRoomForBatch {
+  Plan { needed, available, .. } = plan
+  if needed > available { fail NoRoomForBatch { needed, available } }
+}
 
 // How many names would be held only after a batch, with different contents, or only before it.
 pub data Preview { added: Int, changed: Int, removed: Int }
@@ -253,8 +265,9 @@ pub fn Heap.preview(self, changes: [Change]) -> Preview fails NoRoomForBatch {
       and result.removed == count_removed(before, after)
   }
 
-  Plan { added, changed, removed, .. } = Plan.new(@memory, Batch.of(changes), proof_only(changes))
-  Preview { added, changed, removed }
+  plan = Plan.new(@memory, Batch.of(changes), proof_only(changes))
+  check_fit(plan)
+  Preview { added: plan.added, changed: plan.changed, removed: plan.removed }
 }
 
 // How many names are held only after a batch, with different contents, or only before it. If all
@@ -297,6 +310,7 @@ pub fn Heap.apply(edit self, changes: [Change]) -> Applied fails NoRoomForBatch 
 
   batch = Batch.of(changes)
   plan = Plan.new(@memory, batch, proof_only(changes))
+  check_fit(plan)
   Plan { added, changed, removed, .. } = plan
   moved = forecast.bytes_to_move(@memory, batch, plan)
   spec image = @memory.bytes
@@ -331,11 +345,8 @@ pub fn Heap.export_without(self, prefixes: [[u8]]) -> Export {
   Export { image: out.into_bytes(), left_out }
 }
 
-// A block's `name` and `contents`, borrowed from its heap.
-pub type Block = listing.Block
-
-// An iterator over a heap's blocks.
-pub type Blocks = listing.Blocks
+// A block's name and contents, borrowed from its heap.
+pub data Block { name: [u8], contents: [u8] }
 
 // Goes through the blocks in a scattered order, which depends only on their names and the heap's
 // size. Finding the first can take as long as listing them all.
@@ -344,5 +355,5 @@ pub fn Heap.blocks(self) -> Blocks {
   claim never allocates
   claim is_permutation(result.to_come(), @held())
 
-  listing.begin(@memory)
+  begin_listing(@memory)
 }

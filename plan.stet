@@ -28,39 +28,26 @@ pub data Plan {
   // The footprints of the blocks that the batch touches, before it and after it.
   freed: Int = 0,
   needed: Int = 0,
-}
 
-// The blocks that a batch would store need more bytes than those that it doesn't touch leave.
-pub data NoRoomForBatch { needed: Int, available: Int }
-
-NoRoomForBatch is Shown {
-  fn text(self) -> Text {
-    "the batch needs {@needed} bytes, and there's room for {@available}"
-  }
+  // The capacity that the other blocks leave. The batch fits if it needs no more.
+  available: Int = 0,
 }
 
 // Decides all that a preview reports. Only the proof needs `changes`.
-pub fn Plan.new(image: Image, batch: Batch, changes: ProofOnly<List<Change>>) -> Plan
-    fails NoRoomForBatch {
+pub fn Plan.new(image: Image, batch: Batch, changes: ProofOnly<List<Change>>) -> Plan {
   from batch
   spec before = blocks_of(image.bytes)
   spec after = left_by(changes, before)
   spec spared = total_footprint(untouched(before, changes))
   proved require is_canonical(image.bytes) and batch.means(changes)
 
-  claim fails == (total_footprint(after) > image.capacity())
-  claim if fails refusal {
-    refusal.needed == total_footprint(after) - spared
-      and refusal.available == image.capacity() - spared
-  }
-
-  claim if succeeds {
-    is_plan(result, image.bytes, batch)
-      and result.needed <= image.capacity() - image.used() + result.freed
-      and result.added == count_added(before, after)
-      and result.changed == count_changed(before, after)
-      and result.removed == count_removed(before, after)
-  }
+  claim is_plan(result, image.bytes, batch)
+  claim result.available == image.capacity() - image.used() + result.freed
+  claim result.needed == total_footprint(after) - spared
+    and result.available == image.capacity() - spared
+  claim result.added == count_added(before, after)
+    and result.changed == count_changed(before, after)
+    and result.removed == count_removed(before, after)
 
   var plan = for_names(image, batch)
   if batch.has_prefix() {
@@ -81,8 +68,7 @@ pub fn Plan.new(image: Image, batch: Batch, changes: ProofOnly<List<Change>>) ->
     plans.removed_is_right(plan, after, image.bytes, batch)
   }
 
-  available = image.capacity() - image.used() + plan.freed
-  if plan.needed > available { fail NoRoomForBatch { needed: plan.needed, available } }
+  plan.available = image.capacity() - image.used() + plan.freed
   plan
 }
 
